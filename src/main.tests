@@ -1,0 +1,32 @@
+// These tests run the real main on a simulated machine.
+import server/scenarios { CommandResult, run_command }
+
+const story = """
+  \{"blocks": [
+    \{"id": "text", "kind": "body", "x": 0, "y": 50, "width": 200, "height": 300},
+    \{"id": "flood", "kind": "headline", "x": 0, "y": 0, "width": 200, "height": 40}
+  ]}
+  """
+
+fn with_tool(scene: fn()) {
+  scenarios.run(main, autostart: false, files: [("page.json", story)], scene)
+}
+
+test "reads a file or standard input" with scenarios {
+  expected = CommandResult { stdout: "flood\ntext\n" }
+  with_tool(() => {
+    expect run_command("page.json") == expected
+    expect run_command("", input: story) == expected
+    expect run_command("-", input: story) == expected
+  })
+}
+
+test "an invalid page exits with 1, and a wrong command line with 2" with scenarios {
+  with_tool(() => {
+    expect run_command("", input: story.replace("text", "flood"))
+      == CommandResult { exit_code: 1, stderr: "reading-order: two blocks have the id \"flood\"\n" }
+    expect run_command("x")
+      == CommandResult { exit_code: 2, stderr: "reading-order: \"x\": no such file or folder\n" }
+    expect run_command("--wrong").exit_code == 2
+  })
+}

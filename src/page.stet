@@ -1,0 +1,24 @@
+// A scanned page, as the rest of the program sees it.
+import json { Json }
+import ./geometry { Span }
+
+pub table Kind | is_text: Bool {
+  headline     | true
+  body         | true
+  picture      | false
+  caption      | false  // It goes with its picture, and isn't part of the running text.
+}
+
+pub Kind is Json
+
+pub data Block { id: Text, kind: Kind, x: Span, y: Span }
+
+// Other modules refer to a block by its index in `blocks`. They're sorted from the top of the page
+// down, so of two blocks in one column, the upper has the lower index.
+pub type Page { pub readonly blocks: List<Block> }
+
+pub fn Page.new(take blocks: List<Block>) -> Page {
+  // The id settles ties, so that the order of the input can't affect the result.
+  blocks.sort_by(block => (block.y.start, Int(block.kind), block.x.start, block.id[..]))
+  Page { blocks }
+}
