@@ -1,5 +1,6 @@
 // Reads a page from JSON, and refuses one that makes no sense.
 import json { Json }
+import ./divider { Divider, Point }
 import ./geometry { Length, Pixel, Span }
 import ./page { Block, Kind, Page }
 
@@ -9,7 +10,9 @@ type Id = Text
 
 data BlockInput { id: Id, kind: Kind, x: Pixel, y: Pixel, width: Length, height: Length }
 
-data PageInput is Json { blocks: List<BlockInput> }
+data DividerInput { x1: Pixel, y1: Pixel, x2: Pixel, y2: Pixel, story_boundary: Bool = false }
+
+data PageInput is Json { blocks: List<BlockInput>, dividers: List<DividerInput> = [] }
 
 pub data InvalidPage { message: Text }
 
@@ -20,6 +23,10 @@ fn BlockInput.block(self) -> Block {
     x: Span { start: @x, end: @x + @width },
     y: Span { start: @y, end: @y + @height },
   }
+}
+
+fn DividerInput.divider(self) -> Divider? {
+  Divider.between(Point { x: @x1, y: @y1 }, Point { x: @x2, y: @y2 }, @story_boundary)
 }
 
 pub fn parse(source: [u8]) -> Page {
@@ -35,5 +42,11 @@ pub fn parse(source: [u8]) -> Page {
     ids.add(block.id)
   }
 
-  Page(given.blocks.map(block => block.block()))
+  var dividers = List<Divider>()
+  for at, line in given.dividers {
+    dividers.push(line.divider()
+      else fail InvalidPage { message: "\"dividers[{at}]\": both ends are the same point" })
+  }
+
+  Page(given.blocks.map(block => block.block()), dividers)
 }

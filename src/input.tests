@@ -25,4 +25,16 @@ test "says what's wrong with a block, and where" {
 }
 
 expect refusal(with_blocks("{block},{block}")) == `two blocks have the id "a"`
-expect refusal(`{"blocks":[],"divders":[]}`) == "line 1: the name at column 14 isn't allowed here"
+
+expect refusal(`{"blocks":[],"divders":[]}`)
+  == "line 1: divders isn't allowed here. Did you mean dividers?"
+
+test "a divider is a story boundary only if it's marked, and can't be a point" {
+  source = `{"blocks":[],"dividers":[{"x1":5,"y1":9,"x2":5,"y2":0}]}`
+  expect parse(source).dividers is [plain]
+    and not plain.is_boundary
+    and plain.direction == :vertical
+    and plain.extent == Span { start: 0, end: 9 }
+  expect parse(source.replace(":0", `:0,"story_boundary":true`)).dividers[0].is_boundary
+  expect refusal(source.replace(":0", ":9")) == `"dividers[0]": both ends are the same point`
+}

@@ -1,0 +1,59 @@
+// Printed lines, and which blocks they come between.
+import ./geometry { Pixel, Span }
+import ./page { Block }
+
+pub data Point { x: Pixel, y: Pixel }
+
+pub type Direction = horizontal | vertical
+
+// A scan is seldom straight, so a divider may slope. Its "level" is its y if it's horizontal, and
+// its x if it's vertical.
+pub type Divider {
+  pub readonly direction: Direction,
+  pub readonly is_boundary: Bool,
+  pub readonly extent: Span,
+  start_level: Pixel,
+  end_level: Pixel,
+}
+
+// Returns none if the two ends are the same point.
+pub fn Divider.between(a: Point, b: Point, is_boundary: Bool) -> Divider? {
+  if a == b { return none }
+
+  is_horizontal = (a.x - b.x).abs() >= (a.y - b.y).abs()
+  var ends = if is_horizontal { [(a.x, a.y), (b.x, b.y)] } else { [(a.y, a.x), (b.y, b.x)] }
+  ends.sort()
+  [(start, start_level), (end, end_level)] = ends
+  Divider {
+    direction: if is_horizontal { :horizontal } else { :vertical },
+    is_boundary,
+    extent: Span { start, end },
+    start_level,
+    end_level,
+  }
+}
+
+fn Divider.along(self, block: Block) -> Span {
+  if @direction is :horizontal { block.x } else { block.y }
+}
+
+fn Divider.across(self, block: Block) -> Span {
+  if @direction is :horizontal { block.y } else { block.x }
+}
+
+pub fn Divider.runs_alongside(self, block: Block) -> Bool { @extent.meets(@along(block)) }
+
+// The divider's level where it passes the block's middle, or at its nearer end if it stops short.
+pub fn Divider.level_at(self, block: Block) -> Int {
+  distance = @along(block).middle().clamp(@extent.start, @extent.end) - @extent.start
+  @start_level + (@end_level - @start_level) * distance / @extent.length()
+}
+
+// Whether the block's middle is above a horizontal divider, or to the left of a vertical one.
+pub fn Divider.comes_after(self, block: Block) -> Bool {
+  @across(block).middle() < @level_at(block)
+}
+
+pub fn Divider.separates(self, a: Block, b: Block) -> Bool {
+  @runs_alongside(a) and @runs_alongside(b) and @comes_after(a) != @comes_after(b)
+}

@@ -1,0 +1,40 @@
+import ./sketches { index_of, sketch }
+
+fn divides_a_from_b(drawing: Str) -> Bool {
+  page = sketch(drawing)
+  page.has_boundary_between(page.blocks[index_of(page, "a")], page.blocks[index_of(page, "b")])
+}
+
+test "a story boundary divides the blocks on its two sides, and a plain divider doesn't" {
+  expect divides_a_from_b(each("a#b", "a\n=\nb", "b#a", "a#\n #b"))
+  expect not divides_a_from_b(each("a|b", "a\n-\nb", "ab#", "=\na\nb"))
+}
+
+test "a boundary divides nothing beyond its ends" {
+  expect not divides_a_from_b(each("a\n  ==\nb", "a b\na#"))
+}
+
+fn square(x: Pixel, y: Pixel) -> Block {
+  Block {
+    id: "",
+    kind: :body,
+    x: Span { start: x, end: x + 20 },
+    y: Span { start: y, end: y + 20 },
+  }
+}
+
+fn boundary(a: Point, b: Point) -> Divider {
+  Divider.between(a, b, true) else panic("the ends differ")
+}
+
+test "a sloping divider is judged where it passes each block" {
+  sloping = boundary(Point { x: 1000, y: 200 }, Point { x: 0, y: 100 })
+  expect sloping.separates(square(0, 140), square(980, 140))
+  expect not sloping.separates(square(0, 70), square(980, 170))
+}
+
+test "the longest divider doesn't overflow" {
+  far = 2_147_483_647
+  diagonal = boundary(Point { x: 0, y: 0 }, Point { x: far, y: far })
+  expect diagonal.separates(square(0, far), square(far - 10, 0))
+}
