@@ -2,7 +2,9 @@
 import cli
 import io
 import system
+import ./columns { Columns }
 import ./input
+import ./precedence { Graph }
 
 // Puts the blocks of a scanned newspaper page in reading order, article by article.
 data Options {
@@ -23,7 +25,7 @@ fn main() -> u8 {
 
   page = input.parse(source) catch e { return report_error(1, e.message) }
 
-  output = page.blocks.map(block => "{block.id}\n").join("")
+  output = Graph(Columns.find(page)).order().map(block => "{page.blocks[block].id}\n").join("")
   io.with_stdout(add => add(output)) catch e {
     return report_error(3, "the output is incomplete: {e}")
   }

@@ -1,0 +1,36 @@
+import ./columns { Gutter }
+import ./sketches { ids, sketch }
+
+fn order_of(drawing: Str) -> Text {
+  page = sketch(drawing)
+  ids(page, Graph(Columns.find(page)).order())
+}
+
+test "reads down each column, even if the paragraphs line up in rows" {
+  drawing = """
+    AAAAAAAA
+    aa cc ee
+    bb dd ff
+    """
+  expect order_of(drawing) == "Aabcdef"
+}
+
+test "reads the left column first, even if it starts below the next one's foot" {
+  expect order_of("   bb\naa") == "ab"
+}
+
+test "finishes the columns above a wide headline before it goes below" {
+  drawing = """
+    aa bb ee
+    BBBBB ee
+    cc dd ff
+    """
+  expect order_of(drawing) == "abBcdef"
+}
+
+expect order_of("aa bb\n-----\ncc dd") == "abcd"
+
+test "a cycle is broken at a gutter" {
+  columns = Columns { text_over: [[], [0], [1]], gutters: [Gutter { feet: [2] }, none, none] }
+  expect Graph(columns).order() == [0, 1, 2]
+}
