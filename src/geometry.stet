@@ -32,6 +32,8 @@ pub fn Span.meets(self, other: Span) -> Bool {
   @overlap(other) * 10 >= min(@length(), other.length())
 }
 
+pub fn Span.is_before(self, other: Span) -> Bool { @start < other.start and not @meets(other) }
+
 test "spans meet if they share a tenth of the shorter one" {
   column = Span { start: 0, end: 100 }
   expect column.meets(Span { start: 90, end: 900 })

@@ -2,9 +2,9 @@
 import cli
 import io
 import system
-import ./columns { Columns }
+import ./articles
 import ./input
-import ./precedence { Graph }
+import ./report
 
 // Puts the blocks of a scanned newspaper page in reading order, article by article.
 data Options {
@@ -25,7 +25,7 @@ fn main() -> u8 {
 
   page = input.parse(source) catch e { return report_error(1, e.message) }
 
-  output = Graph(Columns.find(page)).order().map(block => "{page.blocks[block].id}\n").join("")
+  output = report.text(page, articles.assemble(page))
   io.with_stdout(add => add(output)) catch e {
     return report_error(3, "the output is incomplete: {e}")
   }

@@ -13,7 +13,7 @@ fn with_tool(scene: fn()) {
 }
 
 test "reads a file or standard input" with scenarios {
-  expected = CommandResult { stdout: "flood\ntext\n" }
+  expected = CommandResult { stdout: "Article 1\n  headline  flood\n  body      text\n" }
   with_tool(() => {
     expect run_command("page.json") == expected
     expect run_command("", input: story) == expected

@@ -14,6 +14,8 @@ pub Kind is Json
 
 pub data Block { id: Text, kind: Kind, x: Span, y: Span }
 
+pub fn Block.is_above(self, other: Block) -> Bool { @y.is_before(other.y) }
+
 // Other modules refer to a block by its index in `blocks`. They're sorted from the top of the page
 // down, so of two blocks in one column, the upper has the lower index.
 pub type Page { pub readonly blocks: List<Block>, pub readonly dividers: List<Divider> }

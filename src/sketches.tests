@@ -4,6 +4,7 @@
 //   a to z   a body block      * + ~    a caption      = #   a story boundary
 //
 // A block is the smallest rectangle around every use of its character, which is also its id.
+import ./articles { assemble }
 import ./divider { Divider, Point }
 import ./geometry { Span }
 import ./page { Block, Kind, Page }
@@ -66,3 +67,9 @@ pub fn index_of(page: Page, id: Str) -> Size {
 }
 
 pub fn ids(page: Page, blocks: [Size]) -> Text { blocks.map(at => page.blocks[at].id).join("") }
+
+// The ids of a drawing's blocks in reading order, with a space between articles.
+pub fn read_aloud(drawing: Str) -> Text {
+  page = sketch(drawing)
+  assemble(page).articles.map(article => ids(page, article)).join(" ")
+}

@@ -19,7 +19,7 @@ expect_text() {
 }
 
 echo '{"blocks": [{"id": "a", "kind": "body", "x": 0, "y": 0, "width": 9, "height": 9}]}' > in
-echo a > expected
+printf 'Article 1\n  body      a\n' > expected
 expect_exit 0 "$PROGRAM" in
 diff expected out
 

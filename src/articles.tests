@@ -1,0 +1,43 @@
+import ./sketches { read_aloud }
+
+test "each headline gets the columns under it" {
+  drawing = """
+    AAAAA CC
+    aa cc gg
+    bb dd gg
+    BBBBB hh
+    ee ff hh
+    """
+  expect read_aloud(drawing) == "Aabcd Bef Cgh"
+}
+
+test "a story boundary ends an article, and a plain divider doesn't" {
+  expect read_aloud("AA\naa\n==\nbb") == "Aa b"
+  expect read_aloud("AA\naa\n--\nbb") == "Aab"
+  expect read_aloud("AAAAA\naa#bb") == "Aa b"
+  expect read_aloud("AAAAA\naa|bb") == "Aab"
+}
+
+test "an L-shaped story stays whole beside a boxed one" {
+  drawing = """
+    AAAAAAAA
+    aa cc dd
+    aa =====
+    bb#BBBBB
+    bb#ee ff
+    """
+  expect read_aloud(drawing) == "Aabcd Bef"
+}
+
+test "a short headline hides the story before from a wider block" {
+  drawing = """
+    AAAAAAAA
+    aa bb cc
+       BB
+    dddddddd
+    """
+  expect read_aloud(drawing) == "Aabc Bd"
+}
+
+expect read_aloud("") == ""
+expect read_aloud("aa\nAA") == "A a"
