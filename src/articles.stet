@@ -2,13 +2,18 @@
 // of the page. The rules that are claimed here hold whatever owners they propose.
 import ./columns { Columns }
 import ./links { Link, links_to }
+import ./ownership { Claim, Verdict, articles_of }
 import ./page { Page }
 import ./precedence { Graph, has_each_once }
 
 // An article is its blocks, in reading order.
 pub type Article = List<Size>
 
-pub data Reading { articles: List<Article> }
+// `barred` has the articles whose claims a story boundary ruled out.
+pub data Placement { verdict: Verdict, barred: List<Size> }
+
+// `placements` says how each block came to be in its article.
+pub data Reading { articles: List<Article>, placements: Map<Size, Placement> }
 
 pub fn assemble(page: Page) -> Reading {
   // Every block appears exactly once, and nothing else appears.
@@ -20,7 +25,7 @@ pub fn assemble(page: Page) -> Reading {
 
   columns = Columns.find(page)
   order = placing_order(page, columns)
-  var articles = List<Article>(), owners = Map<Size, Size>()
+  var articles = List<Article>(), placements = Map<Size, Placement>()
   for done, block in order {
     invariant every other in 0..page.blocks.size {
       appearances(articles, other) == order[..done].count(each => each == other)
@@ -34,25 +39,48 @@ pub fn assemble(page: Page) -> Reading {
     invariant every article in articles { has_headlines_first(page, article) }
     invariant every article in articles { crosses_no_boundary(page, article) }
 
-    links = links_to(page, columns, block)
-    if choose_owner(links, owners, owner => may_join(page, articles[owner], block)) is some(owner) {
-      owners[block] = owner
-      articles[owner].push(block)
+    placement = place(page, articles, block, claims_by(links_to(page, columns, block), placements))
+    owner = placement.verdict.owner
+    if owner == articles.size { articles.push([block]) } else { articles[owner].push(block) }
+    placements[block] = placement
+  }
+
+  Reading { articles, placements }
+}
+
+// A link from a block that hasn't been placed yet has no article behind it, and makes no claim.
+fn claims_by(links: [Link], placements: Map<Size, Placement>) -> List<Claim> {
+  links.filter_map(link => placements.get(link.from)?.verdict.passed_on(link.strength)).join([])
+}
+
+fn place(page: Page, articles: [Article], block: Size, claims: [Claim]) -> Placement {
+  // Only a story boundary keeps a claim from being weighed.
+  claim every made in claims {
+    result.verdict.claims.has(made)
+      or (made.article < articles.size
+        and any member in articles[made.article] { is_divided(page, member, block) })
+  }
+
+  claim result.verdict.owner <= articles.size
+  claim if result.verdict.owner < articles.size {
+    every member in articles[result.verdict.owner] { not is_divided(page, member, block) }
+  }
+
+  var allowed = List<Claim>(), barred = List<Claim>()
+  for each in claims {
+    invariant every kept in allowed {
+      kept.article < articles.size
+        and every member in articles[kept.article] { not is_divided(page, member, block) }
+    }
+
+    if may_join(page, articles[each.article], block) {
+      allowed.push(each)
     } else {
-      owners[block] = articles.size
-      articles.push([block])
+      barred.push(each)
     }
   }
 
-  Reading { articles }
-}
-
-fn choose_owner(links: [Link], owners: Map<Size, Size>, is_open: fn(Size) -> Bool) -> Size? {
-  for link in reverse links.sorted_by(link => link.strength) {
-    if owners.get(link.from) is some(owner) and is_open(owner) { return owner }
-  }
-
-  none
+  Placement { verdict: Verdict(allowed, new_article: articles.size), barred: articles_of(barred) }
 }
 
 // All the headlines, then the body blocks, and then the pictures and captions. Each block is added

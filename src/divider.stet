@@ -57,3 +57,10 @@ pub fn Divider.comes_after(self, block: Block) -> Bool {
 pub fn Divider.separates(self, a: Block, b: Block) -> Bool {
   @runs_alongside(a) and @runs_alongside(b) and @comes_after(a) != @comes_after(b)
 }
+
+// Whether more than a tenth of the block is on each side.
+pub fn Divider.runs_through(self, block: Block) -> Bool {
+  span = @across(block)
+  level = @level_at(block)
+  @runs_alongside(block) and min(level - span.start, span.end - level) * 10 > span.length()
+}

@@ -4,6 +4,7 @@ import ./page { Block, Page }
 
 // The kinds of evidence, from the weakest to the strongest.
 pub type Basis =
+  | inherited       // The article has a losing claim on the block that this one follows.
   | under_body      // It lies directly under the article's text.
   | under_headline  // It lies directly under the headline.
 

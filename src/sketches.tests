@@ -8,6 +8,7 @@ import ./articles { assemble }
 import ./divider { Divider, Point }
 import ./geometry { Span }
 import ./page { Block, Kind, Page }
+import ./review { flags_for }
 
 const cell = 20
 
@@ -72,4 +73,19 @@ pub fn ids(page: Page, blocks: [Size]) -> Text { blocks.map(at => page.blocks[at
 pub fn read_aloud(drawing: Str) -> Text {
   page = sketch(drawing)
   assemble(page).articles.map(article => ids(page, article)).join(" ")
+}
+
+// A drawing's flags, such as "c:tie(AB)". An article is named by its first block.
+pub fn flags(drawing: Str) -> Text {
+  page = sketch(drawing)
+  reading = assemble(page)
+  var found = List<Text>()
+  for at, placement in reading.placements {
+    for flag in flags_for(page, page.blocks[at], placement) {
+      openers = flag.articles.map(article => reading.articles[article][0])
+      found.push("{page.blocks[at].id}:{flag.reason.name}({ids(page, openers)})")
+    }
+  }
+
+  found.join(" ")
 }

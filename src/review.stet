@@ -1,0 +1,34 @@
+// The reasons to have a person look at a block.
+import ./articles { Placement }
+import ./page { Block, Page }
+
+pub type Reason = tie | rival | cut_off | no_headline | on_boundary
+
+// `articles` are the ones that the block may belong to.
+pub data Flag { reason: Reason, articles: List<Size> = [] }
+
+pub fn flags_for(page: Page, block: Block, placement: Placement) -> List<Flag> {
+  claim (placement.verdict.doubt == :tie) == any flag in result { flag.reason == :tie }
+  claim if placement.verdict.doubt is not none {
+    any flag in result { flag.articles == placement.verdict.claimants }
+  }
+
+  var flags = List<Flag>()
+  if ownership_flag(block, placement) is some(flag) { flags.push(flag) }
+  if page.dividers.any(divider => divider.is_boundary and divider.runs_through(block)) {
+    flags.push(Flag { reason: :on_boundary })
+  }
+
+  flags
+}
+
+fn ownership_flag(block: Block, placement: Placement) -> Flag? {
+  Placement { verdict, barred } = placement
+  match verdict.doubt {
+    some(:tie) => Flag { reason: :tie, articles: verdict.claimants }
+    some(:rival) => Flag { reason: :rival, articles: verdict.claimants }
+    none if block.kind is :headline or not verdict.claims.is_empty() => none
+    none if barred.is_empty() => Flag { reason: :no_headline }
+    none => Flag { reason: :cut_off, articles: barred }
+  }
+}
