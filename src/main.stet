@@ -4,11 +4,12 @@ import io
 import system
 import ./articles
 import ./input
-import ./report
+import ./report { Report }
 
 // Puts the blocks of a scanned newspaper page in reading order, article by article.
 data Options {
   file: cli.FileOrDash?,  // the page, as JSON (default: standard input)
+  json: Bool,             // print JSON instead of text
 }
 
 Options is cli.Cli { file as "FILE" }
@@ -25,7 +26,8 @@ fn main() -> u8 {
 
   page = input.parse(source) catch e { return report_error(1, e.message) }
 
-  output = report.text(page, articles.assemble(page))
+  report = Report(page, articles.assemble(page))
+  output = if options.json { report.as_json() } else { report.as_text() }
   io.with_stdout(add => add(output)) catch e {
     return report_error(3, "the output is incomplete: {e}")
   }

@@ -30,3 +30,11 @@ test "an invalid page exits with 1, and a wrong command line with 2" with scenar
     expect run_command("--wrong").exit_code == 2
   })
 }
+
+test "an empty page has no articles, in either format" with scenarios {
+  with_tool(() => {
+    expect run_command("", input: `{"blocks":[]}`) == CommandResult {}
+    expect run_command("--json", input: `{"blocks":[]}`)
+      == CommandResult { stdout: "\{\n  \"articles\": [],\n  \"review\": []\n}\n" }
+  })
+}

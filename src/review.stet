@@ -1,8 +1,11 @@
 // The reasons to have a person look at a block.
+import json { Json }
 import ./articles { Placement }
 import ./page { Block, Page }
 
 pub type Reason = tie | rival | cut_off | no_headline | on_boundary
+
+pub Reason is Json
 
 // `articles` are the ones that the block may belong to.
 pub data Flag { reason: Reason, articles: List<Size> = [] }

@@ -18,8 +18,8 @@ expect_text() {
   grep -qF -- "$2" "$1" || { echo "expected '$2' in $1, but got: $(cat "$1")"; exit 1; }
 }
 
-echo '{"blocks": [{"id": "a", "kind": "body", "x": 0, "y": 0, "width": 9, "height": 9}]}' > in
-printf 'Article 1\n  body      a\n' > expected
+echo '{"blocks": [{"id": "a", "kind": "headline", "x": 0, "y": 0, "width": 9, "height": 9}]}' > in
+printf 'Article 1\n  headline  a\n' > expected
 expect_exit 0 "$PROGRAM" in
 diff expected out
 
