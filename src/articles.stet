@@ -1,6 +1,7 @@
 // Gathers a page's blocks into articles. Other modules propose an order and owners from the look
 // of the page. The rules that are claimed here hold whatever owners they propose.
 import ./columns { Columns }
+import ./figures
 import ./links { Link, links_to }
 import ./ownership { Claim, Verdict, articles_of }
 import ./page { Page }
@@ -90,7 +91,12 @@ fn placing_order(page: Page, columns: Columns) -> List<Size> {
   claim has_each_once(result, page.blocks.size)
   claim has_headlines_first(page, result)
 
-  Graph(columns).order().sorted_by(block => Int(page.blocks[block].kind))
+  // The sort is stable, so the text keeps the graph's order.
+  turns = figures.turns(page)
+  Graph(columns).order().sorted_by(block => {
+    kind = page.blocks[block].kind
+    (kind.stage, if kind.is_text { 0 } else { turns[block] })
+  })
 }
 
 fn may_join(page: Page, article: [Size], at: Size) -> Bool {

@@ -1,5 +1,6 @@
 // Finds how the text is laid out: which blocks lie directly under which, and the white gutters
 // between the columns. Pictures and captions are left out, so that a column runs on past them.
+import ./neighbors { directly_over }
 import ./page { Page }
 
 // The white strip down the left side of a block. It runs up and down the page until text or a
@@ -12,25 +13,9 @@ pub data Gutter {
 pub data Columns { text_over: List<List<Size>>, gutters: List<Gutter?> }
 
 pub fn Columns.find(page: Page) -> Columns {
-  text_over = List.filled_by(page.blocks.size, at => text_directly_over(page, at))
+  text_over = List.filled_by(page.blocks.size, at => directly_over(page, at, kind => kind.is_text))
   gutters = List.filled_by(page.blocks.size, at => gutter_left_of(page, text_over, at))
   Columns { text_over, gutters }
-}
-
-// The text blocks above this block that have no other text in between, nearest first.
-fn text_directly_over(page: Page, at: Size) -> List<Size> {
-  block = page.blocks[at]
-  var in_column = List<Size>(), direct = List<Size>()
-  for upper in reverse 0..at {
-    other = page.blocks[upper]
-    if not (other.kind.is_text and other.x.meets(block.x)) { continue }
-
-    is_hidden = in_column.find_last_where(lower => page.blocks[lower].x.meets(other.x)) is not none
-    if not is_hidden { direct.push(upper) }
-    in_column.push(upper)
-  }
-
-  direct
 }
 
 // Sweeps up the page from a block if `step` is -1, or down if it's 1, and returns the text that

@@ -1,5 +1,6 @@
 // Finds the blocks that each block may follow on from, and how good the evidence is.
 import ./columns { Columns }
+import ./figures { subjects_of }
 import ./page { Block, Page }
 
 // The kinds of evidence, from the weakest to the strongest.
@@ -7,6 +8,7 @@ pub type Basis =
   | inherited       // The article has a losing claim on the block that this one follows.
   | under_body      // It lies directly under the article's text.
   | under_headline  // It lies directly under the headline.
+  | caption_of      // It describes one of the article's pictures.
 
 // Strengths are compared field by field.
 pub data Strength { rank: Int, shared_width: Int = 0, nearness: Int = 0 }
@@ -16,7 +18,18 @@ pub Strength is Ordered
 pub data Link { from: Size, strength: Strength }
 
 pub fn links_to(page: Page, columns: Columns, at: Size) -> List<Link> {
-  if page.blocks[at].kind is :headline { [] } else { links_from_above(page, columns, at) }
+  match page.blocks[at].kind {
+    :headline => []
+    :body | :picture => links_from_above(page, columns, at)
+    :caption => caption_links(page, columns, at)
+  }
+}
+
+fn caption_links(page: Page, columns: Columns, at: Size) -> List<Link> {
+  subjects = subjects_of(page, at)
+  if subjects.is_empty() { return links_from_above(page, columns, at) }
+
+  subjects.map(subject => vertical_link(page, subject, page.blocks[at], :caption_of))
 }
 
 fn vertical_link(page: Page, from: Size, block: Block, basis: Basis) -> Link {
@@ -32,9 +45,7 @@ fn vertical_link(page: Page, from: Size, block: Block, basis: Basis) -> Link {
 
 fn links_from_above(page: Page, columns: Columns, at: Size) -> List<Link> {
   block = page.blocks[at]
-  over = columns.text_over[at].filter(upper => {
-    not page.has_boundary_between(page.blocks[upper], block)
-  })
+  over = page.undivided_from(at, columns.text_over[at])
 
   headlines = over.filter(upper => page.blocks[upper].kind is :headline)
 

@@ -3,11 +3,13 @@ import json { Json }
 import ./divider { Divider }
 import ./geometry { Span }
 
-pub table Kind | is_text: Bool {
-  headline     | true
-  body         | true
-  picture      | false
-  caption      | false  // It goes with its picture, and isn't part of the running text.
+// `is_text` means the running text, which a caption isn't part of. An article is read in order of
+// `stage`.
+pub table Kind | is_text: Bool | stage: Int {
+  headline     | true          | 0
+  body         | true          | 1
+  picture      | false         | 2
+  caption      | false         | 2
 }
 
 pub Kind is Json
@@ -28,4 +30,18 @@ pub fn Page.new(take blocks: List<Block>, take dividers: List<Divider>) -> Page 
 
 pub fn Page.has_boundary_between(self, a: Block, b: Block) -> Bool {
   @dividers.any(divider => divider.is_boundary and divider.separates(a, b))
+}
+
+// Those of `others` that no story boundary separates from this block.
+pub fn Page.undivided_from(self, at: Size, others: [Size]) -> List<Size> {
+  others.filter(other => not @has_boundary_between(@blocks[at], @blocks[other]))
+}
+
+pub fn Page.find_all(self, is_wanted: fn(Block) -> Bool) -> List<Size> {
+  var found = List<Size>()
+  for at, block in @blocks {
+    if is_wanted(block) { found.push(at) }
+  }
+
+  found
 }
