@@ -2,7 +2,7 @@
 // of the page. The rules that are claimed here hold whatever owners they propose.
 import ./columns { Columns }
 import ./figures
-import ./links { Link, links_to }
+import ./links { Link, links_to, sideways_links_to }
 import ./ownership { Claim, Verdict, articles_of }
 import ./page { Page }
 import ./precedence { Graph, has_each_once }
@@ -40,7 +40,12 @@ pub fn assemble(page: Page) -> Reading {
     invariant every article in articles { has_headlines_first(page, article) }
     invariant every article in articles { crosses_no_boundary(page, article) }
 
-    placement = place(page, articles, block, claims_by(links_to(page, columns, block), placements))
+    var claims = claims_by(links_to(page, columns, block), placements)
+    if not claims.any(each => may_join(page, articles[each.article], block)) {
+      claims += claims_by(sideways_links_to(page, columns, block), placements)
+    }
+
+    placement = place(page, articles, block, claims)
     owner = placement.verdict.owner
     if owner == articles.size { articles.push([block]) } else { articles[owner].push(block) }
     placements[block] = placement

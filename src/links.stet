@@ -1,11 +1,15 @@
 // Finds the blocks that each block may follow on from, and how good the evidence is.
 import ./columns { Columns }
 import ./figures { subjects_of }
+import ./neighbors { directly_beside }
 import ./page { Block, Page }
+import ./run_over
 
 // The kinds of evidence, from the weakest to the strongest.
 pub type Basis =
   | inherited       // The article has a losing claim on the block that this one follows.
+  | beside          // It's next to the article.
+  | run_over        // It heads a column, and the article is at the foot of the one before.
   | under_body      // It lies directly under the article's text.
   | under_headline  // It lies directly under the headline.
   | caption_of      // It describes one of the article's pictures.
@@ -25,11 +29,28 @@ pub fn links_to(page: Page, columns: Columns, at: Size) -> List<Link> {
   }
 }
 
+// The links to try if no article can claim the block by those of `links_to`.
+pub fn sideways_links_to(page: Page, columns: Columns, at: Size) -> List<Link> {
+  if page.blocks[at].kind is :body { run_over_links(page, columns, at) } else { [] }
+}
+
+fn run_over_links(page: Page, columns: Columns, at: Size) -> List<Link> {
+  foot = run_over.source_of(page, columns, at) else return []
+  beside = page.undivided_from(at, directly_beside(page, at, :left, kind => kind.is_text))
+  var found: List<Link> = [plain_link(foot, :run_over)]
+  if beside.min() is some(highest) { found.push(plain_link(highest, :beside)) }
+  found
+}
+
 fn caption_links(page: Page, columns: Columns, at: Size) -> List<Link> {
   subjects = subjects_of(page, at)
   if subjects.is_empty() { return links_from_above(page, columns, at) }
 
   subjects.map(subject => vertical_link(page, subject, page.blocks[at], :caption_of))
+}
+
+fn plain_link(from: Size, basis: Basis) -> Link {
+  Link { from, strength: Strength { rank: Int(basis) } }
 }
 
 fn vertical_link(page: Page, from: Size, block: Block, basis: Basis) -> Link {

@@ -17,15 +17,13 @@ pub fn directly_under(page: Page, at: Size, counts: fn(Kind) -> Bool) -> List<Si
   unhidden(page, in_column_of(page, at, counts).filter(other => other > at), block => block.x)
 }
 
-// A white space that's as wide as either block is an empty column, and not a gutter between
-// neighbors.
 pub fn directly_beside(page: Page, at: Size, side: Side, counts: fn(Kind) -> Bool) -> List<Size> {
   block = page.blocks[at]
   level = page.find_all(other => {
     counts(other.kind)
       and other.y.meets(block.y)
       and (if side is :left { other.x.is_before(block.x) } else { block.x.is_before(other.x) })
-      and other.x.gap(block.x) < max(other.x.length(), block.x.length())
+      and other.x.is_near(block.x)
   })
 
   unhidden(page, level.sorted_by(other => page.blocks[other].x.gap(block.x)), other => other.y)

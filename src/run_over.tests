@@ -1,0 +1,48 @@
+import ./sketches { flags, read_aloud }
+
+test "a story runs over from column to column" {
+  drawing = """
+    AA|bb|cc
+    aa|bb|==
+    aa|bb|BB
+    aa|bb|dd
+    """
+  expect read_aloud(drawing) == "Aabc Bd"
+  expect flags(drawing) == ""
+}
+
+test "the story at the foot of a column runs over, and the one beside the head is a rival" {
+  drawing = """
+    AA cc
+    aa cc
+    BB CC
+    bb dd
+    """
+  expect read_aloud(drawing) == "Aa Bbc Cd"
+  expect flags(drawing) == "c:rival(AB)"
+}
+
+test "the foot is where the gutter ends" {
+  expect read_aloud("AA bb\naa bb\nBBBBB\ncc dd\n==") == "Aab Bcd"
+  expect read_aloud("AA bb\naa bb\n=====\nBB dd\ncc dd") == "Aab Bcd"
+}
+
+test "a story doesn't run over a boundary, or even a piece of one" {
+  expect read_aloud("AA#bb\naa#bb") == "Aa b"
+  expect read_aloud("AA bb\naa\naa#") == "Aa b"
+}
+
+test "a story that's been ruled off doesn't run over" {
+  expect read_aloud("AA bb\naa bb\n== bb") == "Aa b"
+}
+
+test "a story doesn't run into the middle of a column, or over an empty one" {
+  expect read_aloud("AA BB\naa bb\naa ==\naa cc") == "Aa Bb c"
+  expect read_aloud("AA    bb\naa    bb") == "Aa b"
+}
+
+test "columns that a boundary cuts off from their headline stay together" {
+  drawing = "AAAAAAAA\naa#bb cc"
+  expect read_aloud(drawing) == "Aa bc"
+  expect flags(drawing) == "b:cut_off(A)"
+}
