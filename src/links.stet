@@ -1,6 +1,7 @@
 // Finds the blocks that each block may follow on from, and how good the evidence is.
 import ./columns { Columns }
 import ./figures { subjects_of }
+import ./headlines { main_headline_of }
 import ./neighbors { directly_beside }
 import ./page { Block, Page }
 import ./run_over
@@ -23,7 +24,11 @@ pub data Link { from: Size, strength: Strength }
 
 pub fn links_to(page: Page, columns: Columns, at: Size) -> List<Link> {
   match page.blocks[at].kind {
-    :headline => []
+    :headline => if main_headline_of(page, at) is some(main) {
+      [plain_link(main, :under_headline)]
+    } else {
+      []
+    }
     :body | :picture => links_from_above(page, columns, at)
     :caption => caption_links(page, columns, at)
   }
