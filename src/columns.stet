@@ -1,5 +1,6 @@
 // Finds how the text is laid out: which blocks lie directly under which, and the white gutters
 // between the columns. Pictures and captions are left out, so that a column runs on past them.
+import ./headlines { Reach, reaches }
 import ./neighbors { directly_over }
 import ./page { Page }
 
@@ -9,13 +10,13 @@ pub data Gutter {
   feet: List<Size>,  // The last block of each column on its left.
 }
 
-// Both lists have an item for each block of the page.
-pub data Columns { text_over: List<List<Size>>, gutters: List<Gutter?> }
+// `text_over` and `gutters` have an item for each block of the page.
+pub data Columns { text_over: List<List<Size>>, gutters: List<Gutter?>, reaches: List<Reach> }
 
 pub fn Columns.find(page: Page) -> Columns {
   text_over = List.filled_by(page.blocks.size, at => directly_over(page, at, kind => kind.is_text))
   gutters = List.filled_by(page.blocks.size, at => gutter_left_of(page, text_over, at))
-  Columns { text_over, gutters }
+  Columns { text_over, gutters, reaches: reaches(page) }
 }
 
 // Sweeps up the page from a block if `step` is -1, or down if it's 1, and returns the text that

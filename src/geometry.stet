@@ -37,6 +37,10 @@ pub fn Span.is_before(self, other: Span) -> Bool { @start < other.start and not 
 // A space that's as wide as the wider of two columns is an empty column, and not a gutter.
 pub fn Span.is_near(self, other: Span) -> Bool { @gap(other) < max(@length(), other.length()) }
 
+pub fn Span.joined(self, other: Span) -> Span {
+  Span { start: min(@start, other.start), end: max(@end, other.end) }
+}
+
 test "spans meet if they share a tenth of the shorter one" {
   column = Span { start: 0, end: 100 }
   expect column.meets(Span { start: 90, end: 900 })

@@ -16,3 +16,41 @@ test "a boundary, a picture or a wide space keeps stacked headlines apart" {
   expect read_aloud("AA\nAA\n11\nBB\nbb") == "A1 Bb"
   expect read_aloud("AA\n\n\nBB\nbb") == "A Bb"
 }
+
+test "a short headline takes the columns under the white space beside it" {
+  drawing = """
+       AA
+    aa bb 11
+    aa cc dd
+    """
+  expect read_aloud(drawing) == "Aabcd1"
+  expect flags(drawing) == ""
+}
+
+test "the story above that white space is a rival, unless it's been ruled off" {
+  drawing = """
+    AAAAA
+    aa bb
+    .....
+    BB
+    cc dd
+    """
+  expect read_aloud(drawing) == "Aab Bcd"
+  expect flags(drawing) == "d:rival(AB)"
+  expect flags(drawing.replace(".", "=")) == ""
+}
+
+test "a column between two short headlines is a tie, unless a boundary settles it" {
+  expect flags("AA    BB\naa bb cc") == "b:tie(AB)"
+  expect read_aloud("AA    BB\naa#bb cc") == "Aa Bbc"
+}
+
+test "a headline doesn't reach into a column that has a picture beside it" {
+  drawing = """
+    AA CC
+    aa cc
+    BB 11
+    bb dd
+    """
+  expect read_aloud(drawing) == "Aa Bb Ccd1"
+}

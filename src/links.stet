@@ -12,6 +12,7 @@ pub type Basis =
   | beside          // It's next to the article.
   | run_over        // It heads a column, and the article is at the foot of the one before.
   | under_body      // It lies directly under the article's text.
+  | within_reach    // It lies under the white space beside the headline.
   | under_headline  // It lies directly under the headline.
   | caption_of      // It describes one of the article's pictures.
 
@@ -81,6 +82,9 @@ fn links_from_above(page: Page, columns: Columns, at: Size) -> List<Link> {
       and not headlines.any(headline => page.blocks[upper].is_above(page.blocks[headline]))
   })
 
+  reaches = columns.reaches.filter(reach => reach.covers(page, block, columns.text_over[at]))
+
   headlines.map(headline => vertical_link(page, headline, block, :under_headline))
+    + reaches.map(reach => vertical_link(page, reach.headline, block, :within_reach))
     + bodies.map(body => vertical_link(page, body, block, :under_body))
 }

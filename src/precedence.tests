@@ -31,6 +31,11 @@ test "finishes the columns above a wide headline before it goes below" {
 expect order_of("aa bb\n-----\ncc dd") == "abcd"
 
 test "a cycle is broken at a gutter" {
-  columns = Columns { text_over: [[], [0], [1]], gutters: [Gutter { feet: [2] }, none, none] }
+  columns = Columns {
+    text_over: [[], [0], [1]],
+    gutters: [Gutter { feet: [2] }, none, none],
+    reaches: [],
+  }
+
   expect Graph(columns).order() == [0, 1, 2]
 }
