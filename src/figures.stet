@@ -1,28 +1,66 @@
 // Finds what pictures and captions go with.
 import ./neighbors { directly_beside, directly_over, directly_under }
-import ./page { Page }
+import ./page { Block, Page }
 
-// What a caption describes: the pictures right over it, or else those right under or beside it.
+// What a caption describes: the pictures right over it, unless one under or beside it fits better.
 // A caption that's in two blocks, as with a photographer's credit, follows its first block.
 pub fn subjects_of(page: Page, at: Size) -> List<Size> {
   caption = page.blocks[at]
-  text_over = directly_over(page, at, kind => kind.is_text)
-  over = page.undivided_from(at, directly_over(page, at, kind => not kind.is_text))
-    .filter(figure => {
-      // Text that wraps around the picture may overlap it, and isn't in between.
-      not text_over.any(
-        text => page.blocks[figure].is_above(page.blocks[text])
-          and page.blocks[text].is_above(caption)
-      )
-    })
-
-  if over.any(figure => page.blocks[figure].kind is :picture) { return over }
-
+  over = figures_over(page, at)
   around = directly_under(page, at, _ => true)
     + directly_beside(page, at, :left, _ => true)
     + directly_beside(page, at, :right, _ => true)
-  pictures = page.undivided_from(at, around).filter(other => page.blocks[other].kind is :picture)
-  if pictures.is_empty() { over } else { pictures }
+  better = page.undivided_from(at, around).filter(other => {
+    picture = page.blocks[other]
+    picture.kind is :picture
+      and over.all(upper => is_better_subject(picture, page.blocks[upper], caption))
+  })
+
+  if better.is_empty() { over } else { better }
+}
+
+// Compares a picture that's under or beside a caption with a figure that's over it.
+fn is_better_subject(picture: Block, upper: Block, caption: Block) -> Bool {
+  if picture.x.meets(caption.x) {
+    picture.distance_to(caption) < upper.distance_to(caption)
+  } else {
+    upper.kind is :caption and picture.distance_to(caption) <= upper.distance_to(caption)
+  }
+}
+
+fn figures_over(page: Page, at: Size) -> List<Size> {
+  // Text that wraps around the picture may overlap it or the caption, and isn't in between.
+  text = directly_over(page, at, kind => kind.is_text)
+    .filter(other => page.blocks[other].is_above(page.blocks[at]))
+  figures = page.undivided_from(at, directly_over(page, at, kind => not kind.is_text))
+  figures.filter(figure => not text.any(other => page.blocks[figure].is_above(page.blocks[other])))
+}
+
+// If the picture sits on top of this headline, returns the height of the white space between them.
+// It doesn't if it's set into the story before, whose text then comes down beside it.
+pub fn space_over_headline(page: Page, picture: Block, headline: Size) -> Int? {
+  over = page.undivided_from(headline, directly_over(page, headline, _ => true))
+    .map(at => page.blocks[at])
+  if over.any(block => block.kind.is_text and not block.is_above(picture)) { return none }
+
+  over
+    .filter(block => block.x.meets(picture.x))
+    .map(block => block.y.gap(page.blocks[headline].y))
+    .min()
+}
+
+// The text next to a figure, on both sides.
+pub fn text_beside(page: Page, at: Size) -> List<Size> {
+  left = directly_beside(page, at, :left, kind => kind.is_text)
+  page.undivided_from(at, left + directly_beside(page, at, :right, kind => kind.is_text))
+}
+
+// The headlines next to a picture that start within a line of its top.
+pub fn headlines_beside(page: Page, at: Size) -> List<Size> {
+  text_beside(page, at).filter(other => {
+    block = page.blocks[other]
+    block.kind is :headline and (block.y.start - page.blocks[at].y.start).abs() < block.y.length()
+  })
 }
 
 data Position { row: Int, left: Int, block: Size }

@@ -49,3 +49,29 @@ test "a caption with no picture stays in its column's story" {
 }
 
 expect read_aloud("AA\n11\n==\n**") == "A1 *"
+
+test "a picture may be printed over or beside its headline" {
+  expect read_aloud("11\n**\nAA\naa") == "Aa1*"
+  expect read_aloud("AA\naa\n==\n11\n**\nBB\nbb") == "Aa Bb1*"
+  expect read_aloud(each("AA 11\naa 11", "11 AA\n11 aa", "AA\naa 11")) == "Aa1"
+  expect read_aloud("AA#11\naa#**") == "Aa 1*"
+  expect flags("AA 11 BB\naa 11 bb") == "1:tie(AB)"
+}
+
+test "a picture between one story and the next headline goes with the nearer" {
+  expect read_aloud("AA\naa\n11\n**\n\nBB") == "Aa1* B"
+  expect flags("AA\naa\n11\n**\n\nBB") == ""
+  expect read_aloud("AA\naa\n\n11\n**\nBB") == "Aa B1*"
+  expect flags("AA\naa\n\n11\n**\nBB") == "1:rival(AB) *:rival(AB)"
+  expect flags("AA\naa\n11\nBB") == "1:tie(AB)"
+}
+
+test "a picture that's set into a story isn't claimed by other headlines" {
+  expect flags("AAAAA\naa bb\naa 11\nBBBBB") == ""
+  expect flags("AA CC\naa cc\nBB 11\nbb dd") == ""
+}
+
+test "a caption between two pictures goes with the upper, unless the lower is nearer" {
+  expect read_aloud("AA\n11\n**\n22") == "A1*2"
+  expect read_aloud("AA\n11\n\n**\n22") == "A12*"
+}

@@ -1,20 +1,22 @@
 // Finds the blocks that each block may follow on from, and how good the evidence is.
 import ./columns { Columns }
-import ./figures { subjects_of }
+import ./figures { headlines_beside, space_over_headline, subjects_of, text_beside }
 import ./headlines { main_headline_of }
-import ./neighbors { directly_beside }
+import ./neighbors { directly_beside, directly_under }
 import ./page { Block, Page }
 import ./run_over
 
 // The kinds of evidence, from the weakest to the strongest.
 pub type Basis =
-  | inherited       // The article has a losing claim on the block that this one follows.
-  | beside          // It's next to the article.
-  | run_over        // It heads a column, and the article is at the foot of the one before.
-  | under_body      // It lies directly under the article's text.
-  | within_reach    // It lies under the white space beside the headline.
-  | under_headline  // It lies directly under the headline.
-  | caption_of      // It describes one of the article's pictures.
+  | inherited        // The article has a losing claim on the block that this one follows.
+  | beside           // It's next to the article.
+  | run_over         // It heads a column, and the article is at the foot of the one before.
+  | under_body       // It lies directly under the article's text.
+  | beside_headline  // It's a picture that starts level with the headline.
+  | over_headline    // It's a picture on top of the headline.
+  | within_reach     // It lies under the white space beside the headline.
+  | under_headline   // It lies directly under the headline.
+  | caption_of       // It describes one of the article's pictures.
 
 // Strengths are compared field by field.
 pub data Strength { rank: Int, shared_width: Int = 0, nearness: Int = 0 }
@@ -30,14 +32,19 @@ pub fn links_to(page: Page, columns: Columns, at: Size) -> List<Link> {
     } else {
       []
     }
-    :body | :picture => links_from_above(page, columns, at)
+    :body => links_from_above(page, columns, at)
+    :picture => picture_links(page, columns, at)
     :caption => caption_links(page, columns, at)
   }
 }
 
 // The links to try if no article can claim the block by those of `links_to`.
 pub fn sideways_links_to(page: Page, columns: Columns, at: Size) -> List<Link> {
-  if page.blocks[at].kind is :body { run_over_links(page, columns, at) } else { [] }
+  match page.blocks[at].kind {
+    :headline => []
+    :body => run_over_links(page, columns, at)
+    :picture | :caption => text_beside(page, at).map(text => plain_link(text, :beside))
+  }
 }
 
 fn run_over_links(page: Page, columns: Columns, at: Size) -> List<Link> {
@@ -46,6 +53,36 @@ fn run_over_links(page: Page, columns: Columns, at: Size) -> List<Link> {
   var found: List<Link> = [plain_link(foot, :run_over)]
   if beside.min() is some(highest) { found.push(plain_link(highest, :beside)) }
   found
+}
+
+// A picture that has no headline over it, and no text running past it, may open a story.
+fn picture_links(page: Page, columns: Columns, at: Size) -> List<Link> {
+  above = links_from_above(page, columns, at)
+  under = page.undivided_from(at, directly_under(page, at, kind => kind.is_text))
+  has_headline = above.any(link => page.blocks[link.from].kind is :headline)
+  is_in_text = not above.is_empty() and under.any(lower => page.blocks[lower].kind is :body)
+  if has_headline or is_in_text { return above }
+
+  headlines_under = under.filter(lower => page.blocks[lower].kind is :headline)
+  above
+    + headlines_under.filter_map(
+      headline => link_from_below(page, page.blocks[at], headline, above)
+    )
+    + headlines_beside(page, at).map(headline => plain_link(headline, :beside_headline))
+}
+
+// The headline under a picture beats the story above if it's nearer, and ties if it's as near.
+fn link_from_below(page: Page, picture: Block, headline: Size, above: [Link]) -> Link? {
+  space_below = try space_over_headline(page, picture, headline)
+  rival = above.max_by(link => link.strength) else return plain_link(headline, :over_headline)
+  space_above = page.blocks[rival.from].y.gap(picture.y)
+  if space_below > space_above { return none }
+
+  if space_below == space_above {
+    Link { ..rival, from: headline }
+  } else {
+    plain_link(headline, :over_headline)
+  }
 }
 
 fn caption_links(page: Page, columns: Columns, at: Size) -> List<Link> {

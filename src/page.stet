@@ -18,6 +18,8 @@ pub data Block { id: Text, kind: Kind, x: Span, y: Span }
 
 pub fn Block.is_above(self, other: Block) -> Bool { @y.is_before(other.y) }
 
+pub fn Block.distance_to(self, other: Block) -> Int { @x.gap(other.x) + @y.gap(other.y) }
+
 // Other modules refer to a block by its index in `blocks`. They're sorted from the top of the page
 // down, so of two blocks in one column, the upper has the lower index.
 pub type Page { pub readonly blocks: List<Block>, pub readonly dividers: List<Divider> }
