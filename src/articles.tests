@@ -1,4 +1,5 @@
 import ./sketches { read_aloud }
+import ./typesetter { typeset }
 
 test "each headline gets the columns under it" {
   drawing = """
@@ -41,3 +42,11 @@ test "a short headline hides the story before from a wider block" {
 
 expect read_aloud("") == ""
 expect read_aloud("aa\nAA") == "A a"
+
+test "recovers the stories of a typeset page from a crooked scan, with no doubts" {
+  (page, stories) = typeset(each(0..500))
+  reading = assemble(page)
+  found = reading.articles.map(article => article.map(at => page.blocks[at].id))
+  expect found.sorted() == stories.sorted()
+  expect reading.placements.all((_, placement) => placement.verdict.doubt is none)
+}

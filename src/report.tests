@@ -1,4 +1,8 @@
+import random
 import ./articles { assemble }
+import ./divider { Divider, Point }
+import ./geometry { Span }
+import ./page { Block }
 import ./sketches { sketch }
 
 fn report_on(drawing: Str) -> Report {
@@ -64,4 +68,52 @@ test "the JSON has the articles and the flags" {
       `"review":[{"block":"a","article":1,"reason":"tie","candidates":[1,2]},`,
       `{"block":"b","article":3,"reason":"no_headline","candidates":[]}]}`,
     ].join("")
+}
+
+// Blocks and dividers thrown on a small grid, so that they often overlap, touch and tie.
+fn jumble(edit rng: random.Rng) -> Page {
+  blocks = List.filled_by(rng.below(25), index => Block {
+    id: "{index}",
+    kind: Kind.all[rng.below(4)],
+    x: any_span(edit rng),
+    y: any_span(edit rng),
+  })
+
+  dividers = List.filled_by(rng.below(5), _ => {
+    Divider.between(any_point(edit rng), any_point(edit rng), rng.chance(0.7))
+  })
+
+  Page(blocks, dividers.filter_map(divider => divider))
+}
+
+fn any_span(edit rng: random.Rng) -> Span {
+  start = rng.below(20)
+  Span { start, end: start + 1 + rng.below(8) }
+}
+
+fn any_point(edit rng: random.Rng) -> Point { Point { x: rng.below(28), y: rng.below(28) } }
+
+test "the report on any jumble has each block once, and every doubt" (seed: u64) {
+  var rng = random.new(seed)
+  page = jumble(edit rng)
+  reading = assemble(page)
+  report = Report(page, reading)
+
+  printed = report.articles.flat_map(article => article.blocks.map(block => block.id))
+  expect printed.sorted() == page.blocks.map(block => block.id).sorted()
+  for at, placement in reading.placements {
+    expect reading.articles[placement.verdict.owner].has(at)
+    expect (placement.verdict.doubt is not none) == report.review.any(entry => {
+      entry.block == page.blocks[at].id and entry.reason is :tie | :rival
+    })
+  }
+}
+
+test "the order of the input makes no difference" (seed: u64) {
+  var rng = random.new(seed)
+  page = jumble(edit rng)
+  var blocks = copy page.blocks
+  rng.shuffle(edit blocks)
+  shuffled = Page(blocks, page.dividers.reversed())
+  expect Report(shuffled, assemble(shuffled)) == Report(page, assemble(page))
 }

@@ -1,0 +1,136 @@
+// Lays out random stories as a newspaper would, and then spoils the page as a scanner would. The
+// right reading is known from how the page was made, without using any of the program's rules.
+import random
+import ./divider { Divider, Point }
+import ./geometry { Span }
+import ./page { Block, Kind, Page }
+
+const column_pitch = 330
+const gutter = 30
+const margin = 200
+
+// Some columns of the page, between two heights.
+data Area { columns: Span, y: Span }
+
+type Typesetter {
+  rng: random.Rng,
+  skew: Int,  // in thousandths
+  blocks: List<Block> = [],
+  dividers: List<Divider> = [],
+  stories: List<List<Text>> = [],
+}
+
+// Returns the page, and the ids of each of its stories in reading order.
+pub fn typeset(seed: Int) -> (Page, List<List<Text>>) {
+  var rng = random.new(seed)
+  skew = rng.below(11) - 5
+  columns = Span { start: 0, end: 1 + rng.below(8) }
+  var setter = Typesetter { rng, skew }
+  setter.fill(Area { columns, y: Span { start: 0, end: 4000 } })
+  (Page(setter.blocks, setter.dividers), setter.stories)
+}
+
+fn Typesetter.fill(edit self, area: Area) {
+  Area { columns, y } = area
+  if columns.length() > 1 and @rng.chance(0.4) {
+    cut = columns.start + 1 + @rng.below(columns.length() - 1)
+    x = cut * column_pitch - gutter / 2
+    @maybe_rule(@scanned(x, y.start), @scanned(x, y.end))
+    @fill(Area { columns: Span { ..columns, end: cut }, y })
+    @fill(Area { columns: Span { ..columns, start: cut }, y })
+  } else if y.length() > 1400 and @rng.chance(0.8) {
+    cut = y.start + 700 + @rng.below(y.length() - 1400)
+    x = pixels_of(columns)
+    @maybe_rule(@scanned(x.start, cut), @scanned(x.end, cut))
+    @fill(Area { columns, y: Span { ..y, end: cut - 20 } })
+    @fill(Area { columns, y: Span { ..y, start: cut + 20 } })
+  } else {
+    @set_story(area)
+  }
+}
+
+fn Typesetter.set_story(edit self, area: Area) {
+  Area { columns, y } = area
+  full = pixels_of(columns)
+  ragged = Span { ..full, end: full.end - @rng.below(200) }
+  var story: List<Text> = [@add(:headline, ragged, Span { start: y.start, end: y.start + 60 })]
+
+  first = columns.start + @rng.below(columns.length())
+  top = y.start + 80 + 100 * @rng.below(3)
+  picture = Area {
+    columns: Span { start: first, end: first + 1 + @rng.below(columns.end - first) },
+    y: Span { start: top, end: top + 200 },
+  }
+
+  has_picture = @rng.chance(0.6)
+
+  for column in columns.start..columns.end {
+    if has_picture and picture.columns.start <= column < picture.columns.end {
+      story += @set_paragraphs(column, y.start + 80, top - 20)
+      story += @set_paragraphs(column, top + 260, y.end)
+    } else {
+      story += @set_paragraphs(column, y.start + 80, y.end)
+    }
+  }
+
+  if has_picture {
+    x = pixels_of(picture.columns)
+    story.push(@add(:picture, x, picture.y))
+    story.push(@add(:caption, x, Span { start: top + 210, end: top + 240 }))
+  }
+
+  @stories.push(story)
+}
+
+fn Typesetter.set_paragraphs(edit self, column: Int, top: Int, bottom: Int) -> List<Text> {
+  x = pixels_of(Span { start: column, end: column + 1 })
+  var ids = List<Text>(), start = top
+  while start < bottom {
+    wanted = start + 40 + @rng.below(400)
+    end = if wanted + 50 > bottom { bottom } else { wanted }
+    ids.push(@add(:body, x, Span { start, end }))
+    start = end + 8
+  }
+
+  ids
+}
+
+fn pixels_of(columns: Span) -> Span {
+  Span { start: columns.start * column_pitch, end: columns.end * column_pitch - gutter }
+}
+
+fn Typesetter.scanned(self, x: Int, y: Int) -> Point {
+  Point { x: margin + x - y * @skew / 1000, y: margin + y + x * @skew / 1000 }
+}
+
+// A span around these numbers, with each end a few pixels out.
+fn Typesetter.roughly_around(edit self, numbers: [Int]) -> Span {
+  sorted = numbers.sorted()
+  Span { start: sorted[0] + @rng.below(9) - 4, end: sorted[sorted.size - 1] + @rng.below(9) - 4 }
+}
+
+fn Typesetter.add(edit self, kind: Kind, x: Span, y: Span) -> Text {
+  corners = [
+    @scanned(x.start, y.start),
+    @scanned(x.end, y.start),
+    @scanned(x.start, y.end),
+    @scanned(x.end, y.end),
+  ]
+  id = "{kind.name}{@blocks.size}"
+  block = Block {
+    id,
+    kind,
+    x: @roughly_around(corners.map(corner => Int(corner.x))),
+    y: @roughly_around(corners.map(corner => Int(corner.y))),
+  }
+
+  @blocks.push(block)
+  id
+}
+
+fn Typesetter.maybe_rule(edit self, a: Point, b: Point) {
+  if @rng.chance(0.4) { return }
+
+  rule = Divider.between(a, b, @rng.chance(0.7)) else panic("a rule has a length")
+  @dividers.push(rule)
+}
