@@ -41,8 +41,11 @@ fn gutter_left_of(page: Page, text_over: [List<Size>], at: Size) -> Gutter? {
   block = page.blocks[at]
   if not block.kind.is_text { return none }
 
+  // Most dividers stay inside one column. Leaving them out here saves a test for each block.
   rules = page.dividers.filter(divider => {
-    divider.direction is :horizontal and divider.runs_alongside(block)
+    divider.direction is :horizontal
+      and divider.extent.start < block.x.start
+      and divider.runs_alongside(block)
   })
 
   beside = (sweep(page, at, -1) + sweep(page, at, 1)).filter(other => {
