@@ -24,6 +24,12 @@ pub fn assemble(page: Page) -> Reading {
   claim every article in result.articles { has_headlines_first(page, article) }
   claim every article in result.articles { crosses_no_boundary(page, article) }
 
+  // Every block has a verdict, and is in the article that the verdict names.
+  claim every block in 0..page.blocks.size {
+    result.placements.get(block) is some(placement)
+      and is_in(result.articles, placement.verdict.owner, block)
+  }
+
   columns = Columns.find(page)
   order = placing_order(page, columns)
   var articles = List<Article>(), placements = Map<Size, Placement>()
@@ -39,6 +45,9 @@ pub fn assemble(page: Page) -> Reading {
 
     invariant every article in articles { has_headlines_first(page, article) }
     invariant every article in articles { crosses_no_boundary(page, article) }
+    invariant every other in order[..done] {
+      placements.get(other) is some(placed) and is_in(articles, placed.verdict.owner, other)
+    }
 
     var claims = claims_by(links_to(page, columns, block), placements)
     if not claims.any(each => may_join(page, articles[each.article], block)) {
@@ -117,6 +126,10 @@ fn may_join(page: Page, article: [Size], at: Size) -> Bool {
 
 spec fn appearances(articles: [Article], block: Int) -> Int {
   articles.sum(article => article.count(each => each == block))
+}
+
+spec fn is_in(articles: [Article], owner: Size, block: Size) -> Bool {
+  owner < articles.size and articles[owner].has(block)
 }
 
 spec fn is_from_page(page: Page, article: [Size]) -> Bool {

@@ -45,6 +45,8 @@ pub fn Divider.runs_alongside(self, block: Block) -> Bool { @extent.meets(@along
 
 // The divider's level where it passes the block's middle, or at its nearer end if it stops short.
 pub fn Divider.level_at(self, block: Block) -> Int {
+  claim min(@start_level, @end_level) <= result <= max(@start_level, @end_level)
+
   distance = @along(block).middle().clamp(@extent.start, @extent.end) - @extent.start
   @start_level + (@end_level - @start_level) * distance / @extent.length()
 }
@@ -55,6 +57,17 @@ pub fn Divider.comes_after(self, block: Block) -> Bool {
 }
 
 pub fn Divider.separates(self, a: Block, b: Block) -> Bool {
+  // The rule about story boundaries is stated with this function, so these pin down what it means.
+  claim if @spans_or_fits_in(a)
+      and @spans_or_fits_in(b)
+      and @is_wholly_after(a)
+      and @is_wholly_before(b) {
+    result
+  }
+
+  claim if @is_wholly_after(a) and @is_wholly_after(b) { not result }
+  claim if @is_wholly_before(a) and @is_wholly_before(b) { not result }
+
   @runs_alongside(a) and @runs_alongside(b) and @comes_after(a) != @comes_after(b)
 }
 
@@ -63,4 +76,18 @@ pub fn Divider.runs_through(self, block: Block) -> Bool {
   span = @across(block)
   level = @level_at(block)
   @runs_alongside(block) and min(level - span.start, span.end - level) * 10 > span.length()
+}
+
+spec fn Divider.spans_or_fits_in(self, block: Block) -> Bool {
+  side = @along(block)
+  (@extent.start <= side.start and side.end <= @extent.end)
+    or (side.start <= @extent.start and @extent.end <= side.end)
+}
+
+spec fn Divider.is_wholly_after(self, block: Block) -> Bool {
+  @across(block).end <= min(@start_level, @end_level)
+}
+
+spec fn Divider.is_wholly_before(self, block: Block) -> Bool {
+  max(@start_level, @end_level) <= @across(block).start
 }
