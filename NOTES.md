@@ -16,3 +16,26 @@
 4. A block with equally good claims from two headlines is flagged for review.
 5. The text doesn't jump between columns: each is read to its foot, past any picture, before the next.
 6. The order in which the scanner lists blocks and dividers makes no difference.
+
+## Other rules
+- Two blocks share a column or a row, and a divider runs alongside a block, if they overlap by at least
+  a tenth of the shorter. Less is taken for scanning noise.
+- A gutter ends where text or a horizontal divider spans both its columns. All that's above is read
+  before what's below. A plain divider never ends an article.
+- Claims rank by kind: directly under a headline, then under the white space beside a short headline,
+  then under an article's text. Claims of one kind go by the width shared, and then by nearness.
+- Text that ends above a headline has no claim on a block that's directly under that headline.
+- Text that nothing above claims, at the head of a column, continues the story at the foot of the
+  column before. It doesn't if a boundary is in the gutter or closes that story, or if an empty column
+  is in between. A different story that's level with its top is a rival.
+- A block that follows on from one flagged as a tie or a rival inherits its claimants, so it's flagged too.
+- A headline that's directly under one other, by no more than the taller one's height, is a subheading
+  of the same article. Headlines side by side under a banner, and any headline under body text, start
+  articles of their own.
+- A picture that's neither directly under a headline nor set into a story's text can also be claimed by
+  a headline level with its top, or by the one under it, if that's as near as the story above. One that
+  nothing claims goes with the text beside it.
+- A caption goes with the picture over it, unless the one under it is nearer, or else with one beside
+  it. With no picture it stays in its column's story, after the text.
+- Articles come in their headlines' order, down each column and then across. Those with no headline
+  come last. An article's pictures go by rows, and then from the left.

@@ -1,3 +1,79 @@
 # reading-order
 
-Puts the blocks of a scanned newspaper page in reading order, article by article.
+Puts the blocks of a scanned newspaper page in reading order, article by article, and flags those
+that a person should check. It finds the white gutters and what lies directly under each headline,
+builds a precedence graph, and follows the columns down and around the pictures.
+
+    stet build
+    tmp/main examples/front-page.json
+    tmp/main --json < examples/front-page.json
+
+The first of those runs prints:
+
+    Article 1
+      headline  flood
+      body      flood-1
+      body      flood-2
+      body      flood-3
+      body      flood-4
+      picture   river
+      caption   river-note
+
+    Article 2
+      headline  vote
+      body      vote-1
+      body      notice
+
+    Article 3
+      headline  fair
+      body      fair-1
+
+    To review
+      notice, in article 2: equally good claims; it may belong to article 3 (fair)
+
+## Input
+
+One page as JSON, in a file or on standard input:
+
+    {"blocks": [{"id": "flood", "kind": "headline", "x": 0, "y": 0, "width": 620, "height": 60}],
+     "dividers": [{"x1": 0, "y1": 568, "x2": 620, "y2": 572, "story_boundary": true}]}
+
+- `kind` is `headline`, `body`, `picture` or `caption`. Each `id` is a different string.
+- Numbers are whole pixels from the top left corner, from 0 to 2,147,483,647. A width or a height is
+  at least 1. Blocks may overlap, and dividers may slope.
+- `dividers` is optional, and `story_boundary` is false unless it's given. Unknown fields are refused.
+
+## Output
+
+An article has its headlines, then its text column by column, then each picture with its caption.
+`--json` prints `articles`, each with a `number`, a `headline` (an id or null) and `blocks`, and
+`review`, whose entries have a `block`, its `article`, a `reason` and `candidates` (article numbers).
+
+| Reason | Meaning |
+|-|-|
+| `tie` | Two or more articles have equally good claims. The block is put in the first of them. |
+| `rival` | The block went to the best claim, but another article has a plausible one. |
+| `cut_off` | A story boundary keeps the block out of the only articles that claim it. |
+| `no_headline` | Nothing claims the block. Like a block that's cut off, it starts an article with no headline. |
+| `on_boundary` | A story boundary runs through the block, so the scanner may have merged two stories. |
+
+It exits with 0, even if blocks are flagged, with 1 for an invalid page, with 2 for a wrong command
+line or a file that can't be read, and with 3 if the output can't be written.
+
+## What's proved and what's tested
+
+Proved, of the articles that are assembled for any page:
+
+- Every block appears exactly once.
+- In each article, the headlines come before everything else.
+- No article has blocks on both sides of a story boundary that runs alongside both of them. A block
+  is on the side where its middle is.
+- A block goes to an article with the best of the claims found for it that no boundary rules out.
+  It's flagged as a tie exactly when two articles have equally good best claims, and it's flagged
+  whenever another article's claim loses. Finding the claims and judging their strength is only tested.
+
+Only tested: the order of the columns, pictures and captions; that the input's order makes no
+difference; reading the input and printing the report; and that the program never crashes (overflow and
+indexes are checked at run time). The tests use drawn layouts, 500 generated crooked pages whose
+stories are known, random jumbles, and a page of 10,000 blocks, which takes about a second. None uses
+a real scan. NOTES.md has the layout rules and the open questions.

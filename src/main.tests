@@ -8,6 +8,8 @@ const story = """
   ]}
   """
 
+const front_page: [u8] = embed "../examples/front-page.json"
+
 fn with_tool(scene: fn()) {
   scenarios.run(main, autostart: false, files: [("page.json", story)], scene)
 }
@@ -36,5 +38,34 @@ test "an empty page has no articles, in either format" with scenarios {
     expect run_command("", input: `{"blocks":[]}`) == CommandResult {}
     expect run_command("--json", input: `{"blocks":[]}`)
       == CommandResult { stdout: "\{\n  \"articles\": [],\n  \"review\": []\n}\n" }
+  })
+}
+
+test "the README's example" with scenarios {
+  expected = """
+    Article 1
+      headline  flood
+      body      flood-1
+      body      flood-2
+      body      flood-3
+      body      flood-4
+      picture   river
+      caption   river-note
+
+    Article 2
+      headline  vote
+      body      vote-1
+      body      notice
+
+    Article 3
+      headline  fair
+      body      fair-1
+
+    To review
+      notice, in article 2: equally good claims; it may belong to article 3 (fair)
+
+    """
+  with_tool(() => {
+    expect run_command("", input: front_page.utf8_lossy()) == CommandResult { stdout: expected }
   })
 }
