@@ -1,13 +1,7 @@
 # Notes
 
 ## Open questions
-- **When does an article continue "across" a divider that stops partway?** We take the strict
-  reading: two blocks are never in one article if a story boundary runs alongside both and they're on
-  opposite sides of it. An L-shaped story around a boxed one stays whole. A U-shaped story loses the
-  leg beyond the box, which is flagged as cut off. Should that leg be allowed to join?
-- **Where is a picture read?** A sentence often runs on past a picture, so we put an article's
-  pictures and captions after its text.
-- **Are all the papers read from left to right?** We assume so.
+None.
 
 ## Rules that must always hold
 1. Every block on the page is read exactly once.
@@ -18,6 +12,11 @@
 6. The order in which the scanner lists blocks and dividers makes no difference.
 
 ## Other rules
+- Pages are read from left to right.
+- Two blocks are never in one article if a story boundary runs alongside both and they're on opposite
+  sides of it. An L-shaped story around a boxed one stays whole. The far leg of a U-shaped story stays
+  out of it, and is flagged as cut off.
+- An article's pictures and captions are read after its text.
 - Two blocks share a column or a row, and a divider runs alongside a block, if they overlap by at least
   a tenth of the shorter. Less is taken for scanning noise.
 - A gutter ends where text or a horizontal divider spans both its columns. All that's above is read

@@ -76,4 +76,4 @@ Only tested: the order of the columns, pictures and captions; that the input's o
 difference; reading the input and printing the report; and that the program never crashes (overflow and
 indexes are checked at run time). The tests use drawn layouts, 500 generated crooked pages whose
 stories are known, random jumbles, and a page of 10,000 blocks, which takes about a second. None uses
-a real scan. NOTES.md has the layout rules and the open questions.
+a real scan. NOTES.md has the layout rules.

@@ -1,4 +1,4 @@
-import ./sketches { read_aloud }
+import ./sketches { flags, read_aloud }
 import ./typesetter { typeset }
 
 test "each headline gets the columns under it" {
@@ -28,6 +28,18 @@ test "an L-shaped story stays whole beside a boxed one" {
     bb#ee ff
     """
   expect read_aloud(drawing) == "Aabcd Bef"
+}
+
+test "the far leg of a U-shaped story stays out of it, flagged as cut off" {
+  drawing = """
+    AAAAAAAA
+    aa cc dd
+    aa == dd
+    bb#BB#ee
+    bb#ff#ee
+    """
+  expect read_aloud(drawing) == "Aabcd Bf e"
+  expect flags(drawing) == "e:cut_off(A)"
 }
 
 test "a short headline hides the story before from a wider block" {
