@@ -69,3 +69,188 @@ test "the README's example" with scenarios {
     expect run_command("", input: front_page.utf8_lossy()) == CommandResult { stdout: expected }
   })
 }
+
+// A page's JSON, from a row such as "body a1 201 275 306 315" for each block: its kind, id, x, y,
+// width and height.
+fn page_json(rows: Str, dividers: [Str] = []) -> Text {
+  blocks = rows.lines().map(row => {
+    [kind, id, x, y, width, height] = row.words().list() else panic("a row has six words")
+    place = "\"x\":{x},\"y\":{y},\"width\":{width},\"height\":{height}"
+    "\{\"id\":\"{id}\",\"kind\":\"{kind}\",{place}}"
+  })
+
+  "\{\"blocks\":[{blocks.join(",")}],\"dividers\":[{dividers.join(",")}]}"
+}
+
+// What the command prints for these articles, each a list of ids such as "vote v1 v2".
+fn printed(rows: Str, articles: [Str]) -> Text {
+  var sections = List<Text>()
+  for index, article in articles {
+    lines = article.words().map(id => {
+      row = rows.lines().first_where(line => line.words().get(1) == id) else panic("no such block")
+      "  {row.cut(' ').0.pad_end(8)}  {id}\n"
+    })
+
+    sections.push("Article {index + 1}\n{lines.join("")}")
+  }
+
+  sections.join("\n")
+}
+
+fn expect_output(input: Str, stdout: Str) {
+  with_tool(() => {
+    expect run_command("", input: input) == CommandResult { stdout }
+  })
+}
+
+test "two columns, a degree crooked, are each read to the foot" with scenarios {
+  rows = """
+    headline flood 200  189 621   71
+    body     b1    521  269 306  315
+    body     a1    201  275 306  315
+    body     b2    527  589 326 1495
+    body     a2    207  595 326 1495
+    body     b3    553 2089 324 1395
+    body     a3    233 2094 324 1395
+    body     b4    578 3489 305  345
+    body     a4    258 3494 305  345
+    body     b5    584 3839 306  355
+    body     a5    264 3844 306  355
+    """
+  expected = printed(rows, ["flood a1 a2 a3 a4 a5 b1 b2 b3 b4 b5"])
+  expect_output(page_json(rows), expected)
+}
+
+test "two columns, two degrees crooked the other way, are each read to the foot" with scenarios {
+  rows = """
+    headline flood 198  200 622   82
+    body     a1    186  280 311  320
+    body     b1    506  291 311  320
+    body     a2    134  600 352 1499
+    body     b2    454  611 352 1499
+    body     a3     85 2099 349 1399
+    body     b3    405 2110 348 1400
+    body     a4     73 3498 312  350
+    body     b4    393 3509 311  350
+    body     a5     60 3848 312  360
+    body     b5    380 3859 312  360
+    """
+  expected = printed(rows, ["flood a1 a2 a3 a4 a5 b1 b2 b3 b4 b5"])
+  expect_output(page_json(rows), expected)
+}
+
+test "crooked columns stay with their own stories" with scenarios {
+  rows = """
+    headline vote 198  200 302   68
+    headline fair 518  208 302   68
+    body     v1   190  280 308  318
+    body     f1   507  288 311  418
+    body     v2   151  600 338 1497
+    body     f2   468  708 339 1498
+    body     v3   114 2099 336 1398
+    body     f3   436 2208 331 1197
+    body     f4   426 3407 310  398
+    body     v4   105 3499 309  348
+    body     f5   415 3807 311  408
+    body     v5    95 3849 309  357
+    """
+  expected = printed(rows, ["vote v1 v2 v3 v4 v5", "fair f1 f2 f3 f4 f5"])
+  expect_output(page_json(rows), expected)
+}
+
+test "a crooked page with a picture and a story boundary" with scenarios {
+  rows = """
+    headline harbour   200  167 942  103
+    body     c1        843  257 314  410
+    body     b1        523  268 314  411
+    body     a1        203  279 314  411
+    picture  ship      538  677 634  441
+    body     a2        217  689 338 1100
+    caption  ship-note 553 1107 621   61
+    body     c2        875 1167 327  800
+    body     b2        555 1178 324  700
+    body     a3        256 1789 334  999
+    body     b3        579 1877 331  900
+    body     c3        902 1966 331  900
+    body     b4        611 2777 313  400
+    body     a4        291 2788 313  400
+    body     c4        934 2866 310  300
+    headline school    307 3225 941   93
+    body     f1        949 3305 319  560
+    body     e1        629 3316 312  361
+    body     d1        310 3328 315  460
+    body     e2        642 3676 317  510
+    body     d2        326 3787 313  411
+    body     f2        969 3865 310  310
+    """
+  dividers = [`{"x1": 306, "y1": 3223, "x2": 1245, "y2": 3190, "story_boundary": true}`]
+  expected = printed(rows, [
+    "harbour a1 a2 a3 a4 b1 b2 b3 b4 c1 c2 c3 c4 ship ship-note",
+    "school d1 d2 e1 e2 f1 f2",
+  ])
+  expect_output(page_json(rows, dividers), expected)
+}
+
+test "a crooked page with plain dividers in its gutters" with scenarios {
+  rows = """
+    headline market 840  175 301   68
+    headline court  520  184 301   68
+    headline mill   200  192 301   68
+    body     k1     842  255 313  518
+    body     c1     522  264 308  317
+    body     m1     202  272 311  418
+    body     c2     530  584 339 1497
+    body     m2     213  692 339 1497
+    body     k2     855  775 339 1498
+    body     c3     570 2083 339 1497
+    body     m3     252 2191 334 1298
+    body     k3     895 2275 336 1397
+    body     m4     286 3491 319  708
+    body     c4     609 3583 315  607
+    body     k4     931 3674 313  508
+    """
+  dividers = [
+    `{"x1": 510, "y1": 192, "x2": 615, "y2": 4191, "story_boundary": false}`,
+    `{"x1": 830, "y1": 184, "x2": 934, "y2": 4182, "story_boundary": false}`,
+  ]
+  expected = printed(rows, ["mill m1 m2 m3 m4", "court c1 c2 c3 c4", "market k1 k2 k3 k4"])
+  expect_output(page_json(rows, dividers), expected)
+}
+
+test "a real doubt on a crooked page stays flagged" with scenarios {
+  rows = """
+    headline vote   198  200 302   68
+    headline fair   518  208 302   68
+    body     v1     187  280 311  418
+    body     f1     510  288 308  318
+    body     f2     470  608 339 1498
+    body     v2     148  700 339 1497
+    body     f3     434 2108 336 1397
+    body     v3     116 2199 332 1198
+    body     v4     103 3399 313  498
+    body     f4     423 3507 310  398
+    body     notice 319 3924 303  158
+    """
+  expected = printed(rows, ["vote v1 v2 v3 v4", "fair f1 f2 f3 f4 notice"])
+    + "\nTo review\n"
+    + "  notice, in article 2: a weaker claim too; it may belong to article 1 (vote)\n"
+  expect_output(page_json(rows), expected)
+}
+
+test "indented text doesn't make a straight page crooked" with scenarios {
+  rows = """
+    headline vote   200  200 300   50
+    headline fair   520  200 300   50
+    body     v1     200  260 300  200
+    body     f1     520  260 300  200
+    body     v2     210  470 290  200
+    body     f2     520  470 300  200
+    body     v3     220  680 280  200
+    body     f3     520  680 300  200
+    body     notice 360  900 300   80
+    """
+  expected = printed(rows, ["vote v1 v2 v3 notice", "fair f1 f2 f3"])
+    + "\nTo review\n"
+    + "  notice, in article 1: equally good claims; it may belong to article 2 (fair)\n"
+  expect_output(page_json(rows), expected)
+}
