@@ -33,6 +33,14 @@ pub fn Divider.between(a: Point, b: Point, is_boundary: Bool) -> Divider? {
   }
 }
 
+pub fn Divider.ends(self) -> (Point, Point) {
+  if @direction is :horizontal {
+    (Point { x: @extent.start, y: @start_level }, Point { x: @extent.end, y: @end_level })
+  } else {
+    (Point { x: @start_level, y: @extent.start }, Point { x: @end_level, y: @extent.end })
+  }
+}
+
 fn Divider.along(self, block: Block) -> Span {
   if @direction is :horizontal { block.x } else { block.y }
 }

@@ -1,5 +1,9 @@
 // These tests run the real main on a simulated machine.
 import server/scenarios { CommandResult, run_command }
+import ./page { Page }
+import ./scanner { Rounding, as_json, scanned, stretched }
+import ./sketches { sketch }
+import ./typesetter { typeset }
 
 const story = """
   \{"blocks": [
@@ -253,4 +257,59 @@ test "indented text doesn't make a straight page crooked" with scenarios {
     + "\nTo review\n"
     + "  notice, in article 1: equally good claims; it may belong to article 2 (fair)\n"
   expect_output(page_json(rows), expected)
+}
+
+// The articles, their order and the flags all have to be the same.
+fn expect_same_when_turned(page: Page, angles: [F64], rounding: Rounding) {
+  with_tool(() => {
+    straight = run_command("", input: as_json(page))
+    expect straight.exit_code == 0
+    for degrees in angles {
+      expect run_command("", input: as_json(scanned(page, degrees, rounding))) == straight
+    }
+  })
+}
+
+type Hundredths = Int where -200 <= it <= 200
+
+test "a typeset page reads the same when it's turned by up to two degrees" (
+  seed: u32,
+  angle: Hundredths,
+  rounding: Rounding,
+  has_dividers: Bool,
+) with scenarios {
+  (ruled, _) = typeset(seed, max_skew: 0, max_error: 0)
+  page = if has_dividers { ruled } else { Page(ruled.blocks, []) }
+  expect_same_when_turned(page, [F64(angle) / 100.0, -2.0, 2.0], rounding)
+}
+
+const some_angles = [-2.0, -1.7, -1.3, -0.9, -0.6, -0.4, 0.5, 0.7, 1.0, 1.4, 1.8, 2.0]
+
+test "a drawn layout reads the same when it's turned" with scenarios {
+  drawing = each(
+    "AAAAAAAA\naa cc dd\naa =====\nbb#BBBBB\nbb#ee ff",  // an L-shaped story
+    "AAAAAAAA\naa cc dd\naa == dd\nbb#BB#ee\nbb#ff#ee",  // a U-shaped one
+    "AA|bb|cc\naa|bb|==\naa|bb|BB\naa|bb|dd",            // a story that runs over
+    "AA cc\naa cc\nBB CC\nbb dd",                        // and one with a rival
+    "AAAAA\naa bb\n\nBB\ncc dd",                         // a short headline
+    "AAAAA\n BBB\n BBB\n-----\nCCCCC\naa bb",            // subheadings
+    "AAAAAAAA\n11 22 aa\n11 33 bb",                      // pictures in a row
+    "AA BB\naa bb\naa bb\n== bb\naa cc",                 // a boundary through a block
+  )
+
+  page = stretched(sketch(drawing), 7, each(3, 40))
+  expect_same_when_turned(page, some_angles, each(Rounding.all))
+}
+
+test "equal widths and spaces still count as equal when the page is turned" with scenarios {
+  drawing = each(
+    "AA BB\naa bb\nccccc",                // a tie
+    "AA BB\naa bb\n   bb\nccccc",         // the nearer of two equally wide claims
+    "AA CC\naa cc\n11 cc\nBB dd\nbb dd",  // a picture halfway between two stories
+    "AA BB\n11 aa\n** aa\n22 bb",         // a caption halfway between two pictures
+    "AA BB\n11 aa\n++ aa\n   aa\n22 bb",  // and one that's nearer the upper
+  )
+
+  page = stretched(sketch(drawing), 7, each(3, 40))
+  expect_same_when_turned(page, some_angles, each(Rounding.all))
 }

@@ -14,18 +14,19 @@ data Area { columns: Span, y: Span }
 
 type Typesetter {
   rng: random.Rng,
-  skew: Int,  // in thousandths
+  skew: Int,       // in thousandths
+  max_error: Int,  // in pixels
   blocks: List<Block> = [],
   dividers: List<Divider> = [],
   stories: List<List<Text>> = [],
 }
 
 // Returns the page, and the ids of each of its stories in reading order.
-pub fn typeset(seed: Int) -> (Page, List<List<Text>>) {
+pub fn typeset(seed: Int, max_skew: Int = 5, max_error: Int = 4) -> (Page, List<List<Text>>) {
   var rng = random.new(seed)
-  skew = rng.below(11) - 5
+  skew = rng.below(2 * max_skew + 1) - max_skew
   columns = Span { start: 0, end: 1 + rng.below(8) }
-  var setter = Typesetter { rng, skew }
+  var setter = Typesetter { rng, skew, max_error }
   setter.fill(Area { columns, y: Span { start: 0, end: 4000 } })
   (Page(setter.blocks, setter.dividers), setter.stories)
 }
@@ -106,8 +107,10 @@ fn Typesetter.scanned(self, x: Int, y: Int) -> Point {
 // A span around these numbers, with each end a few pixels out.
 fn Typesetter.roughly_around(edit self, numbers: [Int]) -> Span {
   sorted = numbers.sorted()
-  Span { start: sorted[0] + @rng.below(9) - 4, end: sorted[sorted.size - 1] + @rng.below(9) - 4 }
+  Span { start: sorted[0] + @error(), end: sorted[sorted.size - 1] + @error() }
 }
+
+fn Typesetter.error(edit self) -> Int { @rng.below(2 * @max_error + 1) - @max_error }
 
 fn Typesetter.add(edit self, kind: Kind, x: Span, y: Span) -> Text {
   corners = [

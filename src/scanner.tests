@@ -1,0 +1,94 @@
+// Turns a straight page as a scanner would, without using any of the program's geometry.
+import json
+import ./divider { Divider, Point }
+import ./geometry { Span }
+import ./page { Block, Page }
+
+// How the scanner takes a rectangle's edges to whole pixels.
+pub type Rounding = nearest | outward
+
+fn whole(position: F64) -> Int { position.round().to_int() else panic("a position is finite") }
+
+fn span_around(positions: [F64], rounding: Rounding) -> Span {
+  sorted = positions.sorted_by(position => position)
+  (low, high) = (sorted[0], sorted[sorted.size - 1])
+  match rounding {
+    :nearest => Span { start: whole(low), end: whole(high) }
+    :outward => Span { start: whole(low.floor()), end: whole(high.ceil()) }
+  }
+}
+
+fn turned(x: Int, y: Int, degrees: F64) -> (F64, F64) {
+  (cos, sin) = (degrees.to_radians().cos(), degrees.to_radians().sin())
+  margin = 20_000.0 * sin.abs()
+  (margin + F64(x) * cos - F64(y) * sin, margin + F64(x) * sin + F64(y) * cos)
+}
+
+fn moved(divider: Divider, move: fn(Point) -> Point) -> Divider {
+  (a, b) = divider.ends()
+  Divider.between(move(a), move(b), divider.is_boundary) else panic("a divider has a length")
+}
+
+// Each block becomes the upright rectangle around its turned corners.
+pub fn scanned(page: Page, degrees: F64, rounding: Rounding = :nearest) -> Page {
+  blocks = page.blocks.map(block => {
+    corners = [block.x.start, block.x.end].flat_map(x => {
+      [block.y.start, block.y.end].map(y => turned(x, y, degrees))
+    })
+
+    Block {
+      ..block,
+      x: span_around(corners.map(corner => corner.0), rounding),
+      y: span_around(corners.map(corner => corner.1), rounding),
+    }
+  })
+
+  dividers = page.dividers.map(divider => moved(divider, end => {
+    (x, y) = turned(end.x, end.y, degrees)
+    Point { x: whole(x), y: whole(y) }
+  }))
+
+  Page(blocks, dividers)
+}
+
+// Makes a sketch as large as a newspaper.
+pub fn stretched(page: Page, across: Int, down: Int) -> Page {
+  blocks = page.blocks.map(block => Block {
+    ..block,
+    x: Span { start: block.x.start * across, end: block.x.end * across },
+    y: Span { start: block.y.start * down, end: block.y.end * down },
+  })
+
+  dividers = page.dividers.map(divider => {
+    moved(divider, end => Point { x: end.x * across, y: end.y * down })
+  })
+
+  Page(blocks, dividers)
+}
+
+// The command's input for this page.
+pub fn as_json(page: Page) -> Text {
+  blocks = page.blocks.map(block => {
+    json.object()
+      .put("id", block.id)
+      .put("kind", block.kind)
+      .put("x", block.x.start)
+      .put("y", block.y.start)
+      .put("width", block.x.length())
+      .put("height", block.y.length())
+      .finish()
+  })
+
+  dividers = page.dividers.map(divider => {
+    (a, b) = divider.ends()
+    json.object()
+      .put("x1", a.x)
+      .put("y1", a.y)
+      .put("x2", b.x)
+      .put("y2", b.y)
+      .put("story_boundary", divider.is_boundary)
+      .finish()
+  })
+
+  "\{\"blocks\":[{blocks.join(",")}],\"dividers\":[{dividers.join(",")}]}"
+}
