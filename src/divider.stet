@@ -1,8 +1,8 @@
 // Printed lines, and which blocks they come between.
-import ./geometry { Pixel, Span }
+import ./geometry { Edge, Span }
 import ./page { Block }
 
-pub data Point { x: Pixel, y: Pixel }
+pub data Point { x: Edge, y: Edge }
 
 pub type Direction = horizontal | vertical
 
@@ -12,8 +12,8 @@ pub type Divider {
   pub readonly direction: Direction,
   pub readonly is_boundary: Bool,
   pub readonly extent: Span,
-  start_level: Pixel,
-  end_level: Pixel,
+  start_level: Edge,
+  end_level: Edge,
 }
 
 // Returns none if the two ends are the same point.

@@ -14,7 +14,7 @@ test "a boundary divides nothing beyond its ends" {
   expect not divides_a_from_b(each("a\n  ==\nb", "a b\na#"))
 }
 
-fn square(x: Pixel, y: Pixel) -> Block {
+fn square(x: Edge, y: Edge) -> Block {
   Block {
     id: "",
     kind: :body,

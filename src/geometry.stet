@@ -1,13 +1,13 @@
 // Positions on a page, in whole pixels from its top left corner.
 
 // No side of a PNG image can be longer, and the product of two such numbers fits in an Int.
-const max_pixel = 2_147_483_647
+pub const max_pixel = 2_147_483_647
 
 pub type Pixel = Int where 0 <= it <= max_pixel
 pub type Length = Int where 1 <= it <= max_pixel
 
-// A Pixel, or a Pixel plus a Length.
-pub type Edge = Int where 0 <= it <= 2 * max_pixel
+// A Pixel, or a Pixel plus a Length, with room to turn the page straight.
+pub type Edge = Int where 0 <= it <= 3 * max_pixel
 
 // A stretch of one axis. It includes `start` and leaves out `end`.
 pub data Span { start: Edge, end: Edge } where start < end
