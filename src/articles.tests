@@ -1,3 +1,4 @@
+import ./skew { straightened }
 import ./sketches { flags, read_aloud }
 import ./typesetter { typeset }
 
@@ -56,7 +57,8 @@ expect read_aloud("") == ""
 expect read_aloud("aa\nAA") == "A a"
 
 test "recovers the stories of a typeset page from a crooked scan, with no doubts" {
-  (page, stories) = typeset(each(0..500))
+  (scan, stories) = typeset(each(0..500), max_skew: each(5, 35))
+  page = straightened(scan)
   reading = assemble(page)
   found = reading.articles.map(article => article.map(at => page.blocks[at].id))
   expect found.sorted() == stories.sorted()

@@ -5,6 +5,7 @@ import system
 import ./articles
 import ./input
 import ./report { Report }
+import ./skew
 
 // Puts the blocks of a scanned newspaper page in reading order, article by article.
 data Options {
@@ -24,8 +25,9 @@ fn main() -> u8 {
     return report_error(2, "{e}")
   }
 
-  page = input.parse(source) catch e { return report_error(1, e.message) }
+  scan = input.parse(source) catch e { return report_error(1, e.message) }
 
+  page = skew.straightened(scan)
   report = Report(page, articles.assemble(page))
   output = if options.json { report.as_json() } else { report.as_text() }
   io.with_stdout(add => add(output)) catch e {

@@ -1,0 +1,89 @@
+import ./articles { assemble }
+import ./divider { Divider, Point }
+import ./geometry { Span }
+import ./scanner { Rounding, scanned }
+import ./typesetter { typeset }
+
+fn block_at(x: Int, y: Int, width: Int, height: Int) -> Block {
+  Block {
+    id: "{x},{y}",
+    kind: :body,
+    x: Span { start: x, end: x + width },
+    y: Span { start: y, end: y + height },
+  }
+}
+
+fn exact_page(seed: Int) -> Page { typeset(seed, max_skew: 0, max_error: 0).0 }
+
+test "finds a page's turn to within two pixels over its length" {
+  degrees = each(-2.0, -0.7, 0.2, 1.3, 2.0)
+  page = scanned(exact_page(each(0..20)), degrees, each(Rounding.all))
+  turn = find_turn(page) else panic("the turn wasn't found")
+  expect (turn.angle - degrees.to_radians()).abs() * 4000.0 < 2.0
+}
+
+test "a straight page is left as it is, even if its edges are a few pixels out" {
+  (page, _) = typeset(each(0..100), max_skew: 0, max_error: each(0, 4))
+  expect straightened(page) == page
+}
+
+test "a sloping divider doesn't turn a page" {
+  rule = Divider.between(Point { x: 0, y: 400 }, Point { x: 900, y: 425 }, true)
+    else panic("the ends differ")
+  page = Page([block_at(0, 0, 900, 380), block_at(40, 450, 700, 300)], [rule])
+  expect straightened(page) == page
+}
+
+test "no blocks, one block or one pair can't show a turn" {
+  blocks = [block_at(0, 0, 300, 40), block_at(320, 10, 300, 40), block_at(160, 70, 300, 90)]
+  expect find_turn(Page(blocks[..each(0..=3)], [])) is none
+}
+
+test "a short headline and two columns can" {
+  blocks = [block_at(0, 0, 450, 60), block_at(0, 80, 300, 4000), block_at(320, 80, 300, 3100)]
+  expect find_turn(scanned(Page(blocks, []), each(-2.0, 1.0))) is not none
+}
+
+test "so can one pair of columns, if the turn has made them overlap" {
+  headline = block_at(each(110, 200), 0, each(220, 400), 60)
+  blocks = [headline, block_at(0, 80, 300, 4000), block_at(320, 80, 300, each(3100, 4000))]
+  page = straightened(scanned(Page(blocks, []), each(-2.0, -1.2, 1.2, 2.0)))
+  order = assemble(page).articles.join([]).map(at => page.blocks[at].id)
+  expect order == blocks.map(block => block.id)
+}
+
+test "columns that step sideways aren't turned if their rows are level" {
+  step = each(-6, 4, 9)
+  blocks = List.filled_by(24, at => {
+    block_at(100 + at % 2 * 320 + at / 2 * step, at / 2 * 310, 300, 300)
+  })
+
+  expect find_turn(Page(blocks, [])) is none
+}
+
+test "a page that's turned much further is read as it's given" {
+  page = scanned(exact_page(each(0..10)), each(-10.0, 3.0, 5.0))
+  expect straightened(page) == page
+}
+
+test "at ten degrees or less, each block is read once, and on its own side of every boundary" (
+  seed: u32,
+  tenths: Tenths,
+) {
+  straight = exact_page(seed)
+  page = straightened(scanned(straight, F64(tenths) / 10.0))
+  articles = assemble(page).articles.map(article => article.map(at => page.blocks[at].id))
+  expect articles.join([]).sorted() == straight.blocks.map(block => block.id).sorted()
+  for article in articles {
+    members = straight.blocks.filter(block => article.has(block.id))
+    expect not members.any(a => members.any(b => straight.has_boundary_between(a, b)))
+  }
+}
+
+type Tenths = Int where -100 <= it <= 100
+
+test "rows that were level by chance don't outweigh a full page of columns" {
+  rows = Evidence { gain: -14.0, near_misses: 20 }
+  expect rows.denies(Evidence { gain: 30.0, near_misses: 25 })
+  expect not rows.denies(Evidence { gain: 250.0, near_misses: 25 })
+}
