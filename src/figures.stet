@@ -13,18 +13,19 @@ pub fn subjects_of(page: Page, at: Size) -> List<Size> {
   better = page.undivided_from(at, around).filter(other => {
     picture = page.blocks[other]
     picture.kind is :picture
-      and over.all(upper => is_better_subject(picture, page.blocks[upper], caption))
+      and over.all(upper => is_better_subject(page, picture, page.blocks[upper], caption))
   })
 
   if better.is_empty() { over } else { better }
 }
 
 // Compares a picture that's under or beside a caption with a figure that's over it.
-fn is_better_subject(picture: Block, upper: Block, caption: Block) -> Bool {
+fn is_better_subject(page: Page, picture: Block, upper: Block, caption: Block) -> Bool {
+  (to_picture, to_upper) = (picture.distance_to(caption), upper.distance_to(caption))
   if picture.x.meets(caption.x) {
-    picture.distance_to(caption) < upper.distance_to(caption)
+    page.exceeds(to_upper, to_picture)
   } else {
-    upper.kind is :caption and picture.distance_to(caption) <= upper.distance_to(caption)
+    upper.kind is :caption and not page.exceeds(to_picture, to_upper)
   }
 }
 
@@ -59,7 +60,8 @@ pub fn text_beside(page: Page, at: Size) -> List<Size> {
 pub fn headlines_beside(page: Page, at: Size) -> List<Size> {
   text_beside(page, at).filter(other => {
     block = page.blocks[other]
-    block.kind is :headline and (block.y.start - page.blocks[at].y.start).abs() < block.y.length()
+    offset = (block.y.start - page.blocks[at].y.start).abs()
+    block.kind is :headline and page.exceeds(block.y.length(), offset)
   })
 }
 

@@ -11,7 +11,7 @@ pub fn main_headline_of(page: Page, at: Size) -> Size? {
   [main] = over.filter(other => page.blocks[other].kind is :headline) else return none
   upper = page.blocks[main]
 
-  is_close = upper.y.gap(lower.y) <= max(upper.y.length(), lower.y.length())
+  is_close = not page.exceeds(upper.y.gap(lower.y), max(upper.y.length(), lower.y.length()))
   comes_first = directly_under(page, main, kind => kind.is_text).all(other => {
     block = page.blocks[other]
     other == at or lower.is_above(block) or (block.kind is :body and lower.x.is_before(block.x))

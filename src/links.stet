@@ -76,9 +76,9 @@ fn link_from_below(page: Page, picture: Block, headline: Size, above: [Link]) ->
   space_below = try space_over_headline(page, picture, headline)
   rival = above.max_by(link => link.strength) else return plain_link(headline, :over_headline)
   space_above = page.blocks[rival.from].y.gap(picture.y)
-  if space_below > space_above { return none }
+  if page.exceeds(space_below, space_above) { return none }
 
-  if space_below == space_above {
+  if page.is_about(space_below, space_above) {
     Link { ..rival, from: headline }
   } else {
     plain_link(headline, :over_headline)
@@ -89,7 +89,7 @@ fn caption_links(page: Page, columns: Columns, at: Size) -> List<Link> {
   subjects = subjects_of(page, at)
   if subjects.is_empty() { return links_from_above(page, columns, at) }
 
-  subjects.map(subject => vertical_link(page, subject, page.blocks[at], :caption_of))
+  evened(page, subjects.map(subject => vertical_link(page, subject, page.blocks[at], :caption_of)))
 }
 
 fn plain_link(from: Size, basis: Basis) -> Link {
@@ -121,7 +121,27 @@ fn links_from_above(page: Page, columns: Columns, at: Size) -> List<Link> {
 
   reaches = columns.reaches.filter(reach => reach.covers(page, block, columns.text_over[at]))
 
-  headlines.map(headline => vertical_link(page, headline, block, :under_headline))
+  found = headlines.map(headline => vertical_link(page, headline, block, :under_headline))
     + reaches.map(reach => vertical_link(page, reach.headline, block, :within_reach))
     + bodies.map(body => vertical_link(page, body, block, :under_body))
+  evened(page, found)
+}
+
+// Makes links of one kind equally wide, and then equally near, if only rounding sets them apart.
+fn evened(page: Page, links: [Link]) -> List<Link> {
+  links.map(link => {
+    own = link.strength
+    as_wide = links.map(other => other.strength).filter(other => {
+      other.rank == own.rank and page.is_about(other.shared_width, own.shared_width)
+    })
+
+    as_near = as_wide.filter(other => page.is_about(other.nearness, own.nearness))
+    strength = Strength {
+      ..own,
+      shared_width: as_wide.map(other => other.shared_width).max() else panic("it's like itself"),
+      nearness: as_near.map(other => other.nearness).max() else panic("it's like itself"),
+    }
+
+    Link { ..link, strength }
+  })
 }

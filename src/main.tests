@@ -301,6 +301,17 @@ test "a drawn layout reads the same when it's turned" with scenarios {
   expect_same_when_turned(page, some_angles, each(Rounding.all))
 }
 
+test "a subheading and a picture at the very edge of their rules stay on the same side"
+    with scenarios {
+  rows = each(
+    "headline A 0 0 620 40\nheadline B 0 80 620 30\nbody a 0 120 300 900\nbody b 320 120 300 900",
+    "headline A 0 0 300 40\nbody a 0 50 300 300\nheadline B 0 400 300 40\nbody b 0 450 300 900\n"
+      + "headline C 320 0 300 40\nbody c 320 50 300 300\npicture 1 320 440 300 910",
+  )
+
+  expect_same_when_turned(input.parse(page_json(rows)), some_angles, each(Rounding.all))
+}
+
 test "equal widths and spaces still count as equal when the page is turned" with scenarios {
   drawing = each(
     "AA BB\naa bb\nccccc",                // a tie

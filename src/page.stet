@@ -22,13 +22,24 @@ pub fn Block.distance_to(self, other: Block) -> Int { @x.gap(other.x) + @y.gap(o
 
 // Other modules refer to a block by its index in `blocks`. They're sorted from the top of the page
 // down, so of two blocks in one column, the upper has the lower index.
-pub type Page { pub readonly blocks: List<Block>, pub readonly dividers: List<Divider> }
+// `slack` is how far apart two equal distances may measure, if the page has been straightened.
+pub type Page {
+  pub readonly blocks: List<Block>,
+  pub readonly dividers: List<Divider>,
+  slack: Size,
+}
 
-pub fn Page.new(take blocks: List<Block>, take dividers: List<Divider>) -> Page {
+pub fn Page.new(take blocks: List<Block>, take dividers: List<Divider>, slack: Size = 0) -> Page {
   // The id settles ties, so that the order of the input can't affect the result.
   blocks.sort_by(block => (block.y.start, Int(block.kind), block.x.start, block.id[..]))
-  Page { blocks, dividers }
+  Page { blocks, dividers, slack }
 }
+
+// Compare distances by these wherever a printer would make them equal, so that rounding can't
+// decide.
+pub fn Page.exceeds(self, distance: Int, other: Int) -> Bool { distance - other > @slack }
+
+pub fn Page.is_about(self, distance: Int, other: Int) -> Bool { (distance - other).abs() <= @slack }
 
 pub fn Page.has_boundary_between(self, a: Block, b: Block) -> Bool {
   @dividers.any(divider => divider.is_boundary and divider.separates(a, b))

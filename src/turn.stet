@@ -17,6 +17,9 @@ pub data Outlines { x: List<Interval>, y: List<Interval> }
 // Rounding to whole pixels can put edges that were in line this far apart.
 pub const rounding_error = 1.25
 
+// Each of two distances may be a pixel out.
+const slack = 2
+
 fn Turn.point_before(self, x: F64, y: F64) -> (F64, F64) {
   (x * @cos + y * @sin, y * @cos - x * @sin)
 }
@@ -49,7 +52,7 @@ pub fn Turn.undo(self, page: Page) -> Page {
   outlines = @outlines_before(page.blocks)
   (x, y) = (spans_of(outlines.x), spans_of(outlines.y))
   blocks = List.filled_by(page.blocks.size, at => Block { ..page.blocks[at], x: x[at], y: y[at] })
-  Page(blocks, page.dividers.map(divider => @divider_before(divider)))
+  Page(blocks, page.dividers.map(divider => @divider_before(divider)), slack)
 }
 
 fn Turn.divider_before(self, divider: Divider) -> Divider {
