@@ -1,7 +1,7 @@
 // Works out where a page's blocks and dividers were before the scanner turned it.
 import ./divider { Divider, Point }
 import ./geometry { Edge, Span, max_pixel }
-import ./page { Block, Page }
+import ./page { Block, Kind, Page }
 
 // The angle by which a page was turned, clockwise, in radians.
 pub type Turn { pub readonly angle: F64, cos: F64, sin: F64 }
@@ -49,13 +49,29 @@ pub fn Turn.outlines_before(self, blocks: [Block]) -> Outlines {
 
 // The page as it would have been scanned straight. The turn has to be a few degrees at most.
 pub fn Turn.undo(self, page: Page) -> Page {
+  claim has_same_contents(result, page)
+
   outlines = @outlines_before(page.blocks)
   (x, y) = (spans_of(outlines.x), spans_of(outlines.y))
   blocks = List.filled_by(page.blocks.size, at => Block { ..page.blocks[at], x: x[at], y: y[at] })
   Page(blocks, page.dividers.map(divider => @divider_before(divider)), slack)
 }
 
+// No block is lost, doubled or given another kind, and every story boundary is still one.
+pub spec fn has_same_contents(a: Page, b: Page) -> Bool {
+  a.dividers.map(divider => divider.is_boundary) == b.dividers.map(divider => divider.is_boundary)
+    and every id: Text {
+      every kind: Kind { count_of(a.blocks, id, kind) == count_of(b.blocks, id, kind) }
+    }
+}
+
+spec fn count_of(blocks: [Block], id: Text, kind: Kind) -> Int {
+  blocks.count(block => block.id == id and block.kind == kind)
+}
+
 fn Turn.divider_before(self, divider: Divider) -> Divider {
+  claim result.is_boundary == divider.is_boundary
+
   (a, b) = divider.ends()
   (x, y) = @point_before(F64(a.x), F64(a.y))
   start = Point { x: edge_at(x), y: edge_at(y) }
