@@ -1,20 +1,32 @@
 #!/bin/sh
 # Reads a page that's far denser than any real one: 10 columns of 1,000 blocks each, in 1,000
 # stories that each end at a boundary. The blocks are numbered in reading order, and listed by rows.
+# It's read straight, and then two degrees crooked.
 set -eu
 
-awk 'BEGIN {
-  printf "{\"blocks\": ["
-  for (row = 0; row < 1000; row++) for (column = 0; column < 10; column++)
-    printf "%s{\"id\": \"%d\", \"kind\": \"%s\", \"x\": %d, \"y\": %d, \"width\": 100, \"height\": 16}\n",
-      (row + column ? "," : ""), column * 1000 + row, (row % 10 ? "body" : "headline"),
-      column * 110, row * 20
-  printf "], \"dividers\": ["
-  for (row = 0; row < 100; row++) for (column = 0; column < 10; column++)
-    printf "%s{\"x1\": %d, \"y1\": %d, \"x2\": %d, \"y2\": %d, \"story_boundary\": true}\n",
-      (row + column ? "," : ""), column * 110, row * 200 + 198, column * 110 + 100, row * 200 + 198
-  print "]}"
-}' > page.json
+# Prints the page, turned clockwise by $1 degrees.
+page() {
+  awk -v degrees="$1" '
+  function x_at(x, y) { return int(1000.5 + x * cos(angle) - y * sin(angle)) }
+  function y_at(x, y) { return int(0.5 + x * sin(angle) + y * cos(angle)) }
+  BEGIN {
+    angle = degrees * atan2(0, -1) / 180
+    printf "{\"blocks\": ["
+    for (row = 0; row < 1000; row++) for (column = 0; column < 10; column++) {
+      x = column * 110; y = row * 20; left = x_at(x, y + 16); top = y_at(x, y)
+      printf "%s{\"id\": \"%d\", \"kind\": \"%s\", \"x\": %d, \"y\": %d, \"width\": %d, \"height\": %d}\n",
+        (row + column ? "," : ""), column * 1000 + row, (row % 10 ? "body" : "headline"),
+        left, top, x_at(x + 100, y) - left, y_at(x + 100, y + 16) - top
+    }
+    printf "], \"dividers\": ["
+    for (row = 0; row < 100; row++) for (column = 0; column < 10; column++) {
+      x = column * 110; y = row * 200 + 198
+      printf "%s{\"x1\": %d, \"y1\": %d, \"x2\": %d, \"y2\": %d, \"story_boundary\": true}\n",
+        (row + column ? "," : ""), x_at(x, y), y_at(x, y), x_at(x + 100, y), y_at(x + 100, y)
+    }
+    print "]}"
+  }'
+}
 
 awk 'BEGIN {
   for (id = 0; id < 10000; id++) {
@@ -23,5 +35,8 @@ awk 'BEGIN {
   }
 }' > expected
 
-"$PROGRAM" page.json > out
-cmp expected out
+for degrees in 0 2; do
+  page "$degrees" > page.json
+  "$PROGRAM" page.json > out
+  cmp expected out
+done
