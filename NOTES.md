@@ -4,15 +4,22 @@
 None.
 
 ## Rules that must always hold
-1. Every block on the page is read exactly once.
+1. Every block on the page is read exactly once, however crooked the page is.
 2. A headline is always read before its body.
-3. An article never continues across a divider marked as a story boundary.
+3. An article never continues across a divider marked as a story boundary, however crooked the page is.
 4. A block with equally good claims from two headlines is flagged for review.
 5. The text doesn't jump between columns: each is read to its foot, past any picture, before the next.
 6. The order in which the scanner lists blocks and dividers makes no difference.
+7. On a page that's up to two degrees crooked, each column is read to its foot before the next, and
+   stays with its own story. The turn alone raises no flag, and a real doubt stays flagged.
 
 ## Other rules
 - Pages are read from left to right.
+- If a page's rectangles show a turn, all the rules apply to the page with the turn undone. There,
+  edges about a pixel apart are in line, and widths or spaces within two pixels are equal.
+- A turn is shown if undoing it lines up at least two pairs of blocks, beyond what chance would, and
+  doesn't spoil rows, columns or sizes that match as given. It's also shown if text overlaps text as
+  given, and none does once it's undone.
 - Two blocks are never in one article if a story boundary runs alongside both and they're on opposite
   sides of it. An L-shaped story around a boxed one stays whole. The far leg of a U-shaped story stays
   out of it, and is flagged as cut off.

@@ -43,6 +43,20 @@ One page as JSON, in a file or on standard input:
   at least 1. Blocks may overlap, and dividers may slope.
 - `dividers` is optional, and `story_boundary` is false unless it's given. Unknown fields are refused.
 
+## Crooked scans
+
+A page that's turned by up to two degrees, either way, gives the articles, the order and the flags
+that it gives when straight. Each block should be the upright rectangle around the turned text. The
+command finds the turn from the way that the rectangles line up in columns and rows, and undoes it.
+
+- Where the rectangles can't show that the page is turned, it's read as it's given. That's so if there
+  are only a few blocks, if their edges don't line up at any angle, or if the turn moves them by only a
+  pixel or two. A sloping divider doesn't show a turn. On a page of a few blocks, edges can also line
+  up by chance at the wrong angle.
+- Rounding loses a pixel or two. So claims that are that close may go to either owner, flagged as a
+  tie or a rival, and a measure that's that close to a threshold may fall on either side of it.
+- Beyond two degrees, columns may get mixed. From about two and a half, the page is read as it's given.
+
 ## Output
 
 An article has its headlines, then its text column by column, then each picture with its caption.
@@ -62,18 +76,20 @@ line or a file that can't be read, and with 3 if the output can't be written.
 
 ## What's proved and what's tested
 
-Proved, of the articles that are assembled for any page:
+Proved, of the articles that are assembled for any page, however crooked:
 
 - Every block appears exactly once.
 - In each article, the headlines come before everything else.
 - No article has blocks on both sides of a story boundary that runs alongside both of them. A block
-  is on the side where its middle is.
+  is on the side where its middle is. If the page was straightened, that's judged on the straightened
+  page. Straightening is proved to keep every block and boundary, but where it puts them is only tested.
 - A block goes to an article with the best of the claims found for it that no boundary rules out.
   It's flagged as a tie exactly when two articles have equally good best claims, and it's flagged
   whenever another article's claim loses. Finding the claims and judging their strength is only tested.
 
-Only tested: the order of the columns, pictures and captions; that the input's order makes no
-difference; reading the input and printing the report; and that the program never crashes (overflow and
-indexes are checked at run time). The tests use drawn layouts, 500 generated crooked pages whose
-stories are known, random jumbles, and a page of 10,000 blocks, which takes about a second. None uses
-a real scan. NOTES.md has the layout rules.
+Only tested: finding a page's turn, and that a turned page reads as the straight one does; the order
+of the columns, pictures and captions; that the input's order makes no difference; reading the input
+and printing the report; and that the program never crashes (overflow and indexes are checked at run
+time). The tests use drawn layouts and generated pages whose stories are known, both straight and
+turned, random jumbles, and a page of 10,000 blocks, which takes about a second. None uses a real scan.
+NOTES.md has the layout rules.
