@@ -66,12 +66,9 @@ test "a page that's turned much further is read as it's given" {
   expect straightened(page) == page
 }
 
-test "at ten degrees or less, each block is read once, and on its own side of every boundary" (
-  seed: u32,
-  tenths: Tenths,
-) {
-  straight = exact_page(seed)
-  page = straightened(scanned(straight, F64(tenths) / 10.0))
+// The boundaries are judged as they were printed, on the straight page.
+fn expect_boundaries_kept(straight: Page, degrees: F64) {
+  page = straightened(scanned(straight, degrees))
   articles = assemble(page).articles.map(article => article.map(at => page.blocks[at].id))
   expect articles.join([]).sorted() == straight.blocks.map(block => block.id).sorted()
   for article in articles {
@@ -80,7 +77,18 @@ test "at ten degrees or less, each block is read once, and on its own side of ev
   }
 }
 
-type Tenths = Int where -100 <= it <= 100
+type Tenths = Int where -400 <= it <= 400
+
+test "on a very crooked page, each block is read once, and no article crosses a boundary" (
+  seed: u32,
+  tenths: Tenths,
+) {
+  expect_boundaries_kept(exact_page(seed), F64(tenths) / 10.0)
+}
+
+test "a block that has drifted past the end of a boundary doesn't get around it" {
+  expect_boundaries_kept(exact_page(3545772782), 9.9)
+}
 
 test "rows that were level by chance don't outweigh a full page of columns" {
   rows = Evidence { gain: -14.0, near_misses: 20 }
