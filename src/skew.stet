@@ -6,7 +6,11 @@ import ./turn { Interval, Turn, has_same_contents, rounding_error }
 
 // Angles are in radians. Two degrees is 0.035, and rounding can make a small page seem to be turned
 // by a little more.
-const max_angle = 0.042
+const slight_angle = 0.042
+
+// At 45 degrees, which is 0.785, every rectangle is a square, and says nothing of its text's shape.
+const steep_angle = 0.75
+
 const first_step = 0.002
 
 // The page with its turn undone, or as it's given if its blocks don't show one. Dividers aren't
@@ -19,11 +23,29 @@ pub fn straightened(take page: Page) -> Page {
 
 fn find_turn(page: Page) -> Turn? {
   size = try size_of(page.blocks)
-  longer_side = max(size.width, size.height)
-  turn = best_turn(page.blocks, longer_side)
-  if turn.angle.abs() * longer_side < 1.0 or turn.angle.abs() >= max_angle { return none }
 
-  if lines_up(turn, page.blocks, size) or untangles(turn, page) { turn } else { none }
+  // On a steep scan a block can drift past the end of a story boundary, so that's straightened too.
+  // With so many angles to match by chance, it takes both kinds of evidence.
+  if has_text_on_text(page)
+      and best_turn(page.blocks, size, steepest_possible(page.blocks)) is some(steep)
+      and lines_up(steep, page.blocks, size)
+      and untangles(steep, page) {
+    return steep
+  }
+
+  slight = try best_turn(page.blocks, size, slight_angle)
+  if lines_up(slight, page.blocks, size) or untangles(slight, page) { slight } else { none }
+}
+
+// Text can't have been turned by more than the slope of its rectangle's diagonal.
+fn steepest_possible(blocks: [Block]) -> F64 {
+  var steepest = steep_angle
+  for block in blocks {
+    (width, height) = (F64(block.x.length()), F64(block.y.length()))
+    steepest = min(steepest, min(width, height).atan2(max(width, height)))
+  }
+
+  steepest
 }
 
 // Whether undoing the turn lines the edges up better than chance would.
@@ -80,16 +102,18 @@ fn size_of(blocks: [Block]) -> Dimensions? {
 }
 
 // Tries the whole range, and then finer and finer steps, until one moves an edge by a tenth of a
-// pixel.
-fn best_turn(blocks: [Block], page_size: F64) -> Turn {
+// pixel. Returns none if the best turn is past `max_angle`, or doesn't move an edge by a pixel.
+fn best_turn(blocks: [Block], size: Dimensions, max_angle: F64) -> Turn? {
+  longer_side = max(size.width, size.height)
+  steps = (max_angle / first_step).ceil().to_int() else panic("an angle is finite")
   var step = first_step
-  var best = best_around(blocks, 0.0, step, 22)
-  while step * page_size > 0.1 {
+  var best = best_around(blocks, 0.0, step, steps + 1)
+  while step * longer_side > 0.1 {
     step /= 4.0
     best = best_around(blocks, best.angle, step, 3)
   }
 
-  best
+  if 1.0 / longer_side <= best.angle.abs() < max_angle { best } else { none }
 }
 
 fn best_around(blocks: [Block], angle: F64, step: F64, steps_each_way: Size) -> Turn {

@@ -61,9 +61,21 @@ test "columns that step sideways aren't turned if their rows are level" {
   expect find_turn(Page(blocks, [])) is none
 }
 
-test "a page that's turned much further is read as it's given" {
-  page = scanned(exact_page(each(0..10)), each(-10.0, 3.0, 5.0))
-  expect straightened(page) == page
+test "finds a steep turn too" {
+  degrees = each(-40.0, -10.0, 5.0, 25.0)
+  turn = find_turn(scanned(exact_page(each(0..10)), degrees)) else panic("the turn wasn't found")
+  expect (turn.angle.to_degrees() - degrees).abs() < 0.1
+}
+
+test "text that overlaps on a straight page isn't a turn" {
+  blocks = [block_at(0, 0, 340, 400), block_at(300, 0, 340, 450), block_at(0, 350, 340, 500)]
+  expect find_turn(Page(blocks, [])) is none
+}
+
+test "the largest page can be straightened from a steep turn" {
+  far = 2_147_483_647
+  blocks = [0, far].flat_map(x => [0, far].map(y => block_at(x, y, far, far)))
+  expect Turn(each(-steep_angle, steep_angle)).undo(Page(blocks, [])).blocks.size == 4
 }
 
 // The boundaries are judged as they were printed, on the straight page.
@@ -88,6 +100,10 @@ test "on a very crooked page, each block is read once, and no article crosses a 
 
 test "a block that has drifted past the end of a boundary doesn't get around it" {
   expect_boundaries_kept(exact_page(3545772782), 9.9)
+}
+
+test "a slight turn that fits by chance doesn't hide a steep one" {
+  expect_boundaries_kept(exact_page(3401900323), 39.4)
 }
 
 test "rows that were level by chance don't outweigh a full page of columns" {

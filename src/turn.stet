@@ -47,7 +47,8 @@ pub fn Turn.outlines_before(self, blocks: [Block]) -> Outlines {
   Outlines { x: outlines.map(outline => outline.0), y: outlines.map(outline => outline.1) }
 }
 
-// The page as it would have been scanned straight. The turn has to be a few degrees at most.
+// The page as it would have been scanned straight. The turn has to be one that its rectangles
+// allow.
 pub fn Turn.undo(self, page: Page) -> Page {
   claim has_same_contents(result, page)
 
@@ -119,6 +120,6 @@ fn count_in_line(sorted: [F64]) -> Size {
 }
 
 // A turn can take a corner off the top or the left of the page, so everything is moved in.
-fn edge_at(position: F64) -> Edge { whole(position) + max_pixel / 2 }
+fn edge_at(position: F64) -> Edge { whole(position) + 2 * max_pixel }
 
 fn whole(pixels: F64) -> Int { pixels.round().to_int() else panic("a position is finite") }
