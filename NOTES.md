@@ -19,7 +19,7 @@ None.
   edges about a pixel apart are in line, and widths or spaces within two pixels are equal.
 - A turn is shown if undoing it lines up at least two pairs of blocks, beyond what chance would, and
   doesn't spoil rows, columns or sizes that match as given. It's also shown if text overlaps text as
-  given, and none does once it's undone.
+  given, and none does once it's undone. A turn of more than 2.4 degrees has to be shown both ways.
 - Two blocks are never in one article if a story boundary runs alongside both and they're on opposite
   sides of it. An L-shaped story around a boxed one stays whole. The far leg of a U-shaped story stays
   out of it, and is flagged as cut off.

@@ -55,7 +55,9 @@ command finds the turn from the way that the rectangles line up in columns and r
   up by chance at the wrong angle.
 - Rounding loses a pixel or two. So claims that are that close may go to either owner, flagged as a
   tie or a rival, and a measure that's that close to a threshold may fall on either side of it.
-- Beyond two degrees, columns may get mixed. From about two and a half, the page is read as it's given.
+- Beyond two degrees, the order isn't promised. A steeper turn is still undone if the rectangles show it
+  plainly, so that story boundaries fall between the right blocks. Near 45 degrees they can't, since
+  they're all squares. On a steep page that's read as given, a block may drift past a boundary's end.
 
 ## Output
 
