@@ -1,5 +1,6 @@
 // Printed lines, and which blocks they come between.
 import ./geometry { Edge, Span }
+import ./layout { Line }
 import ./page { Block }
 
 pub data Point { x: Edge, y: Edge }
@@ -15,9 +16,16 @@ pub type Divider {
   start_level: Edge,
   end_level: Edge,
 }
+  claim match @direction {
+    :horizontal => (@end_level - @start_level).abs() <= @extent.end - @extent.start
+    :vertical => (@end_level - @start_level).abs() < @extent.end - @extent.start
+  }
 
 // Returns none if the two ends are the same point.
 pub fn Divider.between(a: Point, b: Point, is_boundary: Bool) -> Divider? {
+  claim (result is none) == (a == b)
+  claim if result is some(divider) { divider.joins(a, b) and divider.is_boundary == is_boundary }
+
   if a == b { return none }
 
   is_horizontal = (a.x - b.x).abs() >= (a.y - b.y).abs()
@@ -49,11 +57,19 @@ fn Divider.across(self, block: Block) -> Span {
   if @direction is :horizontal { block.y } else { block.x }
 }
 
-pub fn Divider.runs_alongside(self, block: Block) -> Bool { @extent.meets(@along(block)) }
+pub fn Divider.runs_alongside(self, block: Block) -> Bool {
+  claim result == @line().is_alongside(block)
+
+  @extent.meets(@along(block))
+}
 
 // The divider's level where it passes the block's middle, or at its nearer end if it stops short.
 pub fn Divider.level_at(self, block: Block) -> Int {
   claim min(@start_level, @end_level) <= result <= max(@start_level, @end_level)
+
+  // It's less than a pixel from the line that's printed.
+  claim ((@across(block).middle() - result) * @line().extent() - @line().offset_of(block)).abs()
+    < @line().extent()
 
   distance = @along(block).middle().clamp(@extent.start, @extent.end) - @extent.start
   @start_level + (@end_level - @start_level) * distance / @extent.length()
@@ -61,11 +77,18 @@ pub fn Divider.level_at(self, block: Block) -> Int {
 
 // Whether the block's middle is above a horizontal divider, or to the left of a vertical one.
 pub fn Divider.comes_after(self, block: Block) -> Bool {
+  claim if @line().offset_of(block) <= -@line().extent() { result }
+  claim if @line().offset_of(block) >= 0 { not result }
+
   @across(block).middle() < @level_at(block)
 }
 
 pub fn Divider.separates(self, a: Block, b: Block) -> Bool {
   // The rule about story boundaries is stated with this function, so these pin down what it means.
+  claim if @line().is_between(a, b) or @line().is_between(b, a) { result }
+  claim if result { @line().may_be_between(a, b) or @line().may_be_between(b, a) }
+
+  // The plainest cases, with no arithmetic to get wrong.
   claim if @spans_or_fits_in(a)
       and @spans_or_fits_in(b)
       and @is_wholly_after(a)
@@ -84,6 +107,12 @@ pub fn Divider.runs_through(self, block: Block) -> Bool {
   span = @across(block)
   level = @level_at(block)
   @runs_alongside(block) and min(level - span.start, span.end - level) * 10 > span.length()
+}
+
+pub spec fn Divider.line(self) -> Line { Line { from: @ends().0, to: @ends().1 } }
+
+pub spec fn Divider.joins(self, a: Point, b: Point) -> Bool {
+  @ends() == (a, b) or @ends() == (b, a)
 }
 
 spec fn Divider.spans_or_fits_in(self, block: Block) -> Bool {

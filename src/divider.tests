@@ -38,3 +38,11 @@ test "the longest divider doesn't overflow" {
   diagonal = boundary(Point { x: 0, y: 0 }, Point { x: far, y: far })
   expect diagonal.separates(square(0, far), square(far - 10, 0))
 }
+
+test "a boundary has to run alongside a tenth of each block, and goes by their middles" {
+  rule = boundary(Point { x: 100, y: 50 }, Point { x: 200, y: 50 })
+  expect rule.separates(square(each(82, 198), 39), square(150, 40))
+  expect not rule.separates(square(each(81, 199), 39), square(150, 40))
+  expect not rule.separates(square(100, 0), square(150, 39))
+  expect not rule.separates(square(100, 40), square(150, 90))
+}
