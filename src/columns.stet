@@ -7,6 +7,7 @@ import ./page { Page }
 // The white strip down the left side of a block. It runs up and down the page until text or a
 // horizontal divider crosses it.
 pub data Gutter {
+  x: Int,            // Where the block starts.
   feet: List<Size>,  // The last block of each column on its left.
 }
 
@@ -59,5 +60,5 @@ fn gutter_left_of(page: Page, text_over: [List<Size>], at: Size) -> Gutter? {
     for upper in text_over[lower] { has_text_under[upper] = true }
   }
 
-  Gutter { feet: beside.filter(other => not has_text_under[other]) }
+  Gutter { x: block.x.start, feet: beside.filter(other => not has_text_under[other]) }
 }

@@ -7,7 +7,7 @@ type Edge = down(to: Size) | across(to: Size)
 // How many edges of each kind lead to a block from blocks that haven't been read.
 data Waiting { down: Int = 0, across: Int = 0 }
 
-pub type Graph { edges_from: List<List<Edge>> }
+pub type Graph { edges_from: List<List<Edge>>, gutter_x: List<Int> }
 
 pub fn Graph.new(columns: Columns) -> Graph {
   claim result.edges_from.size == columns.text_over.size
@@ -20,7 +20,7 @@ pub fn Graph.new(columns: Columns) -> Graph {
     }
   }
 
-  Graph { edges_from }
+  Graph { edges_from, gutter_x: columns.gutters.map(gutter => gutter?.x else 0) }
 }
 
 fn tally(edit waiting: [Waiting], edges: [Edge], change: Int) {
@@ -32,8 +32,9 @@ fn tally(edit waiting: [Waiting], edges: [Edge], change: Int) {
   }
 }
 
-// A topological order, which takes the highest block whenever it has a choice. Overlapping blocks
-// can form a cycle. It's broken at a gutter, so a column is still read from the top down.
+// A topological order, which takes the highest block whenever it has a choice. Blocks that step
+// sideways can form a cycle, which holds up every column on its right. It's broken at the leftmost
+// gutter, so each of those columns is still read from its top to its foot.
 pub fn Graph.order(self) -> List<Size> {
   claim has_each_once(result, @edges_from.size)
 
@@ -43,7 +44,8 @@ pub fn Graph.order(self) -> List<Size> {
   var order: List<Size> = List.filled_by(@edges_from.size, block => block)
   for done in 0..order.size {
     next = order[done..].find_min_by(block => {
-      (waiting[block].down > 0, waiting[block].across > 0, block)
+      is_held_up = waiting[block].across > 0
+      (waiting[block].down > 0, is_held_up, if is_held_up { @gutter_x[block] } else { 0 }, block)
     }) else panic("a block is still unread")
 
     order.swap(done, done + next)

@@ -33,9 +33,22 @@ expect order_of("aa bb\n-----\ncc dd") == "abcd"
 test "a cycle is broken at a gutter" {
   columns = Columns {
     text_over: [[], [0], [1]],
-    gutters: [Gutter { feet: [2] }, none, none],
+    gutters: [Gutter { x: 0, feet: [2] }, none, none],
     reaches: [],
   }
 
   expect Graph(columns).order() == [0, 1, 2]
+}
+
+// c is under b, which is under a. But c shares too little with the two of them to end a's gutter.
+test "a cycle doesn't mix the columns beside it" {
+  drawing = """
+    AAAAAAAAAAAAAAAAAAAAAAAA
+                       dd ff
+                       ee gg
+              aaaaaaaa
+            bbb
+    ccccccccc
+    """
+  expect order_of(drawing) == "Aabcdefg"
 }
