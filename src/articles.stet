@@ -56,6 +56,11 @@ pub fn assemble(page: Page) -> Reading {
 
     placement = place(page, articles, block, claims)
     owner = placement.verdict.owner
+    prove every other in 0..page.blocks.size {
+      is_divided(page, other, block) == is_divided(page, block, other)
+    }
+
+    prove not is_divided(page, block, block)
     if owner == articles.size { articles.push([block]) } else { articles[owner].push(block) }
     placements[block] = placement
   }
@@ -149,6 +154,8 @@ spec fn has_headlines_first(page: Page, blocks: [Size]) -> Bool {
 }
 
 spec fn is_divided(page: Page, a: Size, b: Size) -> Bool {
+  opaque
+
   a < page.blocks.size and b < page.blocks.size and any divider in page.dividers {
     divider.is_boundary and divider.separates(page.blocks[a], page.blocks[b])
   }

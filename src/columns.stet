@@ -1,6 +1,7 @@
 // Finds how the text is laid out: which blocks lie directly under which, and the white gutters
 // between the columns. Pictures and captions are left out, so that a column runs on past them.
 import ./headlines { Reach, reaches }
+import ./layout { is_directly_over, is_text }
 import ./neighbors { directly_over }
 import ./page { Page }
 
@@ -15,9 +16,17 @@ pub data Gutter {
 pub data Columns { text_over: List<List<Size>>, gutters: List<Gutter?>, reaches: List<Reach> }
 
 pub fn Columns.find(page: Page) -> Columns {
-  text_over = List.filled_by(page.blocks.size, at => directly_over(page, at, kind => kind.is_text))
+  claim lists_text_over(page, result.text_over)
+
+  text_over = List.filled_by(page.blocks.size, at => text_directly_over(page, at))
   gutters = List.filled_by(page.blocks.size, at => gutter_left_of(page, text_over, at))
   Columns { text_over, gutters, reaches: reaches(page) }
+}
+
+fn text_directly_over(page: Page, at: Size) -> List<Size> {
+  claim is_all_text_over(page, result, at)
+
+  directly_over(page, at, kind => kind.is_text)
 }
 
 // Sweeps up the page from a block if `step` is -1, or down if it's 1, and returns the text that
@@ -61,4 +70,16 @@ fn gutter_left_of(page: Page, text_over: [List<Size>], at: Size) -> Gutter? {
   }
 
   Gutter { x: block.x.start, feet: beside.filter(other => not has_text_under[other]) }
+}
+
+pub spec fn lists_text_over(page: Page, text_over: [List<Size>]) -> Bool {
+  text_over.size == page.blocks.size
+    and every lower, uppers in text_over { is_all_text_over(page, uppers, lower) }
+}
+
+pub spec fn is_all_text_over(page: Page, uppers: [Size], lower: Int) -> Bool {
+  (every upper in uppers { upper < lower })
+    and if is_text(page, lower) {
+      every upper in 0..lower { uppers.has(upper) == is_directly_over(page, upper, lower) }
+    }
 }

@@ -1,4 +1,5 @@
 // Positions on a page, in whole pixels from its top left corner.
+import ./layout { share_a_tenth }
 
 // No side of a PNG image can be longer, and the product of two such numbers fits in an Int.
 pub const max_pixel = 2_147_483_647
@@ -29,6 +30,8 @@ pub fn Span.gap(self, other: Span) -> Int {
 // Whether the spans share at least a tenth of the shorter one. Rectangles from a crooked scan stray
 // into their neighbors, so less than that is noise. A ratio works at any resolution.
 pub fn Span.meets(self, other: Span) -> Bool {
+  claim result == share_a_tenth(self, other)
+
   @overlap(other) * 10 >= min(@length(), other.length())
 }
 

@@ -2,13 +2,46 @@
 // in NOTES.md, and call none of the program's geometry, so that a slip there can't change them too.
 import ./divider { Point }
 import ./geometry { Span }
-import ./page { Block }
+import ./page { Block, Page }
 
 // This is negative if there's white space between the spans.
 pub spec fn shared_length(a: Span, b: Span) -> Int { min(a.end, b.end) - max(a.start, b.start) }
 
 pub spec fn share_a_tenth(a: Span, b: Span) -> Bool {
+  opaque
+
   10 * shared_length(a, b) >= a.end - a.start or 10 * shared_length(a, b) >= b.end - b.start
+}
+
+pub spec fn is_headline(page: Page, at: Int) -> Bool {
+  0 <= at < page.blocks.size and page.blocks[at].kind is :headline
+}
+
+pub spec fn is_body(page: Page, at: Int) -> Bool {
+  0 <= at < page.blocks.size and page.blocks[at].kind is :body
+}
+
+pub spec fn is_text(page: Page, at: Int) -> Bool { is_headline(page, at) or is_body(page, at) }
+
+pub spec fn share_a_column(page: Page, a: Int, b: Int) -> Bool {
+  0 <= a < page.blocks.size
+    and 0 <= b < page.blocks.size
+    and share_a_tenth(page.blocks[a].x, page.blocks[b].x)
+}
+
+// Both are text, they share a column, and `upper` comes first from the top of the page.
+pub spec fn is_over(page: Page, upper: Int, lower: Int) -> Bool {
+  is_text(page, upper)
+    and is_text(page, lower)
+    and upper < lower
+    and share_a_column(page, upper, lower)
+}
+
+// No other text is between them, though a picture may be.
+pub spec fn is_directly_over(page: Page, upper: Int, lower: Int) -> Bool {
+  is_over(page, upper, lower) and not any between in upper + 1..lower {
+    is_over(page, upper, between) and is_over(page, between, lower)
+  }
 }
 
 // A printed line. If it's flat it runs from left to right, and otherwise from the top down.

@@ -1,16 +1,51 @@
 // Finds the blocks that are next to a block, nearest first. Each search looks only at the kinds
 // that `counts` accepts, and sees through the others.
 import ./geometry { Span }
+import ./layout { share_a_column, share_a_tenth }
 import ./page { Block, Kind, Page }
 
 pub type Side = left | right
 
 pub fn directly_over(page: Page, at: Size, counts: fn(Kind) -> Bool) -> List<Size> {
-  unhidden(
-    page,
-    in_column_of(page, at, counts).filter(other => other < at).reversed(),
-    block => block.x,
-  )
+  require at < page.blocks.size
+  claim every upper in result { upper < at }
+  claim every upper in 0..at {
+    result.has(upper)
+      == (counts(page.blocks[upper].kind)
+        and share_a_column(page, upper, at)
+        and not any between in upper + 1..at {
+          counts(page.blocks[between].kind)
+            and share_a_column(page, between, at)
+            and share_a_column(page, upper, between)
+        })
+  }
+
+  over = in_column_of(page, at, counts).filter(other => other < at).reversed()
+  prove every upper in over {
+    upper < at and counts(page.blocks[upper].kind) and share_a_column(page, upper, at)
+  }
+
+  prove every upper in 0..at {
+    if counts(page.blocks[upper].kind) and share_a_column(page, upper, at) { over.has(upper) }
+  }
+
+  prove every far in 0..over.size {
+    every near in 0..far { over[far] < over[near] }
+  }
+
+  visible = unhidden(page, over, block => block.x)
+  prove every upper in visible {
+    every between in over {
+      if upper < between { not share_a_column(page, upper, between) }
+    }
+  }
+
+  prove every upper in over {
+    visible.has(upper)
+      or any between in over { upper < between and share_a_column(page, upper, between) }
+  }
+
+  visible
 }
 
 pub fn directly_under(page: Page, at: Size, counts: fn(Kind) -> Bool) -> List<Size> {
@@ -35,6 +70,21 @@ fn in_column_of(page: Page, at: Size, counts: fn(Kind) -> Bool) -> List<Size> {
 
 // Leaves out each block that's behind a nearer one.
 fn unhidden(page: Page, nearest_first: [Size], face: fn(Block) -> Span) -> List<Size> {
+  proved require every at in nearest_first { at < page.blocks.size }
+  claim every at in result {
+    any position, listed in nearest_first {
+      listed == at and every nearer in 0..position {
+        not share_a_tenth(face(page.blocks[at]), face(page.blocks[nearest_first[nearer]]))
+      }
+    }
+  }
+
+  claim every position, at in nearest_first {
+    result.has(at) or any nearer in 0..position {
+      share_a_tenth(face(page.blocks[at]), face(page.blocks[nearest_first[nearer]]))
+    }
+  }
+
   var visible = List<Size>()
   for position, at in nearest_first {
     cover = nearest_first[..position].find_last_where(nearer => {

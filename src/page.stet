@@ -28,6 +28,9 @@ pub type Page {
   pub readonly dividers: List<Divider>,
   slack: Size,
 }
+  claim every lower in 0..@blocks.size {
+    every upper in 0..lower { @blocks[upper].y.start <= @blocks[lower].y.start }
+  }
 
 pub fn Page.new(take blocks: List<Block>, take dividers: List<Divider>, slack: Size = 0) -> Page {
   // The id settles ties, so that the order of the input can't affect the result.
@@ -51,6 +54,15 @@ pub fn Page.undivided_from(self, at: Size, others: [Size]) -> List<Size> {
 }
 
 pub fn Page.find_all(self, is_wanted: fn(Block) -> Bool) -> List<Size> {
+  claim every at in result { at < @blocks.size and is_wanted(@blocks[at]) }
+  claim every at, block in @blocks {
+    if is_wanted(block) { result.has(at) }
+  }
+
+  claim every later in 0..result.size {
+    every earlier in 0..later { result[earlier] < result[later] }
+  }
+
   var found = List<Size>()
   for at, block in @blocks {
     if is_wanted(block) { found.push(at) }
