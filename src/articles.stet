@@ -2,10 +2,13 @@
 // of the page. The rules that are claimed here hold whatever owners they propose.
 import ./columns { Columns }
 import ./figures
+import ./layout { comes_before, is_body, is_divided, is_headline }
 import ./links { Link, links_to, sideways_links_to }
 import ./ownership { Claim, Verdict, articles_of }
 import ./page { Page }
-import ./precedence { Graph, has_each_once }
+import ./precedence { column_order, has_each_once }
+
+part proofs/articles
 
 // An article is its blocks, in reading order.
 pub type Article = List<Size>
@@ -23,6 +26,7 @@ pub fn assemble(page: Page) -> Reading {
 
   claim every article in result.articles { has_headlines_first(page, article) }
   claim every article in result.articles { crosses_no_boundary(page, article) }
+  claim every article in result.articles { follows_the_columns(page, article) }
 
   // Every block has a verdict, and is in the article that the verdict names.
   claim every block in 0..page.blocks.size {
@@ -32,40 +36,49 @@ pub fn assemble(page: Page) -> Reading {
 
   columns = Columns.find(page)
   order = placing_order(page, columns)
-  var articles = List<Article>(), placements = Map<Size, Placement>()
+  var reading = Reading { articles: [], placements: Map() }
   for done, block in order {
-    invariant every other in 0..page.blocks.size {
-      appearances(articles, other) == order[..done].count(each => each == other)
-    }
+    invariant reading.has_just(page, order[..done])
+    invariant reading.is_in_order(page)
 
-    invariant every article in articles { is_from_page(page, article) }
-    invariant every article in articles {
-      every member in article { order[..done].has(member) }
-    }
-
-    invariant every article in articles { has_headlines_first(page, article) }
-    invariant every article in articles { crosses_no_boundary(page, article) }
-    invariant every other in order[..done] {
-      placements.get(other) is some(placed) and is_in(articles, placed.verdict.owner, other)
-    }
-
-    var claims = claims_by(links_to(page, columns, block), placements)
-    if not claims.any(each => may_join(page, articles[each.article], block)) {
-      claims += claims_by(sideways_links_to(page, columns, block), placements)
-    }
-
-    placement = place(page, articles, block, claims)
-    owner = placement.verdict.owner
-    prove every other in 0..page.blocks.size {
-      is_divided(page, other, block) == is_divided(page, block, other)
-    }
-
-    prove not is_divided(page, block, block)
-    if owner == articles.size { articles.push([block]) } else { articles[owner].push(block) }
-    placements[block] = placement
+    placement = placement_of(page, columns, reading, block)
+    proof is_next(page, order, done)
+    spec before = reading
+    reading.add(block, placement)
+    proof adds_one_block(page, before, reading, order[..done], block, placement)
+    proof stays_in_order(page, before, reading, order[..done], block, placement)
+    prove order[..done + 1] == order[..done] + [block]
   }
 
-  Reading { articles, placements }
+  prove every article in reading.articles {
+    has_headlines_first(page, article)
+      and crosses_no_boundary(page, article)
+      and follows_the_columns(page, article)
+  } by {
+    keeps_each_rule(page, article)
+  }
+
+  reading
+}
+
+fn Reading.add(edit self, block: Size, placement: Placement) {
+  claim @extends(old self, block, placement)
+
+  owner = placement.verdict.owner
+  if owner == @articles.size { @articles.push([block]) } else { @articles[owner].push(block) }
+  @placements[block] = placement
+}
+
+fn placement_of(page: Page, columns: Columns, reading: Reading, block: Size) -> Placement {
+  claim not is_kept_out(page, reading.articles, result.verdict.owner, block)
+
+  Reading { articles, placements } = reading
+  var claims = claims_by(links_to(page, columns, block), placements)
+  if not claims.any(each => may_join(page, articles[each.article], block)) {
+    claims += claims_by(sideways_links_to(page, columns, block), placements)
+  }
+
+  place(page, articles, block, claims)
 }
 
 // A link from a block that hasn't been placed yet has no article behind it, and makes no claim.
@@ -106,13 +119,14 @@ fn place(page: Page, articles: [Article], block: Size, claims: [Claim]) -> Place
 // All the headlines, then the body blocks, and then the pictures and captions. Each block is added
 // to the end of its article, so this is also the order within every article.
 fn placing_order(page: Page, columns: Columns) -> List<Size> {
-  require columns.text_over.size == page.blocks.size
+  proved require columns.describes(page)
   claim has_each_once(result, page.blocks.size)
   claim has_headlines_first(page, result)
+  claim follows_the_columns(page, result)
 
   // The sort is stable, so the text keeps the graph's order.
   turns = figures.turns(page)
-  Graph(columns).order().sorted_by(block => {
+  column_order(page, columns).sorted_by(block => {
     kind = page.blocks[block].kind
     (kind.stage, if kind.is_text { 0 } else { turns[block] })
   })
@@ -141,10 +155,6 @@ spec fn is_from_page(page: Page, article: [Size]) -> Bool {
   article.size > 0 and every block in article { block < page.blocks.size }
 }
 
-spec fn is_headline(page: Page, at: Size) -> Bool {
-  at < page.blocks.size and page.blocks[at].kind is :headline
-}
-
 spec fn has_headlines_first(page: Page, blocks: [Size]) -> Bool {
   every later in 0..blocks.size {
     every earlier in 0..later {
@@ -153,16 +163,22 @@ spec fn has_headlines_first(page: Page, blocks: [Size]) -> Bool {
   }
 }
 
-spec fn is_divided(page: Page, a: Size, b: Size) -> Bool {
-  opaque
-
-  a < page.blocks.size and b < page.blocks.size and any divider in page.dividers {
-    divider.is_boundary and divider.separates(page.blocks[a], page.blocks[b])
-  }
+spec fn is_kept_out(page: Page, articles: [Article], article: Size, block: Size) -> Bool {
+  article < articles.size and any member in articles[article] { is_divided(page, member, block) }
 }
 
 spec fn crosses_no_boundary(page: Page, article: [Size]) -> Bool {
   every a in article {
     every b in article { not is_divided(page, a, b) }
   }
+}
+
+spec fn follows_the_columns(page: Page, blocks: [Size]) -> Bool {
+  every later in 0..blocks.size {
+    every earlier in 0..later { not is_out_of_turn(page, blocks[earlier], blocks[later]) }
+  }
+}
+
+spec fn is_out_of_turn(page: Page, earlier: Size, later: Size) -> Bool {
+  is_body(page, earlier) and comes_before(page, later, earlier)
 }

@@ -1,7 +1,8 @@
 // Finds how the text is laid out: which blocks lie directly under which, and the white gutters
 // between the columns. Pictures and captions are left out, so that a column runs on past them.
+import ./geometry { Edge }
 import ./headlines { Reach, reaches }
-import ./layout { is_directly_over, is_text }
+import ./layout { is_directly_over, is_left_of, is_over, is_text, is_white_between }
 import ./neighbors { directly_over }
 import ./page { Page }
 
@@ -16,7 +17,7 @@ pub data Gutter {
 pub data Columns { text_over: List<List<Size>>, gutters: List<Gutter?>, reaches: List<Reach> }
 
 pub fn Columns.find(page: Page) -> Columns {
-  claim lists_text_over(page, result.text_over)
+  claim result.describes(page)
 
   text_over = List.filled_by(page.blocks.size, at => text_directly_over(page, at))
   gutters = List.filled_by(page.blocks.size, at => gutter_left_of(page, text_over, at))
@@ -32,10 +33,29 @@ fn text_directly_over(page: Page, at: Size) -> List<Size> {
 // Sweeps up the page from a block if `step` is -1, or down if it's 1, and returns the text that
 // lies to the left of the block's gutter.
 fn sweep(page: Page, at: Size, step: Int) -> List<Size> {
+  proved require step == 1 or step == -1
+  claim every other in result { is_text(page, other) }
+  claim every left in 0..page.blocks.size {
+    every x: Edge {
+      if is_left_of(page, left, at, x) and (left > at) == (step == 1) { result.has(left) }
+    }
+  }
+
   // Text that crosses the gutter widens this, and so hides the columns that it spans.
   var spanned = page.blocks[at].x
   var found = List<Size>(), next = at + step
   while 0 <= next < page.blocks.size {
+    invariant if step == 1 { at < next } else { next < at }
+    invariant every other in found { is_text(page, other) }
+    invariant every left in 0..page.blocks.size {
+      every x: Edge {
+        if is_left_of(page, left, at, x) and (left > at) == (step == 1) {
+          found.has(left)
+            or (x <= spanned.start and if step == 1 { next <= left } else { left <= next })
+        }
+      }
+    }
+
     other = page.blocks[next]
     if other.kind.is_text and other.x.start < spanned.start {
       if other.x.meets(spanned) { spanned.start = other.x.start } else { found.push(next) }
@@ -48,6 +68,9 @@ fn sweep(page: Page, at: Size, step: Int) -> List<Size> {
 }
 
 fn gutter_left_of(page: Page, text_over: [List<Size>], at: Size) -> Gutter? {
+  proved require lists_text_over(page, text_over)
+  claim is_gutter_of(page, result, at)
+
   block = page.blocks[at]
   if not block.kind.is_text { return none }
 
@@ -58,18 +81,90 @@ fn gutter_left_of(page: Page, text_over: [List<Size>], at: Size) -> Gutter? {
       and divider.runs_alongside(block)
   })
 
-  beside = (sweep(page, at, -1) + sweep(page, at, 1)).filter(other => {
+  on_left = sweep(page, at, -1) + sweep(page, at, 1)
+  prove every rule in rules { rule.line().is_flat() and page.dividers.has(rule) }
+  prove every left in 0..page.blocks.size {
+    every x: Edge {
+      if is_left_of(page, left, at, x) {
+        on_left.has(left)
+          and every rule in rules { not rule.line().divides(page.blocks[left], block) }
+      }
+    }
+  }
+
+  beside = on_left.filter(other => {
     not rules.any(rule => rule.separates(page.blocks[other], block))
   })
 
-  if beside.is_empty() { return none }
-
-  var has_text_under = List.filled(page.blocks.size, false)
-  for lower in beside {
-    for upper in text_over[lower] { has_text_under[upper] = true }
+  prove every other in beside { is_text(page, other) }
+  prove every left in 0..page.blocks.size {
+    every x: Edge {
+      if is_left_of(page, left, at, x) { beside.has(left) }
+    }
   }
 
-  Gutter { x: block.x.start, feet: beside.filter(other => not has_text_under[other]) }
+  if beside.is_empty() { return none }
+
+  Gutter { x: block.x.start, feet: feet_of(page, text_over, beside) }
+}
+
+// Those of the blocks that have none of the others directly under them.
+fn feet_of(page: Page, text_over: [List<Size>], blocks: [Size]) -> List<Size> {
+  proved require lists_text_over(page, text_over), every at in blocks { is_text(page, at) }
+  claim every at in blocks { leads_down_to(page, at, result) }
+
+  var has_text_under = List.filled(page.blocks.size, false)
+  for lower in blocks {
+    invariant every at, is_marked in has_text_under {
+      if is_marked {
+        any other in blocks { is_over(page, at, other) }
+      }
+    }
+
+    prove every upper in text_over[lower] { is_over(page, upper, lower) }
+    for upper in text_over[lower] {
+      invariant every at, is_marked in has_text_under {
+        if is_marked {
+          any other in blocks { is_over(page, at, other) }
+        }
+      }
+
+      has_text_under[upper] = true
+    }
+  }
+
+  feet = blocks.filter(other => not has_text_under[other])
+  prove every at in blocks { leads_down_to(page, at, feet) } by {
+    reaches_a_foot(page, blocks, feet, at)
+  }
+
+  feet
+}
+
+pub spec fn Columns.describes(self, page: Page) -> Bool {
+  lists_text_over(page, @text_over)
+    and @gutters.size == page.blocks.size
+    and every at, gutter in @gutters { is_gutter_of(page, gutter, at) }
+}
+
+// All the text across a gutter from this block is at one of the gutter's feet, or over one.
+pub spec fn is_gutter_of(page: Page, found: Gutter?, at: Int) -> Bool {
+  (if found is some(gutter) { is_text(page, at) and gutter.x == page.blocks[at].x.start })
+    and every left in 0..page.blocks.size {
+      every x: Edge {
+        if is_left_of(page, left, at, x) {
+          found is some(gutter) and leads_down_to(page, left, gutter.feet)
+        }
+      }
+    }
+}
+
+pub spec fn leads_down_to(page: Page, at: Int, feet: [Size]) -> Bool {
+  decreases page.blocks.size - at
+
+  (any foot in feet { foot == at }) or any lower in at + 1..page.blocks.size {
+    is_over(page, at, lower) and leads_down_to(page, lower, feet)
+  }
 }
 
 pub spec fn lists_text_over(page: Page, text_over: [List<Size>]) -> Bool {
@@ -82,4 +177,18 @@ pub spec fn is_all_text_over(page: Page, uppers: [Size], lower: Int) -> Bool {
     and if is_text(page, lower) {
       every upper in 0..lower { uppers.has(upper) == is_directly_over(page, upper, lower) }
     }
+}
+
+proof fn reaches_a_foot(page: Page, blocks: [Size], feet: [Size], at: Size) {
+  require blocks.has(at)
+  require every upper in blocks {
+    feet.has(upper) or any lower in blocks { is_over(page, upper, lower) }
+  }
+
+  decreases page.blocks.size - at
+  claim leads_down_to(page, at, feet)
+
+  if blocks.first_where(other => is_over(page, at, other)) is some(lower) {
+    reaches_a_foot(page, blocks, feet, lower)
+  }
 }

@@ -67,26 +67,28 @@ pub fn Divider.runs_alongside(self, block: Block) -> Bool {
 pub fn Divider.level_at(self, block: Block) -> Int {
   claim min(@start_level, @end_level) <= result <= max(@start_level, @end_level)
 
-  // It's less than a pixel from the line that's printed.
-  claim ((@across(block).middle() - result) * @line().extent() - @line().offset_of(block)).abs()
-    < @line().extent()
+  claim (@across(block).middle() < result) == @line().is_past(block)
 
   distance = @along(block).middle().clamp(@extent.start, @extent.end) - @extent.start
+  spec (height, rise) = (@across(block).middle() - @start_level, @end_level - @start_level)
+  prove @line().is_flat() == (@direction is :horizontal)
+  prove distance == max(0, min(@along(block).middle() - @extent.start, @extent.length()))
+  prove @line().offset_of(block) == height * @extent.length() - rise * distance by {
+    cases @direction
+  }
+
+  proof is_below_quotient(height, rise, distance, @extent.length())
   @start_level + (@end_level - @start_level) * distance / @extent.length()
 }
 
 // Whether the block's middle is above a horizontal divider, or to the left of a vertical one.
 pub fn Divider.comes_after(self, block: Block) -> Bool {
-  claim if @line().offset_of(block) <= -@line().extent() { result }
-  claim if @line().offset_of(block) >= 0 { not result }
-
   @across(block).middle() < @level_at(block)
 }
 
 pub fn Divider.separates(self, a: Block, b: Block) -> Bool {
   // The rule about story boundaries is stated with this function, so these pin down what it means.
-  claim if @line().is_between(a, b) or @line().is_between(b, a) { result }
-  claim if result { @line().may_be_between(a, b) or @line().may_be_between(b, a) }
+  claim result == @line().divides(a, b)
 
   // The plainest cases, with no arithmetic to get wrong.
   claim if @spans_or_fits_in(a)
@@ -127,4 +129,14 @@ spec fn Divider.is_wholly_after(self, block: Block) -> Bool {
 
 spec fn Divider.is_wholly_before(self, block: Block) -> Bool {
   max(@start_level, @end_level) <= @across(block).start
+}
+
+proof fn is_below_quotient(height: Int, rise: Int, distance: Int, length: Int) {
+  require length > 0, distance >= 0
+  claim (height < rise * distance / length)
+    == if rise > 0 {
+      height * length - rise * distance <= -length
+    } else {
+      height * length - rise * distance < 0
+    }
 }

@@ -1,7 +1,7 @@
 // What a reader sees on a page, in the terms that the claims use. These are written from the rules
 // in NOTES.md, and call none of the program's geometry, so that a slip there can't change them too.
 import ./divider { Point }
-import ./geometry { Span }
+import ./geometry { Edge, Span }
 import ./page { Block, Page }
 
 // This is negative if there's white space between the spans.
@@ -44,6 +44,32 @@ pub spec fn is_directly_over(page: Page, upper: Int, lower: Int) -> Bool {
   }
 }
 
+// No text crosses the vertical line at `x`, from the top of one block to the top of the other.
+pub spec fn is_white_between(page: Page, a: Int, b: Int, x: Int) -> Bool {
+  every at, block in page.blocks {
+    if min(a, b) < at < max(a, b) and is_text(page, at) { block.x.end <= x or x <= block.x.start }
+  }
+}
+
+// Both are text, and a gutter runs between them at `x`. Neither text nor a divider ends it, though
+// pictures may cross it. The blocks needn't be level, or in columns that are next to each other.
+pub spec fn is_left_of(page: Page, left: Int, right: Int, x: Int) -> Bool {
+  is_text(page, left)
+    and is_text(page, right)
+    and page.blocks[left].x.end <= x <= page.blocks[right].x.start
+    and is_white_between(page, left, right, x)
+    and not any divider in page.dividers {
+      divider.line().is_flat() and divider.line().divides(page.blocks[left], page.blocks[right])
+    }
+}
+
+// A column is read from the top down, and to its foot before any text across the gutter.
+pub spec fn comes_before(page: Page, first: Int, second: Int) -> Bool {
+  opaque
+
+  is_over(page, first, second) or any x: Edge { is_left_of(page, first, second, x) }
+}
+
 // A printed line. If it's flat it runs from left to right, and otherwise from the top down.
 pub data Line { from: Point, to: Point }
 
@@ -77,20 +103,24 @@ pub spec fn Line.offset_of(self, block: Block) -> Int {
   }
 }
 
-// The line runs alongside both blocks. The first one's middle is a pixel or more above it or to its
-// left, and the second one's is on it or past it.
-pub spec fn Line.is_between(self, first: Block, second: Block) -> Bool {
-  @is_alongside(first)
-    and @is_alongside(second)
-    and @offset_of(first) <= -@extent()
-    and @offset_of(second) >= 0
+// The block's middle is above the line or to its left. A sloping line passes between whole pixels,
+// and is taken to be at the one that's nearer to where it starts.
+pub spec fn Line.is_past(self, block: Block) -> Bool {
+  slope = if @is_flat() { @to.y - @from.y } else { @to.x - @from.x }
+  if slope > 0 { @offset_of(block) <= -@extent() } else { @offset_of(block) < 0 }
 }
 
-// The same, except that a middle less than a pixel short of the line may count as on either side.
-// That can only happen if the line slopes.
-pub spec fn Line.may_be_between(self, first: Block, second: Block) -> Bool {
-  @is_alongside(first)
-    and @is_alongside(second)
-    and @offset_of(first) < 0
-    and @offset_of(second) > -@extent()
+pub spec fn Line.divides(self, a: Block, b: Block) -> Bool {
+  opaque
+
+  @is_alongside(a) and @is_alongside(b) and @is_past(a) != @is_past(b)
+}
+
+// A story boundary runs alongside both blocks, and their middles are on opposite sides of it.
+pub spec fn is_divided(page: Page, a: Size, b: Size) -> Bool {
+  opaque
+
+  a < page.blocks.size and b < page.blocks.size and any divider in page.dividers {
+    divider.is_boundary and divider.line().divides(page.blocks[a], page.blocks[b])
+  }
 }

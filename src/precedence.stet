@@ -1,5 +1,10 @@
 // The precedence graph, which says what has to be read before what.
-import ./columns { Columns }
+import ./columns { Columns, leads_down_to }
+import ./geometry
+import ./layout { comes_before, is_directly_over, is_left_of, is_over, is_text, share_a_tenth }
+import ./page { Page }
+
+part proofs/precedence
 
 // A block is read after the blocks directly over it, and after the columns across its gutter.
 type Edge = down(to: Size) | across(to: Size)
@@ -8,22 +13,87 @@ type Edge = down(to: Size) | across(to: Size)
 data Waiting { down: Int = 0, across: Int = 0 }
 
 pub type Graph { edges_from: List<List<Edge>>, gutter_x: List<Int> }
+  // No cycle runs only downward.
+  claim every from, edges in @edges_from {
+    every edge in edges {
+      if edge is :down(to) { from < to }
+    }
+  }
+
+// All the page's blocks, with its text in reading order.
+pub fn column_order(page: Page, columns: Columns) -> List<Size> {
+  proved require columns.describes(page)
+  claim has_each_once(result, page.blocks.size)
+  claim every later in 0..result.size {
+    every earlier in 0..later { not comes_before(page, result[later], result[earlier]) }
+  }
+
+  graph = Graph(columns)
+  order = graph.order()
+  prove every later in 0..order.size {
+    every earlier in 0..later { not comes_before(page, order[later], order[earlier]) }
+  } by {
+    keeps_the_columns(page, columns, graph, order, earlier, later)
+  }
+
+  order
+}
 
 pub fn Graph.new(columns: Columns) -> Graph {
+  proved require columns.gutters.size == columns.text_over.size
+  proved require every lower, uppers in columns.text_over {
+    every upper in uppers { upper < lower }
+  }
+
   claim result.edges_from.size == columns.text_over.size
+  claim result.has_edges_of(columns)
 
   var edges_from = List.filled(columns.text_over.size, List<Edge>())
   for block, uppers in columns.text_over {
-    for upper in uppers { edges_from[upper].push(:down(block)) }
+    invariant edges_from.size == columns.text_over.size
+    invariant every from, edges in edges_from {
+      every edge in edges {
+        if edge is :down(to) { to < block and columns.text_over[to].has(from) }
+      }
+    }
+
+    invariant every to in 0..block {
+      every upper in columns.text_over[to] { edges_from[upper].has(:down(to)) }
+    }
+
+    invariant every to in 0..block {
+      if columns.gutters[to] is some(found) {
+        every foot in found.feet { foot < edges_from.size and edges_from[foot].has(:across(to)) }
+      }
+    }
+
+    add_edges(edit edges_from, uppers, :down(block))
     if columns.gutters[block] is some(gutter) {
-      for foot in gutter.feet { edges_from[foot].push(:across(block)) }
+      add_edges(edit edges_from, gutter.feet, :across(block))
     }
   }
 
   Graph { edges_from, gutter_x: columns.gutters.map(gutter => gutter?.x else 0) }
 }
 
+fn add_edges(edit edges_from: [List<Edge>], blocks: [Size], added: Edge) {
+  claim every from in blocks { from < edges_from.size }
+  claim every from, edges in edges_from {
+    every edge: Edge {
+      edges.has(edge) == ((old edges_from)[from].has(edge) or (edge == added and blocks.has(from)))
+    }
+  }
+
+  for from in blocks { edges_from[from].push(added) }
+}
+
 fn tally(edit waiting: [Waiting], edges: [Edge], change: Int) {
+  claim every at, count in waiting {
+    count.down == (old waiting)[at].down + change * edges.count(edge => edge == :down(at))
+      and count.across
+        == (old waiting)[at].across + change * edges.count(edge => edge == :across(at))
+  }
+
   for edge in edges {
     match edge {
       :down(to) => waiting[to].down += change
@@ -37,22 +107,59 @@ fn tally(edit waiting: [Waiting], edges: [Edge], change: Int) {
 // gutter, so each of those columns is still read from its top to its foot.
 pub fn Graph.order(self) -> List<Size> {
   claim has_each_once(result, @edges_from.size)
+  claim every turn, block in result { @may_follow(result[..turn], block) }
 
   var waiting = List.filled(@edges_from.size, Waiting {})
-  for edges in @edges_from { tally(edit waiting, edges, 1) }
+  for done, edges in @edges_from {
+    invariant every at, count in waiting {
+      count.down == @edges_from[..done].sum(from => from.count(edge => edge == :down(at)))
+        and count.across == @edges_from[..done].sum(from => from.count(edge => edge == :across(at)))
+    }
+
+    tally(edit waiting, edges, 1)
+  }
 
   var order: List<Size> = List.filled_by(@edges_from.size, block => block)
   for done in 0..order.size {
-    next = order[done..].find_min_by(block => {
-      is_held_up = waiting[block].across > 0
-      (waiting[block].down > 0, is_held_up, if is_held_up { @gutter_x[block] } else { 0 }, block)
-    }) else panic("a block is still unread")
+    invariant order.size == @edges_from.size and has_each_once(order, @edges_from.size)
+    invariant @is_tally_of(waiting, order[done..])
+    invariant every turn in 0..done { @may_follow(order[..turn], order[turn]) }
 
+    next = @find_next(waiting, order[done..])
+    spec before = order
+    proof unread_are_the_rest(self, order, done, order[done + next])
     order.swap(done, done + next)
+    prove every turn in 0..=done { order[..turn] == before[..turn] }
+    prove every edge: Edge {
+      @count_from(before[done..], edge) == @count_from(order[done..], edge)
+    }
+
+    prove every edge: Edge {
+      @count_from(order[done..], edge)
+        == @count_from(order[done + 1..], edge)
+          + @edges_from[order[done]].count(other => other == edge)
+    }
+
     tally(edit waiting, @edges_from[order[done]], -1)
   }
 
   order
+}
+
+fn Graph.find_next(self, waiting: [Waiting], unread: [Size]) -> Size {
+  proved require @is_tally_of(waiting, unread), every block in unread { block < @edges_from.size }
+  claim result < unread.size and @may_be_first_of(unread, unread[result])
+
+  prove every block in unread {
+    (waiting[block].down > 0) == @has_edge(unread, :down(block))
+      and (waiting[block].across > 0) == @has_edge(unread, :across(block))
+  }
+
+  prove if unread.min() is some(highest) { not @has_edge(unread, :down(highest)) }
+  unread.find_min_by(block => {
+    is_held_up = waiting[block].across > 0
+    (waiting[block].down > 0, is_held_up, if is_held_up { @gutter_x[block] } else { 0 }, block)
+  }) else panic("a block is still unread")
 }
 
 pub spec fn has_each_once(order: [Size], block_count: Int) -> Bool {

@@ -1,0 +1,247 @@
+// Why the graph's order reads each column to its foot, even if the graph has a cycle.
+part of precedence
+
+spec fn Graph.links(self, from: Size, edge: Edge) -> Bool {
+  from < @edges_from.size and @edges_from[from].has(edge)
+}
+
+pub spec fn Graph.has_edges_of(self, columns: Columns) -> Bool {
+  (every lower, uppers in columns.text_over {
+    every upper in 0..columns.text_over.size { @links(upper, :down(lower)) == uppers.has(upper) }
+  })
+    and every block, found in columns.gutters {
+      if found is some(gutter) {
+        @gutter_x.get(block) == gutter.x
+          and every foot in gutter.feet { @links(foot, :across(block)) }
+      } else {
+        @gutter_x.get(block) == 0
+      }
+    }
+}
+
+spec fn Graph.count_from(self, blocks: [Size], edge: Edge) -> Int {
+  blocks.sum(from => if from < @edges_from.size {
+    @edges_from[from].count(other => other == edge)
+  } else {
+    0
+  })
+}
+
+spec fn Graph.has_edge(self, blocks: [Size], edge: Edge) -> Bool {
+  any from in blocks { @links(from, edge) }
+}
+
+spec fn Graph.is_tally_of(self, waiting: [Waiting], unread: [Size]) -> Bool {
+  waiting.size == @edges_from.size and every at in 0..@edges_from.size {
+    waiting[at].down == @count_from(unread, :down(at))
+      and waiting[at].across == @count_from(unread, :across(at))
+  }
+}
+
+// Nothing over the block is unread. If something across its gutter is, no column that could be read
+// next is farther left.
+spec fn Graph.may_be_first_of(self, unread: [Size], block: Size) -> Bool {
+  not @has_edge(unread, :down(block))
+    and if @has_edge(unread, :across(block)) {
+      every other in unread {
+        @has_edge(unread, :down(other))
+          or (@gutter_x.get(block) else 0) <= (@gutter_x.get(other) else 0)
+      }
+    }
+}
+
+spec fn Graph.awaits(self, done: [Size], edge: Edge) -> Bool {
+  any from in 0..@edges_from.size { not done.has(from) and @links(from, edge) }
+}
+
+// The same, in terms of the blocks that have been read.
+pub spec fn Graph.may_follow(self, done: [Size], block: Size) -> Bool {
+  opaque
+
+  not @awaits(done, :down(block))
+    and if @awaits(done, :across(block)) {
+      every other in 0..@edges_from.size {
+        done.has(other)
+          or @awaits(done, :down(other))
+          or (@gutter_x.get(block) else 0) <= (@gutter_x.get(other) else 0)
+      }
+    }
+}
+
+proof fn unread_are_the_rest(graph: Graph, order: [Size], done: Size, block: Size) {
+  require has_each_once(order, graph.edges_from.size), done <= order.size
+  require graph.may_be_first_of(order[done..], block)
+  claim graph.may_follow(order[..done], block)
+
+  prove every at in 0..graph.edges_from.size {
+    order[..done].count(each => each == at) + order[done..].count(each => each == at) == 1
+  }
+
+  prove every at in 0..graph.edges_from.size { order[..done].has(at) != order[done..].has(at) }
+  prove every edge: Edge {
+    graph.awaits(order[..done], edge) == graph.has_edge(order[done..], edge)
+  }
+}
+
+spec fn Graph.is_graph_of(self, page: Page, columns: Columns) -> Bool {
+  columns.describes(page) and @edges_from.size == page.blocks.size and @has_edges_of(columns)
+}
+
+spec fn Graph.allows(self, order: [Size]) -> Bool {
+  has_each_once(order, @edges_from.size)
+    and every turn, block in order { @may_follow(order[..turn], block) }
+}
+
+// All the text over each of these blocks is among them.
+spec fn has_no_holes(page: Page, done: [Size]) -> Bool {
+  every lower in done { has_all_over(page, done, lower) }
+}
+
+spec fn has_all_over(page: Page, done: [Size], lower: Size) -> Bool {
+  every upper in 0..lower {
+    if is_over(page, upper, lower) { done.has(upper) }
+  }
+}
+
+proof fn keeps_the_columns(
+  page: Page,
+  columns: Columns,
+  graph: Graph,
+  order: [Size],
+  earlier: Size,
+  later: Size,
+) {
+  require graph.is_graph_of(page, columns), graph.allows(order), earlier < later < order.size
+  claim not comes_before(page, order[later], order[earlier])
+
+  (done, block, unread) = (order[..earlier], order[earlier], order[later])
+  prove order[..later].count(each => each == unread) + order[later..].count(each => each == unread)
+    == 1
+  prove not done.has(unread)
+  prove every turn in 0..=earlier {
+    every upper in 0..order[turn] {
+      if is_over(page, upper, order[turn]) { done.has(upper) }
+    }
+  } by {
+    reads_downward(page, columns, graph, order, turn, upper)
+  }
+
+  prove has_no_holes(page, done) and has_all_over(page, done, block)
+  prove every x: geometry.Edge { not is_left_of(page, unread, block, x) } by {
+    reads_rightward(page, columns, graph, done, unread, block, x)
+  }
+}
+
+// Text that isn't directly over a block is over something between them.
+proof fn reads_downward(
+  page: Page,
+  columns: Columns,
+  graph: Graph,
+  order: [Size],
+  turn: Size,
+  upper: Size,
+) {
+  require graph.is_graph_of(page, columns), graph.allows(order), turn < order.size
+  require is_over(page, upper, order[turn])
+  decreases order[turn] - upper
+  claim order[..turn].has(upper)
+
+  lower = order[turn]
+  if is_directly_over(page, upper, lower) {
+    prove columns.text_over[lower].has(upper)
+    prove graph.links(upper, :down(lower))
+    prove graph.may_follow(order[..turn], lower)
+  } else {
+    prove every between in upper + 1..lower {
+      if is_over(page, upper, between) and is_over(page, between, lower) {
+        order[..turn].has(upper)
+      }
+    } by {
+      reads_downward(page, columns, graph, order, turn, between)
+      if order[..turn].find(between) is some(its_turn) {
+        reads_downward(page, columns, graph, order, its_turn, upper)
+      }
+    }
+  }
+}
+
+proof fn reads_rightward(
+  page: Page,
+  columns: Columns,
+  graph: Graph,
+  done: [Size],
+  left: Size,
+  block: Size,
+  x: geometry.Edge,
+) {
+  require graph.is_graph_of(page, columns), graph.may_follow(done, block)
+  require has_no_holes(page, done), has_all_over(page, done, block)
+  claim if is_left_of(page, left, block, x) { done.has(left) }
+
+  if is_left_of(page, left, block, x) and columns.gutters[block] is some(gutter) {
+    if graph.awaits(done, :across(block)) {
+      breaks_cycles_on_the_left(page, columns, graph, done, left, block, x, left)
+    } else {
+      prove every foot in gutter.feet { graph.links(foot, :across(block)) }
+      is_read_with_its_foot(page, done, left, gutter.feet)
+    }
+  }
+}
+
+proof fn is_read_with_its_foot(page: Page, done: [Size], at: Size, feet: [Size]) {
+  require has_no_holes(page, done),
+    leads_down_to(page, at, feet),
+    every foot in feet { done.has(foot) }
+  decreases page.blocks.size - at
+  claim done.has(at)
+
+  prove every lower in at + 1..page.blocks.size {
+    if is_over(page, at, lower) and leads_down_to(page, lower, feet) { done.has(lower) }
+  } by {
+    is_read_with_its_foot(page, done, lower, feet)
+  }
+}
+
+// If `at` were unread, then going up from it would lead to the head of a column that's left of
+// `block`, and the cycle would have been broken there.
+proof fn breaks_cycles_on_the_left(
+  page: Page,
+  columns: Columns,
+  graph: Graph,
+  done: [Size],
+  left: Size,
+  block: Size,
+  x: geometry.Edge,
+  at: Size,
+) {
+  require graph.is_graph_of(page, columns), graph.may_follow(done, block)
+  require graph.awaits(done, :across(block)),
+    has_all_over(page, done, block),
+    is_left_of(page, left, block, x)
+  require is_text(page, at), page.blocks[at].x.start < page.blocks[block].x.start
+  require at < block or (at <= left and page.blocks[at].x.end <= x)
+  decreases at
+  claim done.has(at)
+
+  if not done.has(at) {
+    prove every upper in 0..at {
+      if is_over(page, upper, at) { done.has(upper) }
+    } by {
+      stays_on_the_left(page.blocks[upper].x, page.blocks[at].x, page.blocks[block].x)
+      if not done.has(upper) {
+        breaks_cycles_on_the_left(page, columns, graph, done, left, block, x, upper)
+      }
+    }
+
+    prove every upper in columns.text_over[at] { is_over(page, upper, at) }
+    prove not graph.awaits(done, :down(at))
+    prove graph.gutter_x.get(block) == page.blocks[block].x.start
+    prove (graph.gutter_x.get(at) else 0) <= page.blocks[at].x.start
+  }
+}
+
+proof fn stays_on_the_left(upper: geometry.Span, lower: geometry.Span, right: geometry.Span) {
+  require share_a_tenth(upper, lower), lower.start < right.start
+  claim upper.start < lower.end
+  claim upper.start < right.start or share_a_tenth(upper, right) or share_a_tenth(lower, right)
+}
