@@ -31,6 +31,8 @@ None.
 - Claims rank by kind: directly under a headline, then under the white space beside a short headline,
   then under an article's text. Claims of one kind go by the width shared, and then by nearness.
 - Text that ends above a headline has no claim on a block that's directly under that headline.
+- If boundaries keep text out of the articles of all the headlines directly over it, no earlier article
+  has a claim on it. It may join a later one, and otherwise it's flagged as cut off.
 - Text that nothing above claims, at the head of a column, continues the story at the foot of the
   column before. It doesn't if a boundary is in the gutter or closes that story, or if an empty column
   is in between. A different story that's level with its top is a rival.

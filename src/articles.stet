@@ -73,12 +73,35 @@ fn placement_of(page: Page, columns: Columns, reading: Reading, block: Size) -> 
   claim not is_kept_out(page, reading.articles, result.verdict.owner, block)
 
   Reading { articles, placements } = reading
-  var claims = claims_by(links_to(page, columns, block), placements)
+  found = claims_by(links_to(page, columns, block), placements)
+  headed =
+    found.filter(each => page.blocks[block].kind is :body and each.strength.is_under_headline())
+  if headed.any(each => may_join(page, articles[each.article], block)) {
+    return place(page, articles, block, found)
+  }
+
+  var claims = not_before(headed, found, page, articles, block)
   if not claims.any(each => may_join(page, articles[each.article], block)) {
-    claims += claims_by(sideways_links_to(page, columns, block), placements)
+    sideways = claims_by(sideways_links_to(page, columns, block), placements)
+    claims += not_before(headed, sideways, page, articles, block)
   }
 
   place(page, articles, block, claims)
+}
+
+// Text that's cut off from the headlines over it still can't be read before them. This leaves out
+// the claims that could put it in an earlier article than theirs.
+fn not_before(
+  headed: [Claim],
+  claims: [Claim],
+  page: Page,
+  articles: [Article],
+  block: Size,
+) -> List<Claim> {
+  claims.filter(each => {
+    headed.all(headline => headline.article < each.article)
+      or not may_join(page, articles[each.article], block)
+  })
 }
 
 // A link from a block that hasn't been placed yet has no article behind it, and makes no claim.

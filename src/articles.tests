@@ -53,6 +53,27 @@ test "a short headline hides the story before from a wider block" {
   expect read_aloud(drawing) == "Aabc Bd"
 }
 
+test "text that's cut off from the headline over it isn't read before that headline" {
+  drawing = """
+    AAAAAAAA
+    aaaaa bb
+    BBBBB bb
+    cc#ddddd
+    """
+  expect read_aloud(drawing) == "Aab Bc d"
+  expect flags(drawing) == "d:cut_off(B)"
+}
+
+test "it can still join a story that's read after that headline" {
+  drawing = """
+    AAAAAAAA
+    aa#BB cc
+    aa#bb cc
+    """
+  expect read_aloud(drawing) == "Aa Bbc"
+  expect flags(drawing) == ""
+}
+
 expect read_aloud("") == ""
 expect read_aloud("aa\nAA") == "A a"
 

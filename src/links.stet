@@ -23,6 +23,8 @@ pub data Strength { rank: Int, shared_width: Int = 0, nearness: Int = 0 }
 
 pub Strength is Ordered
 
+pub fn Strength.is_under_headline(self) -> Bool { @rank == Int(Basis.under_headline) }
+
 pub data Link { from: Size, strength: Strength }
 
 pub fn links_to(page: Page, columns: Columns, at: Size) -> List<Link> {
