@@ -70,6 +70,7 @@ fn Reading.add(edit self, block: Size, placement: Placement) {
 }
 
 fn placement_of(page: Page, columns: Columns, reading: Reading, block: Size) -> Placement {
+  proved require columns.describes(page)
   claim not is_kept_out(page, reading.articles, result.verdict.owner, block)
 
   Reading { articles, placements } = reading

@@ -1,4 +1,5 @@
 // Finds the headlines that are printed in several blocks, or are narrower than their stories.
+import ./layout { is_headline }
 import ./neighbors { directly_over, directly_under }
 import ./page { Block, Page }
 
@@ -6,6 +7,8 @@ import ./page { Block, Page }
 // headlines side by side under a banner are stories of their own, and so is one with the banner's
 // text on its left.
 pub fn main_headline_of(page: Page, at: Size) -> Size? {
+  claim if result is some(headline) { is_headline(page, headline) }
+
   lower = page.blocks[at]
   over = page.undivided_from(at, directly_over(page, at, _ => true))
   [main] = over.filter(other => page.blocks[other].kind is :headline) else return none

@@ -7,6 +7,8 @@ import ./page { Block, Page }
 // This is negative if there's white space between the spans.
 pub spec fn shared_length(a: Span, b: Span) -> Int { min(a.end, b.end) - max(a.start, b.start) }
 
+pub spec fn space_between(a: Span, b: Span) -> Int { max(-shared_length(a, b), 0) }
+
 pub spec fn share_a_tenth(a: Span, b: Span) -> Bool {
   opaque
 
@@ -42,6 +44,44 @@ pub spec fn is_directly_over(page: Page, upper: Int, lower: Int) -> Bool {
   is_over(page, upper, lower) and not any between in upper + 1..lower {
     is_over(page, upper, between) and is_over(page, between, lower)
   }
+}
+
+// The body block lies directly under the headline, with no story boundary between them.
+pub spec fn heads(page: Page, headline: Size, body: Size) -> Bool {
+  opaque
+
+  is_headline(page, headline)
+    and is_body(page, body)
+    and is_directly_over(page, headline, body)
+    and not is_divided(page, headline, body)
+}
+
+// A body block follows on from the headlines directly over it, or if it has none, from the text.
+pub spec fn leads_into(page: Page, upper: Size, body: Size) -> Bool {
+  opaque
+
+  is_body(page, body)
+    and is_directly_over(page, upper, body)
+    and not is_divided(page, upper, body)
+    and (is_headline(page, upper) or not any headline in 0..body { heads(page, headline, body) })
+}
+
+// No headline over the block has a better claim than this one, though another's may be as good.
+pub spec fn heads_best(page: Page, headline: Size, body: Size) -> Bool {
+  opaque
+
+  heads(page, headline, body) and every other in 0..body {
+    if heads(page, other, body) {
+      covers_as_well(page.blocks[headline], page.blocks[other], page.blocks[body], page.slack)
+    }
+  }
+}
+
+// The headline covers clearly more of the block than the other does, or as much and is no farther.
+pub spec fn covers_as_well(headline: Block, other: Block, body: Block, slack: Int) -> Bool {
+  wider_by = shared_length(headline.x, body.x) - shared_length(other.x, body.x)
+  farther_by = space_between(headline.y, body.y) - space_between(other.y, body.y)
+  wider_by > 2 * slack or (wider_by.abs() <= slack and farther_by <= slack)
 }
 
 // No text crosses the vertical line at `x`, from the top of one block to the top of the other.

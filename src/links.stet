@@ -1,10 +1,15 @@
 // Finds the blocks that each block may follow on from, and how good the evidence is.
-import ./columns { Columns }
+import ./columns { Columns, is_all_text_over }
 import ./figures { headlines_beside, space_over_headline, subjects_of, text_beside }
 import ./headlines { main_headline_of }
+import ./layout {
+  heads, heads_best, is_body, is_headline, leads_into, shared_length, space_between,
+}
 import ./neighbors { directly_beside, directly_under }
 import ./page { Block, Page }
 import ./run_over
+
+part proofs/links
 
 // The kinds of evidence, from the weakest to the strongest.
 pub type Basis =
@@ -28,6 +33,12 @@ pub fn Strength.is_under_headline(self) -> Bool { @rank == Int(Basis.under_headl
 pub data Link { from: Size, strength: Strength }
 
 pub fn links_to(page: Page, columns: Columns, at: Size) -> List<Link> {
+  proved require columns.describes(page)
+  claim if is_body(page, at) { are_links_to(page, result, at) }
+  claim if is_headline(page, at) {
+    result.size <= 1 and every link in result { is_headline(page, link.from) }
+  }
+
   match page.blocks[at].kind {
     :headline => if main_headline_of(page, at) is some(main) {
       [plain_link(main, :under_headline)]
@@ -42,6 +53,8 @@ pub fn links_to(page: Page, columns: Columns, at: Size) -> List<Link> {
 
 // The links to try if no article can claim the block by those of `links_to`.
 pub fn sideways_links_to(page: Page, columns: Columns, at: Size) -> List<Link> {
+  claim if is_headline(page, at) { result.is_empty() }
+
   match page.blocks[at].kind {
     :headline => []
     :body => run_over_links(page, columns, at)
@@ -110,9 +123,39 @@ fn vertical_link(page: Page, from: Size, block: Block, basis: Basis) -> Link {
 }
 
 fn links_from_above(page: Page, columns: Columns, at: Size) -> List<Link> {
-  block = page.blocks[at]
-  over = page.undivided_from(at, columns.text_over[at])
+  claim if columns.describes(page) and is_body(page, at) { are_links_to(page, result, at) }
 
+  measured = measured_links(page, columns, at)
+  links = evened(page, measured)
+  prove if columns.describes(page) and is_body(page, at) { are_links_to(page, links, at) } by {
+    evening_keeps_the_links(page, measured, links, at)
+  }
+
+  links
+}
+
+fn measured_links(page: Page, columns: Columns, at: Size) -> List<Link> {
+  claim if columns.describes(page) and is_body(page, at) { come_from_above(page, result, at) }
+  claim if columns.describes(page) and is_body(page, at) { are_measured(page, result, at) }
+
+  block = page.blocks[at]
+  (headlines, bodies) = text_leading_into(page, columns.text_over[at], at)
+  reaches = columns.reaches.filter(reach => reach.covers(page, block, columns.text_over[at]))
+
+  headlines.map(headline => vertical_link(page, headline, block, :under_headline))
+    + reaches.map(reach => vertical_link(page, reach.headline, block, :within_reach))
+    + bodies.map(body => vertical_link(page, body, block, :under_body))
+}
+
+// The headlines directly over a block, and the body blocks that it may follow on from.
+fn text_leading_into(page: Page, text_over: [Size], at: Size) -> (List<Size>, List<Size>) {
+  claim if is_all_text_over(page, text_over, at) and is_body(page, at) {
+    (every upper: Size { result.0.has(upper) == heads(page, upper, at) }) and every upper in 0..at {
+      if leads_into(page, upper, at) { result.0.has(upper) or result.1.has(upper) }
+    }
+  }
+
+  over = page.undivided_from(at, text_over)
   headlines = over.filter(upper => page.blocks[upper].kind is :headline)
 
   // A block that's wider than its headline can see the end of the story before, which has no claim.
@@ -121,29 +164,59 @@ fn links_from_above(page: Page, columns: Columns, at: Size) -> List<Link> {
       and not headlines.any(headline => page.blocks[upper].is_above(page.blocks[headline]))
   })
 
-  reaches = columns.reaches.filter(reach => reach.covers(page, block, columns.text_over[at]))
-
-  found = headlines.map(headline => vertical_link(page, headline, block, :under_headline))
-    + reaches.map(reach => vertical_link(page, reach.headline, block, :within_reach))
-    + bodies.map(body => vertical_link(page, body, block, :under_body))
-  evened(page, found)
+  (headlines, bodies)
 }
 
 // Makes links of one kind equally wide, and then equally near, if only rounding sets them apart.
 fn evened(page: Page, links: [Link]) -> List<Link> {
-  links.map(link => {
-    own = link.strength
-    as_wide = links.map(other => other.strength).filter(other => {
-      other.rank == own.rank and page.is_about(other.shared_width, own.shared_width)
-    })
+  links.map(link => evened_among(page, links, link))
+}
 
-    as_near = as_wide.filter(other => page.is_about(other.nearness, own.nearness))
-    strength = Strength {
-      ..own,
-      shared_width: as_wide.map(other => other.shared_width).max() else panic("it's like itself"),
-      nearness: as_near.map(other => other.nearness).max() else panic("it's like itself"),
-    }
+fn evened_among(page: Page, links: [Link], link: Link) -> Link {
+  claim result.from == link.from and is_evened(result.strength, link.strength, links, page.slack)
 
-    Link { ..link, strength }
+  own = link.strength
+  as_wide = links.map(other => other.strength).filter(other => {
+    other.rank == own.rank and page.is_about(other.shared_width, own.shared_width)
   })
+
+  as_near = as_wide.filter(other => page.is_about(other.nearness, own.nearness))
+  strength = Strength {
+    ..own,
+    shared_width: as_wide.map(other => other.shared_width).max() else panic("it's like itself"),
+    nearness: as_near.map(other => other.nearness).max() else panic("it's like itself"),
+  }
+
+  Link { ..link, strength }
+}
+
+// The links to a body block agree with the page, and a headline that covers it best has a best one.
+pub spec fn are_links_to(page: Page, links: [Link], body: Size) -> Bool {
+  opaque
+
+  come_from_above(page, links, body) and every headline in 0..body {
+    if heads_best(page, headline, body) {
+      any link in links {
+        link.from == headline and every other in links { other.strength <= link.strength }
+      }
+    }
+  }
+}
+
+// All that leads into the block has a link, and the headlines directly over it outrank the rest.
+spec fn come_from_above(page: Page, links: [Link], body: Size) -> Bool {
+  (every upper in 0..body {
+    if leads_into(page, upper, body) {
+      any link in links { link.from == upper }
+    }
+  })
+    and (every upper in 0..body {
+      if heads(page, upper, body) {
+        any link in links { link.from == upper and link.strength.is_under_headline() }
+      }
+    })
+    and every link in links {
+      link.strength.rank < Int(Basis.under_headline)
+        or (link.strength.is_under_headline() and heads(page, link.from, body))
+    }
 }

@@ -2,6 +2,7 @@
 import json { Json }
 import ./divider { Divider }
 import ./geometry { Span }
+import ./layout { is_divided }
 
 // `is_text` means the running text, which a caption isn't part of. An article is read in order of
 // `stage`.
@@ -26,7 +27,7 @@ pub fn Block.distance_to(self, other: Block) -> Int { @x.gap(other.x) + @y.gap(o
 pub type Page {
   pub readonly blocks: List<Block>,
   pub readonly dividers: List<Divider>,
-  slack: Size,
+  pub readonly slack: Size,
 }
   claim every lower in 0..@blocks.size {
     every upper in 0..lower { @blocks[upper].y.start <= @blocks[lower].y.start }
@@ -50,6 +51,10 @@ pub fn Page.has_boundary_between(self, a: Block, b: Block) -> Bool {
 
 // Those of `others` that no story boundary separates from this block.
 pub fn Page.undivided_from(self, at: Size, others: [Size]) -> List<Size> {
+  claim every other: Size {
+    result.has(other) == (others.has(other) and not is_divided(self, other, at))
+  }
+
   others.filter(other => not @has_boundary_between(@blocks[at], @blocks[other]))
 }
 
