@@ -2,11 +2,16 @@
 // of the page. The rules that are claimed here hold whatever owners they propose.
 import ./columns { Columns }
 import ./figures
-import ./layout { comes_before, is_body, is_divided, is_headline }
-import ./links { Link, links_to, sideways_links_to }
-import ./ownership { Claim, Verdict, articles_of }
+import ./layout { comes_before, heads, heads_best, is_body, is_divided, is_headline, leads_into }
+import ./links { Basis, Link, are_links_to, links_to, sideways_links_to }
+import ./ownership { Claim, Verdict, articles_of, is_best }
 import ./page { Page }
 import ./precedence { column_order, has_each_once }
+import ./rules {
+  appearances, crosses_no_boundary, fits_the_page, follows_its_headline, follows_the_columns,
+  has_headlines_first, is_equally_claimed, is_from_page, is_in, is_kept_out, is_out_of_turn,
+  may_follow, owner_of, weighs_each_story,
+}
 
 part proofs/articles
 
@@ -34,12 +39,20 @@ pub fn assemble(page: Page) -> Reading {
       and is_in(result.articles, placement.verdict.owner, block)
   }
 
+  // Text is read after the headline that it's under, and is in doubt if it's under two stories.
+  claim every block in 0..page.blocks.size {
+    result.placements.get(block) is some(placement)
+      and fits_the_page(page, result, block, placement.verdict)
+  }
+
   columns = Columns.find(page)
   order = placing_order(page, columns)
   var reading = Reading { articles: [], placements: Map() }
   for done, block in order {
     invariant reading.has_just(page, order[..done])
     invariant reading.is_in_order(page)
+    invariant reading.is_fair(page, order[..done])
+    invariant reading.has_sure_headlines(page)
 
     placement = placement_of(page, columns, reading, block)
     proof is_next(page, order, done)
@@ -47,6 +60,7 @@ pub fn assemble(page: Page) -> Reading {
     reading.add(block, placement)
     proof adds_one_block(page, before, reading, order[..done], block, placement)
     proof stays_in_order(page, before, reading, order[..done], block, placement)
+    proof stays_fair(page, before, reading, order[..done], block, placement)
     prove order[..done + 1] == order[..done] + [block]
   }
 
@@ -70,15 +84,24 @@ fn Reading.add(edit self, block: Size, placement: Placement) {
 }
 
 fn placement_of(page: Page, columns: Columns, reading: Reading, block: Size) -> Placement {
-  proved require columns.describes(page)
+  proved require columns.describes(page), reading.is_ready_for(page, block)
   claim not is_kept_out(page, reading.articles, result.verdict.owner, block)
+  claim fits_the_page(page, reading, block, result.verdict)
+  claim if is_headline(page, block) { result.verdict.doubt is none }
 
   Reading { articles, placements } = reading
-  found = claims_by(links_to(page, columns, block), placements)
+  links = links_to(page, columns, block)
+  found = claims_by(links, placements)
+  prove if is_body(page, block) { are_claims_on(page, reading, block, found) } by {
+    links_make_claims(page, reading, block, links, found)
+  }
+
   headed =
     found.filter(each => page.blocks[block].kind is :body and each.strength.is_under_headline())
   if headed.any(each => may_join(page, articles[each.article], block)) {
-    return place(page, articles, block, found)
+    placement = place(page, articles, block, found)
+    proof goes_with_a_headline(page, reading, block, found, placement.verdict)
+    return placement
   }
 
   var claims = not_before(headed, found, page, articles, block)
@@ -87,7 +110,19 @@ fn placement_of(page: Page, columns: Columns, reading: Reading, block: Size) -> 
     claims += not_before(headed, sideways, page, articles, block)
   }
 
-  place(page, articles, block, claims)
+  placement = place(page, articles, block, claims)
+  prove if is_body(page, block) { fits_the_page(page, reading, block, placement.verdict) } by {
+    has_no_headline_to_go_with(page, reading, block, found, headed, claims, placement.verdict)
+  }
+
+  prove if is_headline(page, block) { placement.verdict.doubt is none } by {
+    prove every made in claims { found.has(made) }
+    prove every made in found {
+      links.size == 1 and made.article == owner_of(reading, links[0].from)
+    }
+  }
+
+  placement
 }
 
 // Text that's cut off from the headlines over it still can't be read before them. This leaves out
@@ -99,6 +134,10 @@ fn not_before(
   articles: [Article],
   block: Size,
 ) -> List<Claim> {
+  claim every made: Claim {
+    result.has(made) == (claims.has(made) and is_in_turn(page, articles, block, headed, made))
+  }
+
   claims.filter(each => {
     headed.all(headline => headline.article < each.article)
       or not may_join(page, articles[each.article], block)
@@ -107,7 +146,18 @@ fn not_before(
 
 // A link from a block that hasn't been placed yet has no article behind it, and makes no claim.
 fn claims_by(links: [Link], placements: Map<Size, Placement>) -> List<Claim> {
-  links.filter_map(link => placements.get(link.from)?.verdict.passed_on(link.strength)).join([])
+  claim are_claims_by(result, links, placements)
+
+  var claims = List<Claim>()
+  for done, link in links {
+    invariant are_claims_by(claims, links[..done], placements)
+
+    if placements.get(link.from) is some(placed) {
+      claims += placed.verdict.passed_on(link.strength)
+    }
+  }
+
+  claims
 }
 
 fn place(page: Page, articles: [Article], block: Size, claims: [Claim]) -> Placement {
@@ -119,6 +169,7 @@ fn place(page: Page, articles: [Article], block: Size, claims: [Claim]) -> Place
   }
 
   claim result.verdict.owner <= articles.size
+  claim is_verdict_on(page, articles, block, claims, result.verdict)
   claim if result.verdict.owner < articles.size {
     every member in articles[result.verdict.owner] { not is_divided(page, member, block) }
   }
@@ -165,44 +216,4 @@ fn may_join(page: Page, article: [Size], at: Size) -> Bool {
       and divider.runs_alongside(block)
       and article.any(member => divider.separates(page.blocks[member], block))
   })
-}
-
-spec fn appearances(articles: [Article], block: Int) -> Int {
-  articles.sum(article => article.count(each => each == block))
-}
-
-spec fn is_in(articles: [Article], owner: Size, block: Size) -> Bool {
-  owner < articles.size and articles[owner].has(block)
-}
-
-spec fn is_from_page(page: Page, article: [Size]) -> Bool {
-  article.size > 0 and every block in article { block < page.blocks.size }
-}
-
-spec fn has_headlines_first(page: Page, blocks: [Size]) -> Bool {
-  every later in 0..blocks.size {
-    every earlier in 0..later {
-      if is_headline(page, blocks[later]) { is_headline(page, blocks[earlier]) }
-    }
-  }
-}
-
-spec fn is_kept_out(page: Page, articles: [Article], article: Size, block: Size) -> Bool {
-  article < articles.size and any member in articles[article] { is_divided(page, member, block) }
-}
-
-spec fn crosses_no_boundary(page: Page, article: [Size]) -> Bool {
-  every a in article {
-    every b in article { not is_divided(page, a, b) }
-  }
-}
-
-spec fn follows_the_columns(page: Page, blocks: [Size]) -> Bool {
-  every later in 0..blocks.size {
-    every earlier in 0..later { not is_out_of_turn(page, blocks[earlier], blocks[later]) }
-  }
-}
-
-spec fn is_out_of_turn(page: Page, earlier: Size, later: Size) -> Bool {
-  is_body(page, earlier) and comes_before(page, later, earlier)
 }

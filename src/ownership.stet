@@ -25,8 +25,11 @@ pub type Verdict {
   // No article loses a block that it had any claim on without a flag, and no other block gets one.
   claim (@doubt is not none) == any lost in @claims { lost.article != @owner }
   claim every made in @claims { @claimants.has(made.article) }
+  claim every article in @claimants {
+    any made in @claims { made.article == article }
+  }
 
-spec fn is_best(candidate: Claim, claims: [Claim]) -> Bool {
+pub spec fn is_best(candidate: Claim, claims: [Claim]) -> Bool {
   every other in claims { other.strength <= candidate.strength }
 }
 
@@ -53,6 +56,15 @@ pub fn Verdict.new(take claims: List<Claim>, new_article: Size) -> Verdict {
 // The claims on a block that follows on from this one. Its owner is no more certain than this
 // block's, so every claimant passes its claim down.
 pub fn Verdict.passed_on(self, strength: Strength) -> List<Claim> {
+  claim result.has(Claim { article: @owner, strength })
+  claim every made in result {
+    made.strength == strength or made.strength.rank == Int(Basis.inherited)
+  }
+
+  claim if @doubt is none {
+    every made in result { made.article == @owner }
+  }
+
   best = @claims.max_by(each => each.strength) else return [Claim { article: @owner, strength }]
   tied = Set.of(@claims.filter(each => each.strength == best.strength).map(each => each.article))
   weakest = Strength { rank: Int(Basis.inherited) }
@@ -63,6 +75,9 @@ pub fn Verdict.passed_on(self, strength: Strength) -> List<Claim> {
 
 pub fn articles_of(claims: [Claim]) -> List<Size> {
   claim every made in claims { result.has(made.article) }
+  claim every article in result {
+    any made in claims { made.article == article }
+  }
 
   Set.of(claims.map(each => each.article)).keys().sorted()
 }

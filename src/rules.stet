@@ -1,0 +1,108 @@
+// The rules that must always hold, as they're claimed of a page's articles.
+import ./articles { Article, Reading }
+import ./layout { comes_before, heads, heads_best, is_body, is_divided, is_headline, leads_into }
+import ./ownership { Verdict }
+import ./page { Page }
+
+pub spec fn appearances(articles: [Article], block: Int) -> Int {
+  articles.sum(article => article.count(each => each == block))
+}
+
+pub spec fn is_in(articles: [Article], owner: Size, block: Size) -> Bool {
+  owner < articles.size and articles[owner].has(block)
+}
+
+pub spec fn is_from_page(page: Page, article: [Size]) -> Bool {
+  article.size > 0 and every block in article { block < page.blocks.size }
+}
+
+pub spec fn has_headlines_first(page: Page, blocks: [Size]) -> Bool {
+  every later in 0..blocks.size {
+    every earlier in 0..later {
+      if is_headline(page, blocks[later]) { is_headline(page, blocks[earlier]) }
+    }
+  }
+}
+
+pub spec fn is_kept_out(page: Page, articles: [Article], article: Size, block: Size) -> Bool {
+  article < articles.size and any member in articles[article] { is_divided(page, member, block) }
+}
+
+pub spec fn crosses_no_boundary(page: Page, article: [Size]) -> Bool {
+  every a in article {
+    every b in article { not is_divided(page, a, b) }
+  }
+}
+
+pub spec fn follows_the_columns(page: Page, blocks: [Size]) -> Bool {
+  every later in 0..blocks.size {
+    every earlier in 0..later { not is_out_of_turn(page, blocks[earlier], blocks[later]) }
+  }
+}
+
+pub spec fn is_out_of_turn(page: Page, earlier: Size, later: Size) -> Bool {
+  is_body(page, earlier) and comes_before(page, later, earlier)
+}
+
+pub spec fn owner_of(reading: Reading, block: Size) -> Size {
+  if reading.placements.get(block) is some(placed) { placed.verdict.owner } else { 0 }
+}
+
+// No story boundary keeps the block out of the article that `upper` is in.
+pub spec fn may_follow(page: Page, reading: Reading, upper: Size, block: Size) -> Bool {
+  not is_kept_out(page, reading.articles, owner_of(reading, upper), block)
+}
+
+// Text that's directly under headlines goes with one of them. Only boundaries can prevent that, and
+// then it's read after them all.
+pub spec fn follows_its_headline(
+  page: Page,
+  reading: Reading,
+  block: Size,
+  verdict: Verdict,
+) -> Bool {
+  opaque
+
+  (any headline in 0..block {
+    heads(page, headline, block) and owner_of(reading, headline) == verdict.owner
+  })
+    or every headline in 0..block {
+      if heads(page, headline, block) {
+        not may_follow(page, reading, headline, block)
+          and owner_of(reading, headline) < verdict.owner
+      }
+    }
+}
+
+// Each article that leads into the block has its claim weighed, unless a boundary rules it out. By
+// the claims on Verdict, the block is then flagged if it goes to any other.
+pub spec fn weighs_each_story(page: Page, reading: Reading, block: Size, verdict: Verdict) -> Bool {
+  opaque
+
+  every upper in 0..block {
+    if leads_into(page, upper, block) and may_follow(page, reading, upper, block) {
+      any made in verdict.claims { made.article == owner_of(reading, upper) }
+    }
+  }
+}
+
+// The block lies equally under the headlines of two articles, and could join either.
+pub spec fn is_equally_claimed(page: Page, reading: Reading, block: Size) -> Bool {
+  opaque
+
+  any a in 0..block {
+    any b in 0..block {
+      heads_best(page, a, block)
+        and heads_best(page, b, block)
+        and owner_of(reading, a) != owner_of(reading, b)
+        and may_follow(page, reading, a, block)
+        and may_follow(page, reading, b, block)
+    }
+  }
+}
+
+pub spec fn fits_the_page(page: Page, reading: Reading, block: Size, verdict: Verdict) -> Bool {
+  follows_its_headline(page, reading, block, verdict)
+    and weighs_each_story(page, reading, block, verdict)
+    and if is_equally_claimed(page, reading, block) { verdict.doubt == :tie }
+}
