@@ -106,6 +106,8 @@ pub fn Divider.separates(self, a: Block, b: Block) -> Bool {
 
 // Whether more than a tenth of the block is on each side.
 pub fn Divider.runs_through(self, block: Block) -> Bool {
+  claim result == @line().cuts(block) by { cases @direction }
+
   span = @across(block)
   level = @level_at(block)
   @runs_alongside(block) and min(level - span.start, span.end - level) * 10 > span.length()

@@ -156,6 +156,22 @@ pub spec fn Line.divides(self, a: Block, b: Block) -> Bool {
   @is_alongside(a) and @is_alongside(b) and @is_past(a) != @is_past(b)
 }
 
+// More than a tenth of the block is on each side of the line, where that passes its middle.
+pub spec fn Line.cuts(self, block: Block) -> Bool {
+  opaque
+
+  (along, across, start, level, slope) = if @is_flat() {
+    (block.x, block.y, @from.x, @from.y, @to.y - @from.y)
+  } else {
+    (block.y, block.x, @from.y, @from.x, @to.x - @from.x)
+  }
+
+  distance = max(0, min((along.start + along.end) / 2 - start, @extent()))
+  cut = level + if @extent() > 0 { slope * distance / @extent() } else { 0 }
+  @is_alongside(block)
+    and 10 * min(cut - across.start, across.end - cut) > across.end - across.start
+}
+
 // A story boundary runs alongside both blocks, and their middles are on opposite sides of it.
 pub spec fn is_divided(page: Page, a: Size, b: Size) -> Bool {
   opaque

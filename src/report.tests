@@ -2,7 +2,6 @@ import random
 import ./articles { assemble }
 import ./divider { Divider, Point }
 import ./geometry { Span }
-import ./page { Block }
 import ./sketches { sketch }
 
 fn report_on(drawing: Str) -> Report {

@@ -16,6 +16,8 @@ pub fn flags_for(page: Page, block: Block, placement: Placement) -> List<Flag> {
     any flag in result { flag.articles == placement.verdict.claimants }
   }
 
+  claim every flag: Flag { result.has(flag) == flag.is_due(page, block, placement) }
+
   var flags = List<Flag>()
   if ownership_flag(block, placement) is some(flag) { flags.push(flag) }
   if page.dividers.any(divider => divider.is_boundary and divider.runs_through(block)) {
@@ -33,5 +35,21 @@ fn ownership_flag(block: Block, placement: Placement) -> Flag? {
     none if block.kind is :headline or not verdict.claims.is_empty() => none
     none if barred.is_empty() => Flag { reason: :no_headline }
     none => Flag { reason: :cut_off, articles: barred }
+  }
+}
+
+// The README's table of reasons.
+pub spec fn Flag.is_due(self, page: Page, block: Block, placement: Placement) -> Bool {
+  opaque
+
+  Placement { verdict, barred } = placement
+  is_unclaimed = block.kind is not :headline and verdict.claims.is_empty()
+  match @reason {
+    :tie => verdict.doubt == :tie and @articles == verdict.claimants
+    :rival => verdict.doubt == :rival and @articles == verdict.claimants
+    :cut_off => is_unclaimed and not barred.is_empty() and @articles == barred
+    :no_headline => is_unclaimed and barred.is_empty() and @articles.is_empty()
+    :on_boundary => @articles.is_empty()
+      and any divider in page.dividers { divider.is_boundary and divider.line().cuts(block) }
   }
 }
