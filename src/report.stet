@@ -4,6 +4,8 @@ import ./articles { Placement, Reading }
 import ./page { Block, Kind, Page }
 import ./review { Flag, Reason, flags_for }
 
+part report_rules
+
 data BlockEntry { id: Text, kind: Kind }
 
 // Articles are numbered from 1.
@@ -73,24 +75,44 @@ fn entries_for(page: Page, block: Block, placement: Placement, article: Int) -> 
   })
 }
 
-pub fn Report.as_json(self) -> Text { "{json.pretty(json.encode(self))}\n" }
+pub fn Report.as_json(self) -> Text {
+  claim json.means(result, self)
+
+  "{json.pretty(json.encode(self))}\n"
+}
 
 pub fn Report.as_text(self) -> Text {
-  var sections = @articles.map(article => {
-    lines = article.blocks.map(block => "  {block.kind.name.pad_end(8)}  {block.id}\n")
-    note = if article.headline is none { " (no headline)" } else { "" }
-    "Article {article.number}{note}\n{lines.join("")}"
-  })
+  claim result == @listing()
 
+  var sections = @articles.map(article => article.as_text())
+  prove sections == @articles.map(article => article.listing())
   if not @review.is_empty() {
     lines = @review.map(entry => "  {entry.block}, in article {entry.article}: {@explain(entry)}\n")
+    prove lines == @review.map(entry => @flag_line(entry))
     sections.push("To review\n{lines.join("")}")
   }
 
   sections.join("\n")
 }
 
+fn ArticleEntry.as_text(self) -> Text {
+  claim result == @listing()
+
+  lines = @blocks.map(block => block.as_text())
+  prove lines == @blocks.map(block => block.line())
+  note = if @headline is none { " (no headline)" } else { "" }
+  "Article {@number}{note}\n{lines.join("")}"
+}
+
+fn BlockEntry.as_text(self) -> Text {
+  claim result == @line() by { cases @kind }
+
+  "  {@kind.name.pad_end(8)}  {@id}\n"
+}
+
 fn Report.explain(self, entry: ReviewEntry) -> Text {
+  claim result == @explanation(entry)
+
   others = entry.candidates
     .filter(number => number != entry.article)
     .map(number => @name_of(number))
@@ -105,59 +127,8 @@ fn Report.explain(self, entry: ReviewEntry) -> Text {
 }
 
 fn Report.name_of(self, number: Int) -> Text {
+  claim result == @title(number)
+
   headline = @articles[number - 1].headline else return "article {number}"
   "article {number} ({headline})"
-}
-
-// The same articles in the same order, and each has the same blocks in the same order.
-spec fn Report.has_articles_of(self, page: Page, reading: Reading) -> Bool {
-  @articles.size == reading.articles.size
-    and every at, entry in @articles { entry.shows(page, reading.articles[at], at + 1) }
-}
-
-spec fn ArticleEntry.shows(self, page: Page, article: [Size], number: Int) -> Bool {
-  opaque
-
-  @number == number
-    and @blocks.size == article.size
-    and (every turn, at in article {
-      page.blocks.get(at) is some(block)
-        and @blocks[turn].id == block.id
-        and @blocks[turn].kind == block.kind
-    })
-    and @headline == @blocks.first_where(block => block.kind is :headline)?.id
-}
-
-// Every flag that's due is listed, and no other.
-spec fn Report.has_flags_of(self, page: Page, reading: Reading) -> Bool {
-  every entry: ReviewEntry {
-    @review.has(entry)
-      == any at, article in reading.articles { entry.is_due_in(page, reading, article, at + 1) }
-  }
-}
-
-spec fn ReviewEntry.is_due_in(
-  self,
-  page: Page,
-  reading: Reading,
-  article: [Size],
-  number: Int,
-) -> Bool {
-  opaque
-
-  @article == number and any at in article {
-    at < page.blocks.size
-      and reading.placements.get(at) is some(placement)
-      and @is_due(page, page.blocks[at], placement)
-  }
-}
-
-spec fn ReviewEntry.is_due(self, page: Page, block: Block, placement: Placement) -> Bool {
-  opaque
-
-  @block == block.id and any flag: Flag {
-    flag.is_due(page, block, placement)
-      and @reason == flag.reason
-      and @candidates == flag.articles.map(article => article + 1)
-  }
 }
