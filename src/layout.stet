@@ -15,6 +15,10 @@ pub spec fn share_a_tenth(a: Span, b: Span) -> Bool {
   10 * shared_length(a, b) >= a.end - a.start or 10 * shared_length(a, b) >= b.end - b.start
 }
 
+pub spec fn has_unique_ids(page: Page) -> Bool {
+  every id: Text { page.blocks.count(block => block.id == id) <= 1 }
+}
+
 pub spec fn is_headline(page: Page, at: Int) -> Bool {
   0 <= at < page.blocks.size and page.blocks[at].kind is :headline
 }

@@ -34,6 +34,9 @@ pub type Page {
   }
 
 pub fn Page.new(take blocks: List<Block>, take dividers: List<Divider>, slack: Size = 0) -> Page {
+  claim is_permutation(result.blocks, old blocks)
+  claim result.dividers == old dividers and result.slack == slack
+
   // The id settles ties, so that the order of the input can't affect the result.
   blocks.sort_by(block => (block.y.start, Int(block.kind), block.x.start, block.id[..]))
   Page { blocks, dividers, slack }
