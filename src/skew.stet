@@ -2,7 +2,7 @@
 // row share their tops, and columns are equally wide. So the page's turn is the one whose undoing
 // leaves those least scattered.
 import ./page { Block, Page }
-import ./turn { Interval, Turn, has_same_contents, rounding_error }
+import ./turn { Interval, Turn, has_same_contents, is_straightened, rounding_error }
 
 // Angles are in radians. Two degrees is 0.035, and rounding can make a small page seem to be turned
 // by a little more.
@@ -17,6 +17,7 @@ const first_step = 0.002
 // evidence, since one may slope on a straight page.
 pub fn straightened(take page: Page) -> Page {
   claim has_same_contents(result, old page)
+  claim is_straightened(result, old page)
 
   if find_turn(page) is some(turn) { turn.undo(page) } else { page }
 }

@@ -78,6 +78,12 @@ test "the largest page can be straightened from a steep turn" {
   expect Turn(each(-steep_angle, steep_angle)).undo(Page(blocks, [])).blocks.size == 4
 }
 
+test "the search stays within the angles that a Turn allows, even at 45 degrees" {
+  blocks = List.filled_by(16, at => block_at(at % 4 * 320, at / 4 * 320, 300, 300))
+  page = scanned(Page(blocks, []), each(-45.0, -43.5, 43.0, 43.5, 44.0, 45.0))
+  expect straightened(page).blocks.size == 16
+}
+
 // The boundaries are judged as they were printed, on the straight page.
 fn expect_boundaries_kept(straight: Page, degrees: F64) {
   page = straightened(scanned(straight, degrees))
