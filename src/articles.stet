@@ -10,7 +10,7 @@ import ./precedence { column_order, has_each_once }
 import ./rules {
   appearances, crosses_no_boundary, fits_the_page, follows_its_headline, follows_the_columns,
   has_headlines_first, is_equally_claimed, is_from_page, is_in, is_kept_out, is_out_of_turn,
-  may_follow, owner_of, weighs_each_story,
+  may_follow, owner_of, starts_unclaimed, weighs_each_story,
 }
 
 part proofs/articles
@@ -45,6 +45,9 @@ pub fn assemble(page: Page) -> Reading {
       and fits_the_page(page, result, block, placement.verdict)
   }
 
+  // Only a block that nothing claims starts an article, so it's flagged unless it's a headline.
+  claim every article in result.articles { starts_unclaimed(result, article) }
+
   columns = Columns.find(page)
   order = placing_order(page, columns)
   var reading = Reading { articles: [], placements: Map() }
@@ -53,6 +56,7 @@ pub fn assemble(page: Page) -> Reading {
     invariant reading.is_in_order(page)
     invariant reading.is_fair(page, order[..done])
     invariant reading.has_sure_headlines(page)
+    invariant reading.has_unclaimed_starts()
 
     placement = placement_of(page, columns, reading, block)
     proof is_next(page, order, done)
@@ -61,6 +65,7 @@ pub fn assemble(page: Page) -> Reading {
     proof adds_one_block(page, before, reading, order[..done], block, placement)
     proof stays_in_order(page, before, reading, order[..done], block, placement)
     proof stays_fair(page, before, reading, order[..done], block, placement)
+    proof keeps_unclaimed_starts(page, before, reading, order[..done], block, placement)
     prove order[..done + 1] == order[..done] + [block]
   }
 
@@ -87,6 +92,7 @@ fn placement_of(page: Page, columns: Columns, reading: Reading, block: Size) -> 
   proved require columns.describes(page), reading.is_ready_for(page, block)
   claim not is_kept_out(page, reading.articles, result.verdict.owner, block)
   claim fits_the_page(page, reading, block, result.verdict)
+  claim result.verdict.claims.is_empty() == (result.verdict.owner == reading.articles.size)
   claim if is_headline(page, block) { result.verdict.doubt is none }
 
   Reading { articles, placements } = reading
@@ -170,12 +176,23 @@ fn place(page: Page, articles: [Article], block: Size, claims: [Claim]) -> Place
 
   claim result.verdict.owner <= articles.size
   claim is_verdict_on(page, articles, block, claims, result.verdict)
+  claim every article: Size {
+    result.barred.has(article)
+      == (is_kept_out(page, articles, article, block)
+        and any made in claims { made.article == article })
+  }
+
   claim if result.verdict.owner < articles.size {
     every member in articles[result.verdict.owner] { not is_divided(page, member, block) }
   }
 
   var allowed = List<Claim>(), barred = List<Claim>()
-  for each in claims {
+  for done, each in claims {
+    invariant every made in claims[..done] { allowed.has(made) or barred.has(made) }
+    invariant every lost in barred {
+      claims.has(lost) and is_kept_out(page, articles, lost.article, block)
+    }
+
     invariant every kept in allowed {
       kept.article < articles.size
         and every member in articles[kept.article] { not is_divided(page, member, block) }
@@ -186,6 +203,10 @@ fn place(page: Page, articles: [Article], block: Size, claims: [Claim]) -> Place
     } else {
       barred.push(each)
     }
+  }
+
+  prove every made in claims {
+    if is_kept_out(page, articles, made.article, block) { barred.has(made) }
   }
 
   Placement { verdict: Verdict(allowed, new_article: articles.size), barred: articles_of(barred) }

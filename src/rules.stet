@@ -106,3 +106,9 @@ pub spec fn fits_the_page(page: Page, reading: Reading, block: Size, verdict: Ve
     and weighs_each_story(page, reading, block, verdict)
     and if is_equally_claimed(page, reading, block) { verdict.doubt == :tie }
 }
+
+pub spec fn starts_unclaimed(reading: Reading, article: [Size]) -> Bool {
+  article.first() is some(first)
+    and reading.placements.get(first) is some(placed)
+    and placed.verdict.claims.is_empty()
+}

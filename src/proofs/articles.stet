@@ -378,3 +378,25 @@ proof fn has_no_headline_to_go_with(
     }
   }
 }
+
+spec fn Reading.has_unclaimed_starts(self) -> Bool {
+  opaque
+
+  every article in @articles { starts_unclaimed(self, article) }
+}
+
+proof fn keeps_unclaimed_starts(
+  page: Page,
+  before: Reading,
+  after: Reading,
+  done: [Size],
+  block: Size,
+  placement: Placement,
+) {
+  require before.has_just(page, done), not done.has(block), after.extends(before, block, placement)
+  require before.has_unclaimed_starts(),
+    placement.verdict.claims.is_empty() or placement.verdict.owner < before.articles.size
+  claim after.has_unclaimed_starts()
+
+  prove every article in before.articles { article.size > 0 and article[0] != block }
+}
