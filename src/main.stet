@@ -2,7 +2,6 @@
 import cli
 import io
 import system
-import ./articles
 import ./input
 import ./report { Report }
 import ./skew
@@ -28,7 +27,7 @@ fn main() -> u8 {
   scan = input.parse(source) catch e { return report_error(1, e.message) }
 
   page = skew.straightened(scan)
-  report = Report(page, articles.assemble(page))
+  report = Report.on(page)
   output = if options.json { report.as_json() } else { report.as_text() }
   io.with_stdout(add => add(output)) catch e {
     return report_error(3, "the output is incomplete: {e}")

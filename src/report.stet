@@ -1,10 +1,15 @@
 // What the command prints, as text or as JSON.
 import json { Json }
-import ./articles { Placement, Reading }
+import ./articles { Placement, Reading, assemble }
+import ./layout { has_unique_ids, heads_best, is_divided, leads_into }
 import ./page { Block, Kind, Page }
 import ./review { Flag, Reason, flags_for }
+import ./rules {
+  appearances, crosses_no_boundary, is_equally_claimed, is_from_page, is_in, keeps_the_rules,
+  may_follow, owner_of,
+}
 
-part report_rules
+part report_rules, proofs/report
 
 data BlockEntry { id: Text, kind: Kind }
 
@@ -17,6 +22,17 @@ pub type Report { articles: List<ArticleEntry>, review: List<ReviewEntry> }
 
 ArticleEntry is Json { writes_null = true }
 Report is Json
+
+pub fn Report.on(page: Page) -> Report {
+  proved require has_unique_ids(page)
+  claim result.is_right_for(page)
+
+  reading = assemble(page)
+  prove keeps_the_rules(page, reading)
+  report = Report(page, reading)
+  proof shows_the_rules(page, reading, report)
+  report
+}
 
 pub fn Report.new(page: Page, reading: Reading) -> Report {
   claim result.has_articles_of(page, reading)

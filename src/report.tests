@@ -1,5 +1,4 @@
 import random
-import ./articles { assemble }
 import ./divider { Divider, Point }
 import ./geometry { Span }
 import ./sketches { sketch }

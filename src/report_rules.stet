@@ -1,6 +1,111 @@
 // What a report has to say, and how it has to be printed, for the claims in report.stet.
 part of report
 
+// The report shows a reading that keeps all the rules. The other parts say what follows from that
+// for someone who sees only the report's ids.
+pub spec fn Report.is_right_for(self, page: Page) -> Bool {
+  opaque
+
+  (any reading: Reading { @shows(page, reading) })
+    and @has_each_block_once(page)
+    and @keeps_the_boundaries(page)
+    and @flags_each_doubt(page)
+    and @flags_each_tie(page)
+}
+
+spec fn Report.shows(self, page: Page, reading: Reading) -> Bool {
+  keeps_the_rules(page, reading)
+    and @has_articles_of(page, reading)
+    and @has_flags_of(page, reading)
+}
+
+spec fn Report.has(self, article: Int, id: Text) -> Bool {
+  opaque
+
+  @articles.get(article) is some(entry) and any block in entry.blocks { block.id == id }
+}
+
+pub spec fn Report.has_each_block_once(self, page: Page) -> Bool {
+  opaque
+
+  every id: Text {
+    @times_read(id) == Int(page.blocks.any(block => block.id == id))
+  }
+}
+
+spec fn Report.times_read(self, id: Text) -> Int {
+  @articles.sum(article => article.blocks.count(block => block.id == id))
+}
+
+spec fn Report.keeps_the_boundaries(self, page: Page) -> Bool {
+  opaque
+
+  every article in 0..@articles.size {
+    every at, block in page.blocks {
+      if @has(article, block.id) { @is_open_to(page, article, at) }
+    }
+  }
+}
+
+// No story boundary divides the block from anything in the article.
+spec fn Report.is_open_to(self, page: Page, article: Int, block: Size) -> Bool {
+  opaque
+
+  every at, member in page.blocks {
+    if @has(article, member.id) { not is_divided(page, at, block) }
+  }
+}
+
+// `upper` is in the article, and the block could be too.
+spec fn Report.could_follow(self, page: Page, article: Int, upper: Size, block: Size) -> Bool {
+  opaque
+
+  upper < page.blocks.size
+    and @has(article, page.blocks[upper].id)
+    and @is_open_to(page, article, block)
+}
+
+// Text stays with the story over it, or else it's flagged with that story as a candidate.
+spec fn Report.flags_each_doubt(self, page: Page) -> Bool {
+  opaque
+
+  every at, block in page.blocks {
+    every upper in 0..at {
+      every article in 0..@articles.size {
+        if leads_into(page, upper, at) and @could_follow(page, article, upper, at) {
+          @has(article, block.id) or any entry in @review {
+            entry.block == block.id
+              and entry.reason is :tie | :rival
+              and entry.candidates.has(article + 1)
+          }
+        }
+      }
+    }
+  }
+}
+
+spec fn Report.has_best_headline(self, page: Page, article: Int, block: Size) -> Bool {
+  opaque
+
+  any headline in 0..block {
+    heads_best(page, headline, block) and @could_follow(page, article, headline, block)
+  }
+}
+
+spec fn Report.flags_each_tie(self, page: Page) -> Bool {
+  opaque
+
+  every at, block in page.blocks {
+    every later in 0..@articles.size {
+      every earlier in 0..later {
+        if @has_best_headline(page, earlier, at) and @has_best_headline(page, later, at) {
+          any entry in @review { entry.block == block.id and entry.reason is :tie }
+        }
+      }
+    }
+  }
+}
+
 // The same articles in the same order, and each has the same blocks in the same order.
 spec fn Report.has_articles_of(self, page: Page, reading: Reading) -> Bool {
   @articles.size == reading.articles.size
@@ -22,6 +127,8 @@ spec fn ArticleEntry.shows(self, page: Page, article: [Size], number: Int) -> Bo
 
 // Every flag that's due is listed, and no other.
 spec fn Report.has_flags_of(self, page: Page, reading: Reading) -> Bool {
+  opaque
+
   every entry: ReviewEntry {
     @review.has(entry)
       == any at, article in reading.articles { entry.is_due_in(page, reading, article, at + 1) }

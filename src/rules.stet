@@ -4,6 +4,25 @@ import ./layout { comes_before, heads, heads_best, is_body, is_divided, is_headl
 import ./ownership { Verdict }
 import ./page { Page }
 
+// All that `assemble` claims, for the claims about the report to refer to.
+pub spec fn keeps_the_rules(page: Page, reading: Reading) -> Bool {
+  opaque
+
+  (every block in 0..page.blocks.size { appearances(reading.articles, block) == 1 })
+    and (every article in reading.articles {
+      is_from_page(page, article)
+        and has_headlines_first(page, article)
+        and crosses_no_boundary(page, article)
+        and follows_the_columns(page, article)
+        and starts_unclaimed(reading, article)
+    })
+    and every block in 0..page.blocks.size {
+      reading.placements.get(block) is some(placed)
+        and is_in(reading.articles, placed.verdict.owner, block)
+        and fits_the_page(page, reading, block, placed.verdict)
+    }
+}
+
 pub spec fn appearances(articles: [Article], block: Int) -> Int {
   articles.sum(article => article.count(each => each == block))
 }

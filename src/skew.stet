@@ -1,8 +1,9 @@
 // Finds how crooked a scan is. Print lines up: the blocks of a column share their sides, those of a
 // row share their tops, and columns are equally wide. So the page's turn is the one whose undoing
 // leaves those least scattered.
+import ./layout { has_unique_ids }
 import ./page { Block, Page }
-import ./turn { Interval, Turn, has_same_contents, is_straightened, rounding_error }
+import ./turn { Interval, Turn, has_same_contents, is_straightened, keeps_the_ids, rounding_error }
 
 // Angles are in radians. Two degrees is 0.035, and rounding can make a small page seem to be turned
 // by a little more.
@@ -18,6 +19,9 @@ const first_step = 0.002
 pub fn straightened(take page: Page) -> Page {
   claim has_same_contents(result, old page)
   claim is_straightened(result, old page)
+  claim if has_unique_ids(old page) { has_unique_ids(result) } by {
+    keeps_the_ids(result, old page)
+  }
 
   if find_turn(page) is some(turn) { turn.undo(page) } else { page }
 }

@@ -269,3 +269,21 @@ proof fn rounding_keeps_the_line(
     Leeway { before: 0.1, shift: 1.05, after: 2.0 },
   )
 }
+
+pub proof fn keeps_the_ids(a: Page, b: Page) {
+  require has_same_contents(a, b)
+  claim every id: Text {
+    a.blocks.count(block => block.id == id) == b.blocks.count(block => block.id == id)
+  } by {
+    counts_by_kind(a.blocks, id)
+    counts_by_kind(b.blocks, id)
+  }
+}
+
+proof fn counts_by_kind(blocks: [Block], id: Text) {
+  claim blocks.count(block => block.id == id)
+    == count_of(blocks, id, :headline)
+      + count_of(blocks, id, :body)
+      + count_of(blocks, id, :picture)
+      + count_of(blocks, id, :caption)
+}
