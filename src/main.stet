@@ -3,8 +3,10 @@ import cli
 import io
 import system
 import ./input
+import ./page { Page }
 import ./report { Report }
 import ./skew
+import ./turn { has_same_contents, is_straightened, keeps_the_ids }
 
 // Puts the blocks of a scanned newspaper page in reading order, article by article.
 data Options {
@@ -18,20 +20,65 @@ fn report_error(exit_code: u8, message: Str) -> u8 {
   io.report(exit_code, "reading-order: {system.unquoted_line(message)}")
 }
 
+fn output_for(source: [u8], is_json: Bool) -> Text {
+  claim if succeeds { is_output_for(source, is_json, result) }
+  claim if input.parse(source) returns _ { succeeds }
+
+  scan = input.parse(source)
+  spec given = scan
+  page = skew.straightened(scan)
+  report = Report.on(page)
+  proof keeps_the_ids(page, given)
+  prove every id: Text {
+    page.blocks.any(block => block.id == id) == given.blocks.any(block => block.id == id)
+  }
+
+  prove is_report_on(source, report)
+  if is_json { report.as_json() } else { report.as_text() }
+}
+
 fn main() -> u8 {
+  // Unless it's asked for help, it only exits with 0 if it has printed the report on the page that
+  // it read, and nothing else.
+  claim result != 0
+    or cli.read<Options> failed _
+    or any cli.read<Options>(_, _, _, _, _) returned options {
+      any io.Reader.read_all(_, _) returned source {
+        io.printed() is some(printed) and is_output_for(source, options.json, printed)
+      }
+    }
+
+  claim result == 0 or not (output_for returned _) or io.with_stdout failed _
+  claim never uses files except [files.read]
+
   options = cli.read<Options>("reading-order") catch e { return cli.report(e) }
   source = io.reader_or_stdin(options.file?.path()).read_all() catch e {
     return report_error(2, "{e}")
   }
 
-  scan = input.parse(source) catch e { return report_error(1, e.message) }
+  output = output_for(source, options.json) catch e { return report_error(1, e.message) }
 
-  page = skew.straightened(scan)
-  report = Report.on(page)
-  output = if options.json { report.as_json() } else { report.as_text() }
   io.with_stdout(add => add(output)) catch e {
     return report_error(3, "the output is incomplete: {e}")
   }
 
   0
+}
+
+spec fn is_output_for(source: [u8], is_json: Bool, output: [u8]) -> Bool {
+  opaque
+
+  any report: Report {
+    is_report_on(source, report) and report.is_printed_as(output, is_json)
+  }
+}
+
+spec fn is_report_on(source: [u8], report: Report) -> Bool {
+  opaque
+
+  any scan: Page {
+    input.is_page_in(source, scan) and report.has_each_block_once(scan) and any page: Page {
+      has_same_contents(page, scan) and is_straightened(page, scan) and report.is_right_for(page)
+    }
+  }
 }

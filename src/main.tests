@@ -1,6 +1,5 @@
 // These tests run the real main on a simulated machine.
 import server/scenarios { CommandResult, run_command }
-import ./page { Page }
 import ./scanner { Rounding, as_json, scanned, stretched }
 import ./sketches { sketch }
 import ./typesetter { typeset }

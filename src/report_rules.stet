@@ -161,8 +161,12 @@ spec fn ReviewEntry.is_due(self, page: Page, block: Block, placement: Placement)
   }
 }
 
+pub spec fn Report.is_printed_as(self, output: [u8], is_json: Bool) -> Bool {
+  if is_json { json.means(output, self) } else { output == @listing() }
+}
+
 // A line for each block of each article, and then one for each flag.
-pub spec fn Report.listing(self) -> [u8] {
+spec fn Report.listing(self) -> [u8] {
   opaque
 
   articles = @articles.map(article => article.listing())
