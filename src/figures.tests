@@ -75,3 +75,17 @@ test "a caption between two pictures goes with the upper, unless the lower is ne
   expect read_aloud("AA\n11\n**\n22") == "A1*2"
   expect read_aloud("AA\n11\n\n**\n22") == "A12*"
 }
+
+test "a caption doesn't go with a nearer picture that's across a boundary" {
+  expect read_aloud("AA\n11\n\n\n**\n==\n22") == "A1* 2"
+}
+
+test "a headline that starts far below a picture's top has no claim on it" {
+  drawing = "AA 11\naa 11\nBB 11\nbb 11"
+  expect read_aloud(drawing) == "Aa1 Bb"
+  expect flags(drawing) == ""
+}
+
+test "pictures in a row are read from the left, even if their tops aren't level" {
+  expect read_aloud("AAAAA\n   22\n11 22") == "A12"
+}

@@ -52,5 +52,11 @@ test "spans meet if they share a tenth of the shorter one" {
   expect not column.meets(Span { start: 100, end: 101 })
 }
 
+test "a gutter is narrower than the wider of its columns" {
+  column = Span { start: 0, end: 100 }
+  expect column.is_near(Span { start: 199, end: 210 })
+  expect not column.is_near(Span { start: 200, end: 210 })
+}
+
 expect Span { start: 0, end: 10 }.gap(Span { start: 14, end: 20 }) == 4
 expect Span { start: 5, end: 20 }.gap(Span { start: 0, end: 10 }) == 0

@@ -54,3 +54,18 @@ test "a headline doesn't reach into a column that has a picture beside it" {
     """
   expect read_aloud(drawing) == "Aa Bb Ccd1"
 }
+
+test "the space over a subheading goes by the taller of the two headlines" {
+  expect read_aloud(each("AA\nAA\n\nBB\nbb", "AA\n\nBB\nBB\nbb")) == "ABb"
+  expect read_aloud("AA\n\nBB\nbb") == "A Bb"
+}
+
+test "a short headline doesn't reach past an empty column or another headline" {
+  expect read_aloud("AA\naa    bb") == "Aa b"
+  expect read_aloud("AA\naa BB cc\naa bb cc") == "Aa Bbc"
+}
+
+test "a short headline doesn't reach past a boundary" {
+  expect flags(each("AA\naa#bb", "AA#\n  #bb\naa bb")) == "b:no_headline()"
+  expect read_aloud("AA\n   ==\naa cc\nBB cc\nbb cc") == "Aa Bbc"
+}

@@ -46,3 +46,12 @@ test "columns that a boundary cuts off from their headline stay together" {
   expect read_aloud(drawing) == "Aa bc"
   expect flags(drawing) == "b:cut_off(A)"
 }
+
+test "a piece of boundary that's beside only the head stops a story too" {
+  expect read_aloud("AA bb\naa bb\n  #bb") == "Aa b"
+}
+
+test "a story isn't ruled off by a plain divider, or by a boundary over it" {
+  expect read_aloud("AA bb\naa bb\n-- bb") == "Aab"
+  expect read_aloud("AA cc\naa cc\n== cc\nBB cc\nbb cc") == "Aa Bbc"
+}
