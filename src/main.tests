@@ -1,6 +1,10 @@
 // These tests run the real main on a simulated machine.
+import random
 import server/scenarios { CommandResult, run_command }
-import ./scanner { Rounding, as_json, scanned, stretched }
+import ./divider { Divider, Point }
+import ./geometry { Length, Pixel, Span }
+import ./page { Block, Kind }
+import ./scanner { Rounding, as_json, json_of, scanned, stretched }
 import ./sketches { sketch }
 import ./typesetter { typeset }
 
@@ -322,4 +326,44 @@ test "equal widths and spaces still count as equal when the page is turned" with
 
   page = stretched(sketch(drawing), 7, each(3, 40))
   expect_same_when_turned(page, some_angles, each(Rounding.all))
+}
+
+test "the order of the input makes no difference on a crooked page" (seed: u32, angle: Hundredths)
+    with scenarios {
+  page = scanned(typeset(seed, max_skew: 0).0, F64(angle) / 100.0)
+  var rng = random.new(seed), blocks = copy page.blocks, dividers = copy page.dividers
+  rng.shuffle(edit blocks)
+  rng.shuffle(edit dividers)
+  with_tool(() => {
+    in_order = run_command("--json", input: as_json(page))
+    expect in_order.exit_code == 0
+    expect run_command("--json", input: json_of(blocks, dividers)) == in_order
+  })
+}
+
+data Rectangle { kind: Kind, x: Pixel, y: Pixel, width: Length, height: Length }
+
+// The claims cover only the runs that don't crash.
+test "any valid page is read, up to the largest" (
+  rectangles: List<Rectangle>,
+  lines: List<(Pixel, Pixel, Pixel, Pixel, Bool)>,
+) {
+  blocks = List.filled_by(rectangles.size, at => {
+    Rectangle { kind, x, y, width, height } = rectangles[at]
+    Block {
+      id: "{at}",
+      kind,
+      x: Span { start: x, end: x + width },
+      y: Span { start: y, end: y + height },
+    }
+  })
+
+  dividers = lines.filter_map(((x1, y1, x2, y2, is_boundary)) => {
+    Divider.between(Point { x: x1, y: y1 }, Point { x: x2, y: y2 }, is_boundary)
+  })
+
+  output = output_for(json_of(blocks, dividers), is_json: false)
+  for block in blocks {
+    expect output.count("  {block.kind.name.pad_end(8)}  {block.id}\n") == 1
+  }
 }

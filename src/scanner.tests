@@ -67,8 +67,11 @@ pub fn stretched(page: Page, across: Int, down: Int) -> Page {
 }
 
 // The command's input for this page.
-pub fn as_json(page: Page) -> Text {
-  blocks = page.blocks.map(block => {
+pub fn as_json(page: Page) -> Text { json_of(page.blocks, page.dividers) }
+
+// The same, but in the order that they're given.
+pub fn json_of(given_blocks: [Block], given_dividers: [Divider]) -> Text {
+  blocks = given_blocks.map(block => {
     json.object()
       .put("id", block.id)
       .put("kind", block.kind)
@@ -79,7 +82,7 @@ pub fn as_json(page: Page) -> Text {
       .finish()
   })
 
-  dividers = page.dividers.map(divider => {
+  dividers = given_dividers.map(divider => {
     (a, b) = divider.ends()
     json.object()
       .put("x1", a.x)
