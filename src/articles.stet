@@ -102,6 +102,7 @@ fn placement_of(page: Page, columns: Columns, reading: Reading, block: Size) -> 
     links_make_claims(page, reading, block, links, found)
   }
 
+  // The claims of the headlines that a body block is directly under, which outrank all others.
   headed =
     found.filter(each => page.blocks[block].kind is :body and each.strength.is_under_headline())
   if headed.any(each => may_join(page, articles[each.article], block)) {
@@ -155,9 +156,7 @@ fn claims_by(links: [Link], placements: Map<Size, Placement>) -> List<Claim> {
   claim are_claims_by(result, links, placements)
 
   var claims = List<Claim>()
-  for done, link in links {
-    invariant are_claims_by(claims, links[..done], placements)
-
+  for link in links {
     if placements.get(link.from) is some(placed) {
       claims += placed.verdict.passed_on(link.strength)
     }
@@ -193,20 +192,11 @@ fn place(page: Page, articles: [Article], block: Size, claims: [Claim]) -> Place
       claims.has(lost) and is_kept_out(page, articles, lost.article, block)
     }
 
-    invariant every kept in allowed {
-      kept.article < articles.size
-        and every member in articles[kept.article] { not is_divided(page, member, block) }
-    }
-
     if may_join(page, articles[each.article], block) {
       allowed.push(each)
     } else {
       barred.push(each)
     }
-  }
-
-  prove every made in claims {
-    if is_kept_out(page, articles, made.article, block) { barred.has(made) }
   }
 
   Placement { verdict: Verdict(allowed, new_article: articles.size), barred: articles_of(barred) }

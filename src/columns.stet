@@ -46,7 +46,6 @@ fn sweep(page: Page, at: Size, step: Int) -> List<Size> {
   var found = List<Size>(), next = at + step
   while 0 <= next < page.blocks.size {
     invariant if step == 1 { at < next } else { next < at }
-    invariant every other in found { is_text(page, other) }
     invariant every left in 0..page.blocks.size {
       every x: Edge {
         if is_left_of(page, left, at, x) and (left > at) == (step == 1) {
@@ -82,7 +81,6 @@ fn gutter_left_of(page: Page, text_over: [List<Size>], at: Size) -> Gutter? {
   })
 
   on_left = sweep(page, at, -1) + sweep(page, at, 1)
-  prove every rule in rules { rule.line().is_flat() and page.dividers.has(rule) }
   prove every left in 0..page.blocks.size {
     every x: Edge {
       if is_left_of(page, left, at, x) {
@@ -96,7 +94,6 @@ fn gutter_left_of(page: Page, text_over: [List<Size>], at: Size) -> Gutter? {
     not rules.any(rule => rule.separates(page.blocks[other], block))
   })
 
-  prove every other in beside { is_text(page, other) }
   prove every left in 0..page.blocks.size {
     every x: Edge {
       if is_left_of(page, left, at, x) { beside.has(left) }
@@ -121,16 +118,7 @@ fn feet_of(page: Page, text_over: [List<Size>], blocks: [Size]) -> List<Size> {
       }
     }
 
-    prove every upper in text_over[lower] { is_over(page, upper, lower) }
-    for upper in text_over[lower] {
-      invariant every at, is_marked in has_text_under {
-        if is_marked {
-          any other in blocks { is_over(page, at, other) }
-        }
-      }
-
-      has_text_under[upper] = true
-    }
+    for upper in text_over[lower] { has_text_under[upper] = true }
   }
 
   feet = blocks.filter(other => not has_text_under[other])

@@ -106,7 +106,7 @@ pub fn Divider.separates(self, a: Block, b: Block) -> Bool {
 
 // Whether more than a tenth of the block is on each side.
 pub fn Divider.runs_through(self, block: Block) -> Bool {
-  claim result == @line().cuts(block) by { cases @direction }
+  claim result == @line().cuts(block)
 
   span = @across(block)
   level = @level_at(block)

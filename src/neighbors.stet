@@ -33,19 +33,7 @@ pub fn directly_over(page: Page, at: Size, counts: fn(Kind) -> Bool) -> List<Siz
     every near in 0..far { over[far] < over[near] }
   }
 
-  visible = unhidden(page, over, block => block.x)
-  prove every upper in visible {
-    every between in over {
-      if upper < between { not share_a_column(page, upper, between) }
-    }
-  }
-
-  prove every upper in over {
-    visible.has(upper)
-      or any between in over { upper < between and share_a_column(page, upper, between) }
-  }
-
-  visible
+  unhidden(page, over, block => block.x)
 }
 
 pub fn directly_under(page: Page, at: Size, counts: fn(Kind) -> Bool) -> List<Size> {

@@ -50,15 +50,10 @@ pub fn Graph.new(columns: Columns) -> Graph {
 
   var edges_from = List.filled(columns.text_over.size, List<Edge>())
   for block, uppers in columns.text_over {
-    invariant edges_from.size == columns.text_over.size
     invariant every from, edges in edges_from {
       every edge in edges {
         if edge is :down(to) { to < block and columns.text_over[to].has(from) }
       }
-    }
-
-    invariant every to in 0..block {
-      every upper in columns.text_over[to] { edges_from[upper].has(:down(to)) }
     }
 
     invariant every to in 0..block {

@@ -108,21 +108,6 @@ proof fn stays_in_order(
   require before.is_in_order(page),
     not is_kept_out(page, before.articles, placement.verdict.owner, block)
   claim after.is_in_order(page)
-
-  if before.articles.get(placement.verdict.owner) is some(article) {
-    prove every member in article {
-      may_precede(page, member, block) and not is_divided(page, member, block)
-    }
-
-    prove is_sound(page, article + [block])
-    prove after.articles[placement.verdict.owner] == article + [block]
-  }
-
-  prove every at, article in after.articles {
-    at == placement.verdict.owner or (at < before.articles.size and article == before.articles[at])
-  }
-
-  prove is_sound(page, after.articles[placement.verdict.owner])
 }
 
 proof fn keeps_each_rule(page: Page, article: [Size]) {
@@ -133,8 +118,6 @@ proof fn keeps_each_rule(page: Page, article: [Size]) {
   prove every a in article {
     every b in article { is_divided(page, a, b) == is_divided(page, b, a) }
   }
-
-  prove every a in article { not is_divided(page, a, a) }
 }
 
 spec fn Reading.has_sure_headlines(self, page: Page) -> Bool {
@@ -174,8 +157,6 @@ proof fn stays_fair(
     fits_the_page(page, before, block, placement.verdict)
   claim after.is_fair(page, done + [block])
 
-  prove after.keeps(before, done)
-
   still_fits(page, before, after, done, block, placement.verdict)
   prove every other in done {
     after.placements.get(other) is some(placed)
@@ -206,10 +187,6 @@ proof fn still_fits(
     has_all_leading_into(page, done, block),
     fits_the_page(page, before, block, verdict)
   claim fits_the_page(page, after, block, verdict)
-
-  prove every upper in 0..block {
-    if heads_best(page, upper, block) { heads(page, upper, block) }
-  }
 
   prove every upper in 0..block {
     if heads(page, upper, block) { leads_into(page, upper, block) }
@@ -397,6 +374,4 @@ proof fn keeps_unclaimed_starts(
   require before.has_unclaimed_starts(),
     placement.verdict.claims.is_empty() or placement.verdict.owner < before.articles.size
   claim after.has_unclaimed_starts()
-
-  prove every article in before.articles { article.size > 0 and article[0] != block }
 }

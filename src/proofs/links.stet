@@ -60,39 +60,10 @@ proof fn evening_keeps_the_links(page: Page, measured: [Link], links: [Link], bo
   claim are_links_to(page, links, body)
 
   prove every at, link in measured {
-    links[at].from == link.from and links[at].strength.rank == link.strength.rank
-  }
-
-  prove come_from_above(page, links, body)
-  prove every at, link in measured {
     if link.strength.is_under_headline() and heads_best(page, link.from, body) {
       every other in links { other.strength <= links[at].strength }
     }
   } by {
     prove is_unbeaten(link.strength, measured, page.slack)
-    prove every other in 0..links.size { links[other].strength <= links[at].strength } by {
-      evening_keeps_the_best(
-        measured,
-        page.slack,
-        link.strength,
-        links[at].strength,
-        measured[other].strength,
-        links[other].strength,
-      )
-    }
   }
-}
-
-proof fn evening_keeps_the_best(
-  links: [Link],
-  slack: Size,
-  best: Strength,
-  even_best: Strength,
-  other: Strength,
-  even_other: Strength,
-) {
-  require is_unbeaten(best, links, slack)
-  require any link in links { link.strength == best }, is_evened(even_best, best, links, slack)
-  require any link in links { link.strength == other }, is_evened(even_other, other, links, slack)
-  claim even_other <= even_best
 }

@@ -73,14 +73,7 @@ proof fn unread_are_the_rest(graph: Graph, order: [Size], done: Size, block: Siz
   require graph.may_be_first_of(order[done..], block)
   claim graph.may_follow(order[..done], block)
 
-  prove every at in 0..graph.edges_from.size {
-    order[..done].count(each => each == at) + order[done..].count(each => each == at) == 1
-  }
-
   prove every at in 0..graph.edges_from.size { order[..done].has(at) != order[done..].has(at) }
-  prove every edge: Edge {
-    graph.awaits(order[..done], edge) == graph.has_edge(order[done..], edge)
-  }
 }
 
 spec fn Graph.is_graph_of(self, page: Page, columns: Columns) -> Bool {
@@ -117,7 +110,6 @@ proof fn keeps_the_columns(
   (done, block, unread) = (order[..earlier], order[earlier], order[later])
   prove order[..later].count(each => each == unread) + order[later..].count(each => each == unread)
     == 1
-  prove not done.has(unread)
   prove every turn in 0..=earlier {
     every upper in 0..order[turn] {
       if is_over(page, upper, order[turn]) { done.has(upper) }
@@ -126,7 +118,6 @@ proof fn keeps_the_columns(
     reads_downward(page, columns, graph, order, turn, upper)
   }
 
-  prove has_no_holes(page, done) and has_all_over(page, done, block)
   prove every x: geometry.Edge { not is_left_of(page, unread, block, x) } by {
     reads_rightward(page, columns, graph, done, unread, block, x)
   }
@@ -148,9 +139,8 @@ proof fn reads_downward(
 
   lower = order[turn]
   if is_directly_over(page, upper, lower) {
-    prove columns.text_over[lower].has(upper)
+    // The graph has this edge, and the order never breaks one that runs downward.
     prove graph.links(upper, :down(lower))
-    prove graph.may_follow(order[..turn], lower)
   } else {
     prove every between in upper + 1..lower {
       if is_over(page, upper, between) and is_over(page, between, lower) {
@@ -182,7 +172,6 @@ proof fn reads_rightward(
     if graph.awaits(done, :across(block)) {
       breaks_cycles_on_the_left(page, columns, graph, done, left, block, x, left)
     } else {
-      prove every foot in gutter.feet { graph.links(foot, :across(block)) }
       is_read_with_its_foot(page, done, left, gutter.feet)
     }
   }
@@ -227,21 +216,12 @@ proof fn breaks_cycles_on_the_left(
     prove every upper in 0..at {
       if is_over(page, upper, at) { done.has(upper) }
     } by {
-      stays_on_the_left(page.blocks[upper].x, page.blocks[at].x, page.blocks[block].x)
       if not done.has(upper) {
         breaks_cycles_on_the_left(page, columns, graph, done, left, block, x, upper)
       }
     }
 
-    prove every upper in columns.text_over[at] { is_over(page, upper, at) }
+    // So `at` could have been next, and it's farther left than `block`.
     prove not graph.awaits(done, :down(at))
-    prove graph.gutter_x.get(block) == page.blocks[block].x.start
-    prove (graph.gutter_x.get(at) else 0) <= page.blocks[at].x.start
   }
-}
-
-proof fn stays_on_the_left(upper: geometry.Span, lower: geometry.Span, right: geometry.Span) {
-  require share_a_tenth(upper, lower), lower.start < right.start
-  claim upper.start < lower.end
-  claim upper.start < right.start or share_a_tenth(upper, right) or share_a_tenth(lower, right)
 }

@@ -17,10 +17,7 @@ proof fn shows_the_rules(page: Page, reading: Reading, report: Report) {
     }
   } by {
     has_the_members(page, reading, report, article)
-    prove crosses_no_boundary(page, reading.articles[article])
   }
-
-  prove report.has_each_block_once(page) and report.keeps_the_boundaries(page)
 
   shows_the_flags(page, reading, report)
 }
@@ -46,20 +43,10 @@ proof fn reads_once(page: Page, reading: Reading, report: Report, id: Text) {
     prove every index, entry in report.articles {
       entry.blocks.count(block => block.id == id)
         == reading.articles[index].count(each => each == at)
-    } by {
-      counts_agree(entry.blocks, reading.articles[index], id, at)
     }
-
-    prove report.times_read(id) == appearances(reading.articles, at)
   } else {
     prove every entry in report.articles { entry.blocks.count(block => block.id == id) == 0 }
   }
-}
-
-proof fn counts_agree(entries: [BlockEntry], article: [Size], id: Text, at: Int) {
-  require entries.size == article.size,
-    every turn, entry in entries { (entry.id == id) == (article[turn] == at) }
-  claim entries.count(block => block.id == id) == article.count(each => each == at)
 }
 
 proof fn has_the_members(page: Page, reading: Reading, report: Report, article: Size) {
@@ -81,7 +68,6 @@ proof fn is_with_its_owner(page: Page, reading: Reading, report: Report, article
   claim report.has(article, page.blocks[at].id) == (article == owner_of(reading, at))
 
   has_the_members(page, reading, report, article)
-  prove is_in(reading.articles, owner_of(reading, at), at)
   is_in_only_one(reading.articles, at, article, owner_of(reading, at))
 }
 
@@ -103,10 +89,6 @@ proof fn shows_the_flags(page: Page, reading: Reading, report: Report) {
         }
       }
     }
-  } by {
-    is_with_its_owner(page, reading, report, article, upper)
-    has_the_members(page, reading, report, article)
-    prove is_from_page(page, reading.articles[article])
   }
 
   prove every at, block in page.blocks {
@@ -169,7 +151,6 @@ proof fn lists_the_doubt(page: Page, reading: Reading, report: Report, at: Size)
 
     prove is_in(reading.articles, owner, at) and flag.is_due(page, block, placed)
     prove entry.is_due(page, block, placed)
-    prove entry.is_due_in(page, reading, reading.articles[owner], owner + 1)
     prove report.review.has(entry)
   }
 }

@@ -109,24 +109,12 @@ proof fn still_adds_up(
 
   products_stay_close(a, near_a, cos, sin, leeway.shift)
   products_stay_close(b, near_b, cos, sin, leeway.shift)
-  sums_stay_close(a * cos, b * sin, near_a * cos, near_b * sin, total, leeway)
 }
 
 proof fn products_stay_close(a: F64, b: F64, cos: F64, sin: F64, shift: F64) {
   require 0.72 <= cos <= 1.0, -0.69 <= sin <= 0.69, 0.0 <= shift <= 10.0, is_close(a, b, shift)
   claim (a * cos - b * cos).abs() <= shift + 0.01
   claim (a * sin - b * sin).abs() <= 0.69 * shift + 0.01
-
-  prove ((a - b) * cos).abs() <= shift + 0.001
-  prove ((a - b) * sin).abs() <= 0.69 * shift + 0.001
-}
-
-proof fn sums_stay_close(a: F64, b: F64, near_a: F64, near_b: F64, total: F64, leeway: Leeway) {
-  require a.abs() <= 4e12, b.abs() <= 4e12, near_a.abs() <= 4e12, near_b.abs() <= 4e12
-  require total.abs() <= 1e11, (a + b - total).abs() <= leeway.before, leeway.is_enough()
-  require (a - near_a).abs() <= leeway.shift + 0.01,
-    (b - near_b).abs() <= 0.69 * leeway.shift + 0.01
-  claim (near_a + near_b - total).abs() <= leeway.after
 }
 
 proof fn takes_sums(turn: Turn, start: (F64, F64), step: (F64, F64), a: Point, b: Point) {
@@ -136,6 +124,8 @@ proof fn takes_sums(turn: Turn, start: (F64, F64), step: (F64, F64), a: Point, b
   claim turn.takes(start.0 + step.0, start.1 + step.1, F64(b.x), F64(b.y), 0.1)
 
   sums_add_up(start.0, start.1, step.0, step.1, turn.cos, -turn.sin, a.x, b.x)
+
+  // And likewise down the page.
   sums_add_up(start.1, start.0, step.1, step.0, turn.cos, turn.sin, a.y, b.y)
 }
 
@@ -276,7 +266,6 @@ pub proof fn keeps_the_ids(a: Page, b: Page) {
     a.blocks.count(block => block.id == id) == b.blocks.count(block => block.id == id)
   } by {
     counts_by_kind(a.blocks, id)
-    counts_by_kind(b.blocks, id)
   }
 }
 
