@@ -1,11 +1,14 @@
 # Notes
 
 ## Open questions
-None.
+- **Whose is text that's directly under a headline, if a boundary keeps it out of that article?** We
+  take rule 2 to cover it, so it's flagged as cut off rather than given to an earlier story that also
+  runs into it. Should it join that story instead, with a flag?
 
 ## Rules that must always hold
 1. Every block on the page is read exactly once, however crooked the page is.
-2. A headline is always read before its body.
+2. A headline is always read before its body. Text that's directly under several is the body of the one
+   that it goes with.
 3. An article never continues across a divider marked as a story boundary, however crooked the page is.
 4. A block with equally good claims from two headlines is flagged for review.
 5. The text doesn't jump between columns: each is read to its foot, past any picture, before the next.
@@ -28,6 +31,8 @@ None.
   a tenth of the shorter. Less is taken for scanning noise.
 - A gutter ends where text or a horizontal divider spans both its columns. All that's above is read
   before what's below. A plain divider never ends an article.
+- If blocks step sideways so that a column would have to be read both before and after another, the
+  leftmost column that's waiting goes first.
 - Claims rank by kind: directly under a headline, then under the white space beside a short headline,
   then under an article's text. Claims of one kind go by the width shared, and then by nearness.
 - Text that ends above a headline has no claim on a block that's directly under that headline.

@@ -78,20 +78,44 @@ line or a file that can't be read, and with 3 if the output can't be written.
 
 ## What's proved and what's tested
 
-Proved, of the articles that are assembled for any page, however crooked:
+These are proved from the JSON that's read to the text or JSON that's printed, for every page on which
+the command exits with 0. A boundary *keeps a block out* of an article if it divides the block from
+another that's in it.
 
-- Every block appears exactly once.
-- In each article, the headlines come before everything else.
-- No article has blocks on both sides of a story boundary that runs alongside both of them. A block
-  is on the side where its middle is. If the page was straightened, that's judged on the straightened
-  page. Straightening is proved to keep every block and boundary, but where it puts them is only tested.
-- A block goes to an article with the best of the claims found for it that no boundary rules out.
-  It's flagged as a tie exactly when two articles have equally good best claims, and it's flagged
-  whenever another article's claim loses. Finding the claims and judging their strength is only tested.
+- **Once each.** Every block that's given is listed exactly once, and nothing else is.
+- **Headlines first.** In each article, the headlines come before everything else. Body text that's
+  directly under headlines, with no boundary in between, goes with one of them. If boundaries keep it
+  out of all their articles, it's read after them all.
+- **Boundaries.** No article has blocks on both sides of a story boundary that runs alongside both of
+  them. A block is on the side where its middle is. That covers lines that slope or stop short.
+- **Doubts.** A body block that lies equally under the headlines of two articles, and under no better
+  one, is flagged as a tie, unless a boundary keeps it out of either. More widely, a body block stays in
+  the article of each headline directly over it (or if there's none, of the text directly over it), or
+  is kept out by a boundary, or is flagged with that article as a candidate.
+- **Columns.** In each article, body text is read after the text over it in its column, and after all
+  the text that's left of it across a gutter. A gutter here is an upright line that passes between the
+  two blocks, and through no text that starts between their tops, with no horizontal divider between
+  them. Pictures may cross it. Columns whose rectangles overlap have no such line, and are only tested.
+- **Flags.** Any block goes to an article with the best of the claims found for it. It's flagged as a
+  tie exactly when two articles have equally good best claims, and as a rival if another's claim loses.
+  An article that starts with no headline is flagged there, and so is a block that a boundary runs
+  through. The report has all those flags, and no others.
 
-Only tested: finding a page's turn, and that a turned page reads as the straight one does; the order
-of the columns, pictures and captions; that the input's order makes no difference; reading the input
-and printing the report; and that the program never crashes (overflow and indexes are checked at run
-time). The tests use drawn layouts and generated pages whose stories are known, both straight and
-turned, random jumbles, and a page of 10,000 blocks, which takes about a second. None uses a real scan.
-NOTES.md has the layout rules.
+It's also proved that no valid page is refused as invalid.
+
+On a page that's straightened, all but the first of those rules are judged on the straightened page.
+That's proved to have the same blocks and boundaries, and to give the scan again when it's all turned by
+one angle: each divider's ends within 2 pixels on each axis, each block's middle within 6, and its size
+within 11, unless its rectangle is too thin to have held turned text. **That it's the right angle is only
+tested,** so rules about the page as it was printed rest on that.
+
+Also only tested: that a turned page reads as the straight one does; which headlines share an article;
+the claims on pictures and captions, and on text that runs over or is beside a short headline; that no
+needless claim raises a flag; whether claims through two stories' text make a tie or a rival; the order
+of articles, pictures and captions; that the input's order makes no difference; and that the program
+never crashes. Overflow, indexes and a turn's sine and cosine are checked at run time.
+
+The tests use drawn layouts and generated pages whose stories are known, both straight and turned,
+random jumbles, and a page of 10,000 blocks, which takes about a second. None uses a real scan.
+The claims start at `main`, and use the terms in src/layout.stet and src/rules.stet. NOTES.md has the
+layout rules.
