@@ -96,10 +96,11 @@ another that's in it.
   the text that's left of it across a gutter. A gutter here is an upright line that passes between the
   two blocks, and through no text that starts between their tops, with no horizontal divider between
   them. Pictures may cross it. Columns whose rectangles overlap have no such line, and are only tested.
-- **Flags.** Any block goes to an article with the best of the claims found for it. It's flagged as a
-  tie exactly when two articles have equally good best claims, and as a rival if another's claim loses.
-  An article that starts with no headline is flagged there, and so is a block that a boundary runs
-  through. The report has all those flags, and no others.
+- **Flags.** Any block goes to an article with the best of the claims that are weighed for it. It's
+  flagged as a tie exactly when two articles have equally good best claims, and as a rival if another's
+  claim loses. An article that starts with no headline is flagged there, and so is a block that a
+  boundary runs through. The report has all those flags, and no others. Beyond what "Doubts" says,
+  finding the claims to weigh is only tested.
 
 It's also proved that no valid page is refused as invalid.
 
@@ -107,7 +108,8 @@ On a page that's straightened, all but the first of those rules are judged on th
 That's proved to have the same blocks and boundaries, and to give the scan again when it's all turned by
 one angle: each divider's ends within 2 pixels on each axis, each block's middle within 6, and its size
 within 11, unless its rectangle is too thin to have held turned text. **That it's the right angle is only
-tested,** so rules about the page as it was printed rest on that.
+tested,** so rules about the page as it was printed rest on that. On such a page, a tie is only proved
+to be called a tie if each other headline is as wide to within 2 pixels, or over 4 pixels narrower.
 
 Also only tested: that a turned page reads as the straight one does; which headlines share an article;
 the claims on pictures and captions, and on text that runs over or is beside a short headline; that no

@@ -1,5 +1,5 @@
 // Gathers a page's blocks into articles. Other modules propose an order and owners from the look
-// of the page. The rules that are claimed here hold whatever owners they propose.
+// of the page. Whatever they propose, each block is read once, and no article crosses a boundary.
 import ./columns { Columns }
 import ./figures
 import ./layout { comes_before, heads, heads_best, is_body, is_divided, is_headline, leads_into }
