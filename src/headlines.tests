@@ -69,3 +69,10 @@ test "a short headline doesn't reach past a boundary" {
   expect flags(each("AA\naa#bb", "AA#\n  #bb\naa bb")) == "b:no_headline()"
   expect read_aloud("AA\n   ==\naa cc\nBB cc\nbb cc") == "Aa Bbc"
 }
+
+test "a short headline keeps its columns if a picture or a byline comes first" {
+  above = "AAAAAAAA\naa bb cc\n"
+  expect read_aloud(above + "   BB\n11111111\ndd ee ff") == "Aabc Bdef1"
+  expect read_aloud(above + "   BB\n   xx\ndd ee ff") == "Aabc Bdxef"
+  expect read_aloud(above + "   BB\nxx\ndddddddd") == "Aabc Bxd"
+}
