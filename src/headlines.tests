@@ -76,3 +76,24 @@ test "a short headline keeps its columns if a picture or a byline comes first" {
   expect read_aloud(above + "   BB\n   xx\ndd ee ff") == "Aabc Bdxef"
   expect read_aloud(above + "   BB\nxx\ndddddddd") == "Aabc Bxd"
 }
+
+// A line of a drawing, or nothing if the block isn't printed.
+fn line_of(mark: Str, place: (Int, Int)?) -> Text {
+  (start, end) = place else return ""
+  "{" ".repeat(start)}{mark.repeat(end - start)}\n"
+}
+
+test "a story keeps all its blocks, wherever its headline is and however it opens" {
+  start = each(0, 3, 6, 11, 15)
+  opening = [
+    line_of("B", (start, min(start + each(3, 8), 19))),
+    line_of("C", each(none, (start + 1, start + 2))),     // a subheading
+    line_of("x", each(none, (0, 4), (8, 11), (15, 19))),  // a byline
+    line_of(each("1", "y"), each(none, (0, 19), (0, 9), (5, 14), (10, 19))),
+  ]
+
+  above = "AAAAAAAAAAAAAAAAAAA\naaaa bbbb cccc dddd\n" + each("", "===================\n")
+  drawing = above + opening.join("") + "eeee ffff gggg hhhh"
+  articles = read_aloud(drawing).words().list()
+  expect articles.size == 2 and articles[0] == "Aabcd"
+}
