@@ -35,6 +35,9 @@
   leftmost column that's waiting goes first.
 - Claims rank by kind: directly under a headline, then under the white space beside a short headline,
   then under an article's text. Claims of one kind go by the width shared, and then by nearness.
+- A short headline's white space takes in the blocks that open its story, gutter by gutter, as far as a
+  boundary, an empty column, another headline or anything level with it. Those blocks are level with
+  the first one under the headline, or start less than their own width below it.
 - Text that ends above a headline has no claim on a block that's directly under that headline.
 - If boundaries keep text out of the articles of all the headlines directly over it, no earlier article
   has a claim on it. It may join a later one, and otherwise it's flagged as cut off.

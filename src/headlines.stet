@@ -28,47 +28,99 @@ pub fn main_headline_of(page: Page, at: Size) -> Size? {
 pub data Reach { headline: Size, widened: Block }
 
 pub fn reaches(page: Page) -> List<Reach> {
-  page.find_all(block => block.kind is :headline).filter_map(at => reach_of(page, at))
+  mains = List.filled_by(page.blocks.size, at => {
+    if page.blocks[at].kind is :headline { main_headline_of(page, at) } else { none }
+  })
+
+  page.find_all(block => block.kind is :headline).filter_map(at => reach_of(page, mains, at))
 }
 
-// Goes outward along the row of blocks that opens the story, one gutter at a time.
-fn reach_of(page: Page, at: Size) -> Reach? {
+// Goes outward through the blocks that open the story, one gutter at a time. `mains` has the main
+// headline of each subheading.
+fn reach_of(page: Page, mains: [Size?], at: Size) -> Reach? {
   headline = page.blocks[at]
-  first = try page.undivided_from(at, directly_under(page, at, _ => true)).first()
-  opening = page.blocks[first]
-  row = page
-    .find_all(block => block.y.meets(opening.y) and not block.x.meets(opening.x))
-    .sorted_by(other => page.blocks[other].x.gap(opening.x))
+  opening = try opening_of(page, mains, at)
+  obstacles = page.find_all(block => block.y.meets(headline.y) and block.id != headline.id)
+    + opening.filter(other => {
+      page.blocks[other].kind is :headline and not page.blocks[other].x.meets(headline.x)
+    })
 
-  var widened = copy headline
-  for is_left in [true, false] {
-    var previous = first
-    for next in row.filter(other => page.blocks[other].x.is_before(opening.x) == is_left) {
-      block = page.blocks[next]
-      if not block.x.meets(headline.x) {
-        if not extends_to(page, headline, page.blocks[previous], block) { break }
-        widened.x = widened.x.joined(block.x)
-      }
+  var widened = copy headline, reached = List<Size>()
+  for next in opening.sorted_by(other => outward_from(headline, page.blocks[other])) {
+    block = page.blocks[next]
+    if page.has_boundary_between(headline, block) { continue }
 
-      previous = next
+    is_under = block.x.meets(headline.x)
+    is_clear = not obstacles.any(other => is_in_the_way(page.blocks[other], headline, block))
+    if is_under or (is_clear and is_next_to(page, reached, block)) {
+      reached.push(next)
+      if is_clear { widened.x = widened.x.joined(block.x) }
     }
   }
 
   if widened.x == headline.x { none } else { Reach { headline: at, widened } }
 }
 
-fn extends_to(page: Page, headline: Block, previous: Block, block: Block) -> Bool {
-  block.kind is not :headline
-    and block.x.is_near(previous.x)
-    and not page.has_boundary_between(previous, block)
-    and not page.has_boundary_between(headline, block)
-    and not page.blocks.any(other => other.y.meets(headline.y) and other.x.meets(block.x))
+// The blocks in any column that are level with the first one under the headline. That may be only a
+// byline, so those that start less than their own width below the headline count too.
+fn opening_of(page: Page, mains: [Size?], at: Size) -> List<Size>? {
+  headline = page.blocks[at]
+  first = try page.undivided_from(at, directly_under(page, at, _ => true)).first()
+  end = end_of_story(page, mains, at)
+  page.find_all(block => {
+    is_close = headline.is_above(block) and headline.y.gap(block.y) < block.x.length()
+    block.y.meets(page.blocks[first].y) or (is_close and block.y.start < end)
+  })
+}
+
+// The height at which the next story starts under this headline.
+fn end_of_story(page: Page, mains: [Size?], at: Size) -> Int {
+  headline = page.blocks[at]
+  for lower in at + 1..page.blocks.size {
+    block = page.blocks[lower]
+    if not block.x.meets(headline.x) { continue }
+
+    is_main_headline = block.kind is :headline and mains[lower] is none
+    if is_main_headline or page.has_boundary_between(headline, block) { return block.y.start }
+  }
+
+  Int.max_value()
+}
+
+fn outward_from(headline: Block, block: Block) -> (Bool, Int) {
+  (not block.x.meets(headline.x), block.x.gap(headline.x))
+}
+
+// Whether the obstacle is over the block, or between it and the headline.
+fn is_in_the_way(obstacle: Block, headline: Block, block: Block) -> Bool {
+  (left, right) = if block.x.start < headline.x.start {
+    (block.x, headline.x)
+  } else {
+    (headline.x, block.x)
+  }
+
+  is_between = left.is_before(obstacle.x) and obstacle.x.is_before(right)
+  (obstacle.x.meets(block.x) or is_between) and not block.is_above(obstacle)
+}
+
+fn is_next_to(page: Page, reached: [Size], block: Block) -> Bool {
+  reached.any(at => page.blocks[at].x.is_near(block.x))
+    and not reached.any(at => page.has_boundary_between(page.blocks[at], block))
 }
 
 // Whether the block lies directly under the white space beside the headline.
 pub fn Reach.covers(self, page: Page, block: Block, text_over: [Size]) -> Bool {
-  @widened.x.meets(block.x)
-    and @widened.is_above(block)
-    and text_over.all(upper => page.blocks[upper].is_above(@widened))
+  if not @widened.x.meets(block.x) or not @widened.is_above(block) { return false }
+
+  uppers = text_over.map(upper => page.blocks[upper])
+  (uppers.all(upper => upper.is_above(@widened)) or @shows_past(uppers))
     and not page.has_boundary_between(@widened, block)
+}
+
+// A byline may be over part of a block, which still sees the story above through the white space.
+fn Reach.shows_past(self, uppers: [Block]) -> Bool {
+  uppers.any(upper => upper.is_above(@widened) and upper.x.meets(@widened.x))
+    and uppers.all(upper => {
+      upper.is_above(@widened) or (upper.kind is :body and @widened.is_above(upper))
+    })
 }

@@ -97,3 +97,8 @@ test "a story keeps all its blocks, wherever its headline is and however it open
   articles = read_aloud(drawing).words().list()
   expect articles.size == 2 and articles[0] == "Aabcd"
 }
+
+test "a short headline doesn't reach text that starts far down, or beside the next story" {
+  expect flags("AA\naa\nbb\nbb xx\nBB xx\ncc xx") == "x:rival(AB)"
+  expect flags("AAAA\naaaa\nBBBB\nbbbb cccc") == ""
+}
