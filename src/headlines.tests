@@ -102,3 +102,13 @@ test "a short headline doesn't reach text that starts far down, or beside the ne
   expect flags("AA\naa\nbb\nbb xx\nBB xx\ncc xx") == "x:rival(AB)"
   expect flags("AAAA\naaaa\nBBBB\nbbbb cccc") == ""
 }
+
+test "a subheading doesn't reach under the headline next door" {
+  drawing = """
+    AAAAAAAA CCCCCCCC
+       BB       DD
+    aa bb cc dd ee ff
+    """
+  expect read_aloud(drawing) == "ABabc CDdef"
+  expect flags(drawing) == ""
+}
