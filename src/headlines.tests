@@ -112,3 +112,18 @@ test "a subheading doesn't reach under the headline next door" {
   expect read_aloud(drawing) == "ABabc CDdef"
   expect flags(drawing) == ""
 }
+
+fn any_subheading() -> Str {
+  each("        ", "XXXXXXXX", "XX      ", "   XX   ", "  XXXXX ", "      XX")
+}
+
+test "stories side by side under full headlines raise no flag, whatever their subheadings" {
+  (left, right) = (any_subheading(), any_subheading())
+  drawing = """
+    AAAAAAAA DDDDDDDD
+    {left.replace("X", "B")} {right.replace("X", "E")}
+    {left.replace("X", each("C", " "))} {right.replace("X", each("F", " "))}
+    aa bb cc dd ee ff
+    """
+  expect flags(drawing) == ""
+}
