@@ -37,7 +37,8 @@
   then under an article's text. Claims of one kind go by the width shared, and then by nearness.
 - A short headline's white space takes in the blocks that open its story, gutter by gutter, as far as a
   boundary, an empty column, another headline or anything level with it. Those blocks are level with
-  the first one under the headline, or start less than their own width below it.
+  the first one under the headline, or start less than their own width below it. A subheading's also
+  stops at a headline that's beside its main one.
 - Text that ends above a headline has no claim on a block that's directly under that headline.
 - If boundaries keep text out of the articles of all the headlines directly over it, no earlier article
   has a claim on it. It may join a later one, and otherwise it's flagged as cut off.

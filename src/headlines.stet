@@ -40,10 +40,7 @@ pub fn reaches(page: Page) -> List<Reach> {
 fn reach_of(page: Page, mains: [Size?], at: Size) -> Reach? {
   headline = page.blocks[at]
   opening = try opening_of(page, mains, at)
-  obstacles = page.find_all(block => block.y.meets(headline.y) and block.id != headline.id)
-    + opening.filter(other => {
-      page.blocks[other].kind is :headline and not page.blocks[other].x.meets(headline.x)
-    })
+  obstacles = obstacles_to(page, mains, at, opening)
 
   var widened = copy headline, reached = List<Size>()
   for next in opening.sorted_by(other => outward_from(headline, page.blocks[other])) {
@@ -85,6 +82,22 @@ fn end_of_story(page: Page, mains: [Size?], at: Size) -> Int {
   }
 
   Int.max_value()
+}
+
+// What's level with the headline, and the headlines of the stories on either side. Those may be
+// among the opening blocks, or level with the main headline if this is a subheading.
+fn obstacles_to(page: Page, mains: [Size?], at: Size, opening: [Size]) -> List<Size> {
+  headline = page.blocks[at]
+  var top = at
+  while mains[top] is some(main) { top = main }
+
+  stack = headline.y.joined(page.blocks[top].y)
+  headlines = (opening + page.find_all(block => block.y.meets(stack))).filter(other => {
+    block = page.blocks[other]
+    block.kind is :headline and not block.x.meets(headline.x)
+  })
+
+  headlines + page.find_all(block => block.y.meets(headline.y) and block.id != headline.id)
 }
 
 fn outward_from(headline: Block, block: Block) -> (Bool, Int) {
