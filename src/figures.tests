@@ -89,3 +89,15 @@ test "a headline that starts far below a picture's top has no claim on it" {
 test "pictures in a row are read from the left, even if their tops aren't level" {
   expect read_aloud("AAAAA\n   22\n11 22") == "A12"
 }
+
+test "a picture on top of a short headline goes with it" {
+  drawing = """
+    AAAAAAAA
+    aa bb cc
+
+    11111111
+       BB
+    dd ee ff
+    """
+  expect read_aloud(drawing) == "Aabc Bdef1"
+}
