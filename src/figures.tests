@@ -101,3 +101,19 @@ test "a picture on top of a short headline goes with it" {
     """
   expect read_aloud(drawing) == "Aabc Bdef1"
 }
+
+fn flags_on_figures(drawing: Str) -> List<Text> {
+  flags(drawing).words().filter(flag => flag[0] is '1' | '*').map(flag => "{flag}")
+}
+
+test "a picture between two stories goes the same way however short the lower headline is" {
+  indent = " ".repeat(each(0, 3, 6))
+  picture = indent + each("11", "11111")
+  caption = each("", "{indent}**\n", picture.replace("1", "*") + "\n")
+  above = "AAAAAAAAAAA\naa bb cc dd\n" + each("", "\n", "===========\n")
+  between = "{picture}\n{caption}" + each("", "\n")
+  full = "{above}{between}BBBBBBBBBBB\nee ff gg hh"
+  short = full.replace("BBBBBBBBBBB", each("BB", "   BBBBB", "      BB", "        BBB"))
+  expect read_aloud(short) == read_aloud(full)
+  expect flags_on_figures(short) == flags_on_figures(full)
+}
