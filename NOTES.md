@@ -50,8 +50,8 @@
   of the same article. Headlines side by side under a banner, and any headline under body text, start
   articles of their own.
 - A picture that's neither directly under a headline nor set into a story's text can also be claimed by
-  a headline level with its top, or by the one under it, if that's as near as the story above. One that
-  nothing claims goes with the text beside it.
+  a headline level with its top, or by the one under it, if that's as near as the story above. A short
+  headline counts with its white space. A picture that nothing claims goes with the text beside it.
 - A caption goes with the picture over it, unless the one under it is nearer, or else with one beside
   it. With no picture it stays in its column's story, after the text.
 - Articles come in their headlines' order, down each column and then across. Those with no headline

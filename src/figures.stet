@@ -1,5 +1,5 @@
 // Finds what pictures and captions go with.
-import ./neighbors { directly_beside, directly_over, directly_under }
+import ./neighbors { directly_beside, directly_over, directly_over_span, directly_under }
 import ./page { Block, Page }
 
 // What a caption describes: the pictures right over it, unless one under or beside it fits better.
@@ -39,15 +39,15 @@ fn figures_over(page: Page, at: Size) -> List<Size> {
 
 // If the picture sits on top of this headline, returns the height of the white space between them.
 // It doesn't if it's set into the story before, whose text then comes down beside it.
-pub fn space_over_headline(page: Page, picture: Block, headline: Size) -> Int? {
-  over = page.undivided_from(headline, directly_over(page, headline, _ => true))
-    .map(at => page.blocks[at])
+pub fn space_over_headline(page: Page, picture: Block, at: Size) -> Int? {
+  // A short headline may stop before the picture does.
+  headline = Block { ..page.blocks[at], x: page.blocks[at].x.joined(picture.x) }
+  over = directly_over_span(page, at, headline.x)
+    .map(other => page.blocks[other])
+    .filter(block => not page.has_boundary_between(headline, block))
   if over.any(block => block.kind.is_text and not block.is_above(picture)) { return none }
 
-  over
-    .filter(block => block.x.meets(picture.x))
-    .map(block => block.y.gap(page.blocks[headline].y))
-    .min()
+  over.filter(block => block.x.meets(picture.x)).map(block => block.y.gap(headline.y)).min()
 }
 
 // The text next to a figure, on both sides.

@@ -117,3 +117,23 @@ test "a picture between two stories goes the same way however short the lower he
   expect read_aloud(short) == read_aloud(full)
   expect flags_on_figures(short) == flags_on_figures(full)
 }
+
+test "a picture stays with its headline if that also reaches the column next door" {
+  drawing = """
+    AAAAA CC
+    aa bb cc
+    aa bb
+    aa bb 11
+    BB    DD
+    dd ee ff
+    """
+  expect read_aloud(drawing) == "Aab Bde Cc Df1"
+}
+
+test "a picture beside a short headline's subheading isn't set into the text under them" {
+  expect read_aloud("AAAAA\naa bb\n\n   11\nBB\nCC\nccccc") == "Aab BCc1"
+}
+
+test "a picture on top of one headline, and under another's white space, is flagged" {
+  expect flags("AA\naa\naa 11\naa BB\naa bb") == "1:rival(AB)"
+}

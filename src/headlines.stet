@@ -32,14 +32,14 @@ pub fn reaches(page: Page) -> List<Reach> {
     if page.blocks[at].kind is :headline { main_headline_of(page, at) } else { none }
   })
 
-  page.find_all(block => block.kind is :headline).filter_map(at => reach_of(page, mains, at))
+  page.find_all(block => block.kind is :headline).map(at => reach_of(page, mains, at))
 }
 
 // Goes outward through the blocks that open the story, one gutter at a time. `mains` has the main
 // headline of each subheading.
-fn reach_of(page: Page, mains: [Size?], at: Size) -> Reach? {
+fn reach_of(page: Page, mains: [Size?], at: Size) -> Reach {
   headline = page.blocks[at]
-  opening = try opening_of(page, mains, at)
+  opening = opening_of(page, mains, at)
   obstacles = obstacles_to(page, mains, at, opening)
 
   var widened = copy headline, reached = List<Size>()
@@ -55,14 +55,14 @@ fn reach_of(page: Page, mains: [Size?], at: Size) -> Reach? {
     }
   }
 
-  if widened.x == headline.x { none } else { Reach { headline: at, widened } }
+  Reach { headline: at, widened }
 }
 
 // The blocks in any column that are level with the first one under the headline. That may be only a
 // byline, so those that start less than their own width below the headline count too.
-fn opening_of(page: Page, mains: [Size?], at: Size) -> List<Size>? {
+fn opening_of(page: Page, mains: [Size?], at: Size) -> List<Size> {
   headline = page.blocks[at]
-  first = try page.undivided_from(at, directly_under(page, at, _ => true)).first()
+  first = page.undivided_from(at, directly_under(page, at, _ => true)).first() else return []
   end = end_of_story(page, mains, at)
   page.find_all(block => {
     is_close = headline.is_above(block) and headline.y.gap(block.y) < block.x.length()
@@ -121,13 +121,26 @@ fn is_next_to(page: Page, reached: [Size], block: Block) -> Bool {
     and not reached.any(at => page.has_boundary_between(page.blocks[at], block))
 }
 
+pub fn Reach.is_over(self, block: Block) -> Bool {
+  @widened.x.meets(block.x) and @widened.is_above(block)
+}
+
 // Whether the block lies directly under the white space beside the headline.
 pub fn Reach.covers(self, page: Page, block: Block, text_over: [Size]) -> Bool {
-  if not @widened.x.meets(block.x) or not @widened.is_above(block) { return false }
+  if not @is_over(block) { return false }
 
   uppers = text_over.map(upper => page.blocks[upper])
   (uppers.all(upper => upper.is_above(@widened)) or @shows_past(uppers))
     and not page.has_boundary_between(@widened, block)
+}
+
+// Whether the figure is on top of the headline, or of the white space beside it.
+pub fn Reach.is_under(self, page: Page, figure: Block, text_under: [Size]) -> Bool {
+  is_over_white_space = @widened.x.meets(figure.x)
+    and figure.is_above(@widened)
+    and not text_under.any(lower => page.blocks[lower].is_above(@widened))
+  (text_under.has(@headline) or is_over_white_space)
+    and not page.has_boundary_between(@widened, figure)
 }
 
 // A byline may be over part of a block, which still sees the story above through the white space.

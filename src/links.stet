@@ -73,16 +73,20 @@ fn run_over_links(page: Page, columns: Columns, at: Size) -> List<Link> {
 // A picture that has no headline over it, and no text running past it, may open a story.
 fn picture_links(page: Page, columns: Columns, at: Size) -> List<Link> {
   above = links_from_above(page, columns, at)
-  under = page.undivided_from(at, directly_under(page, at, kind => kind.is_text))
-  has_headline = above.any(link => page.blocks[link.from].kind is :headline)
-  is_in_text = not above.is_empty() and under.any(lower => page.blocks[lower].kind is :body)
-  if has_headline or is_in_text { return above }
+  if above.any(link => link.strength.is_under_headline()) { return above }
 
-  headlines_under = under.filter(lower => page.blocks[lower].kind is :headline)
+  picture = page.blocks[at]
+  under = directly_under(page, at, kind => kind.is_text)
+  reaches_under = columns.reaches.filter(reach => reach.is_under(page, picture, under))
+  has_text_under = page.undivided_from(at, under).any(lower => {
+    block = page.blocks[lower]
+    block.kind is :body and not reaches_under.any(reach => reach.is_over(block))
+  })
+
+  if has_text_under and not above.is_empty() { return above }
+
   above
-    + headlines_under.filter_map(
-      headline => link_from_below(page, page.blocks[at], headline, above)
-    )
+    + reaches_under.filter_map(reach => link_from_below(page, picture, reach.headline, above))
     + headlines_beside(page, at).map(headline => plain_link(headline, :beside_headline))
 }
 

@@ -36,6 +36,12 @@ pub fn directly_over(page: Page, at: Size, counts: fn(Kind) -> Bool) -> List<Siz
   unhidden(page, over, block => block.x)
 }
 
+// The blocks of any kind that would be directly over this one, if it covered `x`.
+pub fn directly_over_span(page: Page, at: Size, x: Span) -> List<Size> {
+  over = page.find_all(other => other.x.meets(x)).filter(other => other < at)
+  unhidden(page, over.reversed(), block => block.x)
+}
+
 pub fn directly_under(page: Page, at: Size, counts: fn(Kind) -> Bool) -> List<Size> {
   unhidden(page, in_column_of(page, at, counts).filter(other => other > at), block => block.x)
 }
