@@ -55,3 +55,8 @@ test "a story isn't ruled off by a plain divider, or by a boundary over it" {
   expect read_aloud("AA bb\naa bb\n-- bb") == "Aab"
   expect read_aloud("AA cc\naa cc\n== cc\nBB cc\nbb cc") == "Aa Bbc"
 }
+
+test "a story whose last line is short is still ruled off, and still runs over" {
+  expect read_aloud("AAAAAAAA cccccccc\naaaaaaaa cccccccc\nbb\n   ==") == "Aab c"
+  expect read_aloud("AAAAAAAA cc\naaaaaaaa dddddddd\nbb       dddddddd") == "Aabcd"
+}
