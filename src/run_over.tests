@@ -60,3 +60,22 @@ test "a story whose last line is short is still ruled off, and still runs over" 
   expect read_aloud("AAAAAAAA cccccccc\naaaaaaaa cccccccc\nbb\n   ==") == "Aab c"
   expect read_aloud("AAAAAAAA cc\naaaaaaaa dddddddd\nbb       dddddddd") == "Aabcd"
 }
+
+// A line of text, or of a boundary, anywhere in a column that's eight characters wide.
+fn any_line(mark: Str) -> Text {
+  each("XXXXXXXX", "XX      ", "   XX   ", "      XX").replace("X", mark)
+}
+
+test "a story runs over unless it's ruled off, whatever the lengths of its lines" {
+  is_ruled_off = each(false, true)
+  drawing = """
+    AAAAAAAA {any_line("d")}
+    aaaaaaaa eeeeeeee
+    {any_line("b")} eeeeeeee
+    {any_line("c")} eeeeeeee
+    {if is_ruled_off { any_line("=") } else { "" }}
+    """
+  articles = read_aloud(drawing).words().list()
+  expect articles.map(article => article.size) == if is_ruled_off { [4, 2] } else { [6] }
+  expect flags(drawing) == if is_ruled_off { "d:no_headline()" } else { "" }
+}
