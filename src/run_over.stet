@@ -1,13 +1,14 @@
 // A story that fills its column may run over to the head of the next, with no new headline.
 import ./columns { Columns }
+import ./geometry { Span }
 import ./page { Block, Page }
 
 // If this block is at the head of its column, returns the foot of the column across the gutter.
 pub fn source_of(page: Page, columns: Columns, at: Size) -> Size? {
   gutter = try columns.gutters[at]
   source = try gutter.feet.max_by(foot => page.blocks[foot].x.end)
-  foot = page.blocks[source]
   head = page.blocks[at]
+  foot = at_column_width(page, columns, source, head)
   crossings = gutter_crossings(page, foot, head)
 
   is_at_head = columns.text_over[at].all(upper => {
@@ -16,6 +17,27 @@ pub fn source_of(page: Page, columns: Columns, at: Size) -> Size? {
 
   is_open = not is_walled_off(page, foot, head) and not is_ruled_off(page, foot, head, crossings)
   if is_at_head and is_open and foot.x.is_near(head.x) { source } else { none }
+}
+
+// A column's last lines may be short, so this widens its foot to the text over it in the same
+// story. It stops at text that also spans another column.
+fn at_column_width(page: Page, columns: Columns, at: Size, head: Block) -> Block {
+  var foot = copy page.blocks[at], lower = at
+  while page.blocks[lower].kind is :body and columns.text_over[lower].max() is some(upper) {
+    x = foot.x.joined(page.blocks[upper].x)
+    if x != foot.x and (x.meets(head.x) or has_neighbor_in(page, page.blocks[lower], x)) { break }
+
+    foot.x = x
+    lower = upper
+  }
+
+  foot
+}
+
+fn has_neighbor_in(page: Page, block: Block, x: Span) -> Bool {
+  page.blocks.any(
+    other => other.y.meets(block.y) and other.x.meets(x) and not other.x.meets(block.x)
+  )
 }
 
 // The heights at which text or a divider spans both columns, and so ends the gutter between them.

@@ -79,3 +79,7 @@ test "a story runs over unless it's ruled off, whatever the lengths of its lines
   expect articles.map(article => article.size) == if is_ruled_off { [4, 2] } else { [6] }
   expect flags(drawing) == if is_ruled_off { "d:no_headline()" } else { "" }
 }
+
+test "a column isn't as wide as a headline that spans two" {
+  expect read_aloud("AAAAA    dd\naa bb    dd\n   cc    dd") == "Aabc d"
+}
