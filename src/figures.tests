@@ -137,3 +137,13 @@ test "a picture beside a short headline's subheading isn't set into the text und
 test "a picture on top of one headline, and under another's white space, is flagged" {
   expect flags("AA\naa\naa 11\naa BB\naa bb") == "1:rival(AB)"
 }
+
+test "another story's picture doesn't put this one's out of order" {
+  drawing = """
+    AA BBBBB
+    11 bb 22
+    11 33 cc
+    aa dd cc
+    """
+  expect read_aloud(drawing) == "Aa1 Bbdc23"
+}
