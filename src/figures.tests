@@ -1,3 +1,6 @@
+import random
+import ./articles { assemble }
+import ./geometry { Span }
 import ./sketches { flags, read_aloud }
 
 test "each column runs on past a picture, which is read after the text" {
@@ -146,4 +149,49 @@ test "another story's picture doesn't put this one's out of order" {
     aa dd cc
     """
   expect read_aloud(drawing) == "Aa1 Bbdc23"
+}
+
+// Two stories side by side, each with pictures of any height in its two columns.
+fn illustrated(seed: u64) -> Page {
+  var rng = random.new(seed), blocks = List<Block>()
+  for story in 0..2 {
+    x = Span { start: story * 640, end: story * 640 + 620 }
+    blocks.push(Block { id: "story {story}", kind: :headline, x, y: Span { start: 0, end: 60 } })
+  }
+
+  for column in 0..4 {
+    var top = 70
+    for _ in 0..rng.below(4) {
+      left = column * 320 + rng.below(4)
+      x = Span { start: left, end: left + 296 }
+      start = top + 100 * rng.below(3)
+      y = Span { start, end: start + 90 + 100 * rng.below(6) }
+      blocks.push(Block { id: "{blocks.size}", kind: :picture, x, y })
+      top = y.end + 10
+    }
+  }
+
+  Page(blocks, [])
+}
+
+fn pictures_in(page: Page, article: [Size]) -> List<Block> {
+  article.map(at => page.blocks[at]).filter(block => block.kind is :picture)
+}
+
+test "no picture is read before one that's higher up in its article" (seed: u64) {
+  page = illustrated(seed)
+  for article in assemble(page).articles {
+    pictures = pictures_in(page, article)
+    for turn, later in pictures {
+      expect pictures[..turn].all(earlier => earlier.y.start < later.y.end)
+    }
+  }
+}
+
+test "an article's pictures are in the same order if it's alone on the page" (seed: u64) {
+  page = illustrated(seed)
+  for article in assemble(page).articles {
+    alone = Page(article.map(at => page.blocks[at]), [])
+    expect pictures_in(alone, assemble(alone).articles[0]) == pictures_in(page, article)
+  }
 }
