@@ -56,4 +56,5 @@
 - A caption goes with the picture over it, unless the one under it is nearer, or else with one beside
   it. With no picture it stays in its column's story, after the text.
 - Articles come in their headlines' order, down each column and then across. Those with no headline
-  come last. An article's pictures go by rows, and then from the left.
+  come last. An article's pictures go by rows, and then from the left. A row is of its own pictures,
+  all level with each other.

@@ -10,7 +10,7 @@ import ./precedence { column_order, has_each_once }
 import ./rules {
   appearances, crosses_no_boundary, fits_the_page, follows_its_headline, follows_the_columns,
   has_headlines_first, is_equally_claimed, is_from_page, is_in, is_kept_out, is_out_of_turn,
-  may_follow, owner_of, starts_unclaimed, weighs_each_story,
+  keeps_the_rules, may_follow, owner_of, starts_unclaimed, weighs_each_story,
 }
 
 part proofs/articles
@@ -47,6 +47,17 @@ pub fn assemble(page: Page) -> Reading {
 
   // Only a block that nothing claims starts an article, so it's flagged unless it's a headline.
   claim every article in result.articles { starts_unclaimed(result, article) }
+
+  var reading = gather(page)
+  spec gathered = reading
+  reading.articles = reading.articles.map(article => with_figures_in_order(page, article))
+  proof reordering_keeps_the_rules(page, gathered, reading)
+  reading
+}
+
+// Puts each block at the end of the article that has the best claim on it.
+fn gather(page: Page) -> Reading {
+  claim keeps_the_rules(page, result)
 
   columns = Columns.find(page)
   order = placing_order(page, columns)
@@ -202,8 +213,8 @@ fn place(page: Page, articles: [Article], block: Size, claims: [Claim]) -> Place
   Placement { verdict: Verdict(allowed, new_article: articles.size), barred: articles_of(barred) }
 }
 
-// All the headlines, then the body blocks, and then the pictures and captions. Each block is added
-// to the end of its article, so this is also the order within every article.
+// All the headlines, then the body blocks, and then the pictures and captions. A caption is placed
+// after its picture, whose claims it inherits.
 fn placing_order(page: Page, columns: Columns) -> List<Size> {
   proved require columns.describes(page)
   claim has_each_once(result, page.blocks.size)
@@ -211,11 +222,24 @@ fn placing_order(page: Page, columns: Columns) -> List<Size> {
   claim follows_the_columns(page, result)
 
   // The sort is stable, so the text keeps the graph's order.
-  turns = figures.turns(page)
-  column_order(page, columns).sorted_by(block => {
-    kind = page.blocks[block].kind
-    (kind.stage, if kind.is_text { 0 } else { turns[block] })
-  })
+  order = column_order(page, columns)
+  turns = figures.turns(page, order)
+  order.sorted_by(block => (page.blocks[block].kind.stage, turn_of(page, turns, block)))
+}
+
+// Which pictures make a row depends on which are in the article. The text keeps its order, and the
+// block that started the article stays first.
+fn with_figures_in_order(page: Page, article: [Size]) -> Article {
+  claim is_reordering(page, result, article)
+
+  turns = figures.turns(page, article)
+  article.sorted_by(block => if block == article[0] { 0 } else { turn_of(page, turns, block) })
+}
+
+fn turn_of(page: Page, turns: Map<Size, Size>, block: Size) -> Size {
+  if page.blocks[block].kind.is_text { return 0 }
+
+  turns.get(block) else panic("every figure has a turn")
 }
 
 fn may_join(page: Page, article: [Size], at: Size) -> Bool {

@@ -69,27 +69,37 @@ data Position { row: Int, left: Int, block: Size }
 
 Position is Ordered
 
-// A number for each block that puts the pictures and captions in reading order. Pictures go by rows
-// and then from the left, and a caption comes right after the last of its subjects.
-pub fn turns(page: Page) -> List<Int> {
-  var positions = List.filled_by(page.blocks.size, at => own_position(page, at))
-  for at in page.find_all(block => block.kind is :caption) {
-    positions[at] = subjects_of(page, at).map(subject => positions[subject]).max() else continue
+// Numbers the pictures and captions among these blocks in reading order, from 1. Pictures go by
+// rows and then from the left, and a caption comes right after the last of its subjects.
+pub fn turns(page: Page, blocks: [Size]) -> Map<Size, Size> {
+  figures = blocks.filter(at => not page.blocks[at].kind.is_text).sorted()
+  among = Set.of(figures)
+  subjects = Map.of(figures, at => {
+    all = if page.blocks[at].kind is :caption { subjects_of(page, at) } else { [] }
+    (at, all.filter(subject => among.has(subject)))
+  })
+
+  var positions =
+    by_rows(page, subjects.filter_map((at, found) => if found.is_empty() { at } else { none }))
+  for at, found in subjects {
+    // A subject is a picture, or a caption that's higher up.
+    last = found.map(subject => positions.get(subject) else panic("a subject has its position"))
+    positions[at] = last.max() else continue
   }
 
-  order = page
-    .find_all(block => not block.kind.is_text)
-    .sorted_by(at => (positions[at], positions[at].block != at))
-  var turn_of = List.filled(page.blocks.size, 0)
-  for turn, at in order { turn_of[at] = turn }
-
-  turn_of
+  order = positions.map((at, position) => (position, position.block != at, at)).sorted()
+  Map.of_pairs(List.filled_by(order.size, turn => (order[turn].2, turn + 1)))
 }
 
-// Pictures that are side by side seldom start at the same pixel, so a row goes by its highest.
-fn own_position(page: Page, at: Size) -> Position {
-  block = page.blocks[at]
-  highest = page.blocks.first_where(other => other.kind == block.kind and other.y.meets(block.y))
-    else panic("a block is level with itself")
-  Position { row: highest.y.start, left: block.x.start, block: at }
+// Pictures that are side by side seldom start at the same pixel, so a row goes on for as long as
+// they're all level with each other.
+fn by_rows(page: Page, from_the_top: [Size]) -> Map<Size, Position> {
+  var positions = Map<Size, Position>(), row = 0
+  for next, at in from_the_top {
+    block = page.blocks[at]
+    if not from_the_top[row..next].all(other => page.blocks[other].y.meets(block.y)) { row = next }
+    positions[at] = Position { row, left: block.x.start, block: at }
+  }
+
+  positions
 }

@@ -375,3 +375,72 @@ proof fn keeps_unclaimed_starts(
     placement.verdict.claims.is_empty() or placement.verdict.owner < before.articles.size
   claim after.has_unclaimed_starts()
 }
+
+// The same blocks, starting with the same one, and no text has been put out of order.
+spec fn is_reordering(page: Page, after: [Size], before: [Size]) -> Bool {
+  (every block: Int {
+    after.count(each => each == block) == before.count(each => each == block)
+  })
+    and (every block: Size { after.has(block) == before.has(block) })
+    and after.first() == before.first()
+    and (if has_headlines_first(page, before) { has_headlines_first(page, after) })
+    and if follows_the_columns(page, before) { follows_the_columns(page, after) }
+}
+
+proof fn reordering_keeps_the_rules(page: Page, before: Reading, after: Reading) {
+  require keeps_the_rules(page, before), identical(after.placements, before.placements)
+  require after.articles.size == before.articles.size
+  require every at, article in after.articles { is_reordering(page, article, before.articles[at]) }
+  claim keeps_the_rules(page, after)
+
+  prove every block in 0..page.blocks.size {
+    appearances(after.articles, block) == appearances(before.articles, block)
+  }
+
+  prove every at, article in after.articles {
+    is_from_page(page, article)
+      and has_headlines_first(page, article)
+      and crosses_no_boundary(page, article)
+      and follows_the_columns(page, article)
+      and starts_unclaimed(after, article)
+  } by {
+    prove before.articles.has(before.articles[at])
+  }
+
+  prove every block in 0..page.blocks.size {
+    after.placements.get(block) is some(placed)
+      and is_in(after.articles, placed.verdict.owner, block)
+      and fits_the_page(page, after, block, placed.verdict)
+  } by {
+    if before.placements.get(block) is some(earlier) {
+      fits_in_any_order(page, before, after, block, earlier.verdict)
+    }
+  }
+}
+
+proof fn fits_in_any_order(
+  page: Page,
+  before: Reading,
+  after: Reading,
+  block: Size,
+  verdict: Verdict,
+) {
+  require identical(after.placements, before.placements),
+    after.articles.size == before.articles.size
+  require every at, article in after.articles {
+    every member: Size { article.has(member) == before.articles[at].has(member) }
+  }
+
+  require fits_the_page(page, before, block, verdict)
+  claim fits_the_page(page, after, block, verdict)
+
+  prove every upper: Size { owner_of(after, upper) == owner_of(before, upper) }
+  prove every owner: Size {
+    is_kept_out(page, after.articles, owner, block)
+      == is_kept_out(page, before.articles, owner, block)
+  }
+
+  prove every upper: Size {
+    may_follow(page, after, upper, block) == may_follow(page, before, upper, block)
+  }
+}
