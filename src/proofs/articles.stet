@@ -434,13 +434,8 @@ proof fn fits_in_any_order(
   require fits_the_page(page, before, block, verdict)
   claim fits_the_page(page, after, block, verdict)
 
-  prove every upper: Size { owner_of(after, upper) == owner_of(before, upper) }
   prove every owner: Size {
     is_kept_out(page, after.articles, owner, block)
       == is_kept_out(page, before.articles, owner, block)
-  }
-
-  prove every upper: Size {
-    may_follow(page, after, upper, block) == may_follow(page, before, upper, block)
   }
 }
