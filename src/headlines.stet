@@ -134,19 +134,18 @@ pub fn Reach.covers(self, page: Page, block: Block, text_over: [Size]) -> Bool {
     and not page.has_boundary_between(@widened, block)
 }
 
-// Whether the figure is on top of the headline, or of the white space beside it.
-pub fn Reach.is_under(self, page: Page, figure: Block, text_under: [Size]) -> Bool {
-  is_over_white_space = @widened.x.meets(figure.x)
-    and figure.is_above(@widened)
-    and not text_under.any(lower => page.blocks[lower].is_above(@widened))
-  (text_under.has(@headline) or is_over_white_space)
-    and not page.has_boundary_between(@widened, figure)
-}
-
 // A byline may be over part of a block, which still sees the story above through the white space.
 fn Reach.shows_past(self, uppers: [Block]) -> Bool {
   uppers.any(upper => upper.is_above(@widened) and upper.x.meets(@widened.x))
     and uppers.all(upper => {
       upper.is_above(@widened) or (upper.kind is :body and @widened.is_above(upper))
     })
+}
+
+// Whether the figure is on top of the headline, or of the white space beside it.
+pub fn Reach.is_under(self, page: Page, figure: Block, text_under: [Size]) -> Bool {
+  text_under.has(@headline)
+    or (@widened.x.meets(figure.x)
+      and figure.is_above(@widened)
+      and not text_under.any(lower => page.blocks[lower].is_above(@widened)))
 }

@@ -127,3 +127,22 @@ test "stories side by side under full headlines raise no flag, whatever their su
     """
   expect flags(drawing) == ""
 }
+
+test "a short headline doesn't reach past another story's column, or under its own boundary" {
+  expect flags("AAAAAAAAAAAA\naa bb cccccc\nBB bb\ndd bb eeeeee") == ""
+  expect read_aloud("AAAA\naaaa\n====\nbbbb cccc") == "Aa bc"
+}
+
+test "a short headline reaches a column that it only grazes" {
+  drawing = """
+    AAAAAAAAAAAAAAAAAAAAA
+    aaaaaaaaaa bbbbbbbbbb
+             BBBBBBBBBBBB
+    cccccccccc dddddddddd
+    """
+  expect read_aloud(drawing) == "Aab Bcd"
+}
+
+test "a wide block far below a headline goes by the text over it" {
+  expect read_aloud("AA BBB\naa bbb\nCC\n" + "cc\n".repeat(6) + "dddddd") == "Aa Cc Bbd"
+}
