@@ -83,3 +83,15 @@ test "a story runs over unless it's ruled off, whatever the lengths of its lines
 test "a column isn't as wide as a headline that spans two" {
   expect read_aloud("AAAAA    dd\naa bb    dd\n   cc    dd") == "Aabc d"
 }
+
+test "the story beside the head is a rival, even if only its picture is level with it" {
+  drawing = """
+    AA 11
+    aa 11
+    22 bb
+    == ==
+    BB CC
+    cc dd
+    """
+  expect flags(drawing) == "b:rival(AB)"
+}
