@@ -95,3 +95,16 @@ test "the story beside the head is a rival, even if only its picture is level wi
     """
   expect flags(drawing) == "b:rival(AB)"
 }
+
+test "run-over text is in doubt between two stories, whatever of the upper is beside it" {
+  beside = each(["aa", "aa"], ["22", "aa"], ["22", "22"], ["22", "**"], ["22", "BB"])
+  drawing = """
+    AA 11
+    aa 11
+    {beside[0]} bb
+    {beside[1]} bb
+    BB CC
+    cc dd
+    """
+  expect flags(drawing).words().has("b:rival(AB)")
+}
