@@ -45,7 +45,7 @@
 - Text that nothing above claims, at the head of a column, continues the story at the foot of the
   column before. It doesn't if a boundary is in the gutter or closes that story, or if an empty column
   is in between. A short last line counts as being as wide as its column. A different story that's
-  level with the text's top is a rival.
+  level with the text's top is a rival, even if only its picture is.
 - A block that follows on from one flagged as a tie or a rival inherits its claimants, so it's flagged too.
 - A headline that's directly under one other, by no more than the taller one's height, is a subheading
   of the same article. Headlines side by side under a banner, and any headline under body text, start

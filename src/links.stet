@@ -64,9 +64,19 @@ pub fn sideways_links_to(page: Page, columns: Columns, at: Size) -> List<Link> {
 
 fn run_over_links(page: Page, columns: Columns, at: Size) -> List<Link> {
   foot = run_over.source_of(page, columns, at) else return []
-  beside = page.undivided_from(at, directly_beside(page, at, :left, kind => kind.is_text))
-  var found: List<Link> = [plain_link(foot, :run_over)]
-  if beside.min() is some(highest) { found.push(plain_link(highest, :beside)) }
+  [plain_link(foot, :run_over)]
+    + stories_beside(page, columns, at).map(text => plain_link(text, :beside))
+}
+
+// The highest text on a block's left. If a figure there is higher, the text over that counts too.
+fn stories_beside(page: Page, columns: Columns, at: Size) -> List<Size> {
+  text = page.undivided_from(at, directly_beside(page, at, :left, kind => kind.is_text))
+  var found = copy text.sorted().first_items(1)
+  if page.undivided_from(at, directly_beside(page, at, :left, _ => true)).min() is some(highest)
+      and not page.blocks[highest].kind.is_text {
+    found += page.undivided_from(at, columns.text_over[highest])
+  }
+
   found
 }
 
