@@ -85,3 +85,16 @@ test "recovers the stories of a typeset page from a crooked scan, with no doubts
   expect found.sorted() == stories.sorted()
   expect reading.placements.all((_, placement) => placement.verdict.doubt is none)
 }
+
+test "a headline that grazes a column doesn't take a short line from a story further down" {
+  drawing = """
+    AAAAAAAAAAAA
+    aaaaaaaaaa bbbbbbbbbb
+    aaaaaaaaaa BBBBBBBBBB
+    aaaaaaaaaa cccccccccc
+    aaaaaaaaaa dd
+    aaaaaaaaaa eeeeeeeeee
+    """
+  expect read_aloud(drawing) == "Aab Bcde"
+  expect flags(drawing) == ""
+}
