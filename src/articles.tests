@@ -98,3 +98,21 @@ test "a headline that grazes a column doesn't take a short line from a story fur
   expect read_aloud(drawing) == "Aab Bcde"
   expect flags(drawing) == ""
 }
+
+test "nothing reaches a story through its text, however short its lines are" {
+  graze = each("A", "x")
+  short = each("XX", "XXXXX", "XXXXXXXXXX")
+  drawing = """
+    AAAAAAAAAA
+    {graze.repeat(12)}
+    aaaaaaaaaa bbbbbbbbbb
+    aaaaaaaaaa BBBBBBBBBB
+    aaaaaaaaaa {short.replace("X", each("C", "c", "1"))}
+    aaaaaaaaaa dddddddddd
+    aaaaaaaaaa {short.replace("X", each("e", "2"))}
+    aaaaaaaaaa ffffffffff
+    """
+  articles = read_aloud(drawing).words().list()
+  expect articles.size == 2 and articles[0].replace("x", "") == "Aab"
+  expect flags(drawing) == ""
+}

@@ -50,6 +50,18 @@ pub spec fn is_directly_over(page: Page, upper: Int, lower: Int) -> Bool {
   }
 }
 
+// Text in the lower block's column is in between, across most of the width that the two share. A
+// block that only grazes a column can share enough with a short line there to be directly over it.
+pub spec fn is_screened(page: Page, upper: Size, lower: Size) -> Bool {
+  opaque
+
+  lower < page.blocks.size and any between in upper + 1..lower {
+    (a, b, screen) = (page.blocks[upper].x, page.blocks[lower].x, page.blocks[between].x)
+    covered = min(min(a.end, b.end), screen.end) - max(max(a.start, b.start), screen.start)
+    is_text(page, between) and share_a_tenth(screen, b) and 2 * covered > shared_length(a, b)
+  }
+}
+
 // The body block lies directly under the headline, with no story boundary between them.
 pub spec fn heads(page: Page, headline: Size, body: Size) -> Bool {
   opaque
@@ -57,6 +69,7 @@ pub spec fn heads(page: Page, headline: Size, body: Size) -> Bool {
   is_headline(page, headline)
     and is_body(page, body)
     and is_directly_over(page, headline, body)
+    and not is_screened(page, headline, body)
     and not is_divided(page, headline, body)
 }
 
@@ -66,6 +79,7 @@ pub spec fn leads_into(page: Page, upper: Size, body: Size) -> Bool {
 
   is_body(page, body)
     and is_directly_over(page, upper, body)
+    and not is_screened(page, upper, body)
     and not is_divided(page, upper, body)
     and (is_headline(page, upper) or not any headline in 0..body { heads(page, headline, body) })
 }
