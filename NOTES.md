@@ -28,7 +28,8 @@
   out of it, and is flagged as cut off.
 - An article's pictures and captions are read after its text.
 - Two blocks share a column or a row, and a divider runs alongside a block, if they overlap by at least
-  a tenth of the shorter. Less is taken for scanning noise.
+  a tenth of the shorter. Less is taken for scanning noise. A block isn't directly under another if
+  text in its column comes between them, across most of the width that they share.
 - A gutter ends where text or a horizontal divider spans both its columns. All that's above is read
   before what's below. A plain divider never ends an article.
 - If blocks step sideways so that a column would have to be read both before and after another, the

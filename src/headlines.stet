@@ -1,6 +1,6 @@
 // Finds the headlines that are printed in several blocks, or are narrower than their stories.
 import ./layout { is_headline }
-import ./neighbors { directly_over, directly_under }
+import ./neighbors { directly_over, directly_under, unscreened }
 import ./page { Block, Page }
 
 // If this headline is a subheading, or a second line, returns the headline that it follows. Several
@@ -10,7 +10,7 @@ pub fn main_headline_of(page: Page, at: Size) -> Size? {
   claim if result is some(headline) { is_headline(page, headline) }
 
   lower = page.blocks[at]
-  over = page.undivided_from(at, directly_over(page, at, _ => true))
+  over = page.undivided_from(at, unscreened(page, at, directly_over(page, at, _ => true)))
   [main] = over.filter(other => page.blocks[other].kind is :headline) else return none
   upper = page.blocks[main]
 

@@ -5,7 +5,7 @@ import ./headlines { main_headline_of }
 import ./layout {
   heads, heads_best, is_body, is_headline, leads_into, shared_length, space_between,
 }
-import ./neighbors { directly_beside, directly_under }
+import ./neighbors { directly_beside, directly_under, unscreened }
 import ./page { Block, Page }
 import ./run_over
 
@@ -169,7 +169,7 @@ fn text_leading_into(page: Page, text_over: [Size], at: Size) -> (List<Size>, Li
     }
   }
 
-  over = page.undivided_from(at, text_over)
+  over = page.undivided_from(at, unscreened(page, at, text_over))
   headlines = over.filter(upper => page.blocks[upper].kind is :headline)
 
   // A block that's wider than its headline can see the end of the story before, which has no claim.

@@ -1,7 +1,7 @@
 // Finds the blocks that are next to a block, nearest first. Each search looks only at the kinds
 // that `counts` accepts, and sees through the others.
 import ./geometry { Span }
-import ./layout { share_a_column, share_a_tenth }
+import ./layout { is_screened, share_a_column, share_a_tenth }
 import ./page { Block, Kind, Page }
 
 pub type Side = left | right
@@ -34,6 +34,29 @@ pub fn directly_over(page: Page, at: Size, counts: fn(Kind) -> Bool) -> List<Siz
   }
 
   unhidden(page, over, block => block.x)
+}
+
+// Those of `uppers` that this block can see. One that only grazes the column is hidden by the
+// column's text, though it may share too little with that text to be over it.
+pub fn unscreened(page: Page, at: Size, uppers: [Size]) -> List<Size> {
+  claim every upper: Size {
+    result.has(upper) == (uppers.has(upper) and not is_screened(page, upper, at))
+  }
+
+  uppers.filter(upper => not has_screen_between(page, upper, at))
+}
+
+fn has_screen_between(page: Page, upper: Size, lower: Size) -> Bool {
+  claim result == is_screened(page, upper, lower)
+
+  (a, b) = (page.blocks[upper].x, page.blocks[lower].x)
+  for between in upper + 1..lower {
+    screen = page.blocks[between]
+    covered = min(min(a.end, b.end), screen.x.end) - max(max(a.start, b.start), screen.x.start)
+    if screen.kind.is_text and screen.x.meets(b) and 2 * covered > a.overlap(b) { return true }
+  }
+
+  false
 }
 
 // The blocks of any kind that would be directly over this one, if it covered `x`.
