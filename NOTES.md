@@ -4,6 +4,21 @@
 - **Whose is text that's directly under a headline, if a boundary keeps it out of that article?** We
   take rule 2 to cover it, so it's flagged as cut off rather than given to an earlier story that also
   runs into it. Should it join that story instead, with a flag?
+- **When is a byline read, if it's centered over three columns?** We take it for the top of the middle
+  column, so it's read after the whole first one, with no flag. A line set to the right is likewise read
+  after a lower one set to the left. Reading them first needs an exception to rule 5.
+- **Is a boundary that's broken at the gutters one line?** We take each piece alone, and a dash under one
+  column closes only that column. So a story may run over from below such a line to above it, flagged
+  as a rival if a story is beside it there. Should pieces that are in line be joined?
+- **May a story run over into the middle of a column, or past one that's all picture?** It doesn't, so
+  the text there, as under a boxed story, starts an article that's flagged as having no headline.
+- **Should a headline in the middle of a story be flagged?** A crosshead, or a subheading with the
+  banner's text on its left, starts an article with no flag. Rectangles can't tell it from a new story.
+- **Whose is the text under a picture that's level with a headline?** It stays with the story above, with
+  no flag, though the picture may open the headline's story.
+- **Should text that overlaps text be flagged?** Columns that overlap by a tenth or more are read as one,
+  with no flag. That also happens on a crooked page of four or five tall blocks with edges a pixel or
+  two out, where the turn can't be found. A flag would need a new reason in the output.
 
 ## Rules that must always hold
 1. Every block on the page is read exactly once, however crooked the page is.
@@ -24,8 +39,8 @@
   doesn't spoil rows, columns or sizes that match as given. It's also shown if text overlaps text as
   given, and none does once it's undone. A turn of more than 2.4 degrees has to be shown both ways.
 - Two blocks are never in one article if a story boundary runs alongside both and they're on opposite
-  sides of it. An L-shaped story around a boxed one stays whole. The far leg of a U-shaped story stays
-  out of it, and is flagged as cut off.
+  sides of it. An L-shaped story stays whole if the boxed one is in a lower corner. The far leg of a
+  U-shaped story stays out of it, and is flagged as cut off.
 - An article's pictures and captions are read after its text.
 - Two blocks share a column or a row, and a divider runs alongside a block, if they overlap by at least
   a tenth of the shorter. Less is taken for scanning noise. A block isn't directly under another if
@@ -47,10 +62,11 @@
   column before. It doesn't if a boundary is in the gutter or closes that story, or if an empty column
   is in between. A short last line counts as being as wide as its column. A different story that's
   level with the text's top is a rival, even if only its picture is.
-- A block that follows on from one flagged as a tie or a rival inherits its claimants, so it's flagged too.
+- A block that follows on from one flagged as a tie or a rival inherits its claimants, so it's flagged
+  too.
 - A headline that's directly under one other, by no more than the taller one's height, is a subheading
-  of the same article. Headlines side by side under a banner, and any headline under body text, start
-  articles of their own.
+  of the same article. Headlines side by side under a banner, one with the banner's text on its left, and
+  any headline under body text, start articles of their own.
 - A picture that's neither directly under a headline nor set into a story's text can also be claimed by
   a headline level with its top, or by the one under it, if that's as near as the story above. A short
   headline counts with its white space. A picture that nothing claims goes with the text beside it.

@@ -38,9 +38,10 @@ One page as JSON, in a file or on standard input:
     {"blocks": [{"id": "flood", "kind": "headline", "x": 0, "y": 0, "width": 620, "height": 60}],
      "dividers": [{"x1": 0, "y1": 568, "x2": 620, "y2": 572, "story_boundary": true}]}
 
-- `kind` is `headline`, `body`, `picture` or `caption`. Each `id` is a different string.
+- `kind` is `headline`, `body`, `picture` or `caption`. Each `id` is a different string, which isn't
+  blank and has no control characters.
 - Numbers are whole pixels from the top left corner, from 0 to 2,147,483,647. A width or a height is
-  at least 1. Blocks may overlap, and dividers may slope.
+  at least 1. Blocks may overlap, and dividers may slope. A divider's two ends have to differ.
 - `dividers` is optional, and `story_boundary` is false unless it's given. Unknown fields are refused.
 
 ## Crooked scans
@@ -80,14 +81,17 @@ line or a file that can't be read, and with 3 if the output can't be written.
 
 These are proved from the JSON that's read to the text or JSON that's printed, for every page on which
 the command exits with 0. A boundary *keeps a block out* of an article if it divides the block from
-another that's in it.
+another that's in it. Text is *directly under* other text if they share a column and no text comes
+between them.
 
 - **Once each.** Every block that's given is listed exactly once, and nothing else is.
 - **Headlines first.** In each article, the headlines come before everything else. Body text that's
   directly under headlines, with no boundary in between, goes with one of them. If boundaries keep it
   out of all their articles, it's read after them all.
 - **Boundaries.** No article has blocks on both sides of a story boundary that runs alongside both of
-  them. A block is on the side where its middle is. That covers lines that slope or stop short.
+  them. A block is on the side where its middle is. That covers lines that slope or stop short. A line
+  that's given in pieces counts as several. That a boundary under a story keeps it from running over to
+  the next column is only tested.
 - **Doubts.** A body block that lies equally under the headlines of two articles, and under no better
   one, is flagged as a tie, unless a boundary keeps it out of either. More widely, a body block stays in
   the article of each headline directly over it (or if there's none, of the text directly over it), or
