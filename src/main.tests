@@ -262,6 +262,46 @@ test "indented text doesn't make a straight page crooked" with scenarios {
   expect_output(page_json(rows), expected)
 }
 
+test "a byline that's centered over three columns is read before them" with scenarios {
+  rows = """
+    headline flood    0   0 940  60
+    body     byline 380  70 180  20
+    body     a        0 100 300 400
+    body     b      320 100 300 400
+    body     c      640 100 300 400
+    """
+  expect_output(page_json(rows), printed(rows, ["flood byline a b c"]))
+}
+
+const two_opening_lines = """
+  headline flood    0   0 940  60
+  picture  river    0  70 940 200
+  body     date   760 280 180  20
+  body     byline 380 310 180  60
+  body     a        0 380 300 400
+  body     b      320 380 300 400
+  body     c      640 380 300 400
+  headline vote   960   0 300  60
+  body     v      960  70 300 710
+  """
+
+test "opening lines are read from the top down, under a picture and beside another story"
+    with scenarios {
+  expected = printed(two_opening_lines, ["flood date byline a b c river", "vote v"])
+  expect_output(page_json(two_opening_lines), expected)
+}
+
+test "a short paragraph that's beside a picture stays in its column" with scenarios {
+  rows = """
+    headline flood   0   0 620  60
+    picture  river   0  70 300 200
+    body     a       0 280 300 220
+    body     b1    320  70 300  40
+    body     b2    320 120 300 380
+    """
+  expect_output(page_json(rows), printed(rows, ["flood a b1 b2 river"]))
+}
+
 // The articles, their order and the flags all have to be the same.
 fn expect_same_when_turned(page: Page, angles: [F64], rounding: Rounding) {
   with_tool(() => {
