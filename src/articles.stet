@@ -9,8 +9,8 @@ import ./page { Page }
 import ./precedence { column_order, has_each_once }
 import ./rules {
   appearances, crosses_no_boundary, fits_the_page, follows_its_headline, follows_the_columns,
-  has_headlines_first, is_equally_claimed, is_from_page, is_in, is_kept_out, is_out_of_turn,
-  keeps_the_rules, may_follow, owner_of, starts_unclaimed, weighs_each_story,
+  has_headlines_first, has_text_in_order, is_equally_claimed, is_from_page, is_in, is_kept_out,
+  is_out_of_turn, is_rightly_gathered, may_follow, owner_of, starts_unclaimed, weighs_each_story,
 }
 
 part proofs/articles
@@ -31,7 +31,7 @@ pub fn assemble(page: Page) -> Reading {
 
   claim every article in result.articles { has_headlines_first(page, article) }
   claim every article in result.articles { crosses_no_boundary(page, article) }
-  claim every article in result.articles { follows_the_columns(page, article) }
+  claim every article in result.articles { has_text_in_order(page, article) }
 
   // Every block has a verdict, and is in the article that the verdict names.
   claim every block in 0..page.blocks.size {
@@ -57,7 +57,7 @@ pub fn assemble(page: Page) -> Reading {
 
 // Puts each block at the end of the article that has the best claim on it.
 fn gather(page: Page) -> Reading {
-  claim keeps_the_rules(page, result)
+  claim is_rightly_gathered(page, result)
 
   columns = Columns.find(page)
   order = placing_order(page, columns)

@@ -116,3 +116,16 @@ test "nothing reaches a story through its text, however short its lines are" {
   expect articles.size == 2 and articles[0].replace("x", "") == "Aab"
   expect flags(drawing) == ""
 }
+
+test "lines over an article's columns are read first, wherever they're set" {
+  places = ["XX", "   XX", "      XX", " XXX", "    XXXX", "XXXXXXXX"]
+  drawing = """
+    AAAAAAAA BB
+    {each(places).replace("X", "a").pad_end(8)} hh
+    {each(places).replace("X", "b").pad_end(8)} hh
+    cc ee gg hh
+    dd ff gg hh
+    """
+  expect read_aloud(drawing) == "Aabcdefg Bh"
+  expect flags(drawing) == ""
+}

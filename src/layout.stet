@@ -128,6 +128,44 @@ pub spec fn comes_before(page: Page, first: Int, second: Int) -> Bool {
   is_over(page, first, second) or any x: Edge { is_left_of(page, first, second, x) }
 }
 
+// From the left edge of the article's leftmost block to the right edge of its rightmost.
+pub spec fn is_width_of(page: Page, article: [Size], width: Span) -> Bool {
+  (every at in article {
+    at < page.blocks.size
+      and width.start <= page.blocks[at].x.start
+      and page.blocks[at].x.end <= width.end
+  })
+    and (any at in article { page.blocks[at].x.start == width.start })
+    and any at in article { page.blocks[at].x.end == width.end }
+}
+
+// The block is no taller than one of the article's headlines, and has its row to itself across the
+// article's width.
+pub spec fn is_lone_line(page: Page, article: [Size], at: Size) -> Bool {
+  opaque
+
+  page.blocks.get(at) is some(line)
+    and (any headline in article {
+      is_headline(page, headline)
+        and line.y.end - line.y.start
+          <= page.blocks[headline].y.end - page.blocks[headline].y.start + page.slack
+    })
+    and any width: Span {
+      is_width_of(page, article, width) and every other, block in page.blocks {
+        if share_a_tenth(block.y, line.y) and share_a_tenth(block.x, width) { other == at }
+      }
+    }
+}
+
+// The article's text is all lone lines, from its top down to this block.
+pub spec fn is_opening_line(page: Page, article: [Size], at: Size) -> Bool {
+  opaque
+
+  article.has(at) and is_body(page, at) and every upper in article {
+    if is_body(page, upper) and upper <= at { is_lone_line(page, article, upper) }
+  }
+}
+
 // A printed line. If it's flat it runs from left to right, and otherwise from the top down.
 pub data Line { from: Point, to: Point }
 

@@ -1,11 +1,17 @@
 // The rules that must always hold, as they're claimed of a page's articles.
 import ./articles { Article, Reading }
-import ./layout { comes_before, heads, heads_best, is_body, is_divided, is_headline, leads_into }
+import ./layout { comes_before, heads, heads_best, is_body, is_divided, is_headline, is_opening_line, leads_into }
 import ./ownership { Verdict }
 import ./page { Page }
 
 // All that `assemble` claims, for the claims about the report to refer to.
 pub spec fn keeps_the_rules(page: Page, reading: Reading) -> Bool {
+  is_rightly_gathered(page, reading)
+    and every article in reading.articles { has_text_in_order(page, article) }
+}
+
+// The rules that don't depend on the order of an article's text.
+pub spec fn is_rightly_gathered(page: Page, reading: Reading) -> Bool {
   opaque
 
   (every block in 0..page.blocks.size { appearances(reading.articles, block) == 1 })
@@ -13,7 +19,6 @@ pub spec fn keeps_the_rules(page: Page, reading: Reading) -> Bool {
       is_from_page(page, article)
         and has_headlines_first(page, article)
         and crosses_no_boundary(page, article)
-        and follows_the_columns(page, article)
         and starts_unclaimed(reading, article)
     })
     and every block in 0..page.blocks.size {
@@ -50,6 +55,23 @@ pub spec fn is_kept_out(page: Page, articles: [Article], article: Size, block: S
 pub spec fn crosses_no_boundary(page: Page, article: [Size]) -> Bool {
   every a in article {
     every b in article { not is_divided(page, a, b) }
+  }
+}
+
+// Only headlines and higher opening lines are read before an opening line. All the other text is
+// read column by column.
+pub spec fn has_text_in_order(page: Page, article: [Size]) -> Bool {
+  opaque
+
+  every later in 0..article.size {
+    every earlier in 0..later {
+      (first, second) = (article[earlier], article[later])
+      if is_opening_line(page, article, second) {
+        is_headline(page, first) or (is_opening_line(page, article, first) and first <= second)
+      } else {
+        is_opening_line(page, article, first) or not is_out_of_turn(page, first, second)
+      }
+    }
   }
 }
 

@@ -388,10 +388,10 @@ spec fn is_reordering(page: Page, after: [Size], before: [Size]) -> Bool {
 }
 
 proof fn reordering_keeps_the_rules(page: Page, before: Reading, after: Reading) {
-  require keeps_the_rules(page, before), identical(after.placements, before.placements)
+  require is_rightly_gathered(page, before), identical(after.placements, before.placements)
   require after.articles.size == before.articles.size
   require every at, article in after.articles { is_reordering(page, article, before.articles[at]) }
-  claim keeps_the_rules(page, after)
+  claim is_rightly_gathered(page, after)
 
   prove every block in 0..page.blocks.size {
     appearances(after.articles, block) == appearances(before.articles, block)
