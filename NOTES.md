@@ -4,9 +4,6 @@
 - **Whose is text that's directly under a headline, if a boundary keeps it out of that article?** We
   take rule 2 to cover it, so it's flagged as cut off rather than given to an earlier story that also
   runs into it. Should it join that story instead, with a flag?
-- **When is a byline read, if it's centered over three columns?** We take it for the top of the middle
-  column, so it's read after the whole first one, with no flag. A line set to the right is likewise read
-  after a lower one set to the left. Reading them first needs an exception to rule 5.
 - **Is a boundary that's broken at the gutters one line?** We take each piece alone, and a dash under one
   column closes only that column. So a story may run over from below such a line to above it, flagged
   as a rival if a story is beside it there. Should pieces that are in line be joined?
@@ -26,7 +23,8 @@
    that it goes with.
 3. An article never continues across a divider marked as a story boundary, however crooked the page is.
 4. A block with equally good claims from two headlines is flagged for review.
-5. The text doesn't jump between columns: each is read to its foot, past any picture, before the next.
+5. An article's opening lines come before its other text. That other text doesn't jump between columns:
+   each is read to its foot, past any picture, before the next.
 6. The order in which the scanner lists blocks and dividers makes no difference.
 7. On a page that's up to two degrees crooked, each column is read to its foot before the next, and
    stays with its own story. The turn alone raises no flag, and a real doubt stays flagged.
@@ -41,6 +39,9 @@
 - Two blocks are never in one article if a story boundary runs alongside both and they're on opposite
   sides of it. An L-shaped story stays whole if the boxed one is in a lower corner. The far leg of a
   U-shaped story stays out of it, and is flagged as cut off.
+- An article's width runs from its leftmost block to its rightmost, of any kind. A block is within it
+  if they'd share a column. An article with no headline has no opening lines.
+- Below the opening lines, a short line set to the right may be read after a lower one set to the left.
 - An article's pictures and captions are read after its text.
 - Two blocks share a column or a row, and a divider runs alongside a block, if they overlap by at least
   a tenth of the shorter. Less is taken for scanning noise. A block isn't directly under another if

@@ -44,6 +44,13 @@ One page as JSON, in a file or on standard input:
   at least 1. Blocks may overlap, and dividers may slope. A divider's two ends have to differ.
 - `dividers` is optional, and `story_boundary` is false unless it's given. Unknown fields are refused.
 
+## Opening lines
+
+Bylines and datelines are read straight after the headlines, from the top down, wherever they're set.
+Going down an article's body blocks, each is an *opening line* if it's no taller than the article's
+tallest headline, and no block shares a row with it within the article's width. They stop at the first
+that isn't.
+
 ## Crooked scans
 
 A page that's turned by up to two degrees, either way, gives the articles, the order and the flags
@@ -62,7 +69,9 @@ command finds the turn from the way that the rectangles line up in columns and r
 
 ## Output
 
-An article has its headlines, then its text column by column, then each picture with its caption.
+An article has its headlines, its opening lines, its other text column by column, and then each picture
+with its caption.
+
 `--json` prints `articles`, each with a `number`, a `headline` (an id or null) and `blocks`, and
 `review`, whose entries have a `block`, its `article`, a `reason` and `candidates` (article numbers).
 
@@ -76,6 +85,11 @@ An article has its headlines, then its text column by column, then each picture 
 
 It exits with 0, even if blocks are flagged, with 1 for an invalid page, with 2 for a wrong command
 line or a file that can't be read, and with 3 if the output can't be written.
+
+## Limits
+
+- A byline that's taller than the headlines, or two side by side, is read in column order.
+- Below the opening lines, a short line set to the right may be read after a lower one set to the left.
 
 ## What's proved and what's tested
 
@@ -96,10 +110,13 @@ between them.
   one, is flagged as a tie, unless a boundary keeps it out of either. More widely, a body block stays in
   the article of each headline directly over it (or if there's none, of the text directly over it), or
   is kept out by a boundary, or is flagged with that article as a candidate.
-- **Columns.** In each article, body text is read after the text over it in its column, and after all
-  the text that's left of it across a gutter. A gutter here is an upright line that passes between the
-  two blocks, and through no text that starts between their tops, with no horizontal divider between
-  them. Pictures may cross it. Columns whose rectangles overlap have no such line, and are only tested.
+- **Opening lines.** Only an article's headlines come before its opening lines, which are read from the
+  top down.
+- **Columns.** In each article, all other body text is read after the text over it in its column, and
+  after all the text that's left of it across a gutter. A gutter here is an upright line that passes
+  between the two blocks, and through no text that starts between their tops, with no horizontal divider
+  between them. Pictures may cross it. Columns whose rectangles overlap have no such line, and their
+  order is only tested.
 - **Flags.** Any block goes to an article with the best of the claims that are weighed for it. It's
   flagged as a tie exactly when two articles have equally good best claims, and as a rival if another's
   claim loses. An article that starts with no headline is flagged there, and so is a block that a

@@ -2,8 +2,13 @@
 // of the page. Whatever they propose, each block is read once, and no article crosses a boundary.
 import ./columns { Columns }
 import ./figures
-import ./layout { comes_before, heads, heads_best, is_body, is_divided, is_headline, leads_into }
+import ./geometry { Span }
+import ./layout {
+  comes_before, heads, heads_best, is_body, is_divided, is_headline, is_lone_line, is_opening_line,
+  is_width_of, leads_into,
+}
 import ./links { Basis, Link, are_links_to, links_to, sideways_links_to }
+import ./opening_lines { opening_lines_of }
 import ./ownership { Claim, Verdict, articles_of, is_best }
 import ./page { Page }
 import ./precedence { column_order, has_each_once }
@@ -50,7 +55,7 @@ pub fn assemble(page: Page) -> Reading {
 
   var reading = gather(page)
   spec gathered = reading
-  reading.articles = reading.articles.map(article => with_figures_in_order(page, article))
+  reading.articles = reading.articles.map(article => in_reading_order(page, article))
   proof reordering_keeps_the_rules(page, gathered, reading)
   reading
 }
@@ -58,6 +63,7 @@ pub fn assemble(page: Page) -> Reading {
 // Puts each block at the end of the article that has the best claim on it.
 fn gather(page: Page) -> Reading {
   claim is_rightly_gathered(page, result)
+  claim every article in result.articles { follows_the_columns(page, article) }
 
   columns = Columns.find(page)
   order = placing_order(page, columns)
@@ -227,10 +233,29 @@ fn placing_order(page: Page, columns: Columns) -> List<Size> {
   order.sorted_by(block => (page.blocks[block].kind.stage, turn_of(page, turns, block)))
 }
 
+// An article's opening lines are only known once it has all its blocks, so moving them up can't
+// change an owner or a flag.
+fn in_reading_order(page: Page, gathered: [Size]) -> Article {
+  proved require is_from_page(page, gathered)
+  proved require has_headlines_first(page, gathered), follows_the_columns(page, gathered)
+  claim is_reordering(page, result, gathered)
+  claim has_text_in_order(page, result)
+
+  opening = opening_lines_of(page, gathered)
+  ordered = with_figures_in_order(page, gathered).sorted_by(block => {
+    if page.blocks[block].kind is :headline { return -1 }
+    if opening.has(block) { block } else { page.blocks.size }
+  })
+
+  proof keeps_the_opening_lines(page, ordered, gathered)
+  ordered
+}
+
 // Which pictures make a row depends on which are in the article. The text keeps its order, and the
 // block that started the article stays first.
 fn with_figures_in_order(page: Page, article: [Size]) -> Article {
   claim is_reordering(page, result, article)
+  claim if follows_the_columns(page, article) { follows_the_columns(page, result) }
 
   turns = figures.turns(page, article)
   article.sorted_by(block => if block == article[0] { 0 } else { turn_of(page, turns, block) })

@@ -73,7 +73,7 @@ test "a short headline doesn't reach past a boundary" {
 test "a short headline keeps its columns if a picture or a byline comes first" {
   above = "AAAAAAAA\naa bb cc\n"
   expect read_aloud(above + "   BB\n11111111\ndd ee ff") == "Aabc Bdef1"
-  expect read_aloud(above + "   BB\n   xx\ndd ee ff") == "Aabc Bdxef"
+  expect read_aloud(above + "   BB\n   xx\ndd ee ff") == "Aabc Bxdef"
   expect read_aloud(above + "   BB\nxx\ndddddddd") == "Aabc Bxd"
 }
 

@@ -291,6 +291,17 @@ test "opening lines are read from the top down, under a picture and beside anoth
   expect_output(page_json(two_opening_lines), expected)
 }
 
+test "a byline that's a pixel taller than its headline is read in its column" with scenarios {
+  rows = two_opening_lines.replace("180  60", "180  61")
+  expect_output(page_json(rows), printed(rows, ["flood date a byline b c river", "vote v"]))
+}
+
+test "a story that strays a few pixels into an article doesn't share its opening lines' rows"
+    with scenarios {
+  rows = two_opening_lines.replace("960  70 300", "935  70 325")
+  expect_output(page_json(rows), printed(rows, ["flood date byline a b c river", "vote v"]))
+}
+
 test "a short paragraph that's beside a picture stays in its column" with scenarios {
   rows = """
     headline flood   0   0 620  60
@@ -353,6 +364,12 @@ test "a subheading and a picture at the very edge of their rules stay on the sam
   )
 
   expect_same_when_turned(input.parse(page_json(rows)), some_angles, each(Rounding.all))
+}
+
+test "a byline that's as tall as its headline is still read first when the page is turned"
+    with scenarios {
+  page = input.parse(page_json(two_opening_lines))
+  expect_same_when_turned(page, some_angles, each(Rounding.all))
 }
 
 test "equal widths and spaces still count as equal when the page is turned" with scenarios {

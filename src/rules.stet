@@ -1,6 +1,8 @@
 // The rules that must always hold, as they're claimed of a page's articles.
 import ./articles { Article, Reading }
-import ./layout { comes_before, heads, heads_best, is_body, is_divided, is_headline, is_opening_line, leads_into }
+import ./layout {
+  comes_before, heads, heads_best, is_body, is_divided, is_headline, is_opening_line, leads_into,
+}
 import ./ownership { Verdict }
 import ./page { Page }
 

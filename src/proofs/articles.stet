@@ -376,15 +376,29 @@ proof fn keeps_unclaimed_starts(
   claim after.has_unclaimed_starts()
 }
 
-// The same blocks, starting with the same one, and no text has been put out of order.
+// The same blocks, starting with the same one, and still with the headlines first.
 spec fn is_reordering(page: Page, after: [Size], before: [Size]) -> Bool {
   (every block: Int {
     after.count(each => each == block) == before.count(each => each == block)
   })
     and (every block: Size { after.has(block) == before.has(block) })
     and after.first() == before.first()
-    and (if has_headlines_first(page, before) { has_headlines_first(page, after) })
-    and if follows_the_columns(page, before) { follows_the_columns(page, after) }
+    and if has_headlines_first(page, before) { has_headlines_first(page, after) }
+}
+
+proof fn keeps_the_opening_lines(page: Page, after: [Size], before: [Size]) {
+  require every block: Size { after.has(block) == before.has(block) }
+  claim every at: Size {
+    is_opening_line(page, after, at) == is_opening_line(page, before, at)
+  }
+
+  prove every width: Span {
+    is_width_of(page, after, width) == is_width_of(page, before, width)
+  }
+
+  prove every at: Size {
+    is_lone_line(page, after, at) == is_lone_line(page, before, at)
+  }
 }
 
 proof fn reordering_keeps_the_rules(page: Page, before: Reading, after: Reading) {
@@ -401,7 +415,6 @@ proof fn reordering_keeps_the_rules(page: Page, before: Reading, after: Reading)
     is_from_page(page, article)
       and has_headlines_first(page, article)
       and crosses_no_boundary(page, article)
-      and follows_the_columns(page, article)
       and starts_unclaimed(after, article)
   } by {
     prove before.articles.has(before.articles[at])
