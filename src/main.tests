@@ -313,6 +313,63 @@ test "a short paragraph that's beside a picture stays in its column" with scenar
   expect_output(page_json(rows), printed(rows, ["flood a b1 b2 river"]))
 }
 
+const pieces_at_a_gutter = """
+  \{"x1": 0, "y1": 280, "x2": 300, "y2": 280, "story_boundary": true},
+  \{"x1": 320, "y1": 280, "x2": 620, "y2": 280, "story_boundary": true}
+  """
+
+const two_stories_that_run_over = """
+  headline vote   0   0 300  50
+  body     v1     0  60 300 200
+  body     v2   320   0 300 260
+  headline fair   0 300 300  50
+  body     f1     0 360 300 200
+  body     f2   320 300 300 260
+  """
+
+test "no story crosses a boundary that's broken at a gutter" with scenarios {
+  rows = two_stories_that_run_over
+  expect_output(page_json(rows, [pieces_at_a_gutter]), printed(rows, ["vote v1 v2", "fair f1 f2"]))
+}
+
+test "boundaries on the two sides of a column rule each close their own column" with scenarios {
+  rows = """
+    headline vote   0   0 300  50
+    body     v1     0  60 300 200
+    body     f2   320   0 300 260
+    headline fair   0 300 300  50
+    body     f1     0 360 300 200
+    headline mill 320 300 300  50
+    body     m1   320 360 300 200
+    """
+  column_rule = `{"x1": 310, "y1": 0, "x2": 310, "y2": 560, "story_boundary": false}`
+  expected = printed(rows, ["vote v1", "fair f1 f2", "mill m1"])
+    + "\nTo review\n"
+    + "  f2, in article 2: a weaker claim too; it may belong to article 1 (vote)\n"
+  expect_output(page_json(rows, [pieces_at_a_gutter, column_rule]), expected)
+}
+
+test "boundaries above and below a story don't run through it" with scenarios {
+  rows = """
+    headline vote    0   0 300  50
+    body     v       0  60 300 540
+    headline fair  320   0 300  50
+    body     f     320  60 300 540
+    headline flood   0 610 620  50
+    body     a       0 670 620  60
+    headline mill    0 740 300  50
+    body     m       0 800 300 540
+    headline court 320 740 300  50
+    body     c     320 800 300 540
+    """
+  dividers = [
+    `{"x1": 310, "y1": 0, "x2": 310, "y2": 600, "story_boundary": true}`,
+    `{"x1": 310, "y1": 740, "x2": 310, "y2": 1340, "story_boundary": true}`,
+  ]
+  expected = printed(rows, ["vote v", "fair f", "flood a", "mill m", "court c"])
+  expect_output(page_json(rows, dividers), expected)
+}
+
 // The articles, their order and the flags all have to be the same.
 fn expect_same_when_turned(page: Page, angles: [F64], rounding: Rounding) {
   with_tool(() => {
