@@ -4,7 +4,7 @@ import server/scenarios { CommandResult, run_command }
 import ./divider { Divider, Point }
 import ./geometry { Length, Pixel, Span }
 import ./page { Block, Kind }
-import ./scanner { Rounding, as_json, json_of, scanned, stretched }
+import ./scanner { Rounding, as_json, broken, json_of, scanned, stretched }
 import ./sketches { sketch }
 import ./typesetter { typeset }
 
@@ -440,6 +440,23 @@ test "equal widths and spaces still count as equal when the page is turned" with
 
   page = stretched(sketch(drawing), 7, each(3, 40))
   expect_same_when_turned(page, some_angles, each(Rounding.all))
+}
+
+test "a page reads the same however its boundaries are broken, straight or crooked" (seed: u32) {
+  drawing = each(
+    "AA bb cc\naa bb cc\n========\nBB ee ff\ndd ee ff",  // stories that run over
+    "AA BB\naa bb\n=====\nCC DD\ncc dd",                 // stories in rows
+    "AAAAAAAA\naa cc dd\naa =====\nbb#BBBBB\nbb#ee ff",  // an L-shaped story
+    "AAAAA\naa#\n  #\n  #bb",                            // text at the two ends of a line
+    "AA BB\naa bb\naa bb\n=====\naa cc",                 // a boundary through a block
+  )
+
+  var rng = random.new(seed)
+  whole = stretched(sketch(drawing), 7, 12)
+  crooked = scanned(broken(whole, edit rng, max_error: 1), some_angles[rng.below(some_angles.size)])
+  expected = output_for(as_json(whole), is_json: false)
+  expect output_for(as_json(broken(whole, edit rng, max_error: 3)), is_json: false) == expected
+  expect output_for(as_json(crooked), is_json: false) == expected
 }
 
 test "the order of the input makes no difference on a crooked page" (seed: u32, angle: Hundredths)

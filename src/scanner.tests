@@ -1,5 +1,6 @@
 // Turns a straight page as a scanner would, without using any of the program's geometry.
 import json
+import random
 import ./divider { Divider, Point }
 import ./geometry { Span }
 import ./page { Block, Page }
@@ -64,6 +65,33 @@ pub fn stretched(page: Page, across: Int, down: Int) -> Page {
   })
 
   Page(blocks, dividers)
+}
+
+// Breaks each story boundary into as many as six pieces. Neighbors overlap, touch, or are up to a
+// fifth of a piece apart, and the inner pieces are up to `max_error` pixels out of line.
+pub fn broken(page: Page, edit rng: random.Rng, max_error: Int) -> Page {
+  var dividers = page.dividers.filter(divider => not divider.is_boundary)
+  for line in page.dividers.filter(divider => divider.is_boundary) {
+    (count, length) = (2 + rng.below(5), line.extent.length())
+    for at in 0..count {
+      gap = if at == 0 { 0 } else { length / count * (rng.below(5) - 1) / 18 }
+      error = if 0 < at < count - 1 { rng.below(max_error + 1) } else { 0 }
+      start = point_on(line, length * at / count + gap, error)
+      end = point_on(line, length * (at + 1) / count, error)
+      dividers.push(Divider.between(start, end, true) else panic("a piece has a length"))
+    }
+  }
+
+  rng.shuffle(edit dividers)
+  Page(page.blocks, dividers)
+}
+
+fn point_on(straight: Divider, distance: Int, error: Int) -> Point {
+  Point { x, y } = straight.ends().0
+  match straight.direction {
+    :horizontal => Point { x: x + distance, y: y + error }
+    :vertical => Point { x: x + error, y: y + distance }
+  }
 }
 
 // The command's input for this page.
