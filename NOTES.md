@@ -4,9 +4,9 @@
 - **Whose is text that's directly under a headline, if a boundary keeps it out of that article?** We
   take rule 2 to cover it, so it's flagged as cut off rather than given to an earlier story that also
   runs into it. Should it join that story instead, with a flag?
-- **Is a boundary that's broken at the gutters one line?** We take each piece alone, and a dash under one
-  column closes only that column. So a story may run over from below such a line to above it, flagged
-  as a rival if a story is beside it there. Should pieces that are in line be joined?
+- **Does a divider that ends in the gap between two pieces, or lies along it, pass through it?** We take
+  it that only one that crosses the line does, so such pieces are joined. That's so even for a column
+  rule that's itself broken there.
 - **May a story run over into the middle of a column, or past one that's all picture?** It doesn't, so
   the text there, as under a boxed story, starts an article that's flagged as having no headline.
 - **Should a headline in the middle of a story be flagged?** A crosshead, or a subheading with the
@@ -21,7 +21,8 @@
 1. Every block on the page is read exactly once, however crooked the page is.
 2. A headline is always read before its body. Text that's directly under several is the body of the one
    that it goes with.
-3. An article never continues across a divider marked as a story boundary, however crooked the page is.
+3. An article never continues across a story boundary, whether it's given whole or in pieces, however
+   crooked the page is.
 4. A block with equally good claims from two headlines is flagged for review.
 5. An article's opening lines come before its other text. That other text doesn't jump between columns:
    each is read to its foot, past any picture, before the next.
@@ -39,6 +40,14 @@
 - Two blocks are never in one article if a story boundary runs alongside both and they're on opposite
   sides of it. An L-shaped story stays whole if the boxed one is in a lower corner. The far leg of a
   U-shaped story stays out of it, and is flagged as cut off.
+- Two pieces of boundary are in line if a straight strip three pixels wide holds both. It may slope. The
+  whole line runs straight from the first piece's start to the last one's end, and the tenth by which it
+  runs alongside a block is judged on that. If the pieces bend round a block's middle, the piece there
+  still counts as a boundary too.
+- A block or a divider passes through a gap if it's on both sides of the line there. A divider that
+  crosses at the very end of a piece counts.
+- On a straightened page, pieces may be a pixel further out of line and two further apart, and what
+  passes through their gap has to do so by more than two pixels.
 - An article's width runs from its leftmost block to its rightmost, of any kind. A block is within it
   if they'd share a column. An article with no headline has no opening lines.
 - Below the opening lines, a short line set to the right may be read after a lower one set to the left.

@@ -51,6 +51,17 @@ Going down an article's body blocks, each is an *opening line* if it's no taller
 tallest headline, and no block shares a row with it within the article's width. They stop at the first
 that isn't.
 
+## Boundaries in pieces
+
+Two story boundaries are pieces of one line if all of these hold:
+
+- They run the same way, and are in line to within three pixels.
+- They touch or overlap, or the gap between them is at most a quarter of the shorter one, as it's given.
+- No block or other divider passes through the gap.
+
+Any number of pieces may join up, and the page reads as it does with the whole line. Plain dividers
+aren't joined.
+
 ## Crooked scans
 
 A page that's turned by up to two degrees, either way, gives the articles, the order and the flags
@@ -89,6 +100,7 @@ line or a file that can't be read, and with 3 if the output can't be written.
 ## Limits
 
 - A byline that's taller than the headlines, or two side by side, is read in column order.
+- Two stories' closing lines that happen to be in line may be joined.
 - Below the opening lines, a short line set to the right may be read after a lower one set to the left.
 
 ## What's proved and what's tested

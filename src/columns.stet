@@ -74,11 +74,14 @@ fn gutter_left_of(page: Page, text_over: [List<Size>], at: Size) -> Gutter? {
   if not block.kind.is_text { return none }
 
   // Most dividers stay inside one column. Leaving them out here saves a test for each block.
-  rules = page.dividers.filter(divider => {
+  var rules = page.dividers.filter(divider => {
     divider.direction is :horizontal
       and divider.extent.start < block.x.start
       and divider.runs_alongside(block)
   })
+
+  // Most of the text on the left is beyond the nearest rules, so those are tried first.
+  rules.sort_by_int(rule => (rule.level_at(block) - block.y.middle()).abs())
 
   on_left = sweep(page, at, -1) + sweep(page, at, 1)
   prove every left in 0..page.blocks.size {

@@ -13,8 +13,8 @@ pub type Divider {
   pub readonly direction: Direction,
   pub readonly is_boundary: Bool,
   pub readonly extent: Span,
-  start_level: Edge,
-  end_level: Edge,
+  pub readonly start_level: Edge,
+  pub readonly end_level: Edge,
 }
   claim match @direction {
     :horizontal => (@end_level - @start_level).abs() <= @extent.end - @extent.start
@@ -112,6 +112,47 @@ pub fn Divider.runs_through(self, block: Block) -> Bool {
   level = @level_at(block)
   @runs_alongside(block) and min(level - span.start, span.end - level) * 10 > span.length()
 }
+
+// How far the levels that one divider passes through are from those of the other.
+pub fn Divider.levels_gap(self, other: Divider) -> Int {
+  before = min(other.start_level, other.end_level) - max(@start_level, @end_level)
+  after = min(@start_level, @end_level) - max(other.start_level, other.end_level)
+  max(max(before, after), 0)
+}
+
+// Whether the divider gets more than `margin` pixels inside the block.
+pub fn Divider.enters(self, block: Block, margin: Size) -> Bool {
+  span = @across(block)
+  @extent.overlap(@along(block)) > margin
+    and span.start + margin < @level_at(block) < span.end - margin
+}
+
+// Whether the other divider meets this one, and goes more than `margin` pixels past it both ways.
+pub fn Divider.is_crossed_by(self, other: Divider, margin: Size) -> Bool {
+  ((a, b), (other_a, other_b)) = (@ends(), other.ends())
+  @side_of(other_a, margin) * @side_of(other_b, margin) < 0
+    and other.side_of(a, margin) * other.side_of(b, margin) <= 0
+}
+
+// 1 or -1 by the side that the point is on, or 0 if it's within `margin` pixels of being in line.
+fn Divider.side_of(self, point: Point, margin: Size) -> Int {
+  offset = @offset_of(point)
+  Int(offset > @scaled(margin)) - Int(offset < -@scaled(margin))
+}
+
+// Whether the points all fit in a strip that's parallel to the divider, and `width` pixels across.
+pub fn Divider.lines_up(self, points: [Point], width: Int) -> Bool {
+  points.all(a => points.all(b => @offset_of(a) - @offset_of(b) <= @scaled(width)))
+}
+
+// How far a point is below or to the right of the divider, if that's carried on past its ends. It's
+// scaled by the divider's length, so that nothing has to be rounded.
+fn Divider.offset_of(self, point: Point) -> i128 {
+  (along, level) = if @direction is :horizontal { (point.x, point.y) } else { (point.y, point.x) }
+  @scaled(level - @start_level) - i128(@end_level - @start_level) * i128(along - @extent.start)
+}
+
+fn Divider.scaled(self, pixels: Int) -> i128 { i128(pixels) * i128(@extent.length()) }
 
 pub spec fn Divider.line(self) -> Line { Line { from: @ends().0, to: @ends().1 } }
 

@@ -4,6 +4,7 @@ import io
 import system
 import ./input
 import ./page { Page }
+import ./pieces { is_joined }
 import ./report { Report }
 import ./skew
 import ./turn { has_same_contents, is_straightened, keeps_the_ids }
@@ -26,13 +27,15 @@ fn output_for(source: [u8], is_json: Bool) -> Text {
 
   scan = input.parse(source)
   spec given = scan
-  page = skew.straightened(scan)
+  straight = skew.straightened(scan)
+  page = pieces.joined(straight)
   report = Report.on(page)
-  proof keeps_the_ids(page, given)
+  proof keeps_the_ids(straight, given)
   prove every id: Text {
     page.blocks.any(block => block.id == id) == given.blocks.any(block => block.id == id)
   }
 
+  prove report.has_each_block_once(given)
   prove is_report_on(source, report)
   if is_json { report.as_json() } else { report.as_text() }
 }
@@ -77,8 +80,10 @@ spec fn is_report_on(source: [u8], report: Report) -> Bool {
   opaque
 
   any scan: Page {
-    input.is_page_in(source, scan) and report.has_each_block_once(scan) and any page: Page {
-      has_same_contents(page, scan) and is_straightened(page, scan) and report.is_right_for(page)
+    input.is_page_in(source, scan) and report.has_each_block_once(scan) and any straight: Page {
+      has_same_contents(straight, scan)
+        and is_straightened(straight, scan)
+        and any page: Page { is_joined(page, straight) and report.is_right_for(page) }
     }
   }
 }

@@ -383,6 +383,21 @@ fn expect_same_when_turned(page: Page, angles: [F64], rounding: Rounding) {
 
 type Hundredths = Int where -200 <= it <= 200
 
+// Rounding can put two boundaries that are about three pixels out of line on either side of that
+// limit, so this makes them plain. Few typeset pages have such a pair.
+fn without_near_misses(page: Page) -> Page {
+  page.with_dividers(page.dividers.filter_map(divider => {
+    is_near_miss = page.dividers.any(other => {
+      other.is_boundary
+        and other.direction == divider.direction
+        and other.extent.gap(divider.extent) <= divider.extent.length() / 4
+        and 3 <= other.start_level - divider.start_level <= 6
+    })
+
+    Divider.between(divider.ends().0, divider.ends().1, divider.is_boundary and not is_near_miss)
+  }))
+}
+
 test "a typeset page reads the same when it's turned by up to two degrees" (
   seed: u32,
   angle: Hundredths,
@@ -390,7 +405,7 @@ test "a typeset page reads the same when it's turned by up to two degrees" (
   has_dividers: Bool,
 ) with scenarios {
   (ruled, _) = typeset(seed, max_skew: 0, max_error: 0)
-  page = if has_dividers { ruled } else { Page(ruled.blocks, []) }
+  page = if has_dividers { without_near_misses(ruled) } else { Page(ruled.blocks, []) }
   expect_same_when_turned(page, [F64(angle) / 100.0, -2.0, 2.0], rounding)
 }
 
@@ -427,6 +442,18 @@ test "a byline that's as tall as its headline is still read first when the page 
     with scenarios {
   page = input.parse(page_json(two_opening_lines))
   expect_same_when_turned(page, some_angles, each(Rounding.all))
+}
+
+test "pieces at the very edge of their rule are still joined when the page is turned"
+    with scenarios {
+  dividers = [
+    `{"x1": 0, "y1": 280, "x2": 280, "y2": 280, "story_boundary": true}`,
+    `{"x1": 348, "y1": 283, "x2": 620, "y2": 283, "story_boundary": true}`,
+  ]
+  rows = two_stories_that_run_over
+  page = input.parse(page_json(rows, dividers))
+  expected = printed(rows, ["vote v1 v2", "fair f1 f2"])
+  expect_output(as_json(each(page, scanned(page, each(some_angles)))), expected)
 }
 
 test "equal widths and spaces still count as equal when the page is turned" with scenarios {

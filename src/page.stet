@@ -42,6 +42,8 @@ pub fn Page.new(take blocks: List<Block>, take dividers: List<Divider>, slack: S
   Page { blocks, dividers, slack }
 }
 
+pub fn Page.with_dividers(self, take dividers: List<Divider>) -> Page { Page { ..self, dividers } }
+
 // Compare distances by these wherever a printer would make them equal, so that rounding can't
 // decide.
 pub fn Page.exceeds(self, distance: Int, other: Int) -> Bool { distance - other > @slack }

@@ -8,6 +8,7 @@ import ./articles { assemble }
 import ./divider { Divider, Point }
 import ./geometry { Span }
 import ./page { Block, Kind, Page }
+import ./pieces { joined }
 import ./review { flags_for }
 
 const cell = 20
@@ -71,13 +72,13 @@ pub fn ids(page: Page, blocks: [Size]) -> Text { blocks.map(at => page.blocks[at
 
 // The ids of a drawing's blocks in reading order, with a space between articles.
 pub fn read_aloud(drawing: Str) -> Text {
-  page = sketch(drawing)
+  page = joined(sketch(drawing))
   assemble(page).articles.map(article => ids(page, article)).join(" ")
 }
 
 // A drawing's flags, such as "c:tie(AB)". An article is named by its first block.
 pub fn flags(drawing: Str) -> Text {
-  page = sketch(drawing)
+  page = joined(sketch(drawing))
   reading = assemble(page)
   var found = List<Text>()
   for at, placement in reading.placements {

@@ -1,12 +1,13 @@
 #!/bin/sh
 # Reads a page that's far denser than any real one: 10 columns of 1,000 blocks each, in 1,000
 # stories that each end at a boundary. The blocks are numbered in reading order, and listed by rows.
-# It's read straight, and then two degrees crooked.
+# It's read straight, and then two degrees crooked. Short boundaries each close one column, so the
+# stories go down the page. Long ones join into lines across it, so the stories go by rows.
 set -eu
 
-# Prints the page, turned clockwise by $1 degrees.
+# Prints the page, turned clockwise by $1 degrees. Its boundaries are long if $2 is 1.
 page() {
-  awk -v degrees="$1" '
+  awk -v degrees="$1" -v is_long="$2" '
   function x_at(x, y) { return int(1000.5 + x * cos(angle) - y * sin(angle)) }
   function y_at(x, y) { return int(0.5 + x * sin(angle) + y * cos(angle)) }
   BEGIN {
@@ -14,15 +15,16 @@ page() {
     printf "{\"blocks\": ["
     for (row = 0; row < 1000; row++) for (column = 0; column < 10; column++) {
       x = column * 110; y = row * 20; left = x_at(x, y + 16); top = y_at(x, y)
+      id = is_long ? int(row / 10) * 100 + column * 10 + row % 10 : column * 1000 + row
       printf "%s{\"id\": \"%d\", \"kind\": \"%s\", \"x\": %d, \"y\": %d, \"width\": %d, \"height\": %d}\n",
-        (row + column ? "," : ""), column * 1000 + row, (row % 10 ? "body" : "headline"),
+        (row + column ? "," : ""), id, (row % 10 ? "body" : "headline"),
         left, top, x_at(x + 100, y) - left, y_at(x + 100, y + 16) - top
     }
     printf "], \"dividers\": ["
     for (row = 0; row < 100; row++) for (column = 0; column < 10; column++) {
-      x = column * 110; y = row * 200 + 198
+      x = column * 110; y = row * 200 + 198; right = x + (is_long ? 100 : 80)
       printf "%s{\"x1\": %d, \"y1\": %d, \"x2\": %d, \"y2\": %d, \"story_boundary\": true}\n",
-        (row + column ? "," : ""), x_at(x, y), y_at(x, y), x_at(x + 100, y), y_at(x + 100, y)
+        (row + column ? "," : ""), x_at(x, y), y_at(x, y), x_at(right, y), y_at(right, y)
     }
     print "]}"
   }'
@@ -36,7 +38,9 @@ awk 'BEGIN {
 }' > expected
 
 for degrees in 0 2; do
-  page "$degrees" > page.json
-  "$PROGRAM" page.json > out
-  cmp expected out
+  for is_long in 0 1; do
+    page "$degrees" "$is_long" > page.json
+    "$PROGRAM" page.json > out
+    cmp expected out
+  done
 done
