@@ -115,9 +115,14 @@ between them.
   directly under headlines, with no boundary in between, goes with one of them. If boundaries keep it
   out of all their articles, it's read after them all.
 - **Boundaries.** No article has blocks on both sides of a story boundary that runs alongside both of
-  them. A block is on the side where its middle is. That covers lines that slope or stop short. A line
-  that's given in pieces counts as several. That a boundary under a story keeps it from running over to
-  the next column is only tested.
+  them. A block is on the side where its middle is. That covers lines that slope or stop short. That a
+  boundary under a story keeps it from running over to the next column is only tested.
+- **Pieces.** All these rules are judged with each chain of pieces as one whole line, from its first end
+  to its last. Of the blocks that the line runs alongside, no two that a piece divides are in one
+  article. Only story boundaries that run the same way, with a short enough gap, are taken for pieces. On
+  a page that's read as given and has no sloping divider, any two that fit the rule are. That's only
+  tested on other pages, and so is that boundaries stay apart if they're out of line or something passes
+  between them.
 - **Doubts.** A body block that lies equally under the headlines of two articles, and under no better
   one, is flagged as a tie, unless a boundary keeps it out of either. More widely, a body block stays in
   the article of each headline directly over it (or if there's none, of the text directly over it), or

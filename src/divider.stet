@@ -3,6 +3,8 @@ import ./geometry { Edge, Span }
 import ./layout { Line }
 import ./page { Block }
 
+part proofs/divider
+
 pub data Point { x: Edge, y: Edge }
 
 pub type Direction = horizontal | vertical
@@ -129,7 +131,12 @@ pub fn Divider.enters(self, block: Block, margin: Size) -> Bool {
 
 // Whether the other divider meets this one, and goes more than `margin` pixels past it both ways.
 pub fn Divider.is_crossed_by(self, other: Divider, margin: Size) -> Bool {
+  claim if result and margin == 0 and other.start_level == other.end_level {
+    other.passes_between(@ends().0, @ends().1)
+  }
+
   ((a, b), (other_a, other_b)) = (@ends(), other.ends())
+  proof crosses_between_the_ends(self, other)
   @side_of(other_a, margin) * @side_of(other_b, margin) < 0
     and other.side_of(a, margin) * other.side_of(b, margin) <= 0
 }
@@ -142,6 +149,14 @@ fn Divider.side_of(self, point: Point, margin: Size) -> Int {
 
 // Whether the points all fit in a strip that's parallel to the divider, and `width` pixels across.
 pub fn Divider.lines_up(self, points: [Point], width: Int) -> Bool {
+  claim if @start_level == @end_level and every a in points {
+    every b in points {
+      (if @direction is :horizontal { a.y - b.y } else { a.x - b.x }) <= width
+    }
+  } {
+    result
+  }
+
   points.all(a => points.all(b => @offset_of(a) - @offset_of(b) <= @scaled(width)))
 }
 
@@ -172,6 +187,20 @@ spec fn Divider.is_wholly_after(self, block: Block) -> Bool {
 
 spec fn Divider.is_wholly_before(self, block: Block) -> Bool {
   max(@start_level, @end_level) <= @across(block).start
+}
+
+// For a divider that doesn't slope: it meets the rectangle that has these corners, and doesn't just
+// end at its edge.
+pub spec fn Divider.passes_between(self, a: Point, b: Point) -> Bool {
+  (along, level) = if @direction is :horizontal {
+    ((a.x, b.x), (a.y, b.y))
+  } else {
+    ((a.y, b.y), (a.x, b.x))
+  }
+
+  min(level.0, level.1) <= @start_level <= max(level.0, level.1)
+    and min(along.0, along.1) < @extent.end
+    and @extent.start < max(along.0, along.1)
 }
 
 proof fn is_below_quotient(height: Int, rise: Int, distance: Int, length: Int) {

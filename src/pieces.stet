@@ -1,5 +1,6 @@
 // Joins up the story boundaries that the scanner has broken into pieces.
 import ./divider { Divider }
+import ./layout { space_between }
 import ./page { Page }
 
 part pieces_rules, proofs/pieces
@@ -56,6 +57,10 @@ fn number_lines(page: Page) -> List<Size> {
 }
 
 fn are_pieces(page: Page, a: Divider, b: Divider) -> Bool {
+  // Joining is stated with this function, so these pin down what it means.
+  claim if result { are_close_boundaries(a, b, page.slack) }
+  claim if are_plainly_pieces(page, a, b) { result }
+
   a.is_boundary
     and b.is_boundary
     and a.direction == b.direction
@@ -68,12 +73,20 @@ fn are_pieces(page: Page, a: Divider, b: Divider) -> Bool {
 // Whether a straight strip that's `max_offset` wide holds both. It may slope, and if any strip will
 // do, so will one whose side runs through two of their ends.
 fn are_in_line(page: Page, a: Divider, b: Divider) -> Bool {
+  claim if are_plainly_in_line(a, b) { result }
+
   width = max_offset + page.slack / 2  // Only one of the two distances here has been rounded.
 
   // No strip slopes by more than 45 degrees, which rules out most pairs quickly.
   if a.levels_gap(b) > a.extent.gap(b.extent) + width { return false }
 
   ends = [a.ends().0, a.ends().1, b.ends().0, b.ends().1]
+  prove if are_plainly_in_line(a, b) {
+    Divider.between(ends[0], ends[1], is_boundary: false) is some(side)
+      and side.direction == a.direction
+      and side.lines_up(ends, width)
+  }
+
   ends.any(from => ends.any(to => {
     side = Divider.between(from, to, is_boundary: false) else return false
     side.direction == a.direction and side.lines_up(ends, width)
@@ -83,6 +96,10 @@ fn are_in_line(page: Page, a: Divider, b: Divider) -> Bool {
 // Whether there's a gap from the end of `first` to the start of `second`, and something crosses it.
 // A scrap of line that lies along the gap doesn't.
 fn is_interrupted(page: Page, first: Divider, second: Divider) -> Bool {
+  claim if are_plainly_in_line(first, second) and is_plainly_open(page, first, second) {
+    not result
+  }
+
   if not page.exceeds(second.extent.start, first.extent.end) { return false }
 
   gap = Divider.between(first.ends().1, second.ends().0, is_boundary: false)

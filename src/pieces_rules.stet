@@ -106,3 +106,54 @@ spec fn has_the_lines(page: Page, line_of: [Size], dividers: [Divider], count: S
         or any line in 0..count { is_whole_of(page, line_of, line, divider) }
     }
 }
+
+spec fn are_close_boundaries(a: Divider, b: Divider, slack: Size) -> Bool {
+  gap = space_between(a.extent, b.extent) - slack
+  a.is_boundary
+    and b.is_boundary
+    and a.direction == b.direction
+    and 4 * gap <= a.extent.end - a.extent.start
+    and 4 * gap <= b.extent.end - b.extent.start
+}
+
+// The README's rule, for a page that's read as it's given and has no sloping divider.
+spec fn are_plainly_pieces(page: Page, a: Divider, b: Divider) -> Bool {
+  are_close_boundaries(a, b, 0)
+    and are_plainly_in_line(a, b)
+    and is_plainly_open(page, a, b)
+    and is_plainly_open(page, b, a)
+}
+
+spec fn has_no_slope(divider: Divider) -> Bool { divider.start_level == divider.end_level }
+
+spec fn are_plainly_in_line(a: Divider, b: Divider) -> Bool {
+  has_no_slope(a)
+    and has_no_slope(b)
+    and a.direction == b.direction
+    and (a.start_level - b.start_level).abs() <= 3
+}
+
+// If `second` starts after `first` ends, nothing in between is on both sides of their line.
+spec fn is_plainly_open(page: Page, first: Divider, second: Divider) -> Bool {
+  (start, end) = (first.extent.end, second.extent.start)
+  (low, high) = (min(first.end_level, second.start_level), max(first.end_level, second.start_level))
+  end <= start
+    or (page.slack == 0
+      and (every block in page.blocks {
+        (along, across) = if first.direction is :horizontal {
+          (block.x, block.y)
+        } else {
+          (block.y, block.x)
+        }
+
+        along.end <= start or end <= along.start or across.end <= low or high <= across.start
+      })
+      and every other in page.dividers {
+        has_no_slope(other)
+          and (other.direction == first.direction
+            or other.start_level < start
+            or end < other.start_level
+            or other.extent.end <= low
+            or high <= other.extent.start)
+      })
+}
