@@ -1,4 +1,5 @@
 // These tests run the real main on a simulated machine.
+import json
 import random
 import server/scenarios { CommandResult, run_command }
 import ./divider { Divider, Point }
@@ -368,6 +369,44 @@ test "boundaries above and below a story don't run through it" with scenarios {
   ]
   expected = printed(rows, ["vote v", "fair f", "flood a", "mill m", "court c"])
   expect_output(page_json(rows, dividers), expected)
+}
+
+const overlapping_columns = """
+  headline flood   0   0 620  50
+  body     a1      0  60 300 200
+  body     a2      0 270 360 200
+  body     a3      0 480 300 200
+  body     b1    320  60 300 200
+  body     b2    320 270 300 200
+  body     b3    320 480 300 200
+  """
+
+test "a block that spills into the next column is flagged, with the one that it covers"
+    with scenarios {
+  expected = printed(overlapping_columns, ["flood a1 b1 a2 a3 b2 b3"])
+    + "\nTo review\n"
+    + "  a2, in article 1: it overlaps other text\n"
+    + "  b2, in article 1: it overlaps other text\n"
+  expect_output(page_json(overlapping_columns), expected)
+}
+
+test "blocks that share a third of their height are each flagged once" {
+  rows = """
+    headline flood 0   0 300 50
+    body     a     0  60 300 90
+    body     b     0 121 300 90
+    body     c     0 181 300 90
+    body     d     0 241 300 90
+    """
+  expected = [
+    `{"articles":[{"number":1,"headline":"flood","blocks":[{"id":"flood","kind":"headline"},`,
+    `{"id":"a","kind":"body"},{"id":"b","kind":"body"},`,
+    `{"id":"c","kind":"body"},{"id":"d","kind":"body"}]}],`,
+    `"review":[{"block":"b","article":1,"reason":"overlap","candidates":[]},`,
+    `{"block":"c","article":1,"reason":"overlap","candidates":[]},`,
+    `{"block":"d","article":1,"reason":"overlap","candidates":[]}]}`,
+  ].join("")
+  expect output_for(page_json(rows), is_json: true) == "{json.pretty(expected)}\n"
 }
 
 // The articles, their order and the flags all have to be the same.
