@@ -128,6 +128,19 @@ pub spec fn comes_before(page: Page, first: Int, second: Int) -> Bool {
   is_over(page, first, second) or any x: Edge { is_left_of(page, first, second, x) }
 }
 
+// It's body text, and shares a column and a third of either one's height with other body text.
+pub spec fn is_overlapping(page: Page, block: Block) -> Bool {
+  opaque
+
+  block.kind is :body and any other in page.blocks {
+    shared = shared_length(block.y, other.y)
+    other.kind is :body
+      and other.id != block.id
+      and share_a_tenth(block.x, other.x)
+      and (3 * shared >= block.y.end - block.y.start or 3 * shared >= other.y.end - other.y.start)
+  }
+}
+
 // From the left edge of the article's leftmost block to the right edge of its rightmost.
 pub spec fn is_width_of(page: Page, article: [Size], width: Span) -> Bool {
   (every at in article {

@@ -1,7 +1,7 @@
 // What the command prints, as text or as JSON.
 import json { Json }
 import ./articles { Placement, Reading, assemble }
-import ./layout { has_unique_ids, heads_best, is_divided, leads_into }
+import ./layout { has_unique_ids, heads_best, is_divided, is_overlapping, leads_into }
 import ./page { Block, Kind, Page }
 import ./review { Flag, Reason, flags_for }
 import ./rules {
@@ -125,6 +125,7 @@ fn Report.explain(self, entry: ReviewEntry) -> Text {
     :cut_off => "a story boundary keeps it out of {others}"
     :no_headline => "no headline claims it"
     :on_boundary => "a story boundary runs through it"
+    :overlap => "it overlaps other text"
   }
 }
 

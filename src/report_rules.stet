@@ -11,6 +11,7 @@ pub spec fn Report.is_right_for(self, page: Page) -> Bool {
     and @keeps_the_boundaries(page)
     and @flags_each_doubt(page)
     and @flags_each_tie(page)
+    and @flags_just_the_overlaps(page)
 }
 
 spec fn Report.shows(self, page: Page, reading: Reading) -> Bool {
@@ -104,6 +105,16 @@ spec fn Report.flags_each_tie(self, page: Page) -> Bool {
       }
     }
   }
+}
+
+spec fn Report.flags_just_the_overlaps(self, page: Page) -> Bool {
+  opaque
+
+  every block in page.blocks { @flags_an_overlap(block.id) == is_overlapping(page, block) }
+}
+
+spec fn Report.flags_an_overlap(self, id: Text) -> Bool {
+  any entry in @review { entry.block == id and entry.reason is :overlap }
 }
 
 // The same articles in the same order, and each has the same blocks in the same order.
@@ -208,6 +219,7 @@ spec fn Report.explanation(self, entry: ReviewEntry) -> [u8] {
     :cut_off => "a story boundary keeps it out of ".bytes + others
     :no_headline => "no headline claims it"
     :on_boundary => "a story boundary runs through it"
+    :overlap => "it overlaps other text"
   }
 }
 

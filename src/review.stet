@@ -1,9 +1,10 @@
 // The reasons to have a person look at a block.
 import json { Json }
 import ./articles { Placement }
+import ./layout { is_overlapping }
 import ./page { Block, Page }
 
-pub type Reason = tie | rival | cut_off | no_headline | on_boundary
+pub type Reason = tie | rival | cut_off | no_headline | on_boundary | overlap
 
 pub Reason is Json
 
@@ -17,6 +18,11 @@ pub fn flags_for(page: Page, block: Block, placement: Placement) -> List<Flag> {
   }
 
   claim every flag: Flag { result.has(flag) == flag.is_due(page, block, placement) }
+
+  // An overlap is flagged just once, after any other flags.
+  claim every at, flag in result {
+    if flag.reason is :overlap { at == result.size - 1 }
+  }
 
   var flags = List<Flag>()
   if ownership_flag(block, placement) is some(flag) { flags.push(flag) }
@@ -51,5 +57,6 @@ pub spec fn Flag.is_due(self, page: Page, block: Block, placement: Placement) ->
     :no_headline => is_unclaimed and barred.is_empty() and @articles.is_empty()
     :on_boundary => @articles.is_empty()
       and any divider in page.dividers { divider.is_boundary and divider.line().cuts(block) }
+    :overlap => @articles.is_empty() and is_overlapping(page, block)
   }
 }

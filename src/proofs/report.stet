@@ -20,6 +20,11 @@ proof fn shows_the_rules(page: Page, reading: Reading, report: Report) {
   }
 
   shows_the_flags(page, reading, report)
+  prove every at, block in page.blocks {
+    report.flags_an_overlap(block.id) == is_overlapping(page, block)
+  } by {
+    shows_the_overlap(page, reading, report, at)
+  }
 }
 
 proof fn ids_differ(page: Page) {
@@ -152,5 +157,27 @@ proof fn lists_the_doubt(page: Page, reading: Reading, report: Report, at: Size)
     prove is_in(reading.articles, owner, at) and flag.is_due(page, block, placed)
     prove entry.is_due(page, block, placed)
     prove report.review.has(entry)
+  }
+}
+
+proof fn shows_the_overlap(page: Page, reading: Reading, report: Report, at: Size) {
+  require has_unique_ids(page), report.shows(page, reading), at < page.blocks.size
+  claim report.flags_an_overlap(page.blocks[at].id) == is_overlapping(page, page.blocks[at])
+
+  block = page.blocks[at]
+  if is_overlapping(page, block) and reading.placements.get(at) is some(placed) {
+    owner = placed.verdict.owner
+    entry = ReviewEntry { block: block.id, article: owner + 1, reason: :overlap, candidates: [] }
+    flag = Flag { reason: :overlap }
+    prove is_in(reading.articles, owner, at) and flag.is_due(page, block, placed)
+    prove entry.is_due(page, block, placed)
+    prove report.review.has(entry)
+  }
+
+  ids_differ(page)
+  prove every entry in report.review {
+    if entry.reason is :overlap {
+      any other in page.blocks { other.id == entry.block and is_overlapping(page, other) }
+    }
   }
 }
