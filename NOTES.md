@@ -13,9 +13,6 @@
   banner's text on its left, starts an article with no flag. Rectangles can't tell it from a new story.
 - **Whose is the text under a picture that's level with a headline?** It stays with the story above, with
   no flag, though the picture may open the headline's story.
-- **Should text that overlaps text be flagged?** Columns that overlap by a tenth or more are read as one,
-  with no flag. That also happens on a crooked page of four or five tall blocks with edges a pixel or
-  two out, where the turn can't be found. A flag would need a new reason in the output.
 
 ## Rules that must always hold
 1. Every block on the page is read exactly once, however crooked the page is.
@@ -29,6 +26,7 @@
 6. The order in which the scanner lists blocks and dividers makes no difference.
 7. On a page that's up to two degrees crooked, each column is read to its foot before the next, and
    stays with its own story. The turn alone raises no flag, and a real doubt stays flagged.
+8. A block is flagged as overlapping exactly when it's body text that overlaps other body text.
 
 ## Other rules
 - Pages are read from left to right.
@@ -55,6 +53,7 @@
 - Two blocks share a column or a row, and a divider runs alongside a block, if they overlap by at least
   a tenth of the shorter. Less is taken for scanning noise. A block isn't directly under another if
   text in its column comes between them, across most of the width that they share.
+- Columns that overlap by a tenth or more are read as one there, whether or not they're flagged.
 - A gutter ends where text or a horizontal divider spans both its columns. All that's above is read
   before what's below. A plain divider never ends an article.
 - If blocks step sideways so that a column would have to be read both before and after another, the

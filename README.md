@@ -93,6 +93,7 @@ with its caption.
 | `cut_off` | A story boundary keeps the block out of the only articles that claim it. |
 | `no_headline` | Nothing claims the block. Like a block that's cut off, it starts an article with no headline. |
 | `on_boundary` | A story boundary runs through the block, so the scanner may have merged two stories. |
+| `overlap` | This body block and another, of any article, share a column and at least a third of the shorter one's height. It's given once, after the block's other flags. |
 
 It exits with 0, even if blocks are flagged, with 1 for an invalid page, with 2 for a wrong command
 line or a file that can't be read, and with 3 if the output can't be written.
@@ -101,6 +102,8 @@ line or a file that can't be read, and with 3 if the output can't be written.
 
 - A byline that's taller than the headlines, or two side by side, is read in column order.
 - Two stories' closing lines that happen to be in line may be joined.
+- An overlap of less than a third of the shorter block's height, or a tenth of the narrower one's width,
+  isn't flagged.
 - Below the opening lines, a short line set to the right may be read after a lower one set to the left.
 
 ## What's proved and what's tested
@@ -134,6 +137,8 @@ between them.
   between the two blocks, and through no text that starts between their tops, with no horizontal divider
   between them. Pictures may cross it. Columns whose rectangles overlap have no such line, and their
   order is only tested.
+- **Overlaps.** A block is flagged as overlapping exactly when it's body text that overlaps other body
+  text.
 - **Flags.** Any block goes to an article with the best of the claims that are weighed for it. It's
   flagged as a tie exactly when two articles have equally good best claims, and as a rival if another's
   claim loses. An article that starts with no headline is flagged there, and so is a block that a

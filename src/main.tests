@@ -390,6 +390,11 @@ test "a block that spills into the next column is flagged, with the one that it 
   expect_output(page_json(overlapping_columns), expected)
 }
 
+test "a block that spills over less than a tenth of the next column isn't" with scenarios {
+  rows = overlapping_columns.replace("360", "349")
+  expect_output(page_json(rows), printed(rows, ["flood a1 a2 a3 b1 b2 b3"]))
+}
+
 test "blocks that share a third of their height are each flagged once" {
   rows = """
     headline flood 0   0 300 50
@@ -493,6 +498,11 @@ test "pieces at the very edge of their rule are still joined when the page is tu
   page = input.parse(page_json(rows, dividers))
   expected = printed(rows, ["vote v1 v2", "fair f1 f2"])
   expect_output(as_json(each(page, scanned(page, each(some_angles)))), expected)
+}
+
+test "just the blocks that really overlap are flagged when the page is turned" with scenarios {
+  page = stretched(input.parse(page_json(overlapping_columns)), 1, each(1, 8))
+  expect_same_when_turned(page, some_angles, each(Rounding.all))
 }
 
 test "equal widths and spaces still count as equal when the page is turned" with scenarios {

@@ -30,7 +30,25 @@ pub fn flags_for(page: Page, block: Block, placement: Placement) -> List<Flag> {
     flags.push(Flag { reason: :on_boundary })
   }
 
+  if overlaps_other_text(page, block) { flags.push(Flag { reason: :overlap }) }
+
   flags
+}
+
+fn overlaps_other_text(page: Page, block: Block) -> Bool {
+  claim result == is_overlapping(page, block)
+
+  if block.kind is not :body { return false }
+
+  for other in page.blocks {
+    if other.y.start >= block.y.end { break }
+    if other.y.end <= block.y.start or other.kind is not :body or other.id == block.id { continue }
+
+    shorter = min(other.y.length(), block.y.length())
+    if other.x.meets(block.x) and other.y.overlap(block.y) * 3 >= shorter { return true }
+  }
+
+  false
 }
 
 fn ownership_flag(block: Block, placement: Placement) -> Flag? {

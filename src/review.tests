@@ -55,3 +55,22 @@ test "a block that a story boundary runs through is flagged" {
   expect flags("AA\naa\naa\n==\naa") == "a:on_boundary()"
   expect flags("AA\naa\naa\n--\naa") == ""
 }
+
+test "body blocks that overlap are flagged, whatever their articles, after their other flags" {
+  drawing = """
+    AAAA BBBB
+    aaaa#bbbb
+    aaaaaabbb
+    """
+  expect read_aloud(drawing) == "Aa B b"
+  expect flags(drawing) == "a:rival(AB) a:on_boundary() a:overlap() b:no_headline() b:overlap()"
+}
+
+test "it's enough to share a third of the shorter block's height" {
+  expect flags("AAAA\naaaa\naaaa\naabb\naaaa\naaaa") == "a:overlap() b:overlap()"
+}
+
+test "text that overlaps a headline, a picture or a caption isn't flagged" {
+  mark = each("B", "1", "*")
+  expect flags("AAAA\naaaa\naa{mark}{mark}\naaaa") == ""
+}
