@@ -1,18 +1,9 @@
 # Notes
 
 ## Open questions
-- **Whose is text that's directly under a headline, if a boundary keeps it out of that article?** We
-  take rule 2 to cover it, so it's flagged as cut off rather than given to an earlier story that also
-  runs into it. Should it join that story instead, with a flag?
 - **Does a divider that ends in the gap between two pieces, or lies along it, pass through it?** We take
   it that only one that crosses the line does, so such pieces are joined. That's so even for a column
   rule that's itself broken there.
-- **May a story run over into the middle of a column, or past one that's all picture?** It doesn't, so
-  the text there, as under a boxed story, starts an article that's flagged as having no headline.
-- **Should a headline in the middle of a story be flagged?** A crosshead, or a subheading with the
-  banner's text on its left, starts an article with no flag. Rectangles can't tell it from a new story.
-- **Whose is the text under a picture that's level with a headline?** It stays with the story above, with
-  no flag, though the picture may open the headline's story.
 
 ## Rules that must always hold
 1. Every block on the page is read exactly once, however crooked the page is.
@@ -71,14 +62,17 @@
   column before. It doesn't if a boundary is in the gutter or closes that story, or if an empty column
   is in between. A short last line counts as being as wide as its column. A different story that's
   level with the text's top is a rival, even if only its picture is.
+- A story doesn't run over into the middle of a column, or past one that's all picture. The text there,
+  as under a boxed story, starts an article that's flagged as having no headline.
 - A block that follows on from one flagged as a tie or a rival inherits its claimants, so it's flagged
   too.
 - A headline that's directly under one other, by no more than the taller one's height, is a subheading
   of the same article. Headlines side by side under a banner, one with the banner's text on its left, and
-  any headline under body text, start articles of their own.
+  any headline under body text, start articles of their own, with no flag.
 - A picture that's neither directly under a headline nor set into a story's text can also be claimed by
   a headline level with its top, or by the one under it, if that's as near as the story above. A short
   headline counts with its white space. A picture that nothing claims goes with the text beside it.
+- Text under a picture that's level with a headline stays with the story above, with no flag.
 - A caption goes with the picture over it, unless the one under it is nearer, or else with one beside
   it. With no picture it stays in its column's story, after the text.
 - Articles come in their headlines' order, down each column and then across. Those with no headline

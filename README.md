@@ -67,6 +67,7 @@ aren't joined.
 A page that's turned by up to two degrees, either way, gives the articles, the order and the flags
 that it gives when straight. Each block should be the upright rectangle around the turned text. The
 command finds the turn from the way that the rectangles line up in columns and rows, and undoes it.
+All the rules then apply to the straightened page.
 
 - Where the rectangles can't show that the page is turned, it's read as it's given. That's so if there
   are only a few blocks, if their edges don't line up at any angle, or if the turn moves them by only a
@@ -104,6 +105,8 @@ line or a file that can't be read, and with 3 if the output can't be written.
 - Two stories' closing lines that happen to be in line may be joined.
 - An overlap of less than a third of the shorter block's height, or a tenth of the narrower one's width,
   isn't flagged.
+- A headline in the middle of a story starts an article, with no flag.
+- Text under a picture that's level with a headline stays with the story above.
 - Below the opening lines, a short line set to the right may be read after a lower one set to the left.
 
 ## What's proved and what's tested
@@ -138,7 +141,7 @@ between them.
   between them. Pictures may cross it. Columns whose rectangles overlap have no such line, and their
   order is only tested.
 - **Overlaps.** A block is flagged as overlapping exactly when it's body text that overlaps other body
-  text.
+  text. That the report lists that flag once, after the block's others, is only tested.
 - **Flags.** Any block goes to an article with the best of the claims that are weighed for it. It's
   flagged as a tie exactly when two articles have equally good best claims, and as a rival if another's
   claim loses. An article that starts with no headline is flagged there, and so is a block that a
@@ -161,6 +164,6 @@ of articles, pictures and captions; that the input's order makes no difference; 
 never crashes. Overflow, indexes and a turn's sine and cosine are checked at run time.
 
 The tests use drawn layouts and generated pages whose stories are known, both straight and turned,
-random jumbles, and a page of 10,000 blocks, which takes about a second. None uses a real scan.
+random jumbles, and a page of 10,000 blocks, which takes a few seconds. None uses a real scan.
 The claims start at `main`, and use the terms in src/layout.stet and src/rules.stet. NOTES.md has the
 layout rules.

@@ -195,3 +195,9 @@ test "an article's pictures are in the same order if it's alone on the page" (se
     expect pictures_in(alone, assemble(alone).articles[0]) == pictures_in(page, article)
   }
 }
+
+test "text under a picture that's level with a headline stays with the story above" {
+  drawing = "AAAAA\naa bb\nBB 11\ncc dd"
+  expect read_aloud(drawing) == "Aabd1 Bc"
+  expect flags(drawing) == ""
+}

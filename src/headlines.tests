@@ -146,3 +146,9 @@ test "a short headline reaches a column that it only grazes" {
 test "a wide block far below a headline goes by the text over it" {
   expect read_aloud("AA BBB\naa bbb\nCC\n" + "cc\n".repeat(6) + "dddddd") == "Aa Cc Bbd"
 }
+
+test "a headline in the middle of a story starts an article, with no flag" {
+  drawing = "AA\naa\nBB\nbb"
+  expect read_aloud(drawing) == "Aa Bb"
+  expect flags(drawing) == ""
+}

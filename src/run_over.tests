@@ -108,3 +108,9 @@ test "run-over text is in doubt between two stories, whatever of the upper is be
     """
   expect flags(drawing).words().has("b:rival(AB)")
 }
+
+test "a story doesn't run over past a column that's all picture" {
+  drawing = "AA 11 bb\naa 11 bb"
+  expect read_aloud(drawing) == "Aa1 b"
+  expect flags(drawing) == "b:no_headline()"
+}
