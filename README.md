@@ -126,9 +126,9 @@ between them.
 - **Pieces.** All these rules are judged with each chain of pieces as one whole line, from its first end
   to its last. Of the blocks that the line runs alongside, no two that a piece divides are in one
   article. Only story boundaries that run the same way, with a short enough gap, are taken for pieces. On
-  a page that's read as given and has no sloping divider, any two that fit the rule are. That's only
-  tested on other pages, and so is that boundaries stay apart if they're out of line or something passes
-  between them.
+  a page that's read as given and has no sloping divider, any two such are, if they're in line and
+  nothing reaches into their gap. That's only tested on other pages, and so is that boundaries stay
+  apart if they're out of line or something passes between them.
 - **Doubts.** A body block that lies equally under the headlines of two articles, and under no better
   one, is flagged as a tie, unless a boundary keeps it out of either. More widely, a body block stays in
   the article of each headline directly over it (or if there's none, of the text directly over it), or

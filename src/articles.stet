@@ -2,10 +2,9 @@
 // of the page. Whatever they propose, each block is read once, and no article crosses a boundary.
 import ./columns { Columns }
 import ./figures
-import ./geometry { Span }
 import ./layout {
   comes_before, heads, heads_best, is_body, is_divided, is_headline, is_lone_line, is_opening_line,
-  is_width_of, leads_into,
+  leads_into,
 }
 import ./links { Basis, Link, are_links_to, links_to, sideways_links_to }
 import ./opening_lines { opening_lines_of }

@@ -36,6 +36,8 @@ fn output_for(source: [u8], is_json: Bool) -> Text {
   }
 
   prove report.has_each_block_once(given)
+
+  // This is the report that the claim says exists.
   prove is_report_on(source, report)
   if is_json { report.as_json() } else { report.as_text() }
 }

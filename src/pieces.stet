@@ -22,7 +22,6 @@ pub fn joined(page: Page) -> Page {
     pieces = pieces_of(page, line_of, line)
     whole = whole_line(pieces) else continue
     bends = pieces.filter(piece => bends_past_a_block(page, piece, whole))
-    prove is_whole_of(page, line_of, line, whole)
     proof adds_a_line(page, line_of, dividers, line, whole, bends)
     dividers += [whole] + bends
   }
@@ -36,8 +35,6 @@ fn number_lines(page: Page) -> List<Size> {
 
   var line_of: List<Size> = List.filled_by(page.dividers.size, at => at)
   for later in 0..page.dividers.size {
-    invariant links_pieces(page, line_of, later) and links_only_pieces(page, line_of)
-
     for earlier in 0..later {
       invariant links_pieces(page, line_of, later) and links_only_pieces(page, line_of)
       invariant every done in 0..earlier {
@@ -75,18 +72,13 @@ fn are_pieces(page: Page, a: Divider, b: Divider) -> Bool {
 fn are_in_line(page: Page, a: Divider, b: Divider) -> Bool {
   claim if are_plainly_in_line(a, b) { result }
 
-  width = max_offset + page.slack / 2  // Only one of the two distances here has been rounded.
+  // The slack allows for two rounded distances, and this compares just one with a limit.
+  width = max_offset + page.slack / 2
 
   // No strip slopes by more than 45 degrees, which rules out most pairs quickly.
   if a.levels_gap(b) > a.extent.gap(b.extent) + width { return false }
 
   ends = [a.ends().0, a.ends().1, b.ends().0, b.ends().1]
-  prove if are_plainly_in_line(a, b) {
-    Divider.between(ends[0], ends[1], is_boundary: false) is some(side)
-      and side.direction == a.direction
-      and side.lines_up(ends, width)
-  }
-
   ends.any(from => ends.any(to => {
     side = Divider.between(from, to, is_boundary: false) else return false
     side.direction == a.direction and side.lines_up(ends, width)

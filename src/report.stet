@@ -91,7 +91,6 @@ pub fn Report.as_text(self) -> Text {
   var sections = @articles.map(article => article.as_text())
   if not @review.is_empty() {
     lines = @review.map(entry => "  {entry.block}, in article {entry.article}: {@explain(entry)}\n")
-    prove lines == @review.map(entry => @flag_line(entry))
     sections.push("To review\n{lines.join("")}")
   }
 

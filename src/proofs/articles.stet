@@ -392,10 +392,6 @@ proof fn keeps_the_opening_lines(page: Page, after: [Size], before: [Size]) {
     is_opening_line(page, after, at) == is_opening_line(page, before, at)
   }
 
-  prove every width: Span {
-    is_width_of(page, after, width) == is_width_of(page, before, width)
-  }
-
   prove every at: Size {
     is_lone_line(page, after, at) == is_lone_line(page, before, at)
   }

@@ -13,7 +13,6 @@ proof fn crosses_between_the_ends(line: Divider, other: Divider) {
     (from, to) = if other.direction is :horizontal { (a.y, b.y) } else { (a.x, b.x) }
     prove other.side_of(a, 0) == (from - other.start_level).sign()
     prove other.side_of(b, 0) == (to - other.start_level).sign()
-    prove min(from, to) <= other.start_level <= max(from, to)
     is_on_a_side(line, c)
     is_on_a_side(line, d)
   }
@@ -40,5 +39,4 @@ proof fn is_on_a_side(line: Divider, point: Point) {
   (rise, length) = (line.end_level - line.start_level, line.extent.end - line.extent.start)
   (height, distance) = (level - line.start_level, along - line.extent.start)
   prove line.offset_of(point) == height * length - rise * distance
-  prove line.offset_of(point) == (height - rise) * length + rise * (length - distance)
 }

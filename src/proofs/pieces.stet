@@ -20,12 +20,6 @@ proof fn adds_a_line(
   spec after = before + ([whole] + kept)
   claim has_the_lines(page, line_of, after, line + 1)
 
-  prove every divider: Divider {
-    after.has(divider) == (before.has(divider) or divider == whole or kept.has(divider))
-  }
-
-  prove after.has(whole)
-  prove has_the_line(page, line_of, after, line)
   prove every earlier in 0..line {
     if has_the_line(page, line_of, before, earlier) { has_the_line(page, line_of, after, earlier) }
   }

@@ -49,8 +49,6 @@ proof fn reads_once(page: Page, reading: Reading, report: Report, id: Text) {
       entry.blocks.count(block => block.id == id)
         == reading.articles[index].count(each => each == at)
     }
-  } else {
-    prove every entry in report.articles { entry.blocks.count(block => block.id == id) == 0 }
   }
 }
 
@@ -171,13 +169,7 @@ proof fn shows_the_overlap(page: Page, reading: Reading, report: Report, at: Siz
     flag = Flag { reason: :overlap }
     prove is_in(reading.articles, owner, at) and flag.is_due(page, block, placed)
     prove entry.is_due(page, block, placed)
-    prove report.review.has(entry)
   }
 
   ids_differ(page)
-  prove every entry in report.review {
-    if entry.reason is :overlap {
-      any other in page.blocks { other.id == entry.block and is_overlapping(page, other) }
-    }
-  }
 }

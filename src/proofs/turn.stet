@@ -123,6 +123,7 @@ proof fn takes_sums(turn: Turn, start: (F64, F64), step: (F64, F64), a: Point, b
   require turn.takes(step.0, step.1, F64(b.x - a.x), F64(b.y - a.y), 0.001)
   claim turn.takes(start.0 + step.0, start.1 + step.1, F64(b.x), F64(b.y), 0.1)
 
+  // The start and the step add up across the page.
   sums_add_up(start.0, start.1, step.0, step.1, turn.cos, -turn.sin, a.x, b.x)
 
   // And likewise down the page.
