@@ -1,23 +1,27 @@
 # Notes
 
 ## Open questions
-- **Does a divider that ends in the gap between two pieces, or lies along it, pass through it?** We take
-  it that only one that crosses the line does, so such pieces are joined. That's so even for a column
-  rule that's itself broken there.
+- **If a boundary divides an undecided subheading from a decided block, is it kept out, or are the
+  decisions refused?** It's both an undecided block and a headline of the article. We refuse them, since
+  keeping it out would split off its story with no flag. It's only kept out, as before, if the decided
+  block is the headline that it's stacked under.
 
 ## Rules that must always hold
-1. Every block on the page is read exactly once, however crooked the page is.
+1. Every block on the page is read exactly once, however crooked the page is and whatever is decided.
 2. A headline is always read before its body. Text that's directly under several is the body of the one
-   that it goes with.
+   that it goes with. Decided text is the body of its own article, whatever headline it's under.
 3. An article never continues across a story boundary, whether it's given whole or in pieces, however
-   crooked the page is.
-4. A block with equally good claims from two headlines is flagged for review.
+   crooked the page is and whatever is decided.
+4. An undecided block with equally good claims from the headlines of two articles is flagged for review.
 5. An article's opening lines come before its other text. That other text doesn't jump between columns:
    each is read to its foot, past any picture, before the next.
 6. The order in which the scanner lists blocks and dividers makes no difference.
 7. On a page that's up to two degrees crooked, each column is read to its foot before the next, and
    stays with its own story. The turn alone raises no flag, and a real doubt stays flagged.
 8. A block is flagged as overlapping exactly when it's body text that overlaps other body text.
+9. Every decision is obeyed, or the run is refused. None is silently dropped.
+10. A decided block is never flagged over who owns it, and no undecided block's own doubt is hidden.
+11. The order of the decisions makes no difference, and an empty list is the same as none.
 
 ## Other rules
 - Pages are read from left to right.
@@ -34,7 +38,7 @@
   runs alongside a block is judged on that. If the pieces bend round a block's middle, the piece there
   still counts as a boundary too.
 - A block or a divider passes through a gap if it's on both sides of the line there. A divider that
-  crosses at the very end of a piece counts.
+  crosses at the very end of a piece counts. One that ends in the gap, or lies along it, doesn't.
 - On a straightened page, pieces may be a pixel further out of line and two further apart, and what
   passes through their gap has to do so by more than two pixels.
 - An article's width runs from its leftmost block to its rightmost, of any kind. A block is within it
@@ -78,3 +82,11 @@
 - Articles come in their headlines' order, down each column and then across. Those with no headline
   come last. An article's pictures go by rows, and then from the left. A row is of its own pictures,
   all level with each other.
+- A `with` may name a subheading, and then means the article that the subheading is in.
+- A subheading follows a decided headline, unless a boundary divides it from an undecided headline of
+  the new article. Of two such subheadings, the one that's read first stays.
+- A subheading that has `with` is still one if it names a headline that it's stacked under. Otherwise
+  it ends the story of the headline over it.
+- A headline that's directly under two others isn't a subheading, even if they're decided to be one.
+- Text doesn't follow a decided picture or caption, since no claim on text comes through one.
+- A field of a decision can't be null.
