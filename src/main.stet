@@ -2,7 +2,8 @@
 import cli
 import io
 import system
-import ./input
+import ./decisions { Decisions, InvalidDecisions }
+import ./input { InvalidPage }
 import ./page { Page }
 import ./pieces { is_joined }
 import ./report { Report }
@@ -13,21 +14,23 @@ import ./turn { has_same_contents, is_straightened, keeps_the_ids }
 data Options {
   file: cli.FileOrDash?,  // the page, as JSON (default: standard input)
   json: Bool,             // print JSON instead of text
+  decisions: cli.File?,   // a reviewer's decisions about the page, as JSON
 }
 
-Options is cli.Cli { file as "FILE" }
+Options is cli.Cli { file as "FILE", decisions as "--decisions FILE" }
 
 fn report_error(exit_code: u8, message: Str) -> u8 {
   io.report(exit_code, "reading-order: {system.unquoted_line(message)}")
 }
 
-fn output_for(source: [u8], is_json: Bool) -> Text {
+fn output_for(source: [u8], is_json: Bool, decisions_source: [u8]? = none) -> Text {
   claim if succeeds { is_output_for(source, is_json, result) }
-  claim if input.parse(source) returns _ { succeeds }
+  claim if decisions_source is none and input.parse(source) returns _ { succeeds }
 
   scan = input.parse(source)
   spec given = scan
-  straight = skew.straightened(scan)
+  decisions = Decisions.parse(decisions_source)
+  straight = skew.straightened(decisions.relabeled(scan))
   page = pieces.joined(straight)
   report = Report.on(page)
   proof keeps_the_ids(straight, given)
@@ -61,7 +64,19 @@ fn main() -> u8 {
     return report_error(2, "{e}")
   }
 
-  output = output_for(source, options.json) catch e { return report_error(1, e.message) }
+  var decisions: List<u8>? = none
+  if options.decisions is some(file) {
+    // A second file mustn't silently replace the first. Without one, options may be repeated.
+    _ = cli.read<Options>("reading-order", reject_repeats: true) catch e { return cli.report(e) }
+    decisions = io.read(file.path()) catch e { return report_error(2, "{e}") }
+  }
+
+  output = output_for(source, options.json, decisions) catch e {
+    return match e {
+      InvalidPage(fault) => report_error(1, fault.message)
+      InvalidDecisions(fault) => report_error(1, "the decisions are invalid: {fault.message}")
+    }
+  }
 
   io.with_stdout(add => add(output)) catch e {
     return report_error(3, "the output is incomplete: {e}")

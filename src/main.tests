@@ -1,7 +1,7 @@
 // These tests run the real main on a simulated machine.
 import json
 import random
-import server/scenarios { CommandResult, run_command }
+import server/scenarios { CommandResult, run_command, write_file }
 import ./divider { Divider, Point }
 import ./geometry { Length, Pixel, Span }
 import ./page { Block, Kind }
@@ -573,4 +573,57 @@ test "any valid page is read, up to the largest" (
   for block in blocks {
     expect output.count("  {block.kind.name.pad_end(8)}  {block.id}\n") == 1
   }
+}
+
+fn decisions_json(entries: [Str]) -> Text { "\{\"decisions\": [{entries.join(", ")}]}" }
+
+fn expect_decided(input: Str, entries: [Str], expected: CommandResult, options: Str = "") {
+  with_tool(() => {
+    for listed in [decisions_json(entries), decisions_json(entries.reversed())] {
+      write_file("decisions.json", listed)
+      expect run_command("{options} --decisions decisions.json", input: input) == expected
+    }
+  })
+}
+
+fn refused(problem: Str) -> CommandResult {
+  CommandResult { exit_code: 1, stderr: "reading-order: the decisions are invalid: {problem}\n" }
+}
+
+test "invalid decisions exit with 1, and a file that can't be read with 2" with scenarios {
+  with_tool(() => {
+    write_file("decisions.json", decisions_json([`{"block": "fete", "kind": "body"}`]))
+    expect run_command("page.json --decisions decisions.json")
+      == refused(`"fete" isn't on the page`)
+    expect run_command("page.json --decisions x")
+      == CommandResult { exit_code: 2, stderr: "reading-order: \"x\": no such file or folder\n" }
+  })
+}
+
+test "a second file of decisions is refused, and doesn't replace the first" with scenarios {
+  with_tool(() => {
+    for name in ["a.json", "b.json"] { write_file(name, decisions_json([])) }
+    expect run_command("page.json --decisions a.json --decisions b.json").exit_code == 2
+    expect run_command("page.json --json --json").exit_code == 0
+  })
+}
+
+test "an empty list of decisions changes nothing" with scenarios {
+  stdout = output_for(front_page, is_json: false)
+  expect_decided(front_page.utf8_lossy(), [], CommandResult { stdout })
+}
+
+test "a corrected kind is as if the page had given it" (seed: u32, angle: Hundredths) {
+  page = scanned(typeset(seed, max_skew: 0).0, F64(angle) / 100.0)
+  var rng = random.new(seed), blocks = copy page.blocks, entries = List<Text>()
+  for edit block in blocks {
+    if rng.chance(0.5) { continue }
+
+    entries.push(json.object().put("block", block.id).put("kind", block.kind.name).finish())
+    block.kind = Kind.all[rng.below(4)]
+  }
+
+  decisions = decisions_json(entries.map(entry => entry[..]))
+  expect output_for(json_of(blocks, page.dividers), true, decisions.bytes)
+    == output_for(as_json(page), is_json: true)
 }
