@@ -2,6 +2,7 @@
 // of the page. Whatever they propose, each block is read once, and no article crosses a boundary.
 import ./columns { Columns }
 import ./figures
+import ./groups { Groups }
 import ./layout {
   comes_before, heads, heads_best, is_body, is_divided, is_headline, is_lone_line, is_opening_line,
   leads_into,
@@ -25,8 +26,13 @@ pub type Article = List<Size>
 // `barred` has the articles whose claims a story boundary ruled out.
 pub data Placement { verdict: Verdict, barred: List<Size> }
 
-// `placements` says how each block came to be in its article.
-pub data Reading { articles: List<Article>, placements: Map<Size, Placement> }
+// `placements` says how each block came to be in its article. `groups` has the group that began
+// each article, including any of its blocks that are still to be placed.
+pub data Reading {
+  articles: List<Article>,
+  groups: List<List<Size>>,
+  placements: Map<Size, Placement>,
+}
 
 pub fn assemble(page: Page) -> Reading {
   // Every block appears exactly once, and nothing else appears.
@@ -59,14 +65,15 @@ pub fn assemble(page: Page) -> Reading {
   reading
 }
 
-// Puts each block at the end of the article that has the best claim on it.
+// Puts each block at the end of its group's article, or of the one that has the best claim on it.
 fn gather(page: Page) -> Reading {
   claim is_rightly_gathered(page, result)
   claim every article in result.articles { follows_the_columns(page, article) }
 
   columns = Columns.find(page)
   order = placing_order(page, columns)
-  var reading = Reading { articles: [], placements: Map() }
+  groups = Groups.find(page, order)
+  var reading = Reading { articles: [], groups: [], placements: Map() }
   for done, block in order {
     invariant reading.has_just(page, order[..done])
     invariant reading.is_in_order(page)
@@ -74,10 +81,15 @@ fn gather(page: Page) -> Reading {
     invariant reading.has_sure_headlines(page)
     invariant reading.has_unclaimed_starts()
 
-    placement = placement_of(page, columns, reading, block)
+    placement = if page.blocks[block].kind is :headline {
+      with_its_group(reading, block)
+    } else {
+      placement_of(page, columns, reading, block)
+    }
+
     proof is_next(page, order, done)
     spec before = reading
-    reading.add(block, placement)
+    reading.add(groups, block, placement)
     proof adds_one_block(page, before, reading, order[..done], block, placement)
     proof stays_in_order(page, before, reading, order[..done], block, placement)
     proof stays_fair(page, before, reading, order[..done], block, placement)
@@ -96,12 +108,25 @@ fn gather(page: Page) -> Reading {
   reading
 }
 
-fn Reading.add(edit self, block: Size, placement: Placement) {
+fn Reading.add(edit self, groups: Groups, block: Size, placement: Placement) {
   claim @extends(old self, block, placement)
 
   owner = placement.verdict.owner
-  if owner == @articles.size { @articles.push([block]) } else { @articles[owner].push(block) }
+  if owner == @articles.size {
+    @articles.push([block])
+    @groups.push(groups.around(block))
+  } else {
+    @articles[owner].push(block)
+  }
+
   @placements[block] = placement
+}
+
+// No claims are weighed, so there's no doubt to flag or to pass on. Whichever of a group's blocks
+// is read first begins its article.
+fn with_its_group(reading: Reading, block: Size) -> Placement {
+  owner = reading.groups.find_where(group => group.has(block)) else reading.articles.size
+  Placement { verdict: Verdict([], unclaimed: owner), barred: [] }
 }
 
 fn placement_of(page: Page, columns: Columns, reading: Reading, block: Size) -> Placement {
@@ -109,9 +134,8 @@ fn placement_of(page: Page, columns: Columns, reading: Reading, block: Size) -> 
   claim not is_kept_out(page, reading.articles, result.verdict.owner, block)
   claim fits_the_page(page, reading, block, result.verdict)
   claim result.verdict.claims.is_empty() == (result.verdict.owner == reading.articles.size)
-  claim if is_headline(page, block) { result.verdict.doubt is none }
 
-  Reading { articles, placements } = reading
+  Reading { articles, placements, .. } = reading
   links = links_to(page, columns, block)
   found = claims_by(links, placements)
   prove if is_body(page, block) { are_claims_on(page, reading, block, found) } by {
@@ -121,14 +145,14 @@ fn placement_of(page: Page, columns: Columns, reading: Reading, block: Size) -> 
   // The claims of the headlines that a body block is directly under, which outrank all others.
   headed =
     found.filter(each => page.blocks[block].kind is :body and each.strength.is_under_headline())
-  if headed.any(each => may_join(page, articles[each.article], block)) {
+  if headed.any(each => page.may_join(articles[each.article], block)) {
     placement = place(page, articles, block, found)
     proof goes_with_a_headline(page, reading, block, found, placement.verdict)
     return placement
   }
 
   var claims = not_before(headed, found, page, articles, block)
-  if not claims.any(each => may_join(page, articles[each.article], block)) {
+  if not claims.any(each => page.may_join(articles[each.article], block)) {
     sideways = claims_by(sideways_links_to(page, columns, block), placements)
     claims += not_before(headed, sideways, page, articles, block)
   }
@@ -136,13 +160,6 @@ fn placement_of(page: Page, columns: Columns, reading: Reading, block: Size) -> 
   placement = place(page, articles, block, claims)
   prove if is_body(page, block) { fits_the_page(page, reading, block, placement.verdict) } by {
     has_no_headline_to_go_with(page, reading, block, found, headed, claims, placement.verdict)
-  }
-
-  prove if is_headline(page, block) { placement.verdict.doubt is none } by {
-    prove every made in claims { found.has(made) }
-    prove every made in found {
-      links.size == 1 and made.article == owner_of(reading, links[0].from)
-    }
   }
 
   placement
@@ -163,7 +180,7 @@ fn not_before(
 
   claims.filter(each => {
     headed.all(headline => headline.article < each.article)
-      or not may_join(page, articles[each.article], block)
+      or not page.may_join(articles[each.article], block)
   })
 }
 
@@ -208,14 +225,14 @@ fn place(page: Page, articles: [Article], block: Size, claims: [Claim]) -> Place
       claims.has(lost) and is_kept_out(page, articles, lost.article, block)
     }
 
-    if may_join(page, articles[each.article], block) {
+    if page.may_join(articles[each.article], block) {
       allowed.push(each)
     } else {
       barred.push(each)
     }
   }
 
-  Placement { verdict: Verdict(allowed, new_article: articles.size), barred: articles_of(barred) }
+  Placement { verdict: Verdict(allowed, unclaimed: articles.size), barred: articles_of(barred) }
 }
 
 // All the headlines, then the body blocks, and then the pictures and captions. A caption is placed
@@ -264,15 +281,4 @@ fn turn_of(page: Page, turns: Map<Size, Size>, block: Size) -> Size {
   if page.blocks[block].kind.is_text { return 0 }
 
   turns.get(block) else panic("every figure has a turn")
-}
-
-fn may_join(page: Page, article: [Size], at: Size) -> Bool {
-  claim result == every member in article { not is_divided(page, member, at) }
-
-  block = page.blocks[at]
-  not page.dividers.any(divider => {
-    divider.is_boundary
-      and divider.runs_alongside(block)
-      and article.any(member => divider.separates(page.blocks[member], block))
-  })
 }

@@ -1,7 +1,6 @@
 // Finds the blocks that each block may follow on from, and how good the evidence is.
 import ./columns { Columns, is_all_text_over }
 import ./figures { headlines_beside, space_over_headline, subjects_of, text_beside }
-import ./headlines { main_headline_of }
 import ./layout {
   heads, heads_best, is_body, is_headline, leads_into, shared_length, space_between,
 }
@@ -35,16 +34,9 @@ pub data Link { from: Size, strength: Strength }
 pub fn links_to(page: Page, columns: Columns, at: Size) -> List<Link> {
   proved require columns.describes(page)
   claim if is_body(page, at) { are_links_to(page, result, at) }
-  claim if is_headline(page, at) {
-    result.size <= 1 and every link in result { is_headline(page, link.from) }
-  }
 
   match page.blocks[at].kind {
-    :headline => if main_headline_of(page, at) is some(main) {
-      [plain_link(main, :under_headline)]
-    } else {
-      []
-    }
+    :headline => []  // It goes with its group.
     :body => links_from_above(page, columns, at)
     :picture => picture_links(page, columns, at)
     :caption => caption_links(page, columns, at)
@@ -53,8 +45,6 @@ pub fn links_to(page: Page, columns: Columns, at: Size) -> List<Link> {
 
 // The links to try if no article can claim the block by those of `links_to`.
 pub fn sideways_links_to(page: Page, columns: Columns, at: Size) -> List<Link> {
-  claim if is_headline(page, at) { result.is_empty() }
-
   match page.blocks[at].kind {
     :headline => []
     :body => run_over_links(page, columns, at)

@@ -33,14 +33,14 @@ pub spec fn is_best(candidate: Claim, claims: [Claim]) -> Bool {
   every other in claims { other.strength <= candidate.strength }
 }
 
-// A block that no article claims goes to `new_article`. A tie goes to the article that's read
+// A block that no article claims goes to `unclaimed`. A tie goes to the article that's read
 // first.
-pub fn Verdict.new(take claims: List<Claim>, new_article: Size) -> Verdict {
+pub fn Verdict.new(take claims: List<Claim>, unclaimed: Size) -> Verdict {
   claim result.claims == old claims
-  claim if result.claims.is_empty() { result.owner == new_article }
+  claim if result.claims.is_empty() { result.owner == unclaimed }
 
   best = claims.max_by(each => (each.strength, -each.article))
-    else return Verdict { claims, owner: new_article, claimants: [], doubt: none }
+    else return Verdict { claims, owner: unclaimed, claimants: [], doubt: none }
   losers = claims.filter(each => each.article != best.article)
   doubt: Doubt? = if losers.is_empty() {
     none

@@ -63,6 +63,17 @@ pub fn Page.undivided_from(self, at: Size, others: [Size]) -> List<Size> {
   others.filter(other => not @has_boundary_between(@blocks[at], @blocks[other]))
 }
 
+pub fn Page.may_join(self, members: [Size], at: Size) -> Bool {
+  claim result == every member in members { not is_divided(self, member, at) }
+
+  block = @blocks[at]
+  not @dividers.any(divider => {
+    divider.is_boundary
+      and divider.runs_alongside(block)
+      and members.any(member => divider.separates(@blocks[member], block))
+  })
+}
+
 pub fn Page.find_all(self, is_wanted: fn(Block) -> Bool) -> List<Size> {
   claim every at in result { at < @blocks.size and is_wanted(@blocks[at]) }
   claim every at, block in @blocks {
