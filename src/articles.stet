@@ -2,7 +2,7 @@
 // of the page. Whatever they propose, each block is read once, and no article crosses a boundary.
 import ./columns { Columns }
 import ./figures
-import ./groups { Groups }
+import ./groups { Groups, goes_by_group }
 import ./layout {
   comes_before, heads, heads_best, is_body, is_divided, is_headline, is_lone_line, is_opening_line,
   leads_into,
@@ -81,7 +81,7 @@ fn gather(page: Page) -> Reading {
     invariant reading.has_sure_headlines(page)
     invariant reading.has_unclaimed_starts()
 
-    placement = if page.blocks[block].kind is :headline {
+    placement = if goes_by_group(page, block) {
       with_its_group(reading, block)
     } else {
       placement_of(page, columns, reading, block)

@@ -1,8 +1,10 @@
 // Reads a reviewer's decisions from JSON, and refuses any that make no sense for the page.
 import json { Json }
-import ./page { Block, Kind, Page }
+import ./page { Block, Decision, Kind, Page }
 
-data Entry { block: Text, kind: Kind }
+data Entry { block: Text, kind: Kind?, starts: Bool? }
+
+Entry is Json { null_is_none = false }
 
 data DecisionsInput is Json { decisions: List<Entry> }
 
@@ -30,7 +32,18 @@ pub fn Decisions.parse(source: [u8]?) -> Decisions {
     by_id[entry.block] = entry
   }
 
+  for id, entry in by_id {
+    if entry.fault() is some(problem) { fail refusal(id, problem) }
+  }
+
   Decisions { by_id }
+}
+
+fn Entry.fault(self) -> Str? {
+  if @starts == false { return `has "starts": false, which can only be true` }
+  if @starts is none and @kind is none { return `needs "starts" or "kind"` }
+
+  none
 }
 
 // The page as it would be if the scanner had given the right kinds. This comes before all else,
@@ -46,3 +59,15 @@ pub fn Decisions.relabeled(self, scan: Page) -> Page {
 }
 
 fn Decisions.kind_of(self, block: Block) -> Kind { @by_id.get(block.id)?.kind else block.kind }
+
+// The page with its decided blocks marked. This comes last, since straightening moves the blocks'
+// indexes.
+pub fn Decisions.marked_on(self, page: Page) -> Page {
+  var marks = Map<Size, Decision>()
+  for at, block in page.blocks {
+    entry = @by_id.get(block.id) else continue
+    if entry.starts == true { marks[at] = :starts }
+  }
+
+  page.with_decisions(marks)
+}

@@ -25,3 +25,12 @@ test "each entry names a different block of the page" {
     == `"a" has more than one entry`
   expect answer_to(`{"block":"a","kind":"body"},{"block":"A","kind":"body"}`) == "accepted"
 }
+
+test "an entry has to decide something" {
+  expect answer_to(`{"block":"a"}`) == `"a" needs "starts" or "kind"`
+  expect answer_to(
+    each(`{"block":"a","starts":false}`, `{"block":"a","starts":false,"kind":"body"}`)
+  ) == `"a" has "starts": false, which can only be true`
+  expect answer_to(`{"block":"a","starts":true,"kind":null}`) == `"decisions[0].kind": is null`
+  expect answer_to(`{"block":"a","starts":true,"kind":"caption"}`) == "accepted"
+}

@@ -6,6 +6,10 @@ import ./page { Page }
 // The blocks of a group all have the same leader.
 pub data Groups { leader_of: List<Size> }
 
+pub fn goes_by_group(page: Page, at: Size) -> Bool {
+  page.blocks[at].kind is :headline or page.is_decided(at)
+}
+
 pub fn Groups.find(page: Page, order: [Size]) -> Groups {
   var groups = Groups { leader_of: List.filled_by(page.blocks.size, at => at) }
   for at in order {

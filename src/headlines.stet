@@ -9,6 +9,8 @@ import ./page { Block, Page }
 pub fn main_headline_of(page: Page, at: Size) -> Size? {
   claim if result is some(headline) { is_headline(page, headline) }
 
+  if page.decisions.get(at) == :starts { return none }
+
   lower = page.blocks[at]
   over = page.undivided_from(at, unscreened(page, at, directly_over(page, at, _ => true)))
   [main] = over.filter(other => page.blocks[other].kind is :headline) else return none

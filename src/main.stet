@@ -31,7 +31,7 @@ fn output_for(source: [u8], is_json: Bool, decisions_source: [u8]? = none) -> Te
   spec given = scan
   decisions = Decisions.parse(decisions_source)
   straight = skew.straightened(decisions.relabeled(scan))
-  page = pieces.joined(straight)
+  page = decisions.marked_on(pieces.joined(straight))
   report = Report.on(page)
   proof keeps_the_ids(straight, given)
   prove every id: Text {

@@ -627,3 +627,18 @@ test "a corrected kind is as if the page had given it" (seed: u32, angle: Hundre
   expect output_for(json_of(blocks, page.dividers), true, decisions.bytes)
     == output_for(as_json(page), is_json: true)
 }
+
+test "decisions part a lead from the masthead, and make a crosshead body text" with scenarios {
+  rows = """
+    headline masthead    0   0 620 120
+    headline lead        0 160 620  70
+    body     a           0 240 300 200
+    headline crosshead  60 450 180  20
+    body     b           0 480 300 200
+    body     c         320 240 300 440
+    """
+  entries = [`{"block": "lead", "starts": true}`, `{"block": "crosshead", "kind": "body"}`]
+  corrected = rows.replace("headline crosshead", "body crosshead")
+  stdout = printed(corrected, ["masthead", "lead a crosshead b c"])
+  expect_decided(page_json(rows), entries, CommandResult { stdout })
+}

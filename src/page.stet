@@ -21,6 +21,9 @@ pub fn Block.is_above(self, other: Block) -> Bool { @y.is_before(other.y) }
 
 pub fn Block.distance_to(self, other: Block) -> Int { @x.gap(other.x) + @y.gap(other.y) }
 
+// What a reviewer has said about a block's article.
+pub type Decision = | starts
+
 // Other modules refer to a block by its index in `blocks`. They're sorted from the top of the page
 // down, so of two blocks in one column, the upper has the lower index.
 // `slack` is how far apart two equal distances may measure, if the page has been straightened.
@@ -28,6 +31,7 @@ pub type Page {
   pub readonly blocks: List<Block>,
   pub readonly dividers: List<Divider>,
   pub readonly slack: Size,
+  pub readonly decisions: Map<Size, Decision>,
 }
   claim every lower in 0..@blocks.size {
     every upper in 0..lower { @blocks[upper].y.start <= @blocks[lower].y.start }
@@ -39,10 +43,16 @@ pub fn Page.new(take blocks: List<Block>, take dividers: List<Divider>, slack: S
 
   // The id settles ties, so that the order of the input can't affect the result.
   blocks.sort_by(block => (block.y.start, Int(block.kind), block.x.start, block.id[..]))
-  Page { blocks, dividers, slack }
+  Page { blocks, dividers, slack, decisions: Map() }
 }
 
 pub fn Page.with_dividers(self, take dividers: List<Divider>) -> Page { Page { ..self, dividers } }
+
+pub fn Page.with_decisions(self, take decisions: Map<Size, Decision>) -> Page {
+  Page { ..self, decisions }
+}
+
+pub fn Page.is_decided(self, at: Size) -> Bool { @decisions.has(at) }
 
 // Compare distances by these wherever a printer would make them equal, so that rounding can't
 // decide.

@@ -2,7 +2,7 @@
 import json { Json }
 import ./articles { Placement, Reading, assemble }
 import ./layout { has_unique_ids, heads_best, is_divided, is_overlapping, leads_into }
-import ./page { Block, Kind, Page }
+import ./page { Kind, Page }
 import ./review { Flag, Reason, flags_for }
 import ./rules {
   appearances, crosses_no_boundary, is_equally_claimed, is_from_page, is_in, keeps_the_rules,
@@ -62,20 +62,20 @@ fn review_of(page: Page, reading: Reading, article: [Size], number: Int) -> List
   var review = List<ReviewEntry>()
   for at in article {
     placement = reading.placements.get(at) else panic("every block has been placed")
-    review += entries_for(page, page.blocks[at], placement, number)
+    review += entries_for(page, at, placement, number)
   }
 
   review
 }
 
-fn entries_for(page: Page, block: Block, placement: Placement, article: Int) -> List<ReviewEntry> {
+fn entries_for(page: Page, at: Size, placement: Placement, article: Int) -> List<ReviewEntry> {
   claim every entry: ReviewEntry {
-    result.has(entry) == (entry.article == article and entry.is_due(page, block, placement))
+    result.has(entry) == (entry.article == article and entry.is_due(page, at, placement))
   }
 
-  flags_for(page, block, placement).map(flag => {
+  flags_for(page, at, placement).map(flag => {
     candidates = flag.articles.map(candidate => candidate + 1)
-    ReviewEntry { block: block.id, article, reason: flag.reason, candidates }
+    ReviewEntry { block: page.blocks[at].id, article, reason: flag.reason, candidates }
   })
 }
 

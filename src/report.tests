@@ -1,6 +1,7 @@
 import random
 import ./divider { Divider, Point }
 import ./geometry { Span }
+import ./page { Block }
 import ./sketches { sketch }
 
 fn report_on(drawing: Str) -> Report {

@@ -156,17 +156,15 @@ spec fn ReviewEntry.is_due_in(
   opaque
 
   @article == number and any at in article {
-    at < page.blocks.size
-      and reading.placements.get(at) is some(placement)
-      and @is_due(page, page.blocks[at], placement)
+    reading.placements.get(at) is some(placement) and @is_due(page, at, placement)
   }
 }
 
-spec fn ReviewEntry.is_due(self, page: Page, block: Block, placement: Placement) -> Bool {
+spec fn ReviewEntry.is_due(self, page: Page, at: Size, placement: Placement) -> Bool {
   opaque
 
-  @block == block.id and any flag: Flag {
-    flag.is_due(page, block, placement)
+  at < page.blocks.size and @block == page.blocks[at].id and any flag: Flag {
+    flag.is_due(page, at, placement)
       and @reason == flag.reason
       and @candidates == flag.articles.map(article => article + 1)
   }

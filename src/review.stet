@@ -11,21 +11,22 @@ pub Reason is Json
 // `articles` are the ones that the block may belong to.
 pub data Flag { reason: Reason, articles: List<Size> = [] }
 
-pub fn flags_for(page: Page, block: Block, placement: Placement) -> List<Flag> {
+pub fn flags_for(page: Page, at: Size, placement: Placement) -> List<Flag> {
   claim (placement.verdict.doubt == :tie) == any flag in result { flag.reason == :tie }
   claim if placement.verdict.doubt is not none {
     any flag in result { flag.articles == placement.verdict.claimants }
   }
 
-  claim every flag: Flag { result.has(flag) == flag.is_due(page, block, placement) }
+  claim every flag: Flag { result.has(flag) == flag.is_due(page, at, placement) }
 
   // An overlap is flagged just once, after any other flags.
-  claim every at, flag in result {
-    if flag.reason is :overlap { at == result.size - 1 }
+  claim every turn, flag in result {
+    if flag.reason is :overlap { turn == result.size - 1 }
   }
 
+  block = page.blocks[at]
   var flags = List<Flag>()
-  if ownership_flag(block, placement) is some(flag) { flags.push(flag) }
+  if not page.is_decided(at) and ownership_flag(block, placement) is some(flag) { flags.push(flag) }
   if page.dividers.any(divider => divider.is_boundary and divider.runs_through(block)) {
     flags.push(Flag { reason: :on_boundary })
   }
@@ -63,14 +64,16 @@ fn ownership_flag(block: Block, placement: Placement) -> Flag? {
 }
 
 // The README's table of reasons.
-pub spec fn Flag.is_due(self, page: Page, block: Block, placement: Placement) -> Bool {
+pub spec fn Flag.is_due(self, page: Page, at: Size, placement: Placement) -> Bool {
   opaque
 
   Placement { verdict, barred } = placement
-  is_unclaimed = block.kind is not :headline and verdict.claims.is_empty()
+  block = page.blocks.get(at) else return false
+  is_open = not page.is_decided(at)
+  is_unclaimed = is_open and block.kind is not :headline and verdict.claims.is_empty()
   match @reason {
-    :tie => verdict.doubt == :tie and @articles == verdict.claimants
-    :rival => verdict.doubt == :rival and @articles == verdict.claimants
+    :tie => is_open and verdict.doubt == :tie and @articles == verdict.claimants
+    :rival => is_open and verdict.doubt == :rival and @articles == verdict.claimants
     :cut_off => is_unclaimed and not barred.is_empty() and @articles == barred
     :no_headline => is_unclaimed and barred.is_empty() and @articles.is_empty()
     :on_boundary => @articles.is_empty()

@@ -7,7 +7,7 @@
 import ./articles { assemble }
 import ./divider { Divider, Point }
 import ./geometry { Span }
-import ./page { Block, Kind, Page }
+import ./page { Block, Decision, Kind, Page }
 import ./pieces { joined }
 import ./review { flags_for }
 
@@ -70,19 +70,27 @@ pub fn index_of(page: Page, id: Str) -> Size {
 
 pub fn ids(page: Page, blocks: [Size]) -> Text { blocks.map(at => page.blocks[at].id).join("") }
 
-// The ids of a drawing's blocks in reading order, with a space between articles.
-pub fn read_aloud(drawing: Str) -> Text {
+// A drawing's page, with decisions such as "B!", which means that B starts.
+fn decided(drawing: Str, decisions: Str) -> Page {
   page = joined(sketch(drawing))
+  page.with_decisions(Map.of(decisions.words().list(), word => {
+    (index_of(page, word[..1]), Decision.starts)
+  }))
+}
+
+// The ids of a drawing's blocks in reading order, with a space between articles.
+pub fn read_aloud(drawing: Str, decisions: Str = "") -> Text {
+  page = decided(drawing, decisions)
   assemble(page).articles.map(article => ids(page, article)).join(" ")
 }
 
 // A drawing's flags, such as "c:tie(AB)". An article is named by its first block.
-pub fn flags(drawing: Str) -> Text {
-  page = joined(sketch(drawing))
+pub fn flags(drawing: Str, decisions: Str = "") -> Text {
+  page = decided(drawing, decisions)
   reading = assemble(page)
   var found = List<Text>()
   for at, placement in reading.placements {
-    for flag in flags_for(page, page.blocks[at], placement) {
+    for flag in flags_for(page, at, placement) {
       openers = flag.articles.map(article => reading.articles[article][0])
       found.push("{page.blocks[at].id}:{flag.reason.name}({ids(page, openers)})")
     }

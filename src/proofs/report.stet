@@ -152,8 +152,8 @@ proof fn lists_the_doubt(page: Page, reading: Reading, report: Report, at: Size)
       candidates: flag.articles.map(article => article + 1),
     }
 
-    prove is_in(reading.articles, owner, at) and flag.is_due(page, block, placed)
-    prove entry.is_due(page, block, placed)
+    prove is_in(reading.articles, owner, at) and flag.is_due(page, at, placed)
+    prove entry.is_due(page, at, placed)
     prove report.review.has(entry)
   }
 }
@@ -167,8 +167,8 @@ proof fn shows_the_overlap(page: Page, reading: Reading, report: Report, at: Siz
     owner = placed.verdict.owner
     entry = ReviewEntry { block: block.id, article: owner + 1, reason: :overlap, candidates: [] }
     flag = Flag { reason: :overlap }
-    prove is_in(reading.articles, owner, at) and flag.is_due(page, block, placed)
-    prove entry.is_due(page, block, placed)
+    prove is_in(reading.articles, owner, at) and flag.is_due(page, at, placed)
+    prove entry.is_due(page, at, placed)
   }
 
   ids_differ(page)
