@@ -36,27 +36,46 @@ pub data Reading {
 
 pub fn assemble(page: Page) -> Reading {
   // Every block appears exactly once, and nothing else appears.
-  claim every block in 0..page.blocks.size { appearances(result.articles, block) == 1 }
-  claim every article in result.articles { is_from_page(page, article) }
+  claim if succeeds {
+    every block in 0..page.blocks.size { appearances(result.articles, block) == 1 }
+  }
 
-  claim every article in result.articles { has_headlines_first(page, article) }
-  claim every article in result.articles { crosses_no_boundary(page, article) }
-  claim every article in result.articles { has_text_in_order(page, article) }
+  claim if succeeds {
+    every article in result.articles { is_from_page(page, article) }
+  }
+
+  claim if succeeds {
+    every article in result.articles { has_headlines_first(page, article) }
+  }
+
+  claim if succeeds {
+    every article in result.articles { crosses_no_boundary(page, article) }
+  }
+
+  claim if succeeds {
+    every article in result.articles { has_text_in_order(page, article) }
+  }
 
   // Every block has a verdict, and is in the article that the verdict names.
-  claim every block in 0..page.blocks.size {
-    result.placements.get(block) is some(placement)
-      and is_in(result.articles, placement.verdict.owner, block)
+  claim if succeeds {
+    every block in 0..page.blocks.size {
+      result.placements.get(block) is some(placement)
+        and is_in(result.articles, placement.verdict.owner, block)
+    }
   }
 
   // Text is read after the headline that it's under, and is in doubt if it's under two stories.
-  claim every block in 0..page.blocks.size {
-    result.placements.get(block) is some(placement)
-      and fits_the_page(page, result, block, placement.verdict)
+  claim if succeeds {
+    every block in 0..page.blocks.size {
+      result.placements.get(block) is some(placement)
+        and fits_the_page(page, result, block, placement.verdict)
+    }
   }
 
   // Only a block that nothing claims starts an article, so it's flagged unless it's a headline.
-  claim every article in result.articles { starts_unclaimed(result, article) }
+  claim if succeeds {
+    every article in result.articles { starts_unclaimed(result, article) }
+  }
 
   var reading = gather(page)
   spec gathered = reading
@@ -67,8 +86,10 @@ pub fn assemble(page: Page) -> Reading {
 
 // Puts each block at the end of its group's article, or of the one that has the best claim on it.
 fn gather(page: Page) -> Reading {
-  claim is_rightly_gathered(page, result)
-  claim every article in result.articles { follows_the_columns(page, article) }
+  claim if succeeds { is_rightly_gathered(page, result) }
+  claim if succeeds {
+    every article in result.articles { follows_the_columns(page, article) }
+  }
 
   columns = Columns.find(page)
   order = placing_order(page, columns)
@@ -122,6 +143,11 @@ fn Reading.add(edit self, groups: Groups, block: Size, placement: Placement) {
   @placements[block] = placement
 }
 
+// A decided block keeps others out of its article even before it's placed.
+fn Reading.admits(self, page: Page, article: Size, block: Size) -> Bool {
+  page.may_join(@articles[article], block) and page.may_join(@groups[article], block)
+}
+
 // No claims are weighed, so there's no doubt to flag or to pass on. Whichever of a group's blocks
 // is read first begins its article.
 fn with_its_group(reading: Reading, block: Size) -> Placement {
@@ -131,13 +157,12 @@ fn with_its_group(reading: Reading, block: Size) -> Placement {
 
 fn placement_of(page: Page, columns: Columns, reading: Reading, block: Size) -> Placement {
   proved require columns.describes(page), reading.is_ready_for(page, block)
-  claim not is_kept_out(page, reading.articles, result.verdict.owner, block)
+  claim not is_kept_out(page, reading, result.verdict.owner, block)
   claim fits_the_page(page, reading, block, result.verdict)
   claim result.verdict.claims.is_empty() == (result.verdict.owner == reading.articles.size)
 
-  Reading { articles, placements, .. } = reading
   links = links_to(page, columns, block)
-  found = claims_by(links, placements)
+  found = claims_by(links, reading.placements)
   prove if is_body(page, block) { are_claims_on(page, reading, block, found) } by {
     links_make_claims(page, reading, block, links, found)
   }
@@ -145,19 +170,19 @@ fn placement_of(page: Page, columns: Columns, reading: Reading, block: Size) -> 
   // The claims of the headlines that a body block is directly under, which outrank all others.
   headed =
     found.filter(each => page.blocks[block].kind is :body and each.strength.is_under_headline())
-  if headed.any(each => page.may_join(articles[each.article], block)) {
-    placement = place(page, articles, block, found)
+  if headed.any(each => reading.admits(page, each.article, block)) {
+    placement = place(page, reading, block, found)
     proof goes_with_a_headline(page, reading, block, found, placement.verdict)
     return placement
   }
 
-  var claims = not_before(headed, found, page, articles, block)
-  if not claims.any(each => page.may_join(articles[each.article], block)) {
-    sideways = claims_by(sideways_links_to(page, columns, block), placements)
-    claims += not_before(headed, sideways, page, articles, block)
+  var claims = not_before(headed, found, page, reading, block)
+  if not claims.any(each => reading.admits(page, each.article, block)) {
+    sideways = claims_by(sideways_links_to(page, columns, block), reading.placements)
+    claims += not_before(headed, sideways, page, reading, block)
   }
 
-  placement = place(page, articles, block, claims)
+  placement = place(page, reading, block, claims)
   prove if is_body(page, block) { fits_the_page(page, reading, block, placement.verdict) } by {
     has_no_headline_to_go_with(page, reading, block, found, headed, claims, placement.verdict)
   }
@@ -171,16 +196,16 @@ fn not_before(
   headed: [Claim],
   claims: [Claim],
   page: Page,
-  articles: [Article],
+  reading: Reading,
   block: Size,
 ) -> List<Claim> {
   claim every made: Claim {
-    result.has(made) == (claims.has(made) and is_in_turn(page, articles, block, headed, made))
+    result.has(made) == (claims.has(made) and is_in_turn(page, reading, block, headed, made))
   }
 
   claims.filter(each => {
     headed.all(headline => headline.article < each.article)
-      or not page.may_join(articles[each.article], block)
+      or not reading.admits(page, each.article, block)
   })
 }
 
@@ -198,41 +223,36 @@ fn claims_by(links: [Link], placements: Map<Size, Placement>) -> List<Claim> {
   claims
 }
 
-fn place(page: Page, articles: [Article], block: Size, claims: [Claim]) -> Placement {
+fn place(page: Page, reading: Reading, block: Size, claims: [Claim]) -> Placement {
   // Only a story boundary keeps a claim from being weighed.
   claim every made in claims {
-    result.verdict.claims.has(made)
-      or (made.article < articles.size
-        and any member in articles[made.article] { is_divided(page, member, block) })
+    result.verdict.claims.has(made) or is_kept_out(page, reading, made.article, block)
   }
 
-  claim result.verdict.owner <= articles.size
-  claim is_verdict_on(page, articles, block, claims, result.verdict)
+  claim result.verdict.owner <= reading.articles.size
+  claim is_verdict_on(page, reading, block, claims, result.verdict)
   claim every article: Size {
     result.barred.has(article)
-      == (is_kept_out(page, articles, article, block)
+      == (is_kept_out(page, reading, article, block)
         and any made in claims { made.article == article })
   }
 
-  claim if result.verdict.owner < articles.size {
-    every member in articles[result.verdict.owner] { not is_divided(page, member, block) }
+  claim if result.verdict.owner < reading.articles.size {
+    every member in reading.articles[result.verdict.owner] { not is_divided(page, member, block) }
   }
 
   var allowed = List<Claim>(), barred = List<Claim>()
   for done, each in claims {
     invariant every made in claims[..done] { allowed.has(made) or barred.has(made) }
     invariant every lost in barred {
-      claims.has(lost) and is_kept_out(page, articles, lost.article, block)
+      claims.has(lost) and is_kept_out(page, reading, lost.article, block)
     }
 
-    if page.may_join(articles[each.article], block) {
-      allowed.push(each)
-    } else {
-      barred.push(each)
-    }
+    if reading.admits(page, each.article, block) { allowed.push(each) } else { barred.push(each) }
   }
 
-  Placement { verdict: Verdict(allowed, unclaimed: articles.size), barred: articles_of(barred) }
+  verdict = Verdict(allowed, unclaimed: reading.articles.size)
+  Placement { verdict, barred: articles_of(barred) }
 }
 
 // All the headlines, then the body blocks, and then the pictures and captions. A caption is placed
@@ -268,13 +288,15 @@ fn in_reading_order(page: Page, gathered: [Size]) -> Article {
 }
 
 // Which pictures make a row depends on which are in the article. The text keeps its order, and the
-// block that started the article stays first.
+// block that started the article stays first, unless a decision put it there.
 fn with_figures_in_order(page: Page, article: [Size]) -> Article {
   claim is_reordering(page, result, article)
   claim if follows_the_columns(page, article) { follows_the_columns(page, result) }
 
   turns = figures.turns(page, article)
-  article.sorted_by(block => if block == article[0] { 0 } else { turn_of(page, turns, block) })
+  article.sorted_by(block => {
+    if block == article[0] and not page.is_decided(block) { 0 } else { turn_of(page, turns, block) }
+  })
 }
 
 fn turn_of(page: Page, turns: Map<Size, Size>, block: Size) -> Size {

@@ -3,14 +3,34 @@ import ./layout { is_headline }
 import ./neighbors { directly_over, directly_under, unscreened }
 import ./page { Block, Page }
 
-// If this headline is a subheading, or a second line, returns the headline that it follows. Several
-// headlines side by side under a banner are stories of their own, and so is one with the banner's
-// text on its left.
+// If this headline is a subheading, or a second line, returns the headline that it follows. A
+// decided one is only a subheading if its decision leaves it in the same stack of headlines.
 pub fn main_headline_of(page: Page, at: Size) -> Size? {
   claim if result is some(headline) { is_headline(page, headline) }
 
-  if page.decisions.get(at) == :starts { return none }
+  main = try stacked_under(page, at)
+  match page.decisions.get(at) {
+    none => main
+    some(:goes_with(named)) if is_stacked_with(page, main, named) => main
+    some(_) => none
+  }
+}
 
+// Whether the way up a stack from this headline leads to the named one.
+fn is_stacked_with(page: Page, headline: Size, named: Size) -> Bool {
+  var at = headline
+  while at != named {
+    if page.decisions.get(at) is some(decision) { return decision == :goes_with(named) }
+
+    at = stacked_under(page, at) else return false
+  }
+
+  true
+}
+
+// The headline that this one follows, by the look of the page. Several headlines side by side under
+// a banner are stories of their own, and so is one with the banner's text on its left.
+fn stacked_under(page: Page, at: Size) -> Size? {
   lower = page.blocks[at]
   over = page.undivided_from(at, unscreened(page, at, directly_over(page, at, _ => true)))
   [main] = over.filter(other => page.blocks[other].kind is :headline) else return none

@@ -1,8 +1,10 @@
 // The command: reads a page from a file or standard input, and prints its reading order.
 import cli
 import io
+import json
 import system
 import ./decisions { Decisions, InvalidDecisions }
+import ./groups { DividedGroup }
 import ./input { InvalidPage }
 import ./page { Page }
 import ./pieces { is_joined }
@@ -22,6 +24,8 @@ Options is cli.Cli { file as "FILE", decisions as "--decisions FILE" }
 fn report_error(exit_code: u8, message: Str) -> u8 {
   io.report(exit_code, "reading-order: {system.unquoted_line(message)}")
 }
+
+fn refuse_decisions(problem: Str) -> u8 { report_error(1, "the decisions are invalid: {problem}") }
 
 fn output_for(source: [u8], is_json: Bool, decisions_source: [u8]? = none) -> Text {
   claim if succeeds { is_output_for(source, is_json, result) }
@@ -74,7 +78,10 @@ fn main() -> u8 {
   output = output_for(source, options.json, decisions) catch e {
     return match e {
       InvalidPage(fault) => report_error(1, fault.message)
-      InvalidDecisions(fault) => report_error(1, "the decisions are invalid: {fault.message}")
+      InvalidDecisions(fault) => refuse_decisions(fault.message)
+      DividedGroup(pair) => refuse_decisions(
+        "a story boundary divides {json.quote(pair.decided)} from {json.quote(pair.other)}"
+      )
     }
   }
 

@@ -22,7 +22,7 @@ pub fn Block.is_above(self, other: Block) -> Bool { @y.is_before(other.y) }
 pub fn Block.distance_to(self, other: Block) -> Int { @x.gap(other.x) + @y.gap(other.y) }
 
 // What a reviewer has said about a block's article.
-pub type Decision = | starts
+pub type Decision = starts | goes_with(Size)
 
 // Other modules refer to a block by its index in `blocks`. They're sorted from the top of the page
 // down, so of two blocks in one column, the upper has the lower index.

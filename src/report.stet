@@ -25,7 +25,7 @@ Report is Json
 
 pub fn Report.on(page: Page) -> Report {
   proved require has_unique_ids(page)
-  claim result.is_right_for(page)
+  claim if succeeds { result.is_right_for(page) }
 
   reading = assemble(page)
   report = Report(page, reading)

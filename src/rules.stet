@@ -50,8 +50,12 @@ pub spec fn has_headlines_first(page: Page, blocks: [Size]) -> Bool {
   }
 }
 
-pub spec fn is_kept_out(page: Page, articles: [Article], article: Size, block: Size) -> Bool {
-  article < articles.size and any member in articles[article] { is_divided(page, member, block) }
+// An article's group counts from the start, and is all in the article by the end.
+pub spec fn is_kept_out(page: Page, reading: Reading, article: Size, block: Size) -> Bool {
+  article < reading.articles.size
+    and article < reading.groups.size
+    and ((any member in reading.articles[article] { is_divided(page, member, block) })
+      or any member in reading.groups[article] { is_divided(page, member, block) })
 }
 
 pub spec fn crosses_no_boundary(page: Page, article: [Size]) -> Bool {
@@ -93,7 +97,7 @@ pub spec fn owner_of(reading: Reading, block: Size) -> Size {
 
 // No story boundary keeps the block out of the article that `upper` is in.
 pub spec fn may_follow(page: Page, reading: Reading, upper: Size, block: Size) -> Bool {
-  not is_kept_out(page, reading.articles, owner_of(reading, upper), block)
+  not is_kept_out(page, reading, owner_of(reading, upper), block)
 }
 
 // Text that's directly under headlines goes with one of them. Only boundaries can prevent that, and

@@ -70,11 +70,17 @@ pub fn index_of(page: Page, id: Str) -> Size {
 
 pub fn ids(page: Page, blocks: [Size]) -> Text { blocks.map(at => page.blocks[at].id).join("") }
 
-// A drawing's page, with decisions such as "B!", which means that B starts.
+// A drawing's page, with decisions such as "B! c>B": B starts, and c goes with B.
 fn decided(drawing: Str, decisions: Str) -> Page {
   page = joined(sketch(drawing))
   page.with_decisions(Map.of(decisions.words().list(), word => {
-    (index_of(page, word[..1]), Decision.starts)
+    decision: Decision = if word[1] == '!' {
+      :starts
+    } else {
+      :goes_with(index_of(page, word[2..]))
+    }
+
+    (index_of(page, word[..1]), decision)
   }))
 }
 

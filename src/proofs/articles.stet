@@ -105,8 +105,7 @@ proof fn stays_in_order(
   require before.has_just(page, done),
     may_come_next(page, done, block),
     after.extends(before, block, placement)
-  require before.is_in_order(page),
-    not is_kept_out(page, before.articles, placement.verdict.owner, block)
+  require before.is_in_order(page), not is_kept_out(page, before, placement.verdict.owner, block)
   claim after.is_in_order(page)
 }
 
@@ -217,28 +216,28 @@ spec fn are_claims_by(claims: [Claim], links: [Link], placements: Map<Size, Plac
 
 spec fn is_verdict_on(
   page: Page,
-  articles: [Article],
+  reading: Reading,
   block: Size,
   claims: [Claim],
   verdict: Verdict,
 ) -> Bool {
   (every made in claims {
-    verdict.claims.has(made) or is_kept_out(page, articles, made.article, block)
+    verdict.claims.has(made) or is_kept_out(page, reading, made.article, block)
   })
     and (every made in verdict.claims {
-      claims.has(made) and not is_kept_out(page, articles, made.article, block)
+      claims.has(made) and not is_kept_out(page, reading, made.article, block)
     })
-    and verdict.claims.is_empty() == (verdict.owner == articles.size)
+    and verdict.claims.is_empty() == (verdict.owner == reading.articles.size)
 }
 
 spec fn is_in_turn(
   page: Page,
-  articles: [Article],
+  reading: Reading,
   block: Size,
   headed: [Claim],
   made: Claim,
 ) -> Bool {
-  is_kept_out(page, articles, made.article, block)
+  is_kept_out(page, reading, made.article, block)
     or every headline in headed { headline.article < made.article }
 }
 
@@ -308,7 +307,7 @@ proof fn goes_with_a_headline(
   verdict: Verdict,
 ) {
   require are_claims_on(page, reading, block, claims),
-    is_verdict_on(page, reading.articles, block, claims, verdict)
+    is_verdict_on(page, reading, block, claims, verdict)
   require any made in verdict.claims { made.strength.is_under_headline() }
   claim fits_the_page(page, reading, block, verdict)
 
@@ -327,13 +326,13 @@ proof fn has_no_headline_to_go_with(
   verdict: Verdict,
 ) {
   require are_claims_on(page, reading, block, found),
-    is_verdict_on(page, reading.articles, block, claims, verdict)
+    is_verdict_on(page, reading, block, claims, verdict)
   require every made: Claim {
     headed.has(made) == (found.has(made) and made.strength.is_under_headline())
   }
 
-  require every made in headed { is_kept_out(page, reading.articles, made.article, block) }
-  require every made in claims { is_in_turn(page, reading.articles, block, headed, made) }
+  require every made in headed { is_kept_out(page, reading, made.article, block) }
+  require every made in claims { is_in_turn(page, reading, block, headed, made) }
   require every made in found { claims.has(made) or not headed.is_empty() }
   claim fits_the_page(page, reading, block, verdict)
 
@@ -444,7 +443,6 @@ proof fn fits_in_any_order(
   claim fits_the_page(page, after, block, verdict)
 
   prove every owner: Size {
-    is_kept_out(page, after.articles, owner, block)
-      == is_kept_out(page, before.articles, owner, block)
+    is_kept_out(page, after, owner, block) == is_kept_out(page, before, owner, block)
   }
 }
