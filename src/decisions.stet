@@ -2,9 +2,12 @@
 import json { Json }
 import ./page { Block, Decision, Kind, Page }
 
-data Entry { block: Text, kind: Kind?, starts: Bool? }
+data Entry { block: Text, kind: Kind?, starts: Bool?, goes_with: Text? }
 
-Entry is Json { null_is_none = false }
+Entry is Json {
+  goes_with as "with"
+  null_is_none = false
+}
 
 data DecisionsInput is Json { decisions: List<Entry> }
 
@@ -41,7 +44,10 @@ pub fn Decisions.parse(source: [u8]?) -> Decisions {
 
 fn Entry.fault(self) -> Str? {
   if @starts == false { return `has "starts": false, which can only be true` }
-  if @starts is none and @kind is none { return `needs "starts" or "kind"` }
+  if @starts is not none and @goes_with is not none { return `has both "with" and "starts"` }
+  if @starts is none and @goes_with is none and @kind is none {
+    return `needs "with", "starts" or "kind"`
+  }
 
   none
 }
@@ -63,11 +69,36 @@ fn Decisions.kind_of(self, block: Block) -> Kind { @by_id.get(block.id)?.kind el
 // The page with its decided blocks marked. This comes last, since straightening moves the blocks'
 // indexes.
 pub fn Decisions.marked_on(self, page: Page) -> Page {
+  var index_of = Map<Text, Size>()
+  for at, block in page.blocks { index_of[block.id] = at }
+
   var marks = Map<Size, Decision>()
   for at, block in page.blocks {
     entry = @by_id.get(block.id) else continue
     if entry.starts == true { marks[at] = :starts }
+    if entry.goes_with is some(id) {
+      named = index_of.get(id) else fail bad_pair(block.id, id, "isn't on the page")
+      if @fault_in_naming(block, page.blocks[named]) is some(problem) {
+        fail bad_pair(block.id, id, problem)
+      }
+
+      marks[at] = :goes_with(named)
+    }
   }
 
   page.with_decisions(marks)
+}
+
+fn Decisions.fault_in_naming(self, block: Block, named: Block) -> Text? {
+  entry = @by_id.get(named.id)
+  if entry?.goes_with is not none { return `has a "with" of its own` }
+  if named.kind is :headline { return none }
+  if block.kind is :headline { return "isn't a headline too" }
+  if entry?.starts != true { return `isn't a headline and doesn't have "starts"` }
+
+  none
+}
+
+fn bad_pair(id: Str, named: Str, problem: Str) -> InvalidDecisions {
+  refusal(id, "can't go with {json.quote(named)}, which {problem}")
 }

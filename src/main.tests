@@ -642,3 +642,100 @@ test "decisions part a lead from the masthead, and make a crosshead body text" w
   stdout = printed(corrected, ["masthead", "lead a crosshead b c"])
   expect_decided(page_json(rows), entries, CommandResult { stdout })
 }
+
+test "one decision moves a run of text, and leaves another doubt flagged" with scenarios {
+  rows = """
+    headline vote       0   0 300  40
+    headline fair     320   0 300  40
+    headline mill     640   0 300  40
+    headline school   960   0 300  40
+    body     v1         0  50 300 150
+    body     f1       320  50 300 150
+    body     m1       640  50 300 150
+    body     s1       960  50 300 150
+    body     notice   160 220 300  60
+    body     notice-2 160 290 300  60
+    body     letter   800 220 300 130
+    """
+  stdout = printed(rows, ["vote v1", "fair f1 notice notice-2", "mill m1 letter", "school s1"])
+    + "\nTo review\n"
+    + "  letter, in article 3: equally good claims; it may belong to article 4 (school)\n"
+  expect_decided(page_json(rows), [`{"block": "notice", "with": "fair"}`], CommandResult { stdout })
+}
+
+test "text, a picture and its caption follow a decided block, in JSON" with scenarios {
+  rows = """
+    headline flood        0   0 620  50
+    body     a1           0  60 300 200
+    body     a2         320  60 300 200
+    headline mill         0 290 300  50
+    body     m1           0 350 300 500
+    body     m2         320 290 300 150
+    picture  wheel      320 450 300 150
+    caption  wheel-note 320 606 300  24
+    body     m3         320 650 300 200
+    """
+  report = [
+    `{"articles":[{"number":1,"headline":"flood","blocks":[{"id":"flood","kind":"headline"},`,
+    `{"id":"a1","kind":"body"},{"id":"a2","kind":"body"}]},`,
+    `{"number":2,"headline":"mill","blocks":[{"id":"mill","kind":"headline"},`,
+    `{"id":"m1","kind":"body"},{"id":"m2","kind":"body"},{"id":"m3","kind":"body"},`,
+    `{"id":"wheel","kind":"picture"},{"id":"wheel-note","kind":"caption"}]}],"review":[]}`,
+  ].join("")
+  expected = CommandResult { stdout: "{json.pretty(report)}\n" }
+  expect_decided(page_json(rows), [`{"block": "m2", "with": "mill"}`], expected, "--json")
+}
+
+test "a decision joins the two halves of a headline" with scenarios {
+  rows = """
+    headline left    0  0 300  50
+    headline right 320  0 300  50
+    body     a       0 60 200 300
+    body     b     210 60 200 300
+    body     c     420 60 200 300
+    """
+  stdout = printed(rows, ["left right a b c"])
+  expect_decided(page_json(rows), [`{"block": "left", "with": "right"}`], CommandResult { stdout })
+}
+
+test "text that starts makes an article with no headline, and is still flagged as overlapping"
+    with scenarios {
+  rows = """
+    headline flood   0   0 300  50
+    body     a       0  60 300 200
+    body     ad-1    0 280 300 100
+    body     ad-2    0 340 300 100
+    body     ad-3  960 280 300 160
+    """
+  entries = [`{"block": "ad-3", "with": "ad-1"}`, `{"block": "ad-1", "starts": true}`]
+  articles = printed(rows, ["flood a", "ad-1 ad-2 ad-3"])
+  stdout = articles.replace("Article 2", "Article 2 (no headline)")
+    + "\nTo review\n"
+    + "  ad-1, in article 2: it overlaps other text\n"
+    + "  ad-2, in article 2: it overlaps other text\n"
+  expect_decided(page_json(rows), entries, CommandResult { stdout })
+}
+
+test "a decision chooses which side of a boundary a headline's story is on" with scenarios {
+  rows = """
+    headline flood   0  0 620  50
+    body     index   0 60 300 400
+    body     story 320 60 300 400
+    """
+  input = page_json(rows, [`{"x1": 310, "y1": 60, "x2": 310, "y2": 460, "story_boundary": true}`])
+  stdout = printed(rows, ["flood story", "index"]).replace("Article 2", "Article 2 (no headline)")
+    + "\nTo review\n"
+    + "  index, in article 2: a story boundary keeps it out of article 1 (flood)\n"
+  expect_decided(input, [`{"block": "story", "with": "flood"}`], CommandResult { stdout })
+}
+
+test "a decision can't cross a boundary in pieces, or name a block that isn't there"
+    with scenarios {
+  (entry, problem) = each(
+    (`{"block": "f2", "with": "vote"}`, `a story boundary divides "f2" from "vote"`),
+    (`{"block": "f2", "with": "fete"}`, `"f2" can't go with "fete", which isn't on the page`),
+  )
+
+  input = page_json(two_stories_that_run_over, [pieces_at_a_gutter])
+  expect_decided(input, [entry], refused(problem), each("", "--json"))
+}
