@@ -739,3 +739,50 @@ test "a decision can't cross a boundary in pieces, or name a block that isn't th
   input = page_json(two_stories_that_run_over, [pieces_at_a_gutter])
   expect_decided(input, [entry], refused(problem), each("", "--json"))
 }
+
+fn goes_with(block: Str, named: Str) -> Text {
+  json.object().put("block", block).put("with", named).finish()
+}
+
+fn starts(block: Str) -> Text {
+  json.object().put("block", block).put("starts", true).finish()
+}
+
+test "decisions that confirm a typeset page's stories change nothing" (seed: u32) {
+  (page, stories) = typeset(seed)
+  var rng = random.new(seed), entries = List<Text>()
+  for ids in stories {
+    for id in ids {
+      if rng.chance(0.3) {
+        entries.push(if id == ids[0] { starts(id) } else { goes_with(id, ids[0]) })
+      }
+    }
+  }
+
+  decisions = decisions_json(entries.map(entry => entry[..]))
+  expect output_for(as_json(page), true, decisions.bytes) == output_for(as_json(page), true)
+}
+
+test "decisions have the same effect in any order, and when the page is turned" (
+  seed: u32,
+  angle: Hundredths,
+) {
+  (ruled, stories) = typeset(seed, max_skew: 0, max_error: 0)
+  page = Page(ruled.blocks, [])
+  var rng = random.new(seed), entries = List<Text>()
+  for ids in stories {
+    for id in ids[1..] {
+      match rng.below(20) {
+        0 => entries.push(starts(id))
+        1 => entries.push(goes_with(id, stories[rng.below(stories.size)][0]))
+        else => {}
+      }
+    }
+  }
+
+  listed = decisions_json(entries.map(entry => entry[..]))
+  rng.shuffle(edit entries)
+  shuffled = decisions_json(entries.map(entry => entry[..]))
+  expect output_for(as_json(scanned(page, F64(angle) / 100.0)), true, shuffled.bytes)
+    == output_for(as_json(page), true, listed.bytes)
+}

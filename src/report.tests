@@ -1,8 +1,8 @@
 import random
 import ./divider { Divider, Point }
 import ./geometry { Span }
-import ./page { Block }
-import ./sketches { sketch }
+import ./page { Block, Decision }
+import ./sketches { index_of, sketch }
 
 fn report_on(drawing: Str) -> Report {
   page = sketch(drawing)
@@ -115,4 +115,56 @@ test "the order of the input makes no difference" (seed: u64) {
   rng.shuffle(edit blocks)
   shuffled = Page(blocks, page.dividers.reversed())
   expect Report(shuffled, assemble(shuffled)) == Report(page, assemble(page))
+}
+
+// Decisions that the rules for entries allow, though a boundary may not.
+fn with_any_decisions(page: Page, edit rng: random.Rng) -> Page {
+  var decisions = Map<Size, Decision>(), nameable = List<Size>(), movers = List<Size>()
+  for at, block in page.blocks {
+    if rng.chance(0.15) {
+      movers.push(at)
+      continue
+    }
+
+    if rng.chance(0.15) { decisions[at] = :starts }
+    if decisions.has(at) or block.kind is :headline { nameable.push(at) }
+  }
+
+  for at in movers {
+    allowed = nameable.filter(named => {
+      page.blocks[named].kind is :headline or page.blocks[at].kind is not :headline
+    })
+
+    decisions[at] = :goes_with(rng.choice(allowed) else continue)
+  }
+
+  page.with_decisions(decisions)
+}
+
+test "any decisions on a jumble are obeyed, unless a boundary is in the way" {
+  var rng = random.new(each(0..2000))
+  page = with_any_decisions(jumble(edit rng), edit rng)
+  reading = assemble(page) catch pair {
+    (decided, other) = (index_of(page, pair.decided), index_of(page, pair.other))
+    expect page.has_boundary_between(page.blocks[decided], page.blocks[other])
+    expect page.is_decided(decided)
+    expect page.is_decided(other) or page.blocks[other].kind is :headline
+    return
+  }
+
+  review = Report(page, reading).review
+  for at, decision in page.decisions {
+    [article] = reading.articles.filter(each => each.has(at)) else panic("it's in one article")
+    block = page.blocks[at]
+    expect page.may_join(article, at)
+    expect review.all(entry => entry.block != block.id or entry.reason is :on_boundary | :overlap)
+    match decision {
+      :goes_with(named) => expect article.has(named)
+      :starts => {
+        expect article.count(other => page.decisions.get(other) == :starts) == 1
+        expect (page.blocks[article[0]].kind is :headline) == (block.kind is :headline)
+        expect page.is_decided(article[0])
+      }
+    }
+  }
 }

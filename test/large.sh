@@ -44,3 +44,25 @@ for degrees in 0 2; do
     cmp expected out
   done
 done
+
+# Every block is decided on the last of those pages, to make each row of ten stories one article.
+awk 'BEGIN {
+  printf "{\"decisions\": ["
+  for (id = 0; id < 10000; id++) {
+    printf "%s{\"block\": \"%d\", ", (id ? "," : ""), id
+    if (id % 100 == 90) print "\"starts\": true}"
+    else printf "\"with\": \"%d\"}\n", id - id % 100 + 90
+  }
+  print "]}"
+}' > decisions.json
+
+awk 'BEGIN {
+  for (first = 0; first < 10000; first += 100) {
+    printf "%sArticle %d\n", (first ? "\n" : ""), first / 100 + 1
+    for (id = first; id < first + 100; id += 10) printf "  headline  %d\n", id
+    for (id = first; id < first + 100; id++) if (id % 10) printf "  body      %d\n", id
+  }
+}' > expected
+
+"$PROGRAM" page.json --decisions decisions.json > out
+cmp expected out
