@@ -2,10 +2,10 @@
 // of the page. Whatever they propose, each block is read once, and no article crosses a boundary.
 import ./columns { Columns }
 import ./figures
-import ./groups { Groups, goes_by_group }
+import ./groups { Groups, divides_both_ways, goes_by_group, is_grouped }
 import ./layout {
-  comes_before, heads, heads_best, is_body, is_divided, is_headline, is_lone_line, is_opening_line,
-  leads_into,
+  comes_before, has_valid_decisions, heads, heads_best, is_body, is_divided, is_headline,
+  is_lone_line, is_opening_line, is_undecided, leads_into,
 }
 import ./links { Basis, Link, are_links_to, links_to, sideways_links_to }
 import ./opening_lines { opening_lines_of }
@@ -14,11 +14,12 @@ import ./page { Page }
 import ./precedence { column_order, has_each_once }
 import ./rules {
   appearances, crosses_no_boundary, fits_the_page, follows_its_headline, follows_the_columns,
-  has_headlines_first, has_text_in_order, is_equally_claimed, is_from_page, is_in, is_kept_out,
-  is_out_of_turn, is_rightly_gathered, may_follow, owner_of, starts_unclaimed, weighs_each_story,
+  has_a_decision, has_headlines_first, has_text_in_order, has_whole_groups, is_equally_claimed,
+  is_from_page, is_in, is_kept_out, is_out_of_turn, is_rightly_gathered, may_follow,
+  may_go_with_start, obeys_the_decisions, owner_of, starts_unclaimed, weighs_each_story,
 }
 
-part proofs/articles
+part proofs/articles, proofs/decided
 
 // An article is its blocks, in reading order.
 pub type Article = List<Size>
@@ -35,6 +36,12 @@ pub data Reading {
 }
 
 pub fn assemble(page: Page) -> Reading {
+  proved require has_valid_decisions(page)
+  claim if is_undecided(page) { succeeds }
+  claim if succeeds {
+    obeys_the_decisions(page, result) and has_whole_groups(result)
+  }
+
   // Every block appears exactly once, and nothing else appears.
   claim if succeeds {
     every block in 0..page.blocks.size { appearances(result.articles, block) == 1 }
@@ -64,7 +71,8 @@ pub fn assemble(page: Page) -> Reading {
     }
   }
 
-  // Text is read after the headline that it's under, and is in doubt if it's under two stories.
+  // Undecided text is read after the headline that it's under, and is in doubt if it's under two
+  // stories.
   claim if succeeds {
     every block in 0..page.blocks.size {
       result.placements.get(block) is some(placement)
@@ -72,9 +80,12 @@ pub fn assemble(page: Page) -> Reading {
     }
   }
 
-  // Only a block that nothing claims starts an article, so it's flagged unless it's a headline.
+  // But for a decision, only a block that nothing claims starts an article, so it's flagged unless
+  // it's a headline.
   claim if succeeds {
-    every article in result.articles { starts_unclaimed(result, article) }
+    every article in result.articles {
+      starts_unclaimed(result, article) or has_a_decision(page, article)
+    }
   }
 
   var reading = gather(page)
@@ -86,7 +97,12 @@ pub fn assemble(page: Page) -> Reading {
 
 // Puts each block at the end of its group's article, or of the one that has the best claim on it.
 fn gather(page: Page) -> Reading {
-  claim if succeeds { is_rightly_gathered(page, result) }
+  proved require has_valid_decisions(page)
+  claim if is_undecided(page) { succeeds }
+  claim if succeeds {
+    is_rightly_gathered(page, result) and obeys_the_decisions(page, result)
+  }
+
   claim if succeeds {
     every article in result.articles { follows_the_columns(page, article) }
   }
@@ -101,6 +117,7 @@ fn gather(page: Page) -> Reading {
     invariant reading.is_fair(page, order[..done])
     invariant reading.has_sure_headlines(page)
     invariant reading.has_unclaimed_starts()
+    invariant reading.goes_by(page, groups, order[..done])
 
     placement = if goes_by_group(page, block) {
       with_its_group(reading, block)
@@ -112,12 +129,14 @@ fn gather(page: Page) -> Reading {
     spec before = reading
     reading.add(groups, block, placement)
     proof adds_one_block(page, before, reading, order[..done], block, placement)
+    proof keeps_the_groups(page, groups, before, reading, order[..done], block, placement)
     proof stays_in_order(page, before, reading, order[..done], block, placement)
     proof stays_fair(page, before, reading, order[..done], block, placement)
     proof keeps_unclaimed_starts(page, before, reading, order[..done], block, placement)
     prove order[..done + 1] == order[..done] + [block]
   }
 
+  proof obeys_by_the_groups(page, groups, reading, order)
   prove every article in reading.articles {
     has_headlines_first(page, article)
       and crosses_no_boundary(page, article)
@@ -131,6 +150,7 @@ fn gather(page: Page) -> Reading {
 
 fn Reading.add(edit self, groups: Groups, block: Size, placement: Placement) {
   claim @extends(old self, block, placement)
+  claim @extends_groups(old self, groups, block, placement)
 
   owner = placement.verdict.owner
   if owner == @articles.size {
@@ -145,6 +165,8 @@ fn Reading.add(edit self, groups: Groups, block: Size, placement: Placement) {
 
 // A decided block keeps others out of its article even before it's placed.
 fn Reading.admits(self, page: Page, article: Size, block: Size) -> Bool {
+  claim article < @articles.size and result == not is_kept_out(page, self, article, block)
+
   page.may_join(@articles[article], block) and page.may_join(@groups[article], block)
 }
 

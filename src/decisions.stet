@@ -1,6 +1,9 @@
 // Reads a reviewer's decisions from JSON, and refuses any that make no sense for the page.
 import json { Json }
+import ./layout { has_valid_decisions, is_undecided }
 import ./page { Block, Decision, Kind, Page }
+
+part decisions_rules
 
 data Entry { block: Text, kind: Kind?, starts: Bool?, goes_with: Text? }
 
@@ -22,6 +25,9 @@ fn refusal(id: Str, problem: Str) -> InvalidDecisions {
 
 // With no source, there are no decisions.
 pub fn Decisions.parse(source: [u8]?) -> Decisions {
+  claim if succeeds { result.are_in(source) }
+  claim if source is none { succeeds and result.is_empty() }
+
   text = source else return Decisions { by_id: Map() }
   given = json.decode_strict<DecisionsInput>(text) catch e {
     // This names an unknown field, which "{e}" leaves out.
@@ -29,7 +35,11 @@ pub fn Decisions.parse(source: [u8]?) -> Decisions {
   }
 
   var by_id = Map<Text, Entry>()
-  for entry in given.decisions.sorted_by(entry => entry.block[..]) {
+  entries = given.decisions.sorted_by(entry => entry.block[..])
+  for done, entry in entries {
+    invariant every earlier in entries[..done] { by_id.get(earlier.block) == earlier }
+    invariant every id, kept in by_id { kept.block == id and entries.has(kept) }
+
     if by_id.has(entry.block) { fail refusal(entry.block, "has more than one entry") }
 
     by_id[entry.block] = entry
@@ -55,6 +65,15 @@ fn Entry.fault(self) -> Str? {
 // The page as it would be if the scanner had given the right kinds. This comes before all else,
 // since even the search for a turn goes by which blocks are text.
 pub fn Decisions.relabeled(self, scan: Page) -> Page {
+  claim if succeeds { @relabel(scan, result) }
+  claim if succeeds {
+    every id: Text {
+      result.blocks.count(block => block.id == id) == scan.blocks.count(block => block.id == id)
+    }
+  }
+
+  claim if @is_empty() { succeeds }
+
   ids = Set.of(scan.blocks.map(block => block.id))
   for id, _ in @by_id {
     if not ids.has(id) { fail refusal(id, "isn't on the page") }
@@ -69,11 +88,25 @@ fn Decisions.kind_of(self, block: Block) -> Kind { @by_id.get(block.id)?.kind el
 // The page with its decided blocks marked. This comes last, since straightening moves the blocks'
 // indexes.
 pub fn Decisions.marked_on(self, page: Page) -> Page {
+  claim if succeeds { @mark(result) and has_valid_decisions(result) }
+  claim if succeeds {
+    result.blocks == page.blocks and result.dividers == page.dividers and result.slack == page.slack
+  }
+
+  claim if @is_empty() { succeeds and is_undecided(result) }
+
   var index_of = Map<Text, Size>()
-  for at, block in page.blocks { index_of[block.id] = at }
+  for at, block in page.blocks {
+    invariant every id, found in index_of { page.blocks.get(found)?.id == id }
+
+    index_of[block.id] = at
+  }
 
   var marks = Map<Size, Decision>()
   for at, block in page.blocks {
+    invariant every marked, _ in marks { marked < at }
+    invariant every done in 0..at { @give(page, page.blocks[done], marks.get(done)) }
+
     entry = @by_id.get(block.id) else continue
     if entry.starts == true { marks[at] = :starts }
     if entry.goes_with is some(id) {

@@ -1,7 +1,11 @@
 // Finds the blocks that share an article before any claim is weighed: a headline, its subheadings,
 // and the blocks that are decided to go with them. Any other block is in a group by itself.
 import ./headlines { main_headline_of }
+import ./layout { has_valid_decisions, is_divided, is_headline, is_over, is_undecided }
 import ./page { Page }
+import ./precedence { has_each_once }
+
+part proofs/groups
 
 // The blocks of a group all have the same leader.
 pub data Groups { leader_of: List<Size> }
@@ -14,14 +18,31 @@ pub fn goes_by_group(page: Page, at: Size) -> Bool {
 }
 
 pub fn Groups.find(page: Page, order: [Size]) -> Groups {
+  proved require has_valid_decisions(page), has_each_once(order, page.blocks.size)
+  claim if succeeds {
+    result.follow_the_decisions(page) and result.are_undivided(page)
+  }
+
+  claim if is_undecided(page) { succeeds }
+
   var groups = Groups.as_decided(page)
   var top_of: List<Size> = List.filled_by(page.blocks.size, at => at)
-  for at in order {
+  for done, at in order {
+    invariant groups.follow_the_decisions(page) and groups.divide_only_decided(page)
+    invariant top_of.size == page.blocks.size
+      and every headline, top in top_of { groups.join(headline, top) }
+
+    invariant every block, leader in groups.leader_of {
+      leader == block or page.decisions.has(block) or order[..done].has(block)
+    }
+
     if page.blocks[at].kind is not :headline or page.is_decided(at) { continue }
 
     main = main_headline_of(page, at) else continue
     if groups.may_merge(page, at, top_of[main]) {
+      spec before = groups
       groups.merge(at, main)
+      proof merging_keeps_the_rules(page, before, groups, at, main, top_of[main])
       top_of[at] = top_of[main]
     }
   }
@@ -31,6 +52,9 @@ pub fn Groups.find(page: Page, order: [Size]) -> Groups {
 }
 
 fn Groups.as_decided(page: Page) -> Groups {
+  proved require has_valid_decisions(page)
+  claim result.follow_the_decisions(page) and result.divide_only_decided(page)
+
   leader_of: List<Size> = List.filled_by(page.blocks.size, at => {
     if page.decisions.get(at) is some(:goes_with(named)) { named } else { at }
   })
@@ -42,12 +66,25 @@ fn Groups.as_decided(page: Page) -> Groups {
 // undecided headline. If a decision is to blame, that's refused instead: the subheading would take
 // its story with it, and nothing would be flagged.
 fn Groups.may_merge(self, page: Page, subheading: Size, top: Size) -> Bool {
+  claim if result { @could_merge(page, subheading, top) }
+
   headlines = @around(top).filter(at => at == top or not page.is_decided(at))
   @around(subheading).all(at => page.is_decided(at) or page.may_join(headlines, at))
 }
 
 fn Groups.check_boundaries(self, page: Page) {
+  proved require @leader_of.size == page.blocks.size, @divide_only_decided(page)
+  claim if succeeds { @are_undivided(page) }
+  claim if is_undecided(page) { succeeds }
+
+  proof divides_both_ways(page)
   for at, block in page.blocks {
+    invariant every done in 0..at {
+      every other: Size {
+        if page.decisions.has(done) and @join(done, other) { not is_divided(page, other, done) }
+      }
+    }
+
     if not page.is_decided(at) { continue }
 
     group = @around(at)
@@ -61,6 +98,8 @@ fn Groups.check_boundaries(self, page: Page) {
 
 // The group that this block is in.
 pub fn Groups.around(self, at: Size) -> List<Size> {
+  claim every other: Size { result.has(other) == @join(at, other) }
+
   var group = List<Size>()
   for other, leader in @leader_of {
     if leader == @leader_of[at] { group.push(other) }

@@ -1,5 +1,5 @@
 // Finds the headlines that are printed in several blocks, or are narrower than their stories.
-import ./layout { is_headline }
+import ./layout { is_headline, is_over }
 import ./neighbors { directly_over, directly_under, unscreened }
 import ./page { Block, Page }
 
@@ -7,6 +7,7 @@ import ./page { Block, Page }
 // decided one is only a subheading if its decision leaves it in the same stack of headlines.
 pub fn main_headline_of(page: Page, at: Size) -> Size? {
   claim if result is some(headline) { is_headline(page, headline) }
+  claim if result is some(headline) and is_headline(page, at) { is_over(page, headline, at) }
 
   main = try stacked_under(page, at)
   match page.decisions.get(at) {

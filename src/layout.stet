@@ -249,3 +249,20 @@ pub spec fn is_divided(page: Page, a: Size, b: Size) -> Bool {
     divider.is_boundary and divider.line().divides(page.blocks[a], page.blocks[b])
   }
 }
+
+// Each `with` names a block that starts, or an undecided headline. A headline only names a
+// headline.
+pub spec fn has_valid_decisions(page: Page) -> Bool {
+  every at in 0..page.blocks.size {
+    if page.decisions.get(at) is some(:goes_with(named)) {
+      named < page.blocks.size
+        and (page.decisions.get(named) == :starts
+          or (is_headline(page, named) and not page.decisions.has(named)))
+        and if is_headline(page, at) { is_headline(page, named) }
+    }
+  }
+}
+
+pub spec fn is_undecided(page: Page) -> Bool {
+  every at in 0..page.blocks.size { not page.decisions.has(at) }
+}

@@ -28,35 +28,45 @@ fn report_error(exit_code: u8, message: Str) -> u8 {
 fn refuse_decisions(problem: Str) -> u8 { report_error(1, "the decisions are invalid: {problem}") }
 
 fn output_for(source: [u8], is_json: Bool, decisions_source: [u8]? = none) -> Text {
-  claim if succeeds { is_output_for(source, is_json, result) }
+  claim if succeeds { is_output_for(source, decisions_source, is_json, result) }
   claim if decisions_source is none and input.parse(source) returns _ { succeeds }
 
   scan = input.parse(source)
-  spec given = scan
   decisions = Decisions.parse(decisions_source)
-  straight = skew.straightened(decisions.relabeled(scan))
+  labeled = decisions.relabeled(scan)
+  spec given = labeled
+  straight = skew.straightened(labeled)
   page = decisions.marked_on(pieces.joined(straight))
   report = Report.on(page)
   proof keeps_the_ids(straight, given)
   prove every id: Text {
-    page.blocks.any(block => block.id == id) == given.blocks.any(block => block.id == id)
+    page.blocks.any(block => block.id == id) == scan.blocks.any(block => block.id == id)
   }
 
-  prove report.has_each_block_once(given)
+  prove report.has_each_block_once(scan)
+  prove is_joined(page, straight)
+  prove is_report_on_scan(given, decisions, report)
 
   // This is the report that the claim says exists.
-  prove is_report_on(source, report)
+  prove is_report_on(source, decisions_source, report)
   if is_json { report.as_json() } else { report.as_text() }
 }
 
 fn main() -> u8 {
-  // Unless it's asked for help, it only exits with 0 if it has printed the report on the page that
-  // it read, and nothing else.
+  // Unless it's asked for help, it only exits with 0 if it has printed the report on the page and
+  // any decisions that it read, and nothing else.
   claim result != 0
     or cli.read<Options> failed _
     or any cli.read<Options>(_, _, _, _, _) returned options {
       any io.Reader.read_all(_, _) returned source {
-        io.printed() is some(printed) and is_output_for(source, options.json, printed)
+        io.printed() is some(printed)
+          and if options.decisions is none {
+            is_output_for(source, none, options.json, printed)
+          } else {
+            any io.read(_, _) returned contents {
+              is_output_for(source, contents[..], options.json, printed)
+            }
+          }
       }
     }
 
@@ -92,22 +102,34 @@ fn main() -> u8 {
   0
 }
 
-spec fn is_output_for(source: [u8], is_json: Bool, output: [u8]) -> Bool {
+spec fn is_output_for(source: [u8], decisions: [u8]?, is_json: Bool, output: [u8]) -> Bool {
   opaque
 
   any report: Report {
-    is_report_on(source, report) and report.is_printed_as(output, is_json)
+    is_report_on(source, decisions, report) and report.is_printed_as(output, is_json)
   }
 }
 
-spec fn is_report_on(source: [u8], report: Report) -> Bool {
+spec fn is_report_on(source: [u8], decisions_source: [u8]?, report: Report) -> Bool {
   opaque
 
   any scan: Page {
-    input.is_page_in(source, scan) and report.has_each_block_once(scan) and any straight: Page {
-      has_same_contents(straight, scan)
-        and is_straightened(straight, scan)
-        and any page: Page { is_joined(page, straight) and report.is_right_for(page) }
+    input.is_page_in(source, scan)
+      and report.has_each_block_once(scan)
+      and any decisions: Decisions {
+        decisions.are_in(decisions_source) and any labeled: Page {
+          decisions.relabel(scan, labeled) and is_report_on_scan(labeled, decisions, report)
+        }
+      }
+  }
+}
+
+spec fn is_report_on_scan(scan: Page, decisions: Decisions, report: Report) -> Bool {
+  opaque
+
+  any straight: Page {
+    has_same_contents(straight, scan) and is_straightened(straight, scan) and any page: Page {
+      is_joined(page, straight) and decisions.mark(page) and report.is_right_for(page)
     }
   }
 }

@@ -1,7 +1,10 @@
 // What the command prints, as text or as JSON.
 import json { Json }
 import ./articles { Placement, Reading, assemble }
-import ./layout { has_unique_ids, heads_best, is_divided, is_overlapping, leads_into }
+import ./layout {
+  has_unique_ids, has_valid_decisions, heads_best, is_divided, is_overlapping, is_undecided,
+  leads_into,
+}
 import ./page { Kind, Page }
 import ./review { Flag, Reason, flags_for }
 import ./rules {
@@ -24,7 +27,8 @@ ArticleEntry is Json { writes_null = true }
 Report is Json
 
 pub fn Report.on(page: Page) -> Report {
-  proved require has_unique_ids(page)
+  proved require has_unique_ids(page), has_valid_decisions(page)
+  claim if is_undecided(page) { succeeds }
   claim if succeeds { result.is_right_for(page) }
 
   reading = assemble(page)

@@ -12,6 +12,8 @@ pub spec fn Report.is_right_for(self, page: Page) -> Bool {
     and @flags_each_doubt(page)
     and @flags_each_tie(page)
     and @flags_just_the_overlaps(page)
+    and @puts_each_with_the_named(page)
+    and @doubts_no_decision(page)
 }
 
 spec fn Report.shows(self, page: Page, reading: Reading) -> Bool {
@@ -66,14 +68,16 @@ spec fn Report.could_follow(self, page: Page, article: Int, upper: Size, block: 
     and @is_open_to(page, article, block)
 }
 
-// Text stays with the story over it, or else it's flagged with that story as a candidate.
+// Undecided text stays with the story over it, or else it's flagged with that story as a candidate.
 spec fn Report.flags_each_doubt(self, page: Page) -> Bool {
   opaque
 
   every at, block in page.blocks {
     every upper in 0..at {
       every article in 0..@articles.size {
-        if leads_into(page, upper, at) and @could_follow(page, article, upper, at) {
+        if not page.decisions.has(at)
+            and leads_into(page, upper, at)
+            and @could_follow(page, article, upper, at) {
           @has(article, block.id) or any entry in @review {
             entry.block == block.id
               and entry.reason is :tie | :rival
@@ -99,9 +103,37 @@ spec fn Report.flags_each_tie(self, page: Page) -> Bool {
   every at, block in page.blocks {
     every later in 0..@articles.size {
       every earlier in 0..later {
-        if @has_best_headline(page, earlier, at) and @has_best_headline(page, later, at) {
+        if not page.decisions.has(at)
+            and @has_best_headline(page, earlier, at)
+            and @has_best_headline(page, later, at) {
           any entry in @review { entry.block == block.id and entry.reason is :tie }
         }
+      }
+    }
+  }
+}
+
+spec fn Report.puts_each_with_the_named(self, page: Page) -> Bool {
+  opaque
+
+  every at, block in page.blocks {
+    every named, other in page.blocks {
+      every article in 0..@articles.size {
+        if page.decisions.get(at) is some(:goes_with(target)) and target == named {
+          @has(article, block.id) == @has(article, other.id)
+        }
+      }
+    }
+  }
+}
+
+spec fn Report.doubts_no_decision(self, page: Page) -> Bool {
+  opaque
+
+  every at, block in page.blocks {
+    every entry in @review {
+      if page.decisions.has(at) and entry.block == block.id {
+        entry.reason is :on_boundary | :overlap
       }
     }
   }

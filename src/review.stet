@@ -12,8 +12,9 @@ pub Reason is Json
 pub data Flag { reason: Reason, articles: List<Size> = [] }
 
 pub fn flags_for(page: Page, at: Size, placement: Placement) -> List<Flag> {
-  claim (placement.verdict.doubt == :tie) == any flag in result { flag.reason == :tie }
-  claim if placement.verdict.doubt is not none {
+  spec is_open = not page.decisions.has(at)
+  claim (is_open and placement.verdict.doubt == :tie) == any flag in result { flag.reason == :tie }
+  claim if is_open and placement.verdict.doubt is not none {
     any flag in result { flag.articles == placement.verdict.claimants }
   }
 
@@ -69,7 +70,7 @@ pub spec fn Flag.is_due(self, page: Page, at: Size, placement: Placement) -> Boo
 
   Placement { verdict, barred } = placement
   block = page.blocks.get(at) else return false
-  is_open = not page.is_decided(at)
+  is_open = not page.decisions.has(at)
   is_unclaimed = is_open and block.kind is not :headline and verdict.claims.is_empty()
   match @reason {
     :tie => is_open and verdict.doubt == :tie and @articles == verdict.claimants

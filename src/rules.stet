@@ -1,7 +1,8 @@
 // The rules that must always hold, as they're claimed of a page's articles.
 import ./articles { Article, Reading }
 import ./layout {
-  comes_before, heads, heads_best, is_body, is_divided, is_headline, is_opening_line, leads_into,
+  comes_before, heads, heads_best, is_body, is_divided, is_headline, is_opening_line, is_over,
+  leads_into,
 }
 import ./ownership { Verdict }
 import ./page { Page }
@@ -9,6 +10,7 @@ import ./page { Page }
 // All that `assemble` claims, for the claims about the report to refer to.
 pub spec fn keeps_the_rules(page: Page, reading: Reading) -> Bool {
   is_rightly_gathered(page, reading)
+    and obeys_the_decisions(page, reading)
     and every article in reading.articles { has_text_in_order(page, article) }
 }
 
@@ -21,8 +23,9 @@ pub spec fn is_rightly_gathered(page: Page, reading: Reading) -> Bool {
       is_from_page(page, article)
         and has_headlines_first(page, article)
         and crosses_no_boundary(page, article)
-        and starts_unclaimed(reading, article)
+        and (starts_unclaimed(reading, article) or has_a_decision(page, article))
     })
+    and has_whole_groups(reading)
     and every block in 0..page.blocks.size {
       reading.placements.get(block) is some(placed)
         and is_in(reading.articles, placed.verdict.owner, block)
@@ -52,10 +55,12 @@ pub spec fn has_headlines_first(page: Page, blocks: [Size]) -> Bool {
 
 // An article's group counts from the start, and is all in the article by the end.
 pub spec fn is_kept_out(page: Page, reading: Reading, article: Size, block: Size) -> Bool {
-  article < reading.articles.size
-    and article < reading.groups.size
-    and ((any member in reading.articles[article] { is_divided(page, member, block) })
-      or any member in reading.groups[article] { is_divided(page, member, block) })
+  is_divided_from(page, reading.articles, article, block)
+    or is_divided_from(page, reading.groups, article, block)
+}
+
+spec fn is_divided_from(page: Page, articles: [Article], article: Size, block: Size) -> Bool {
+  article < articles.size and any member in articles[article] { is_divided(page, member, block) }
 }
 
 pub spec fn crosses_no_boundary(page: Page, article: [Size]) -> Bool {
@@ -148,14 +153,58 @@ pub spec fn is_equally_claimed(page: Page, reading: Reading, block: Size) -> Boo
   }
 }
 
+// Decided text is the body of its own article, whatever it's under.
 pub spec fn fits_the_page(page: Page, reading: Reading, block: Size, verdict: Verdict) -> Bool {
-  follows_its_headline(page, reading, block, verdict)
-    and weighs_each_story(page, reading, block, verdict)
-    and if is_equally_claimed(page, reading, block) { verdict.doubt == :tie }
+  page.decisions.has(block)
+    or (follows_its_headline(page, reading, block, verdict)
+      and weighs_each_story(page, reading, block, verdict)
+      and if is_equally_claimed(page, reading, block) { verdict.doubt == :tie })
 }
 
 pub spec fn starts_unclaimed(reading: Reading, article: [Size]) -> Bool {
   article.first() is some(first)
     and reading.placements.get(first) is some(placed)
     and placed.verdict.claims.is_empty()
+}
+
+pub spec fn has_a_decision(page: Page, article: [Size]) -> Bool {
+  any block in article { page.decisions.has(block) }
+}
+
+pub spec fn has_whole_groups(reading: Reading) -> Bool {
+  every article, group in reading.groups {
+    every member in group { is_in(reading.articles, article, member) }
+  }
+}
+
+pub spec fn obeys_the_decisions(page: Page, reading: Reading) -> Bool {
+  opaque
+
+  every at in 0..page.blocks.size {
+    match page.decisions.get(at) {
+      none => true
+      some(:goes_with(named)) => owner_of(reading, at) == owner_of(reading, named)
+      some(:starts) => every other in 0..page.blocks.size {
+        if other != at and owner_of(reading, other) == owner_of(reading, at) {
+          may_go_with_start(page, reading, other, at)
+        }
+      }
+    }
+  }
+}
+
+// No two blocks start one article, and it has no headline unless a headline starts it. Any other
+// headline there is decided, or is under one of the article's own.
+pub spec fn may_go_with_start(page: Page, reading: Reading, block: Size, start: Size) -> Bool {
+  opaque
+
+  page.decisions.get(block) != :starts
+    and if is_headline(page, block) {
+      is_headline(page, start)
+        and (page.decisions.has(block) or any main in 0..block {
+          is_headline(page, main)
+            and is_over(page, main, block)
+            and owner_of(reading, main) == owner_of(reading, block)
+        })
+    }
 }

@@ -53,6 +53,7 @@ spec fn Reading.extends(self, before: Reading, block: Size, placement: Placement
     and (every other: Size {
       other == block or @placements.get(other) == before.placements.get(other)
     })
+    and @keeps_groups_of(before)
     and if owner < before.articles.size {
       identical(@articles, before.articles.with_item_at(owner, before.articles[owner] + [block]))
     } else {
@@ -169,6 +170,7 @@ proof fn stays_fair(
 
 spec fn Reading.keeps(self, before: Reading, done: [Size]) -> Bool {
   (every block in done { @placements.get(block) == before.placements.get(block) })
+    and @keeps_groups_of(before)
     and every owner, article in before.articles {
       every member in article { is_in(@articles, owner, member) }
     }
@@ -242,7 +244,7 @@ spec fn is_in_turn(
 }
 
 spec fn Reading.is_ready_for(self, page: Page, block: Size) -> Bool {
-  @has_sure_headlines(page) and every upper in 0..block {
+  @groups.size == @articles.size and @has_sure_headlines(page) and every upper in 0..block {
     if leads_into(page, upper, block) { @placements.has(upper) }
   }
 }
@@ -331,6 +333,7 @@ proof fn has_no_headline_to_go_with(
     headed.has(made) == (found.has(made) and made.strength.is_under_headline())
   }
 
+  require reading.groups.size == reading.articles.size
   require every made in headed { is_kept_out(page, reading, made.article, block) }
   require every made in claims { is_in_turn(page, reading, block, headed, made) }
   require every made in found { claims.has(made) or not headed.is_empty() }
@@ -375,13 +378,14 @@ proof fn keeps_unclaimed_starts(
   claim after.has_unclaimed_starts()
 }
 
-// The same blocks, starting with the same one, and still with the headlines first.
+// The same blocks, starting with the same one unless that's decided, and still with the headlines
+// first.
 spec fn is_reordering(page: Page, after: [Size], before: [Size]) -> Bool {
   (every block: Int {
     after.count(each => each == block) == before.count(each => each == block)
   })
     and (every block: Size { after.has(block) == before.has(block) })
-    and after.first() == before.first()
+    and (after.first() == before.first() or has_a_decision(page, before.first_items(1)))
     and if has_headlines_first(page, before) { has_headlines_first(page, after) }
 }
 
@@ -398,9 +402,10 @@ proof fn keeps_the_opening_lines(page: Page, after: [Size], before: [Size]) {
 
 proof fn reordering_keeps_the_rules(page: Page, before: Reading, after: Reading) {
   require is_rightly_gathered(page, before), identical(after.placements, before.placements)
-  require after.articles.size == before.articles.size
+  require after.articles.size == before.articles.size, identical(after.groups, before.groups)
+  require obeys_the_decisions(page, before)
   require every at, article in after.articles { is_reordering(page, article, before.articles[at]) }
-  claim is_rightly_gathered(page, after)
+  claim is_rightly_gathered(page, after) and obeys_the_decisions(page, after)
 
   prove every block in 0..page.blocks.size {
     appearances(after.articles, block) == appearances(before.articles, block)
@@ -410,7 +415,7 @@ proof fn reordering_keeps_the_rules(page: Page, before: Reading, after: Reading)
     is_from_page(page, article)
       and has_headlines_first(page, article)
       and crosses_no_boundary(page, article)
-      and starts_unclaimed(after, article)
+      and (starts_unclaimed(after, article) or has_a_decision(page, article))
   } by {
     prove before.articles.has(before.articles[at])
   }
@@ -434,6 +439,7 @@ proof fn fits_in_any_order(
   verdict: Verdict,
 ) {
   require identical(after.placements, before.placements),
+    identical(after.groups, before.groups),
     after.articles.size == before.articles.size
   require every at, article in after.articles {
     every member: Size { article.has(member) == before.articles[at].has(member) }

@@ -20,6 +20,7 @@ proof fn shows_the_rules(page: Page, reading: Reading, report: Report) {
   }
 
   shows_the_flags(page, reading, report)
+  shows_the_decisions(page, reading, report)
   prove every at, block in page.blocks {
     report.flags_an_overlap(block.id) == is_overlapping(page, block)
   } by {
@@ -97,7 +98,9 @@ proof fn shows_the_flags(page: Page, reading: Reading, report: Report) {
   prove every at, block in page.blocks {
     every upper in 0..at {
       every article in 0..report.articles.size {
-        if leads_into(page, upper, at) and report.could_follow(page, article, upper, at) {
+        if not page.decisions.has(at)
+            and leads_into(page, upper, at)
+            and report.could_follow(page, article, upper, at) {
           report.has(article, block.id) or any entry in report.review {
             entry.block == block.id
               and entry.reason is :tie | :rival
@@ -116,7 +119,8 @@ proof fn shows_the_flags(page: Page, reading: Reading, report: Report) {
   prove every at, block in page.blocks {
     every later in 0..report.articles.size {
       every earlier in 0..later {
-        if report.has_best_headline(page, earlier, at)
+        if not page.decisions.has(at)
+            and report.has_best_headline(page, earlier, at)
             and report.has_best_headline(page, later, at) {
           any entry in report.review { entry.block == block.id and entry.reason is :tie }
         }
@@ -129,7 +133,7 @@ proof fn shows_the_flags(page: Page, reading: Reading, report: Report) {
 }
 
 proof fn lists_the_doubt(page: Page, reading: Reading, report: Report, at: Size) {
-  require report.shows(page, reading), at < page.blocks.size
+  require report.shows(page, reading), at < page.blocks.size, not page.decisions.has(at)
   claim if reading.placements.get(at) is some(placed) and placed.verdict.doubt is some(doubt) {
     any entry in report.review {
       entry.block == page.blocks[at].id
@@ -172,4 +176,18 @@ proof fn shows_the_overlap(page: Page, reading: Reading, report: Report, at: Siz
   }
 
   ids_differ(page)
+}
+
+proof fn shows_the_decisions(page: Page, reading: Reading, report: Report) {
+  require has_unique_ids(page), report.shows(page, reading)
+  claim report.puts_each_with_the_named(page) and report.doubts_no_decision(page)
+
+  ids_differ(page)
+  prove every article in 0..report.articles.size {
+    every at, block in page.blocks {
+      report.has(article, block.id) == (article == owner_of(reading, at))
+    }
+  } by {
+    is_with_its_owner(page, reading, report, article, at)
+  }
 }
