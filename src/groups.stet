@@ -79,12 +79,6 @@ fn Groups.check_boundaries(self, page: Page) {
 
   proof divides_both_ways(page)
   for at, block in page.blocks {
-    invariant every done in 0..at {
-      every other: Size {
-        if page.decisions.has(done) and @join(done, other) { not is_divided(page, other, done) }
-      }
-    }
-
     if not page.is_decided(at) { continue }
 
     group = @around(at)

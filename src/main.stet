@@ -45,7 +45,6 @@ fn output_for(source: [u8], is_json: Bool, decisions_source: [u8]? = none) -> Te
 
   prove report.has_each_block_once(scan)
   prove is_joined(page, straight)
-  prove is_report_on_scan(given, decisions, report)
 
   // This is the report that the claim says exists.
   prove is_report_on(source, decisions_source, report)

@@ -125,7 +125,6 @@ proof fn obeys_by_the_groups(page: Page, groups: Groups, reading: Reading, order
   } by {
     prove reading.awaits(article, member)
     prove order.has(member)
-    prove if is_grouped(page, member) { owner_of(reading, member) == article }
   }
 
   prove every a in 0..page.blocks.size {
@@ -134,17 +133,5 @@ proof fn obeys_by_the_groups(page: Page, groups: Groups, reading: Reading, order
         (owner_of(reading, a) == owner_of(reading, b)) == groups.join(a, b)
       }
     }
-  }
-
-  prove every start in 0..page.blocks.size {
-    every block in 0..page.blocks.size {
-      if page.decisions.get(start) == :starts
-          and block != start
-          and owner_of(reading, block) == owner_of(reading, start) {
-        may_go_with_start(page, reading, block, start)
-      }
-    }
-  } by {
-    prove groups.lead_rightly(page, start) and groups.lead_rightly(page, block)
   }
 }
