@@ -79,6 +79,49 @@ All the rules then apply to the straightened page.
   plainly, so that story boundaries fall between the right blocks. Near 45 degrees they can't, since
   they're all squares. On a steep page that's read as given, a block may drift past a boundary's end.
 
+## Reviewing a page
+
+The run at the top flags `notice`, which lies equally under two stories. A reviewer looks at the scan,
+sees that it's about the fair, and writes that in a file:
+
+    {"decisions": [{"block": "notice", "with": "fair"}]}
+
+Give that file to each later run, with either form of output:
+
+    tmp/main examples/front-page.json --decisions examples/front-page-decisions.json
+
+Now there's nothing to review, and the output ends:
+
+    Article 2
+      headline  vote
+      body      vote-1
+
+    Article 3
+      headline  fair
+      body      fair-1
+      body      notice
+
+Each entry names a different `block`, and has `with` or `starts`, or `kind`, or `kind` and one of those
+two. Their order makes no difference.
+
+| Field | Meaning |
+|-|-|
+| `"kind": "body"` | Corrects the scanner's label. Everything is as if the page had given that kind. |
+| `"starts": true` | The block begins a new article. A headline that starts isn't a subheading, and any other block makes an article with no headline. |
+| `"with": "fair"` | The block goes in the article of the one that's named, which has to be a headline or have `starts`, and can't have a `with`. A headline can only go with a headline. |
+
+A block with `with` or `starts` is *decided*.
+
+- One decision moves a run of text. The text under a decided block, the column that it runs over to, a
+  picture's caption and a headline's story all follow it, unless they have a better claim.
+- A decided block can only be flagged `on_boundary` or `overlap`, and passes on no doubt. Other blocks
+  keep their own doubts.
+- Story boundaries still win. The decisions are refused if one would divide a decided block from a
+  headline of its article, or from another decided block there. Undecided text, pictures and captions
+  that one divides from a decided block are kept out of its article.
+- They're also refused for bad JSON, an unknown field or kind, an id that isn't on the page, or an entry
+  that breaks the rules above. The message names the id or the field.
+
 ## Output
 
 An article has its headlines, its opening lines, its other text column by column, and then each picture
@@ -96,30 +139,32 @@ with its caption.
 | `on_boundary` | A story boundary runs through the block, so the scanner may have merged two stories. |
 | `overlap` | This body block and another, of any article, share a column and at least a third of the shorter one's height. It's given once, after the block's other flags. |
 
-It exits with 0, even if blocks are flagged, with 1 for an invalid page, with 2 for a wrong command
-line or a file that can't be read, and with 3 if the output can't be written.
+It exits with 0, even if blocks are flagged, with 1 for an invalid page or refused decisions, with 2
+for a wrong command line or a file that can't be read, and with 3 if the output can't be written.
 
 ## Limits
 
+- Decisions choose owners, and can't reorder an article.
+- A line that's wrongly marked as a story boundary has to be corrected in the page.
 - A byline that's taller than the headlines, or two side by side, is read in column order.
 - Two stories' closing lines that happen to be in line may be joined.
 - An overlap of less than a third of the shorter block's height, or a tenth of the narrower one's width,
   isn't flagged.
-- A headline in the middle of a story starts an article, with no flag.
+- A headline in the middle of a story starts an article, with no flag, until a decision corrects it.
 - Text under a picture that's level with a headline stays with the story above.
 - Below the opening lines, a short line set to the right may be read after a lower one set to the left.
 
 ## What's proved and what's tested
 
-These are proved from the JSON that's read to the text or JSON that's printed, for every page on which
-the command exits with 0. A boundary *keeps a block out* of an article if it divides the block from
-another that's in it. Text is *directly under* other text if they share a column and no text comes
-between them.
+These are proved from the JSON that's read to the text or JSON that's printed, for every page and any
+decisions on which the command exits with 0. A boundary *keeps a block out* of an article if it divides
+the block from another that's in it. Text is *directly under* other text if they share a column and no
+text comes between them.
 
 - **Once each.** Every block that's given is listed exactly once, and nothing else is.
-- **Headlines first.** In each article, the headlines come before everything else. Body text that's
-  directly under headlines, with no boundary in between, goes with one of them. If boundaries keep it
-  out of all their articles, it's read after them all.
+- **Headlines first.** In each article, the headlines come before everything else. Undecided body text
+  that's directly under headlines, with no boundary in between, goes with one of them. If boundaries
+  keep it out of all their articles, it's read after them all.
 - **Boundaries.** No article has blocks on both sides of a story boundary that runs alongside both of
   them. A block is on the side where its middle is. That covers lines that slope or stop short. That a
   boundary under a story keeps it from running over to the next column is only tested.
@@ -129,10 +174,16 @@ between them.
   a page that's read as given and has no sloping divider, any two such are, if they're in line and
   nothing reaches into their gap. That's only tested on other pages, and so is that boundaries stay
   apart if they're out of line or something passes between them.
-- **Doubts.** A body block that lies equally under the headlines of two articles, and under no better
-  one, is flagged as a tie, unless a boundary keeps it out of either. More widely, a body block stays in
-  the article of each headline directly over it (or if there's none, of the text directly over it), or
-  is kept out by a boundary, or is flagged with that article as a candidate.
+- **Decisions.** Every entry in the file is one that the rules allow, and names blocks on the page. All
+  these rules are judged with the corrected kinds. A block with `with` is in the article of the one that
+  it names. No two blocks with `starts` share an article. If such a block isn't a headline, its article
+  has none, and if it is, each other headline there is decided or lies under one of the article's own.
+  A decided block is only flagged `on_boundary` or `overlap`.
+- **Doubts.** An undecided body block that lies equally under the headlines of two articles, and under
+  no better one, is flagged as a tie, unless a boundary keeps it out of either. More widely, an
+  undecided body block stays in the article of each headline directly over it (or if there's none, of
+  the text directly over it), or is kept out by a boundary, or is flagged with that article as a
+  candidate.
 - **Opening lines.** Only an article's headlines come before its opening lines, which are read from the
   top down.
 - **Columns.** In each article, all other body text is read after the text over it in its column, and
@@ -142,13 +193,15 @@ between them.
   order is only tested.
 - **Overlaps.** A block is flagged as overlapping exactly when it's body text that overlaps other body
   text. That the report lists that flag once, after the block's others, is only tested.
-- **Flags.** Any block goes to an article with the best of the claims that are weighed for it. It's
-  flagged as a tie exactly when two articles have equally good best claims, and as a rival if another's
-  claim loses. An article that starts with no headline is flagged there, and so is a block that a
-  boundary runs through. The report has all those flags, and no others. Beyond what "Doubts" says,
-  finding the claims to weigh is only tested.
+- **Flags.** Any block goes to an article with the best of the claims that are weighed for it. If it's
+  undecided, it's flagged as a tie exactly when two articles have equally good best claims, and as a
+  rival if another's claim loses. An article with no headline and no decided block is flagged where it
+  starts, and so is a block that a boundary runs through. The report has all those flags, and no others.
+  Beyond what "Doubts" says, finding the claims to weigh is only tested.
 
-It's also proved that no valid page is refused as invalid.
+It's also proved that no valid page is refused without `--decisions`. It's only tested that valid
+decisions are accepted, that their order makes no difference, that no undecided block is read before one
+that starts its article, and that a decided block passes on no doubt.
 
 On a page that's straightened, all but the first of those rules are judged on the straightened page.
 That's proved to have the same blocks and boundaries, and to give the scan again when it's all turned by

@@ -18,6 +18,8 @@ const story = """
 
 const front_page: [u8] = embed "../examples/front-page.json"
 
+const front_page_decisions: [u8] = embed "../examples/front-page-decisions.json"
+
 fn with_tool(scene: fn()) {
   scenarios.run(main, autostart: false, files: [("page.json", story)], scene)
 }
@@ -76,6 +78,21 @@ test "the README's example" with scenarios {
   with_tool(() => {
     expect run_command("", input: front_page.utf8_lossy()) == CommandResult { stdout: expected }
   })
+}
+
+test "the README's review" {
+  ending = """
+    Article 2
+      headline  vote
+      body      vote-1
+
+    Article 3
+      headline  fair
+      body      fair-1
+      body      notice
+
+    """
+  expect output_for(front_page, false, front_page_decisions).ends_with(ending)
 }
 
 // A page's JSON, from a row such as "body a1 201 275 306 315" for each block: its kind, id, x, y,

@@ -1,0 +1,1 @@
+{"decisions": [{"block": "notice", "with": "fair"}]}
