@@ -1,10 +1,13 @@
 # Notes
 
 ## Open questions
-- **If a boundary divides an undecided subheading from a decided block, is it kept out, or are the
-  decisions refused?** It's both an undecided block and a headline of the article. We refuse them, since
-  keeping it out would split off its story with no flag. It's only kept out, as before, if the decided
-  block is the headline that it's stacked under.
+- **What if a story boundary divides a loose block from the story before it?** The ticket says that it
+  joins, but rule 3 outranks that. It stays as it is, and doesn't try an earlier story. That's so even if
+  it's only divided from a picture, or later text, that the story has without the option, since joining
+  would push that out.
+- **Should a loose block join a story that a boundary closes, but doesn't divide from it?** A line under
+  the story's foot, or a stub in the gutter, stops it from running over. We still join, as a decision
+  could, since no boundary runs alongside both.
 
 ## Rules that must always hold
 1. Every block on the page is read exactly once, however crooked the page is and whatever is decided.
@@ -22,6 +25,8 @@
 9. Every decision is obeyed, or the run is refused. None is silently dropped.
 10. A decided block is never flagged over who owns it, and no undecided block's own doubt is hidden.
 11. The order of the decisions makes no difference, and an empty list is the same as none.
+12. A loose block is still flagged after it has joined a story.
+13. On a page with no loose block, `--join-loose` changes nothing.
 
 ## Other rules
 - Pages are read from left to right.
@@ -85,8 +90,16 @@
 - A `with` may name a subheading, and then means the article that the subheading is in.
 - A subheading follows a decided headline, unless a boundary divides it from an undecided headline of
   the new article. Of two such subheadings, the one that's read first stays.
+- If a boundary divides an undecided subheading from a decided block of its article, the decisions are
+  refused. It's only kept out if the decided block is the headline that it's stacked under.
 - A subheading that has `with` is still one if it names a headline that it's stacked under. Otherwise
   it ends the story of the headline over it.
 - A headline that's directly under two others isn't a subheading, even if they're decided to be one.
 - Text doesn't follow a decided picture or caption, since no claim on text comes through one.
 - A field of a decision can't be null.
+- Text that's flagged as cut off is loose too, and may join a story that it isn't cut off from. It never
+  joins one that's read before a headline directly over it.
+- A subheading, or a decided headline, counts as a headline before a loose block.
+- Text is judged in reading order, with the earlier guesses made. If a boundary keeps text from following
+  a loose block into its story, it's cut off, and so is loose in its turn. Text that does follow is part
+  of the story, and keeps out any later block that a boundary divides from it.
