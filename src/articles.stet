@@ -8,6 +8,7 @@ import ./layout {
   is_lone_line, is_opening_line, is_undecided, leads_into,
 }
 import ./links { Basis, Link, are_links_to, links_to, sideways_links_to }
+import ./loose { story_before }
 import ./opening_lines { opening_lines_of }
 import ./ownership { Claim, Verdict, articles_of, is_best }
 import ./page { Page }
@@ -35,7 +36,7 @@ pub data Reading {
   placements: Map<Size, Placement>,
 }
 
-pub fn assemble(page: Page) -> Reading {
+pub fn assemble(page: Page, joins_loose: Bool = false) -> Reading {
   proved require has_valid_decisions(page)
   claim if is_undecided(page) { succeeds }
   claim if succeeds {
@@ -88,7 +89,7 @@ pub fn assemble(page: Page) -> Reading {
     }
   }
 
-  var reading = gather(page)
+  var reading = gather(page, joins_loose)
   spec gathered = reading
   reading.articles = reading.articles.map(article => in_reading_order(page, article))
   proof reordering_keeps_the_rules(page, gathered, reading)
@@ -96,7 +97,7 @@ pub fn assemble(page: Page) -> Reading {
 }
 
 // Puts each block at the end of its group's article, or of the one that has the best claim on it.
-fn gather(page: Page) -> Reading {
+fn gather(page: Page, joins_loose: Bool) -> Reading {
   proved require has_valid_decisions(page)
   claim if is_undecided(page) { succeeds }
   claim if succeeds {
@@ -122,7 +123,7 @@ fn gather(page: Page) -> Reading {
     placement = if goes_by_group(page, block) {
       with_its_group(reading, block)
     } else {
-      placement_of(page, columns, reading, block)
+      placement_of(page, columns, reading, block, joins_loose)
     }
 
     proof is_next(page, order, done)
@@ -177,7 +178,13 @@ fn with_its_group(reading: Reading, block: Size) -> Placement {
   Placement { verdict: Verdict([], unclaimed: owner), barred: [] }
 }
 
-fn placement_of(page: Page, columns: Columns, reading: Reading, block: Size) -> Placement {
+fn placement_of(
+  page: Page,
+  columns: Columns,
+  reading: Reading,
+  block: Size,
+  joins_loose: Bool,
+) -> Placement {
   proved require columns.describes(page), reading.is_ready_for(page, block)
   claim not is_kept_out(page, reading, result.verdict.owner, block)
   claim fits_the_page(page, reading, block, result.verdict)
@@ -207,6 +214,16 @@ fn placement_of(page: Page, columns: Columns, reading: Reading, block: Size) -> 
   placement = place(page, reading, block, claims)
   prove if is_body(page, block) { fits_the_page(page, reading, block, placement.verdict) } by {
     has_no_headline_to_go_with(page, reading, block, found, headed, claims, placement.verdict)
+  }
+
+  // A guess isn't a claim, so the block keeps its flag, and passes on no doubt.
+  if joins_loose
+      and page.blocks[block].kind is :body
+      and placement.verdict.claims.is_empty()
+      and story_before(page, reading.articles, block) is some(story)
+      and reading.admits(page, story, block)
+      and headed.all(headline => headline.article < story) {
+    return Placement { ..placement, verdict: Verdict([], unclaimed: story) }
   }
 
   placement

@@ -17,6 +17,7 @@ data Options {
   file: cli.FileOrDash?,  // the page, as JSON (default: standard input)
   json: Bool,             // print JSON instead of text
   decisions: cli.File?,   // a reviewer's decisions about the page, as JSON
+  join_loose: Bool,       // read text that has no headline with the story before it
 }
 
 Options is cli.Cli { file as "FILE", decisions as "--decisions FILE" }
@@ -27,7 +28,12 @@ fn report_error(exit_code: u8, message: Str) -> u8 {
 
 fn refuse_decisions(problem: Str) -> u8 { report_error(1, "the decisions are invalid: {problem}") }
 
-fn output_for(source: [u8], is_json: Bool, decisions_source: [u8]? = none) -> Text {
+fn output_for(
+  source: [u8],
+  is_json: Bool,
+  decisions_source: [u8]? = none,
+  joins_loose: Bool = false,
+) -> Text {
   claim if succeeds { is_output_for(source, decisions_source, is_json, result) }
   claim if decisions_source is none and input.parse(source) returns _ { succeeds }
 
@@ -37,7 +43,7 @@ fn output_for(source: [u8], is_json: Bool, decisions_source: [u8]? = none) -> Te
   spec given = labeled
   straight = skew.straightened(labeled)
   page = decisions.marked_on(pieces.joined(straight))
-  report = Report.on(page)
+  report = Report.on(page, joins_loose)
   proof keeps_the_ids(straight, given)
   prove every id: Text {
     page.blocks.any(block => block.id == id) == scan.blocks.any(block => block.id == id)
@@ -84,7 +90,7 @@ fn main() -> u8 {
     decisions = io.read(file.path()) catch e { return report_error(2, "{e}") }
   }
 
-  output = output_for(source, options.json, decisions) catch e {
+  output = output_for(source, options.json, decisions, options.join_loose) catch e {
     return match e {
       InvalidPage(fault) => report_error(1, fault.message)
       InvalidDecisions(fault) => refuse_decisions(fault.message)

@@ -803,3 +803,113 @@ test "decisions have the same effect in any order, and when the page is turned" 
   expect output_for(as_json(scanned(page, F64(angle) / 100.0)), true, shuffled.bytes)
     == output_for(as_json(page), true, listed.bytes)
 }
+
+// The list for review, if nothing claims these blocks. Each comes with its article's number.
+fn unclaimed(blocks: [(Str, Int)]) -> Text {
+  lines = blocks.map(((id, article)) => "  {id}, in article {article}: no headline claims it\n")
+  "\nTo review\n{lines.join("")}"
+}
+
+fn expect_joined(rows: Str, stdout: Str, options: Str = "") {
+  with_tool(() => {
+    expect run_command("--join-loose {options}", input: page_json(rows)) == CommandResult { stdout }
+  })
+}
+
+test "text past a column that's all picture joins the story, but only with the option"
+    with scenarios {
+  rows = """
+    headline flood     0   0 300  60
+    body     flood-1   0  75 300 725
+    picture  river   320   0 300 800
+    body     more-1  640   0 300 400
+    body     more-2  640 410 300 390
+    """
+  expect_joined(
+    rows,
+    printed(rows, ["flood flood-1 more-1 more-2 river"]) + unclaimed([("more-1", 1)]),
+  )
+
+  apart = printed(rows, ["flood flood-1 river", "more-1 more-2"])
+    .replace("Article 2", "Article 2 (no headline)")
+  expect_output(page_json(rows), apart + unclaimed([("more-1", 2)]))
+}
+
+const past_an_empty_column = """
+  headline flood     0   0 300  60
+  body     flood-1   0  75 300 300
+  headline vote      0 410 300  60
+  body     vote-1    0 485 300 315
+  body     more-1  640   0 300 400
+  body     more-2  640 410 300 390
+  headline fair    960   0 300  60
+  body     fair-1  960  75 300 725
+  """
+
+test "text past an empty column joins the last story before it, in JSON" with scenarios {
+  report = [
+    `{"articles":[{"number":1,"headline":"flood","blocks":[{"id":"flood","kind":"headline"},`,
+    `{"id":"flood-1","kind":"body"}]},`,
+    `{"number":2,"headline":"vote","blocks":[{"id":"vote","kind":"headline"},`,
+    `{"id":"vote-1","kind":"body"},{"id":"more-1","kind":"body"},{"id":"more-2","kind":"body"}]},`,
+    `{"number":3,"headline":"fair","blocks":[{"id":"fair","kind":"headline"},`,
+    `{"id":"fair-1","kind":"body"}]}],`,
+    `"review":[{"block":"more-1","article":2,"reason":"no_headline","candidates":[]}]}`,
+  ].join("")
+  expect_joined(past_an_empty_column, "{json.pretty(report)}\n", "--json")
+}
+
+test "a decision corrects a wrong guess" with scenarios {
+  rows = past_an_empty_column
+  stdout = printed(rows, ["flood flood-1 more-1 more-2", "vote vote-1", "fair fair-1"])
+  entries = [`{"block": "more-1", "with": "flood"}`]
+  expect_decided(page_json(rows), entries, CommandResult { stdout }, "--join-loose")
+}
+
+const two_loose_blocks = """
+  headline flood      0   0 300  60
+  body     flood-1    0  75 300 725
+  body     left     640   0 300 300
+  headline vote     640 340 300  60
+  body     vote-1   640 415 300 385
+  body     right   1280   0 300 800
+  """
+
+test "each loose block joins the story before it" with scenarios {
+  articles = printed(two_loose_blocks, ["flood flood-1 left", "vote vote-1 right"])
+  expect_joined(two_loose_blocks, articles + unclaimed([("left", 1), ("right", 2)]))
+}
+
+test "a block that's decided to start an article isn't loose" with scenarios {
+  rows = two_loose_blocks
+  articles = printed(rows, ["flood flood-1", "vote vote-1 right", "left"])
+  stdout = articles.replace("Article 3", "Article 3 (no headline)") + unclaimed([("right", 2)])
+  entries = [`{"block": "left", "starts": true}`]
+  expect_decided(page_json(rows), entries, CommandResult { stdout }, "--join-loose")
+}
+
+test "text with no story before it stays, as does a picture, and the numbers have no gaps"
+    with scenarios {
+  rows = """
+    body     carried       0    0 300 300
+    headline vote          0  340 300  60
+    body     vote-1        0  415 300 385
+    body     more        640    0 300 800
+    picture  mayor      1600 1000 300 200
+    caption  mayor-note 1600 1210 300  30
+    """
+  articles = printed(rows, ["vote vote-1 more", "carried", "mayor mayor-note"])
+    .replace("Article 2", "Article 2 (no headline)")
+    .replace("Article 3", "Article 3 (no headline)")
+  expect_joined(rows, articles + unclaimed([("more", 1), ("carried", 2), ("mayor", 3)]))
+}
+
+test "a story and the loose text that has joined it aren't rivals" with scenarios {
+  rows = """
+    headline flood     0   0 300  60
+    body     flood-1   0  75 300 425
+    body     more    640   0 300 500
+    body     foot      0 520 940 200
+    """
+  expect_joined(rows, printed(rows, ["flood flood-1 more foot"]) + unclaimed([("more", 1)]))
+}

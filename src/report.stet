@@ -26,12 +26,12 @@ pub type Report { articles: List<ArticleEntry>, review: List<ReviewEntry> }
 ArticleEntry is Json { writes_null = true }
 Report is Json
 
-pub fn Report.on(page: Page) -> Report {
+pub fn Report.on(page: Page, joins_loose: Bool) -> Report {
   proved require has_unique_ids(page), has_valid_decisions(page)
   claim if is_undecided(page) { succeeds }
   claim if succeeds { result.is_right_for(page) }
 
-  reading = assemble(page)
+  reading = assemble(page, joins_loose)
   report = Report(page, reading)
   proof shows_the_rules(page, reading, report)
   report

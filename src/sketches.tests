@@ -85,15 +85,15 @@ fn decided(drawing: Str, decisions: Str) -> Page {
 }
 
 // The ids of a drawing's blocks in reading order, with a space between articles.
-pub fn read_aloud(drawing: Str, decisions: Str = "") -> Text {
+pub fn read_aloud(drawing: Str, decisions: Str = "", joins_loose: Bool = false) -> Text {
   page = decided(drawing, decisions)
-  assemble(page).articles.map(article => ids(page, article)).join(" ")
+  assemble(page, joins_loose).articles.map(article => ids(page, article)).join(" ")
 }
 
 // A drawing's flags, such as "c:tie(AB)". An article is named by its first block.
-pub fn flags(drawing: Str, decisions: Str = "") -> Text {
+pub fn flags(drawing: Str, decisions: Str = "", joins_loose: Bool = false) -> Text {
   page = decided(drawing, decisions)
-  reading = assemble(page)
+  reading = assemble(page, joins_loose)
   var found = List<Text>()
   for at, placement in reading.placements {
     for flag in flags_for(page, at, placement) {

@@ -1,0 +1,19 @@
+// Guesses which story loose text belongs to. That's text that no article can claim.
+import ./articles { Article }
+import ./page { Block, Page }
+
+// The last of the articles that have a headline before this block.
+pub fn story_before(page: Page, articles: [Article], at: Size) -> Size? {
+  articles.find_last_where(article => {
+    article.any(member => is_headline_before(page.blocks[member], page.blocks[at]))
+  })
+}
+
+fn is_headline_before(other: Block, block: Block) -> Bool {
+  other.kind is :headline
+    and if other.x.meets(block.x) {
+      other.y.start < block.y.start
+    } else {
+      other.x.is_before(block.x)
+    }
+}
