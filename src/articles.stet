@@ -8,7 +8,7 @@ import ./layout {
   is_lone_line, is_opening_line, is_undecided, leads_into,
 }
 import ./links { Basis, Link, are_links_to, links_to, sideways_links_to }
-import ./loose { story_before }
+import ./loose { may_be_loose, story_before }
 import ./opening_lines { opening_lines_of }
 import ./ownership { Claim, Verdict, articles_of, is_best }
 import ./page { Page }
@@ -89,7 +89,11 @@ pub fn assemble(page: Page, joins_loose: Bool = false) -> Reading {
     }
   }
 
-  var reading = gather(page, joins_loose)
+  var reading = gather(page, unjoined: none)
+  if joins_loose and reading.articles.any(article => may_be_loose(page, article[0])) {
+    reading = gather(page, unjoined: reading.articles)
+  }
+
   spec gathered = reading
   reading.articles = reading.articles.map(article => in_reading_order(page, article))
   proof reordering_keeps_the_rules(page, gathered, reading)
@@ -97,7 +101,9 @@ pub fn assemble(page: Page, joins_loose: Bool = false) -> Reading {
 }
 
 // Puts each block at the end of its group's article, or of the one that has the best claim on it.
-fn gather(page: Page, joins_loose: Bool) -> Reading {
+// To join loose text, pass `unjoined`: the articles as they are without that. Headlines are placed
+// first, so a story has the same number either way.
+fn gather(page: Page, unjoined: [Article]?) -> Reading {
   proved require has_valid_decisions(page)
   claim if is_undecided(page) { succeeds }
   claim if succeeds {
@@ -123,7 +129,7 @@ fn gather(page: Page, joins_loose: Bool) -> Reading {
     placement = if goes_by_group(page, block) {
       with_its_group(reading, block)
     } else {
-      placement_of(page, columns, reading, block, joins_loose)
+      placement_of(page, columns, reading, block, unjoined)
     }
 
     proof is_next(page, order, done)
@@ -183,7 +189,7 @@ fn placement_of(
   columns: Columns,
   reading: Reading,
   block: Size,
-  joins_loose: Bool,
+  unjoined: [Article]?,
 ) -> Placement {
   proved require columns.describes(page), reading.is_ready_for(page, block)
   claim not is_kept_out(page, reading, result.verdict.owner, block)
@@ -216,12 +222,14 @@ fn placement_of(
     has_no_headline_to_go_with(page, reading, block, found, headed, claims, placement.verdict)
   }
 
-  // A guess isn't a claim, so the block keeps its flag, and passes on no doubt.
-  if joins_loose
-      and page.blocks[block].kind is :body
+  // A guess isn't a claim, so the block keeps its flag, and passes on no doubt. It mustn't keep out
+  // a block of the story's own that's still to be placed.
+  if unjoined is some(own_blocks)
+      and may_be_loose(page, block)
       and placement.verdict.claims.is_empty()
       and story_before(page, reading.articles, block) is some(story)
       and reading.admits(page, story, block)
+      and page.may_join(own_blocks[story], block)
       and headed.all(headline => headline.article < story) {
     return Placement { ..placement, verdict: Verdict([], unclaimed: story) }
   }

@@ -2,6 +2,11 @@
 import ./articles { Article }
 import ./page { Block, Page }
 
+// Such a block is loose if it would begin an article.
+pub fn may_be_loose(page: Page, at: Size) -> Bool {
+  page.blocks[at].kind is :body and not page.is_decided(at)
+}
+
 // The last of the articles that have a headline before this block.
 pub fn story_before(page: Page, articles: [Article], at: Size) -> Size? {
   articles.find_last_where(article => {

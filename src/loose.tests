@@ -69,6 +69,23 @@ test "a plain divider doesn't keep it out, or a boundary that isn't alongside bo
   expect joined("AA bb\naa\naa#") == "Aab"
 }
 
+test "a loose block doesn't push out the story's own text or picture, which is placed later" {
+  boxed_corner = """
+    AA    bb
+    aa    ==
+    cccccccc
+    """
+  under_a_picture = """
+    AA 11111
+    aa *****
+    aa =====
+    aa    bb
+    """
+  expect joined(boxed_corner) == "Aac b"
+  expect joined(under_a_picture) == "Aa1* b"
+  expect joined_flags(each(boxed_corner, under_a_picture)) == "b:no_headline()"
+}
+
 test "a decided block keeps out a loose one that's read first" {
   expect joined("AA\naa\n      bb#cc", "c>A") == "Aac b"
 }
