@@ -913,3 +913,34 @@ test "a story and the loose text that has joined it aren't rivals" with scenario
     """
   expect_joined(rows, printed(rows, ["flood flood-1 more foot"]) + unclaimed([("more", 1)]))
 }
+
+test "loose text doesn't cross a boundary that's broken at a gutter" with scenarios {
+  rows = """
+    headline vote   0   0 100  50
+    body     v1     0  60 100 200
+    body     more 520 300 100 260
+    """
+  expect_joined(rows, printed(rows, ["vote v1 more"]) + unclaimed([("more", 1)]))
+
+  divided = page_json(rows, [pieces_at_a_gutter])
+  expect output_for(divided, false, joins_loose: true) == output_for(divided, false)
+}
+
+test "loose text joins the same stories in any order, and when the page is turned" (
+  seed: u32,
+  angle: Hundredths,
+) {
+  (ruled, _) = typeset(seed, max_skew: 0, max_error: 0)
+  var rng = random.new(seed), blocks = copy ruled.blocks
+  for edit block in blocks {
+    if block.kind is :headline and rng.chance(0.5) { block.kind = :picture }
+    if block.kind is :body and 500 < block.x.start < 600 { block.kind = :picture }
+  }
+
+  page = Page(blocks, without_near_misses(ruled).dividers)
+  turned = scanned(page, F64(angle) / 100.0)
+  blocks = turned.blocks
+  rng.shuffle(edit blocks)
+  expect output_for(json_of(blocks, turned.dividers), true, joins_loose: true)
+    == output_for(as_json(page), true, joins_loose: true)
+}

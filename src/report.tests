@@ -3,6 +3,7 @@ import ./divider { Divider, Point }
 import ./geometry { Span }
 import ./page { Block, Decision }
 import ./sketches { index_of, sketch }
+import ./groups { DividedGroup }
 
 fn report_on(drawing: Str) -> Report {
   page = sketch(drawing)
@@ -167,4 +168,61 @@ test "any decisions on a jumble are obeyed, unless a boundary is in the way" {
       }
     }
   }
+}
+
+// The undecided body blocks that begin the articles of a reading in which nothing is joined.
+fn loose_in(page: Page, unjoined: Reading) -> List<Size> {
+  unjoined.articles
+    .map(article => article[0])
+    .filter(at => page.blocks[at].kind is :body and not page.decisions.has(at))
+}
+
+test "joining changes only a jumble that has loose blocks, and they stay flagged" {
+  var rng = random.new(each(0..2000))
+  undecided = jumble(edit rng)
+  page = each(undecided, with_any_decisions(undecided, edit rng))
+  unjoined = assemble(page) catch _ {
+    expect Report.on(page, joins_loose: true) fails DividedGroup { .. }
+    return
+  }
+
+  report = Report.on(page, joins_loose: true)
+  loose = loose_in(page, unjoined)
+  if loose.is_empty() { expect report == Report(page, unjoined) }
+  for at in loose {
+    id = page.blocks[at].id
+    expect report.review.any(entry => {
+      entry.block == id
+        and entry.reason is :no_headline | :cut_off
+        and report.articles[entry.article - 1].blocks.any(block => block.id == id)
+    })
+  }
+}
+
+// The ticket's rule, with none of the program's geometry.
+fn is_before(headline: Block, block: Block) -> Bool {
+  (a, b) = (headline.x, block.x)
+  shared = min(a.end, b.end) - max(a.start, b.start)
+  share_a_column = 10 * shared >= min(a.end - a.start, b.end - b.start)
+  if share_a_column { headline.y.start < block.y.start } else { a.end < b.end }
+}
+
+test "with no boundaries, joining reads a jumble as a decision about each loose block would" {
+  var rng = random.new(each(0..2000))
+  ruled = jumble(edit rng)
+  undivided = ruled.with_dividers(ruled.dividers.filter(divider => not divider.is_boundary))
+  page = each(undivided, with_any_decisions(undivided, edit rng))
+  unjoined = assemble(page)
+  headlines = unjoined.articles.join([]).filter(at => page.blocks[at].kind is :headline)
+
+  var decisions = copy page.decisions
+  for at in loose_in(page, unjoined) {
+    last = headlines.last_where(headline => is_before(page.blocks[headline], page.blocks[at]))
+      else continue
+    named = if page.decisions.get(last) is some(:goes_with(other)) { other } else { last }
+    decisions[at] = :goes_with(named)
+  }
+
+  expect assemble(page, joins_loose: true).articles
+    == assemble(page.with_decisions(decisions)).articles
 }
