@@ -99,6 +99,8 @@
 - A field of a decision can't be null.
 - Text that's flagged as cut off is loose too, and may join a story that it isn't cut off from. It never
   joins one that's read before a headline directly over it.
+- If a block was cut off, and joining other text frees it to follow that, it goes by its claims. It's
+  still flagged: as having no headline, if no other reason fits.
 - A subheading, or a decided headline, counts as a headline before a loose block.
 - Text is judged in reading order, with the earlier guesses made. If a boundary keeps text from following
   a loose block into its story, it's cut off, and so is loose in its turn. Text that does follow is part

@@ -8,7 +8,7 @@ import ./layout {
   is_lone_line, is_opening_line, is_undecided, leads_into,
 }
 import ./links { Basis, Link, are_links_to, links_to, sideways_links_to }
-import ./loose { may_be_loose, story_before }
+import ./loose { is_loose_in, may_be_loose, story_before }
 import ./opening_lines { opening_lines_of }
 import ./ownership { Claim, Verdict, articles_of, is_best }
 import ./page { Page }
@@ -25,8 +25,9 @@ part proofs/articles, proofs/decided
 // An article is its blocks, in reading order.
 pub type Article = List<Size>
 
-// `barred` has the articles whose claims a story boundary ruled out.
-pub data Placement { verdict: Verdict, barred: List<Size> }
+// `barred` has the articles whose claims a story boundary ruled out. `was_loose` means that the
+// block began an article before any loose text was joined.
+pub data Placement { verdict: Verdict, barred: List<Size>, was_loose: Bool = false }
 
 // `placements` says how each block came to be in its article. `groups` has the group that began
 // each article, including any of its blocks that are still to be placed.
@@ -36,7 +37,9 @@ pub data Reading {
   placements: Map<Size, Placement>,
 }
 
-pub fn assemble(page: Page, joins_loose: Bool = false) -> Reading {
+// To join loose text, pass `unjoined`: the articles as they are without that. Headlines are placed
+// first, so a story has the same number either way.
+pub fn assemble(page: Page, unjoined: [Article]? = none) -> Reading {
   proved require has_valid_decisions(page)
   claim if is_undecided(page) { succeeds }
   claim if succeeds {
@@ -89,11 +92,7 @@ pub fn assemble(page: Page, joins_loose: Bool = false) -> Reading {
     }
   }
 
-  var reading = gather(page, unjoined: none)
-  if joins_loose and reading.articles.any(article => may_be_loose(page, article[0])) {
-    reading = gather(page, unjoined: reading.articles)
-  }
-
+  var reading = gather(page, unjoined)
   spec gathered = reading
   reading.articles = reading.articles.map(article => in_reading_order(page, article))
   proof reordering_keeps_the_rules(page, gathered, reading)
@@ -101,8 +100,6 @@ pub fn assemble(page: Page, joins_loose: Bool = false) -> Reading {
 }
 
 // Puts each block at the end of its group's article, or of the one that has the best claim on it.
-// To join loose text, pass `unjoined`: the articles as they are without that. Headlines are placed
-// first, so a story has the same number either way.
 fn gather(page: Page, unjoined: [Article]?) -> Reading {
   proved require has_valid_decisions(page)
   claim if is_undecided(page) { succeeds }
@@ -129,7 +126,8 @@ fn gather(page: Page, unjoined: [Article]?) -> Reading {
     placement = if goes_by_group(page, block) {
       with_its_group(reading, block)
     } else {
-      placement_of(page, columns, reading, block, unjoined)
+      was_loose = unjoined is some(articles) and is_loose_in(page, articles, block)
+      Placement { ..placement_of(page, columns, reading, block, unjoined), was_loose }
     }
 
     proof is_next(page, order, done)

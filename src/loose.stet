@@ -1,6 +1,17 @@
 // Guesses which story loose text belongs to. That's text that no article can claim.
-import ./articles { Article }
+import ./articles { Article, Reading, assemble }
 import ./page { Block, Page }
+
+// Reads the page again, with each loose block in the story before it.
+pub fn with_loose_joined(page: Page, take unjoined: Reading) -> Reading {
+  if not unjoined.articles.any(article => may_be_loose(page, article[0])) { return unjoined }
+
+  assemble(page, unjoined.articles)
+}
+
+pub fn is_loose_in(page: Page, unjoined: [Article], at: Size) -> Bool {
+  may_be_loose(page, at) and unjoined.any(article => article[0] == at)
+}
 
 // Such a block is loose if it would begin an article.
 pub fn may_be_loose(page: Page, at: Size) -> Bool {

@@ -104,6 +104,16 @@ test "text that a boundary keeps from following a loose block is cut off" {
   expect joined_flags(drawing) == "b:no_headline() c:cut_off(A)"
 }
 
+test "text that does follow keeps out a later block that a boundary divides from it" {
+  drawing = """
+    AA    bb
+    aa    bb
+    11  # cc
+    """
+  expect joined(drawing) == "Aabc 1"
+  expect joined_flags(drawing) == "b:no_headline() 1:cut_off(A)"
+}
+
 test "text that's cut off from one story may join a later one, and keeps that flag" {
   drawing = """
     AAAAAAAAAAA
@@ -124,4 +134,17 @@ test "text that's cut off from a headline that it overlaps isn't read before tha
     """
   expect flags(drawing) == "c:cut_off(B)"
   expect joined(drawing) == "A Bb c"
+}
+
+test "a loose block is still flagged if it follows other loose text into a story" {
+  drawing = """
+    AA    bbbbb
+    aa    bbbbb
+    ==    bbbbb
+    cccccccc#dd
+    """
+  expect read_aloud(drawing) == "Aa bc d"
+  expect flags(drawing) == "b:no_headline() d:cut_off(b)"
+  expect joined(drawing) == "Aabd c"
+  expect joined_flags(drawing) == "b:no_headline() c:cut_off(A) d:no_headline()"
 }

@@ -5,6 +5,7 @@ import ./layout {
   has_unique_ids, has_valid_decisions, heads_best, is_divided, is_overlapping, is_undecided,
   leads_into,
 }
+import ./loose { with_loose_joined }
 import ./page { Kind, Page }
 import ./review { Flag, Reason, flags_for }
 import ./rules {
@@ -31,7 +32,9 @@ pub fn Report.on(page: Page, joins_loose: Bool) -> Report {
   claim if is_undecided(page) { succeeds }
   claim if succeeds { result.is_right_for(page) }
 
-  reading = assemble(page, joins_loose)
+  var reading = assemble(page)
+  if joins_loose { reading = with_loose_joined(page, reading) }
+
   report = Report(page, reading)
   proof shows_the_rules(page, reading, report)
   report

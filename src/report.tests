@@ -223,6 +223,6 @@ test "with no boundaries, joining reads a jumble as a decision about each loose 
     decisions[at] = :goes_with(named)
   }
 
-  expect assemble(page, joins_loose: true).articles
+  expect with_loose_joined(page, unjoined).articles
     == assemble(page.with_decisions(decisions)).articles
 }

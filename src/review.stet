@@ -53,12 +53,14 @@ fn overlaps_other_text(page: Page, block: Block) -> Bool {
   false
 }
 
+// A block that was cut off from loose text may be free to follow it once that has joined a story.
+// It's only there by a guess, so it's still flagged.
 fn ownership_flag(block: Block, placement: Placement) -> Flag? {
-  Placement { verdict, barred } = placement
+  Placement { verdict, barred, was_loose } = placement
   match verdict.doubt {
     some(:tie) => Flag { reason: :tie, articles: verdict.claimants }
     some(:rival) => Flag { reason: :rival, articles: verdict.claimants }
-    none if block.kind is :headline or not verdict.claims.is_empty() => none
+    none if block.kind is :headline or not (verdict.claims.is_empty() or was_loose) => none
     none if barred.is_empty() => Flag { reason: :no_headline }
     none => Flag { reason: :cut_off, articles: barred }
   }
@@ -68,10 +70,12 @@ fn ownership_flag(block: Block, placement: Placement) -> Flag? {
 pub spec fn Flag.is_due(self, page: Page, at: Size, placement: Placement) -> Bool {
   opaque
 
-  Placement { verdict, barred } = placement
+  Placement { verdict, barred, was_loose } = placement
   block = page.blocks.get(at) else return false
   is_open = not page.decisions.has(at)
-  is_unclaimed = is_open and block.kind is not :headline and verdict.claims.is_empty()
+  is_unclaimed = is_open
+    and block.kind is not :headline
+    and (verdict.claims.is_empty() or (was_loose and verdict.doubt is none))
   match @reason {
     :tie => is_open and verdict.doubt == :tie and @articles == verdict.claimants
     :rival => is_open and verdict.doubt == :rival and @articles == verdict.claimants

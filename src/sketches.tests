@@ -4,9 +4,10 @@
 //   a to z   a body block      * + ~    a caption      = #   a story boundary
 //
 // A block is the smallest rectangle around every use of its character, which is also its id.
-import ./articles { assemble }
+import ./articles { Reading, assemble }
 import ./divider { Divider, Point }
 import ./geometry { Span }
+import ./loose { with_loose_joined }
 import ./page { Block, Decision, Kind, Page }
 import ./pieces { joined }
 import ./review { flags_for }
@@ -84,16 +85,20 @@ fn decided(drawing: Str, decisions: Str) -> Page {
   }))
 }
 
+fn reading_of(page: Page, joins_loose: Bool) -> Reading {
+  if joins_loose { with_loose_joined(page, assemble(page)) } else { assemble(page) }
+}
+
 // The ids of a drawing's blocks in reading order, with a space between articles.
 pub fn read_aloud(drawing: Str, decisions: Str = "", joins_loose: Bool = false) -> Text {
   page = decided(drawing, decisions)
-  assemble(page, joins_loose).articles.map(article => ids(page, article)).join(" ")
+  reading_of(page, joins_loose).articles.map(article => ids(page, article)).join(" ")
 }
 
 // A drawing's flags, such as "c:tie(AB)". An article is named by its first block.
 pub fn flags(drawing: Str, decisions: Str = "", joins_loose: Bool = false) -> Text {
   page = decided(drawing, decisions)
-  reading = assemble(page, joins_loose)
+  reading = reading_of(page, joins_loose)
   var found = List<Text>()
   for at, placement in reading.placements {
     for flag in flags_for(page, at, placement) {
