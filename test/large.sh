@@ -66,3 +66,28 @@ awk 'BEGIN {
 
 "$PROGRAM" page.json --decisions decisions.json > out
 cmp expected out
+
+# 100 columns of 100 blocks, with empty columns between them. Only every tenth has a headline, so
+# the nine after it are loose, and join its story.
+awk 'BEGIN {
+  printf "{\"blocks\": ["
+  for (id = 0; id < 10000; id++) {
+    printf "%s{\"id\": \"%d\", \"kind\": \"%s\", \"x\": %d, \"y\": %d, \"width\": 100, \"height\": 16}\n",
+      (id ? "," : ""), id, (id % 1000 ? "body" : "headline"), int(id / 100) * 220, id % 100 * 20
+  }
+  print "]}"
+}' > page.json
+
+awk 'BEGIN {
+  for (id = 0; id < 10000; id++) {
+    if (id % 1000) printf "  body      %d\n", id
+    else printf "%sArticle %d\n  headline  %d\n", (id ? "\n" : ""), id / 1000 + 1, id
+  }
+  print "\nTo review"
+  for (id = 0; id < 10000; id += 100) {
+    if (id % 1000) printf "  %d, in article %d: no headline claims it\n", id, int(id / 1000) + 1
+  }
+}' > expected
+
+"$PROGRAM" page.json --join-loose > out
+cmp expected out
