@@ -4,7 +4,7 @@ import ./columns { Columns }
 import ./figures
 import ./groups { Groups, divides_both_ways, goes_by_group, is_grouped }
 import ./layout {
-  comes_before, has_valid_decisions, heads, heads_best, is_body, is_divided, is_headline,
+  comes_before, has_valid_decisions, heads, heads_best, is_before, is_body, is_divided, is_headline,
   is_lone_line, is_opening_line, is_undecided, leads_into,
 }
 import ./links { Basis, Link, are_links_to, links_to, sideways_links_to }
@@ -15,12 +15,13 @@ import ./page { Page }
 import ./precedence { column_order, has_each_once }
 import ./rules {
   appearances, crosses_no_boundary, fits_the_page, follows_its_headline, follows_the_columns,
-  has_a_decision, has_headlines_first, has_text_in_order, has_whole_groups, is_equally_claimed,
-  is_from_page, is_in, is_kept_out, is_out_of_turn, is_rightly_gathered, may_follow,
-  may_go_with_start, obeys_the_decisions, owner_of, starts_unclaimed, weighs_each_story,
+  has_a_decision, has_headlines_first, has_right_guesses, has_text_in_order, has_whole_groups,
+  is_equally_claimed, is_from_page, is_in, is_kept_out, is_out_of_turn, is_rightly_gathered,
+  is_rightly_guessed, is_story_before, may_follow, may_go_with_start, obeys_the_decisions, owner_of,
+  starts_unclaimed, was_loose_in, weighs_each_story,
 }
 
-part proofs/articles, proofs/decided
+part proofs/articles, proofs/decided, proofs/guessed
 
 // An article is its blocks, in reading order.
 pub type Article = List<Size>
@@ -92,10 +93,13 @@ pub fn assemble(page: Page, unjoined: [Article]? = none) -> Reading {
     }
   }
 
+  claim if succeeds { has_right_guesses(page, unjoined, result) }
+
   var reading = gather(page, unjoined)
   spec gathered = reading
   reading.articles = reading.articles.map(article => in_reading_order(page, article))
   proof reordering_keeps_the_rules(page, gathered, reading)
+  proof reordering_keeps_the_guesses(page, unjoined, gathered, reading)
   reading
 }
 
@@ -111,6 +115,8 @@ fn gather(page: Page, unjoined: [Article]?) -> Reading {
     every article in result.articles { follows_the_columns(page, article) }
   }
 
+  claim if succeeds { has_right_guesses(page, unjoined, result) }
+
   columns = Columns.find(page)
   order = placing_order(page, columns)
   groups = Groups.find(page, order)
@@ -122,7 +128,11 @@ fn gather(page: Page, unjoined: [Article]?) -> Reading {
     invariant reading.has_sure_headlines(page)
     invariant reading.has_unclaimed_starts()
     invariant reading.goes_by(page, groups, order[..done])
+    invariant reading.has_guessed(page, unjoined, order[..done])
 
+    proof is_next(page, order, done)
+    proof is_ready(page, groups, reading, order[..done], block)
+    proof follows_the_headlines(page, unjoined, reading, order, done)
     placement = if goes_by_group(page, block) {
       with_its_group(reading, block)
     } else {
@@ -130,7 +140,6 @@ fn gather(page: Page, unjoined: [Article]?) -> Reading {
       Placement { ..placement_of(page, columns, reading, block, unjoined), was_loose }
     }
 
-    proof is_next(page, order, done)
     spec before = reading
     reading.add(groups, block, placement)
     proof adds_one_block(page, before, reading, order[..done], block, placement)
@@ -138,6 +147,7 @@ fn gather(page: Page, unjoined: [Article]?) -> Reading {
     proof stays_in_order(page, before, reading, order[..done], block, placement)
     proof stays_fair(page, before, reading, order[..done], block, placement)
     proof keeps_unclaimed_starts(page, before, reading, order[..done], block, placement)
+    proof keeps_the_guesses(page, unjoined, before, reading, order[..done], block, placement)
     prove order[..done + 1] == order[..done] + [block]
   }
 
@@ -190,9 +200,15 @@ fn placement_of(
   unjoined: [Article]?,
 ) -> Placement {
   proved require columns.describes(page), reading.is_ready_for(page, block)
+  proved require reading.has_every_headline(page)
   claim not is_kept_out(page, reading, result.verdict.owner, block)
   claim fits_the_page(page, reading, block, result.verdict)
-  claim result.verdict.claims.is_empty() == (result.verdict.owner == reading.articles.size)
+  claim result.verdict.claims.is_empty() or result.verdict.owner < reading.articles.size
+  claim if unjoined is none and result.verdict.claims.is_empty() {
+    result.verdict.owner == reading.articles.size
+  }
+
+  claim is_rightly_guessed(page, unjoined, reading, block, result.verdict)
 
   links = links_to(page, columns, block)
   found = claims_by(links, reading.placements)
@@ -225,7 +241,7 @@ fn placement_of(
   if unjoined is some(own_blocks)
       and may_be_loose(page, block)
       and placement.verdict.claims.is_empty()
-      and story_before(page, reading.articles, block) is some(story)
+      and story_before(page, reading, block) is some(story)
       and reading.admits(page, story, block)
       and page.may_join(own_blocks[story], block)
       and headed.all(headline => headline.article < story) {

@@ -266,3 +266,16 @@ pub spec fn has_valid_decisions(page: Page) -> Bool {
 pub spec fn is_undecided(page: Page) -> Bool {
   every at in 0..page.blocks.size { not page.decisions.has(at) }
 }
+
+// The headline is higher up the block's column, or is to the left of that column at any height.
+pub spec fn is_before(page: Page, headline: Size, at: Size) -> Bool {
+  opaque
+
+  is_headline(page, headline)
+    and at < page.blocks.size
+    and if share_a_column(page, headline, at) {
+      page.blocks[headline].y.start < page.blocks[at].y.start
+    } else {
+      page.blocks[headline].x.start < page.blocks[at].x.start
+    }
+}

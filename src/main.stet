@@ -34,7 +34,10 @@ fn output_for(
   decisions_source: [u8]? = none,
   joins_loose: Bool = false,
 ) -> Text {
-  claim if succeeds { is_output_for(source, decisions_source, is_json, result) }
+  claim if succeeds {
+    is_output_for(source, decisions_source, is_json, joins_loose, result)
+  }
+
   claim if decisions_source is none and input.parse(source) returns _ { succeeds }
 
   scan = input.parse(source)
@@ -53,7 +56,7 @@ fn output_for(
   prove is_joined(page, straight)
 
   // This is the report that the claim says exists.
-  prove is_report_on(source, decisions_source, report)
+  prove is_report_on(source, decisions_source, joins_loose, report)
   if is_json { report.as_json() } else { report.as_text() }
 }
 
@@ -66,10 +69,10 @@ fn main() -> u8 {
       any io.Reader.read_all(_, _) returned source {
         io.printed() is some(printed)
           and if options.decisions is none {
-            is_output_for(source, none, options.json, printed)
+            is_output_for(source, none, options.json, options.join_loose, printed)
           } else {
             any io.read(_, _) returned contents {
-              is_output_for(source, contents[..], options.json, printed)
+              is_output_for(source, contents[..], options.json, options.join_loose, printed)
             }
           }
       }
@@ -107,15 +110,26 @@ fn main() -> u8 {
   0
 }
 
-spec fn is_output_for(source: [u8], decisions: [u8]?, is_json: Bool, output: [u8]) -> Bool {
+spec fn is_output_for(
+  source: [u8],
+  decisions: [u8]?,
+  is_json: Bool,
+  joins_loose: Bool,
+  output: [u8],
+) -> Bool {
   opaque
 
   any report: Report {
-    is_report_on(source, decisions, report) and report.is_printed_as(output, is_json)
+    is_report_on(source, decisions, joins_loose, report) and report.is_printed_as(output, is_json)
   }
 }
 
-spec fn is_report_on(source: [u8], decisions_source: [u8]?, report: Report) -> Bool {
+spec fn is_report_on(
+  source: [u8],
+  decisions_source: [u8]?,
+  joins_loose: Bool,
+  report: Report,
+) -> Bool {
   opaque
 
   any scan: Page {
@@ -123,18 +137,27 @@ spec fn is_report_on(source: [u8], decisions_source: [u8]?, report: Report) -> B
       and report.has_each_block_once(scan)
       and any decisions: Decisions {
         decisions.are_in(decisions_source) and any labeled: Page {
-          decisions.relabel(scan, labeled) and is_report_on_scan(labeled, decisions, report)
+          decisions.relabel(scan, labeled)
+            and is_report_on_scan(labeled, decisions, joins_loose, report)
         }
       }
   }
 }
 
-spec fn is_report_on_scan(scan: Page, decisions: Decisions, report: Report) -> Bool {
+spec fn is_report_on_scan(
+  scan: Page,
+  decisions: Decisions,
+  joins_loose: Bool,
+  report: Report,
+) -> Bool {
   opaque
 
   any straight: Page {
     has_same_contents(straight, scan) and is_straightened(straight, scan) and any page: Page {
-      is_joined(page, straight) and decisions.mark(page) and report.is_right_for(page)
+      is_joined(page, straight)
+        and decisions.mark(page)
+        and report.is_right_for(page)
+        and report.joins_as_asked(page, joins_loose)
     }
   }
 }

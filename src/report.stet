@@ -9,8 +9,8 @@ import ./loose { with_loose_joined }
 import ./page { Kind, Page }
 import ./review { Flag, Reason, flags_for }
 import ./rules {
-  appearances, crosses_no_boundary, is_equally_claimed, is_from_page, is_in, keeps_the_rules,
-  may_follow, owner_of,
+  appearances, crosses_no_boundary, has_right_guesses, is_equally_claimed, is_from_page, is_in,
+  is_loose, keeps_the_rules, may_follow, owner_of,
 }
 
 part report_rules, proofs/report
@@ -31,12 +31,18 @@ pub fn Report.on(page: Page, joins_loose: Bool) -> Report {
   proved require has_unique_ids(page), has_valid_decisions(page)
   claim if is_undecided(page) { succeeds }
   claim if succeeds { result.is_right_for(page) }
+  claim if succeeds { result.joins_as_asked(page, joins_loose) }
 
   var reading = assemble(page)
+  spec unjoined = reading
   if joins_loose { reading = with_loose_joined(page, reading) }
 
   report = Report(page, reading)
   proof shows_the_rules(page, reading, report)
+  prove report.joins(page, unjoined, joins_loose) by {
+    shows_the_loose_flags(page, unjoined, reading, report)
+  }
+
   report
 }
 

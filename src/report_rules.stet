@@ -22,6 +22,45 @@ spec fn Report.shows(self, page: Page, reading: Reading) -> Bool {
     and @has_flags_of(page, reading)
 }
 
+// Which blocks are loose depends on the very reading that's given without the option.
+pub spec fn Report.joins_as_asked(self, page: Page, joins_loose: Bool) -> Bool {
+  opaque
+
+  has_valid_decisions(page)
+    and assemble(page) returns unjoined
+    and has_right_guesses(page, none, unjoined)
+    and @joins(page, unjoined, joins_loose)
+}
+
+// With no loose block, the option changes nothing. Any that there are stay flagged.
+spec fn Report.joins(self, page: Page, unjoined: Reading, joins_loose: Bool) -> Bool {
+  opaque
+
+  if joins_loose and any at in 0..page.blocks.size { is_loose(page, unjoined.articles, at) } {
+    @flags_each_loose_block(page, unjoined) and any reading: Reading {
+      @shows(page, reading) and has_right_guesses(page, unjoined.articles[..], reading)
+    }
+  } else {
+    @shows(page, unjoined)
+  }
+}
+
+spec fn Report.flags_each_loose_block(self, page: Page, unjoined: Reading) -> Bool {
+  opaque
+
+  every at, block in page.blocks {
+    if is_loose(page, unjoined.articles, at) { @doubts_the_owner_of(block.id) }
+  }
+}
+
+spec fn Report.doubts_the_owner_of(self, id: Text) -> Bool {
+  any entry in @review {
+    entry.block == id
+      and @has(entry.article - 1, id)
+      and entry.reason is not :on_boundary | :overlap
+  }
+}
+
 spec fn Report.has(self, article: Int, id: Text) -> Bool {
   opaque
 

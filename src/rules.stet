@@ -1,13 +1,13 @@
 // The rules that must always hold, as they're claimed of a page's articles.
 import ./articles { Article, Reading }
 import ./layout {
-  comes_before, heads, heads_best, is_body, is_divided, is_headline, is_opening_line, is_over,
-  leads_into,
+  comes_before, heads, heads_best, is_before, is_body, is_divided, is_headline, is_opening_line,
+  is_over, leads_into,
 }
 import ./ownership { Verdict }
 import ./page { Page }
 
-// All that `assemble` claims, for the claims about the report to refer to.
+// All that `assemble` claims but its guesses, for the claims about the report to refer to.
 pub spec fn keeps_the_rules(page: Page, reading: Reading) -> Bool {
   is_rightly_gathered(page, reading)
     and obeys_the_decisions(page, reading)
@@ -207,4 +207,76 @@ pub spec fn may_go_with_start(page: Page, reading: Reading, block: Size, start: 
             and owner_of(reading, main) == owner_of(reading, block)
         })
     }
+}
+
+// It's undecided body text that begins one of these articles, which then has no headline.
+pub spec fn is_loose(page: Page, unjoined: [Article], block: Size) -> Bool {
+  opaque
+
+  is_body(page, block)
+    and not page.decisions.has(block)
+    and any article in unjoined { article.first() == block }
+}
+
+pub spec fn was_loose_in(page: Page, unjoined: [Article]?, block: Size) -> Bool {
+  unjoined is some(articles) and is_loose(page, articles, block)
+}
+
+// It's the last article that has a headline before the block.
+pub spec fn is_story_before(page: Page, reading: Reading, story: Size, block: Size) -> Bool {
+  opaque
+
+  (any headline in 0..page.blocks.size {
+    is_before(page, headline, block) and owner_of(reading, headline) == story
+  })
+    and every headline in 0..page.blocks.size {
+      if is_before(page, headline, block) { owner_of(reading, headline) <= story }
+    }
+}
+
+// An undecided block that nothing claims is only in a story if loose text is being joined, it's
+// body text, and that's the story before it. It's always there, unless a boundary is in the way or
+// it would be read before a headline that's directly over it.
+pub spec fn is_rightly_guessed(
+  page: Page,
+  unjoined: [Article]?,
+  reading: Reading,
+  block: Size,
+  verdict: Verdict,
+) -> Bool {
+  opaque
+
+  if is_headline(page, block) or page.decisions.has(block) or not verdict.claims.is_empty() {
+    return true
+  }
+
+  (every headline in 0..page.blocks.size {
+    if is_headline(page, headline) and owner_of(reading, headline) == verdict.owner {
+      unjoined is not none
+        and is_body(page, block)
+        and is_story_before(page, reading, verdict.owner, block)
+    }
+  })
+    and every story: Size {
+      if unjoined is some(articles)
+          and is_body(page, block)
+          and is_story_before(page, reading, story, block) {
+        verdict.owner == story
+          or is_kept_out(page, reading, story, block)
+          or is_divided_from(page, articles, story, block)
+          or any headline in 0..block {
+            heads(page, headline, block) and story < owner_of(reading, headline)
+          }
+      }
+    }
+}
+
+pub spec fn has_right_guesses(page: Page, unjoined: [Article]?, reading: Reading) -> Bool {
+  opaque
+
+  every block in 0..page.blocks.size {
+    reading.placements.get(block) is some(placed)
+      and placed.was_loose == was_loose_in(page, unjoined, block)
+      and is_rightly_guessed(page, unjoined, reading, block, placed.verdict)
+  }
 }

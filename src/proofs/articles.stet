@@ -249,6 +249,12 @@ spec fn Reading.is_ready_for(self, page: Page, block: Size) -> Bool {
   }
 }
 
+proof fn is_ready(page: Page, groups: Groups, reading: Reading, done: [Size], block: Size) {
+  require reading.has_just(page, done), reading.goes_by(page, groups, done)
+  require reading.has_sure_headlines(page), has_all_leading_into(page, done, block)
+  claim reading.is_ready_for(page, block)
+}
+
 // What the links to a body block say, in terms of the claims that they make.
 spec fn are_claims_on(page: Page, reading: Reading, block: Size, claims: [Claim]) -> Bool {
   (every upper in 0..block {

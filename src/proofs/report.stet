@@ -191,3 +191,48 @@ proof fn shows_the_decisions(page: Page, reading: Reading, report: Report) {
     is_with_its_owner(page, reading, report, article, at)
   }
 }
+
+proof fn shows_the_loose_flags(page: Page, unjoined: Reading, reading: Reading, report: Report) {
+  require has_unique_ids(page), report.shows(page, reading)
+  claim if has_right_guesses(page, unjoined.articles[..], reading) {
+    report.flags_each_loose_block(page, unjoined)
+  }
+
+  prove every at, block in page.blocks {
+    if has_right_guesses(page, unjoined.articles[..], reading)
+        and is_loose(page, unjoined.articles, at) {
+      report.doubts_the_owner_of(block.id)
+    }
+  } by {
+    lists_the_loose_block(page, reading, report, at)
+  }
+}
+
+proof fn lists_the_loose_block(page: Page, reading: Reading, report: Report, at: Size) {
+  require has_unique_ids(page), report.shows(page, reading), at < page.blocks.size
+  require page.blocks[at].kind is :body, not page.decisions.has(at)
+  require reading.placements.get(at)?.was_loose == true
+  claim report.doubts_the_owner_of(page.blocks[at].id)
+
+  if reading.placements.get(at) is some(placed) {
+    owner = placed.verdict.owner
+    flag = match placed.verdict.doubt {
+      some(:tie) => Flag { reason: :tie, articles: placed.verdict.claimants }
+      some(:rival) => Flag { reason: :rival, articles: placed.verdict.claimants }
+      none if placed.barred.is_empty() => Flag { reason: :no_headline }
+      none => Flag { reason: :cut_off, articles: placed.barred }
+    }
+
+    entry = ReviewEntry {
+      block: page.blocks[at].id,
+      article: owner + 1,
+      reason: flag.reason,
+      candidates: flag.articles.map(article => article + 1),
+    }
+
+    prove is_in(reading.articles, owner, at) and flag.is_due(page, at, placed)
+    prove entry.is_due(page, at, placed)
+    prove report.review.has(entry)
+    has_the_members(page, reading, report, owner)
+  }
+}
