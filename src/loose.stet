@@ -44,8 +44,6 @@ pub fn story_before(page: Page, reading: Reading, at: Size) -> Size? {
     if is_before(page, headline, at) {
       last is some(story) and owner_of(reading, headline) <= story
     }
-  } by {
-    prove is_in(reading.articles, owner_of(reading, headline), headline)
   }
 
   last

@@ -48,9 +48,6 @@ proof fn follows_the_headlines(
   require reading.has_just(page, order[..done]), reading.has_guessed(page, unjoined, order[..done])
   claim is_headline(page, order[done])
     or (has_the_headlines(page, order[..done]) and reading.has_every_headline(page))
-
-  prove every block in 0..page.blocks.size { order.has(block) }
-  prove is_headline(page, order[done]) or has_the_headlines(page, order[..done])
 }
 
 proof fn keeps_the_guesses(
@@ -68,8 +65,6 @@ proof fn keeps_the_guesses(
   require placement.was_loose == was_loose_in(page, unjoined, block)
   require is_rightly_guessed(page, unjoined, before, block, placement.verdict)
   claim after.has_guessed(page, unjoined, done + [block])
-
-  prove after.keeps(before, done)
 
   is_still_right(page, unjoined, before, after, block, placement.verdict)
   prove every other in done {
@@ -97,19 +92,8 @@ proof fn is_still_right(
 
   claim is_rightly_guessed(page, unjoined, after, block, verdict)
 
-  prove every headline: Size {
-    if heads(page, headline, block) or is_before(page, headline, block) {
-      is_headline(page, headline)
-    }
-  }
-
   prove every story: Size {
     if is_kept_out(page, before, story, block) { is_kept_out(page, after, story, block) }
-  }
-
-  prove every story: Size {
-    is_headline(page, block)
-      or is_story_before(page, after, story, block) == is_story_before(page, before, story, block)
   }
 }
 
@@ -124,7 +108,6 @@ proof fn reordering_keeps_the_guesses(
   require every at, article in after.articles { is_reordering(page, article, before.articles[at]) }
   claim has_right_guesses(page, unjoined, after)
 
-  prove after.keeps(before, [])
   prove every block in 0..page.blocks.size {
     after.placements.get(block) is some(placed)
       and is_rightly_guessed(page, unjoined, after, block, placed.verdict)

@@ -232,7 +232,5 @@ proof fn lists_the_loose_block(page: Page, reading: Reading, report: Report, at:
 
     prove is_in(reading.articles, owner, at) and flag.is_due(page, at, placed)
     prove entry.is_due(page, at, placed)
-    prove report.review.has(entry)
-    has_the_members(page, reading, report, owner)
   }
 }
