@@ -122,6 +122,24 @@ A block with `with` or `starts` is *decided*.
 - They're also refused for bad JSON, an unknown field or kind, an id that isn't on the page, or an entry
   that breaks the rules above. The message names the id or the field.
 
+## Joining loose text
+
+When a story carries on past an empty column, or one that's all picture, the rest becomes an article
+with no headline, at the end of the page. `--join-loose` reads it with the story before it instead. It
+works with either form of output, and with or without `--decisions`.
+
+- A *loose* block is an undecided body block that would begin an article with no headline.
+- A headline is *before* it if they share a column and the headline's top is higher, or if they share
+  none and the headline is to the left, at any height. The block joins the last article that has one.
+- The text that follows on from it goes along, and the enlarged article is read in the usual order.
+- With no article to join, it stays as it is. So do pictures and captions that nothing claims.
+- Story boundaries still win. The block stays as it is if one divides it from any block of that story,
+  and doesn't try an earlier one. Nor is it ever moved ahead of a headline that's directly over it.
+
+**It's only a guess, and it can be wrong:** an advertisement, or the end of another story, joins just the
+same. So the block keeps its flag, under its new article's number. A decision corrects it: `with` puts
+the block in the right story, and `starts` makes it an article of its own.
+
 ## Output
 
 An article has its headlines, its opening lines, its other text column by column, and then each picture
@@ -135,7 +153,7 @@ with its caption.
 | `tie` | Two or more articles have equally good claims. The block is put in the first of them. |
 | `rival` | The block went to the best claim, but another article has a plausible one. |
 | `cut_off` | A story boundary keeps the block out of the only articles that claim it. |
-| `no_headline` | Nothing claims the block. Like a block that's cut off, it starts an article with no headline. |
+| `no_headline` | Nothing claims the block. Like a block that's cut off, it starts an article with no headline, unless `--join-loose` puts it in a story. |
 | `on_boundary` | A story boundary runs through the block, so the scanner may have merged two stories. |
 | `overlap` | This body block and another, of any article, share a column and at least a third of the shorter one's height. It's given once, after the block's other flags. |
 
@@ -193,11 +211,17 @@ text comes between them.
   order is only tested.
 - **Overlaps.** A block is flagged as overlapping exactly when it's body text that overlaps other body
   text. That the report lists that flag once, after the block's others, is only tested.
+- **Loose text.** All these rules hold with `--join-loose` too. On a page with no loose block, it changes
+  nothing. Each block that's loose without the option is still flagged over its owner with it. An
+  undecided block that nothing claims is only in a story if the option is given, it's body text, and
+  that's the story before it. Then it's always there, unless a boundary divides it from a block that the
+  story has with or without the option, or a later story's headline is directly over it. It's only
+  tested that the text which follows goes along just as it would after a decision.
 - **Flags.** Any block goes to an article with the best of the claims that are weighed for it. If it's
   undecided, it's flagged as a tie exactly when two articles have equally good best claims, and as a
   rival if another's claim loses. An article with no headline and no decided block is flagged where it
-  starts, and so is a block that a boundary runs through. The report has all those flags, and no others.
-  Beyond what "Doubts" says, finding the claims to weigh is only tested.
+  starts, and so is a block that a boundary runs through. The report has all those flags and the loose
+  blocks', and no others. Beyond what "Doubts" says, finding the claims to weigh is only tested.
 
 It's also proved that no valid page is refused without `--decisions`. It's only tested that valid
 decisions are accepted, that their order makes no difference, that no undecided block is read before one
@@ -217,6 +241,7 @@ of articles, pictures and captions; that the input's order makes no difference; 
 never crashes. Overflow, indexes and a turn's sine and cosine are checked at run time.
 
 The tests use drawn layouts and generated pages whose stories are known, both straight and turned,
-random jumbles, and a page of 10,000 blocks, which takes a few seconds. None uses a real scan.
+random jumbles, and a page of 10,000 blocks, which takes a few seconds, or two or three times as long
+if there's loose text to join. None uses a real scan.
 The claims start at `main`, and use the terms in src/layout.stet and src/rules.stet. NOTES.md has the
 layout rules.
