@@ -939,8 +939,13 @@ test "loose text joins the same stories in any order, and when the page is turne
 
   page = Page(blocks, without_near_misses(ruled).dividers)
   turned = scanned(page, F64(angle) / 100.0)
-  blocks = turned.blocks
+  blocks = copy turned.blocks
   rng.shuffle(edit blocks)
-  expect output_for(json_of(blocks, turned.dividers), true, joins_loose: true)
-    == output_for(as_json(page), true, joins_loose: true)
+  joined = output_for(as_json(turned), true, joins_loose: true)
+  expect output_for(json_of(blocks, turned.dividers), true, joins_loose: true) == joined
+
+  // On a few of these pages, rounding takes a picture past a threshold, even without the option.
+  if output_for(as_json(turned), true) == output_for(as_json(page), true) {
+    expect joined == output_for(as_json(page), true, joins_loose: true)
+  }
 }
