@@ -175,28 +175,35 @@ for a wrong command line or a file that can't be read, and with 3 if the output 
 ## What's proved and what's tested
 
 These are proved from the JSON that's read to the text or JSON that's printed, for every page and any
-decisions on which the command exits with 0. A boundary *keeps a block out* of an article if it divides
-the block from another that's in it. Text is *directly under* other text if they share a column and no
-text comes between them.
+decisions on which the command exits with 0. They use these terms:
+
+- *Text* is headlines and body blocks.
+- Two blocks *share a column*, and a line *runs alongside* a block, if they overlap by at least a tenth of
+  the shorter.
+- Text is *directly under* other text if they share a column and no text comes between them.
+- A line *divides* two blocks if it runs alongside both, and their middles are on opposite sides of it.
+  A story boundary *keeps a block out* of an article if it divides the block from another that's in it.
+
+The rules:
 
 - **Once each.** Every block that's given is listed exactly once, and nothing else is.
 - **Headlines first.** In each article, the headlines come before everything else. Undecided body text
   that's directly under headlines, with no boundary in between, goes with one of them. If boundaries
   keep it out of all their articles, it's read after them all.
-- **Boundaries.** No article has blocks on both sides of a story boundary that runs alongside both of
-  them. A block is on the side where its middle is. That covers lines that slope or stop short. That a
-  boundary under a story keeps it from running over to the next column is only tested.
+- **Boundaries.** No article has two blocks that a story boundary divides, even if it slopes. A short
+  boundary doesn't stop a block that it doesn't run alongside. It's only tested that a boundary under a
+  story keeps it from running over to the next column.
 - **Pieces.** All these rules are judged with each chain of pieces as one whole line, from its first end
   to its last. Of the blocks that the line runs alongside, no two that a piece divides are in one
-  article. Only story boundaries that run the same way, with a short enough gap, are taken for pieces. On
-  a page that's read as given and has no sloping divider, any two such are, if they're in line and
-  nothing reaches into their gap. That's only tested on other pages, and so is that boundaries stay
+  article. Two dividers are only joined if they're story boundaries that run the same way, with a short
+  enough gap. They're always joined if they're also in line and nothing reaches into the gap, but that's
+  only tested if the page is straightened or has a sloping divider. It's only tested that boundaries stay
   apart if they're out of line or something passes between them.
 - **Decisions.** Every entry in the file is one that the rules allow, and names blocks on the page. All
   these rules are judged with the corrected kinds. A block with `with` is in the article of the one that
-  it names. No two blocks with `starts` share an article. If such a block isn't a headline, its article
-  has none, and if it is, each other headline there is decided or lies under one of the article's own.
-  A decided block is only flagged `on_boundary` or `overlap`.
+  it names. No two blocks with `starts` share an article. If a headline has `starts`, every other
+  headline in its article is decided, or lies under one that's there. If any other block has `starts`, its
+  article has no headline. A decided block is only flagged `on_boundary` or `overlap`.
 - **Doubts.** An undecided body block that lies equally under the headlines of two articles, and under
   no better one, is flagged as a tie, unless a boundary keeps it out of either. More widely, an
   undecided body block stays in the article of each headline directly over it (or if there's none, of
@@ -209,19 +216,22 @@ text comes between them.
   between the two blocks, and through no text that starts between their tops, with no horizontal divider
   between them. Pictures may cross it. Columns whose rectangles overlap have no such line, and their
   order is only tested.
-- **Overlaps.** A block is flagged as overlapping exactly when it's body text that overlaps other body
-  text. That the report lists that flag once, after the block's others, is only tested.
+- **Overlaps.** A block is flagged `overlap` exactly when the table of reasons says, once the page has
+  been straightened. It's only tested that the flag is listed once, after the block's others.
 - **Loose text.** All these rules hold with `--join-loose` too. On a page with no loose block, it changes
   nothing. Each block that's loose without the option is still flagged over its owner with it. An
-  undecided block that nothing claims is only in a story if the option is given, it's body text, and
-  that's the story before it. Then it's always there, unless a boundary divides it from a block that the
-  story has with or without the option, or a later story's headline is directly over it. It's only
-  tested that the text which follows goes along just as it would after a decision.
-- **Flags.** Any block goes to an article with the best of the claims that are weighed for it. If it's
-  undecided, it's flagged as a tie exactly when two articles have equally good best claims, and as a
-  rival if another's claim loses. An article with no headline and no decided block is flagged where it
-  starts, and so is a block that a boundary runs through. The report has all those flags and the loose
-  blocks', and no others. Beyond what "Doubts" says, finding the claims to weigh is only tested.
+  undecided block that nothing claims stays out of every story, unless it's body text and the option is
+  given. Then it joins just the story before it. It always does, unless a boundary divides it from a block
+  that the story has with or without the option, or a later story's headline is directly over it. It's
+  only tested that the text which follows goes along just as it would after a decision.
+- **Flags.** An undecided block goes to an article with the best of the claims that were found for it.
+  It's flagged as a tie exactly when two articles have equally good best claims, and otherwise as a rival
+  exactly when another article's claim loses. An article with no headline and no decided block is flagged
+  where it starts. A block is flagged `on_boundary` exactly when a story boundary runs through it.
+
+Beyond what "Doubts" says, **finding the articles that claim a block is only tested.** That includes the
+claims on pictures and captions, and on text that runs over or is beside a short headline. If a claim is
+missed, the block can go to the wrong article with no flag.
 
 It's also proved that no valid page is refused without `--decisions`. It's only tested that valid
 decisions are accepted, that their order makes no difference, that no undecided block is read before one
@@ -231,17 +241,19 @@ On a page that's straightened, all but the first of those rules are judged on th
 That's proved to have the same blocks and boundaries, and to give the scan again when it's all turned by
 one angle: each divider's ends within 2 pixels on each axis, each block's middle within 6, and its size
 within 11, unless its rectangle is too thin to have held turned text. **That it's the right angle is only
-tested,** so rules about the page as it was printed rest on that. On such a page, a tie is only proved
-to be called a tie if each other headline is as wide to within 2 pixels, or over 4 pixels narrower.
+tested, and so is that a straight page is left alone.** Rules about the page as it was printed rest on
+that: a straight page of a few tall columns can be taken for a crooked one, and lose its `overlap` flags.
+On a straightened page, a tie is only proved to be called a tie if the headlines over the block cover it
+equally to within 2 pixels, leaving aside any that cover over 4 pixels less.
 
 Also only tested: that a turned page reads as the straight one does; which headlines share an article;
-the claims on pictures and captions, and on text that runs over or is beside a short headline; that no
-needless claim raises a flag; whether claims through two stories' text make a tie or a rival; the order
-of articles, pictures and captions; that the input's order makes no difference; and that the program
-never crashes. Overflow, indexes and a turn's sine and cosine are checked at run time.
+that no needless claim raises a flag; whether claims through two stories' text make a tie or a rival;
+whether a block that nothing claims is called `cut_off` or `no_headline`; the order of articles, pictures
+and captions; that the input's order makes no difference; and that the program never crashes. Overflow,
+indexes and a turn's sine and cosine are checked at run time.
 
 The tests use drawn layouts and generated pages whose stories are known, both straight and turned,
 random jumbles, and a page of 10,000 blocks, which takes a few seconds, or two or three times as long
 if there's loose text to join. None uses a real scan.
-The claims start at `main`, and use the terms in src/layout.stet and src/rules.stet. NOTES.md has the
-layout rules.
+The proofs start at `main`, and use the terms in src/layout.stet and src/rules.stet. NOTES.md has the
+layout rules, and REVIEWS.md has the known bugs.
