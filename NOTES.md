@@ -1,13 +1,7 @@
 # Notes
 
 ## Open questions
-- **What if a story boundary divides a loose block from the story before it?** The ticket says that it
-  joins, but rule 3 outranks that. It stays as it is, and doesn't try an earlier story. That's so even if
-  it's only divided from a picture, or later text, that the story has without the option, since joining
-  would push that out.
-- **Should a loose block join a story that a boundary closes, but doesn't divide from it?** A line under
-  the story's foot, or a stub in the gutter, stops it from running over. We still join, as a decision
-  could, since no boundary runs alongside both.
+None.
 
 ## Rules that must always hold
 1. Every block on the page is read exactly once, however crooked the page is and whatever is decided.
@@ -99,6 +93,11 @@
 - A field of a decision can't be null.
 - Text that's flagged as cut off is loose too, and may join a story that it isn't cut off from. It never
   joins one that's read before a headline directly over it.
+- A loose block that a boundary divides from the story before it stays as it is, and doesn't try an earlier
+  story. That's so even if it's only divided from a picture, or later text, that the story has without the
+  option, since joining would push that out.
+- A loose block does join a story that a boundary closes, by a line under its foot or a stub in the gutter,
+  if no boundary runs alongside both.
 - If a block was cut off, and joining other text frees it to follow that, it goes by its claims. It's
   still flagged: as having no headline, if no other reason fits.
 - A subheading, or a decided headline, counts as a headline before a loose block.
