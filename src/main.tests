@@ -949,3 +949,60 @@ test "loose text joins the same stories in any order, and when the page is turne
     expect joined == output_for(as_json(page), true, joins_loose: true)
   }
 }
+
+fn plain_rule(x1: Int, x2: Int, y: Int) -> Text {
+  "\{\"x1\": {x1}, \"y1\": {y}, \"x2\": {x2}, \"y2\": {y}, \"story_boundary\": false}"
+}
+
+// The list for review, if these blocks of one article all have the same rival.
+fn rivaled(ids: Str, article: Int, rival: Str) -> Text {
+  lines = ids.words().map(id => {
+    "  {id}, in article {article}: a weaker claim too; it may belong to {rival}\n"
+  })
+
+  "\nTo review\n{lines.join("")}"
+}
+
+const beside_a_headline = """
+  headline flood     0   0 620  60
+  body     flood-1   0  70 300 300
+  body     flood-2 320  70 300 300
+  headline mill      0 400 300  60
+  body     mill-1    0 470 300 400
+  body     mill-2  320 400 300 470
+  """
+
+test "text that starts beside a headline, under a rule, is flagged" with scenarios {
+  expected = printed(beside_a_headline, ["flood flood-1 flood-2 mill-2", "mill mill-1"])
+    + rivaled("mill-2", 1, "article 2 (mill)")
+  expect_output(page_json(beside_a_headline, [plain_rule(0, 620, 385)]), expected)
+}
+
+test "so is the text under it, and the next column that starts there" with scenarios {
+  rows = """
+    headline flood    0   0 940  60
+    body     a        0  70 300 300
+    body     b      320  70 300 300
+    body     c      640  70 300 300
+    headline mill     0 406 300  60
+    body     mill-1   0 476 300 400
+    body     mill-2 320 410 300 200
+    body     mill-3 320 618 300 258
+    body     mill-4 640 410 300 466
+    """
+  expected = printed(rows, ["flood a b mill-2 mill-3 c mill-4", "mill mill-1"])
+    + rivaled("mill-2 mill-3 mill-4", 1, "article 2 (mill)")
+  expect_output(page_json(rows), expected)
+}
+
+test "a paragraph that only happens to start level with a headline isn't" with scenarios {
+  rows = """
+    headline flood     0   0 620  60
+    body     flood-1   0  70 300 294
+    body     flood-2 320  70 300 322
+    headline mill      0 400 300  60
+    body     mill-1    0 470 300 400
+    body     flood-3 320 400 300 470
+    """
+  expect_output(page_json(rows), printed(rows, ["flood flood-1 flood-2 flood-3", "mill mill-1"]))
+}
