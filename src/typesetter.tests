@@ -31,6 +31,33 @@ pub fn typeset(seed: Int, max_skew: Int = 5, max_error: Int = 4) -> (Page, List<
   (Page(setter.blocks, setter.dividers), setter.stories)
 }
 
+// Two stories, one over the other. The lower one's headline is over only its first columns, and the
+// rest start beside it.
+pub fn typeset_beside_a_headline(seed: Int) -> (Page, List<List<Text>>) {
+  var setter = Typesetter { rng: random.new(seed), skew: 0, max_error: 0 }
+  columns = Span { start: 0, end: 2 + setter.rng.below(4) }
+  var upper: List<Text> = [setter.add(:headline, pixels_of(columns), Span { start: 0, end: 60 })]
+  for column in 0..columns.end {
+    // A column may end in a picture, or be all picture.
+    top = if column == 0 { 1500 } else { [80, 1200, 1500][setter.rng.below(3)] }
+    upper += setter.set_paragraphs(column, 80, if top < 1500 { top - 20 } else { top })
+    if top < 1500 {
+      x = pixels_of(Span { start: column, end: column + 1 })
+      upper.push(setter.add(:picture, x, Span { start: top, end: 1500 }))
+    }
+  }
+
+  headed = 1 + setter.rng.below(columns.end - 1)
+  words = Span { start: 0, end: 100 + setter.rng.below(headed * column_pitch - gutter - 99) }
+  var lower: List<Text> = [setter.add(:headline, words, Span { start: 1540, end: 1600 })]
+  for column in 0..columns.end {
+    top = if column < headed { 1620 } else { 1525 + setter.rng.below(40) }
+    lower += setter.set_paragraphs(column, top, 3000)
+  }
+
+  (Page(setter.blocks, []), [upper, lower])
+}
+
 fn Typesetter.fill(edit self, area: Area) {
   Area { columns, y } = area
   if columns.length() > 1 and @rng.chance(0.4) {
