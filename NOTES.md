@@ -1,7 +1,9 @@
 # Notes
 
 ## Open questions
-None.
+- **Does text that's right under a headline "go with the text above it"?** We take it to open a story of its
+  own, so it doesn't start beside the headline next door. It does if a picture comes between, or if the
+  headline over it is over the other one too.
 
 ## Rules that must always hold
 1. Every block on the page is read exactly once, however crooked the page is and whatever is decided.
@@ -21,6 +23,7 @@ None.
 11. The order of the decisions makes no difference, and an empty list is the same as none.
 12. A loose block is still flagged after it has joined a story.
 13. On a page with no loose block, `--join-loose` changes nothing.
+14. Undecided text that starts beside another article's headline is flagged, with that article as a candidate.
 
 ## Other rules
 - Pages are read from left to right.
@@ -75,6 +78,11 @@ None.
 - A picture that's neither directly under a headline nor set into a story's text can also be claimed by
   a headline level with its top, or by the one under it, if that's as near as the story above. A short
   headline counts with its white space. A picture that nothing claims goes with the text beside it.
+- For text that starts beside a headline, a short headline counts with its white space, and a space is an
+  empty column if the text's own column would fit in it. The next column may start beside the headline even
+  if this one's text is decided.
+- That text is flagged even if a boundary under the headline would keep it out of the article. What follows
+  on from it isn't, if a boundary keeps it out. The headline's claim never wins, even if the others are barred.
 - Text under a picture that's level with a headline stays with the story above, with no flag.
 - A caption goes with the picture over it, unless the one under it is nearer, or else with one beside
   it. With no picture it stays in its column's story, after the text.

@@ -51,6 +51,23 @@ Going down an article's body blocks, each is an *opening line* if it's no taller
 tallest headline, and no block shares a row with it within the article's width. They stop at the first
 that isn't.
 
+## Text beside a headline
+
+A story's later columns may start level with its headline, and so lie under the story above. They're still
+read in that story, but they're flagged `rival`, as is what follows on from them. A body block that goes with
+the text above it *starts beside* a headline of another article, other than a subheading, if all of these hold:
+
+- It's the next block on the headline's right, or on the right of a block that starts beside it, with no
+  empty column between. No story boundary divides it from the headline.
+- Its top and the headline's differ by at most half the headline's height.
+- Both have a block, of any kind, over them. The nearest over the text ends no lower than the headline's top,
+  and leaves at least half as much white space as the headline has over it.
+
+**It's only a guess.** It misses text that's on the headline's left, starts higher or lower than that, is set
+close under the story above, or is beyond or under a picture that's level with the headline. It also misses
+text that the scanner has merged with the story above, or that's right under another story's own headline.
+And it flags a story that only happens to resume there, after a picture or a wide space.
+
 ## Boundaries in pieces
 
 Two story boundaries are pieces of one line if all of these hold:

@@ -13,6 +13,7 @@ import ./opening_lines { opening_lines_of }
 import ./ownership { Claim, Verdict, articles_of, is_best }
 import ./page { Page }
 import ./precedence { column_order, has_each_once }
+import ./rivals { rivals_in }
 import ./rules {
   appearances, crosses_no_boundary, fits_the_page, follows_its_headline, follows_the_columns,
   has_a_decision, has_headlines_first, has_right_guesses, has_text_in_order, has_whole_groups,
@@ -26,12 +27,18 @@ part proofs/articles, proofs/decided, proofs/guessed
 // An article is its blocks, in reading order.
 pub type Article = List<Size>
 
-// `barred` has the articles whose claims a story boundary ruled out. `was_loose` means that the
-// block began an article before any loose text was joined.
-pub data Placement { verdict: Verdict, barred: List<Size>, was_loose: Bool = false }
+// `barred` has the articles whose claims a story boundary ruled out, and `links` has what the block
+// follows on from. `was_loose` means that it began an article before any loose text was joined.
+pub data Placement {
+  verdict: Verdict,
+  barred: List<Size>,
+  links: List<Link> = [],
+  was_loose: Bool = false,
+}
 
-// `placements` says how each block came to be in its article. `groups` has the group that began
-// each article, including any of its blocks that are still to be placed.
+// `placements` says how each block came to be in its article, in the order that they were placed.
+// `groups` has the group that began each article, including any of its blocks that are still to be
+// placed.
 pub data Reading {
   articles: List<Article>,
   groups: List<List<Size>>,
@@ -95,7 +102,9 @@ pub fn assemble(page: Page, unjoined: [Article]? = none) -> Reading {
 
   claim if succeeds { has_right_guesses(page, unjoined, result) }
 
-  var reading = gather(page, unjoined)
+  columns = Columns.find(page)
+  var reading = gather(page, columns, unjoined)
+  reading.add_rivals(rivals_in(page, columns, reading))
   spec gathered = reading
   reading.articles = reading.articles.map(article => in_reading_order(page, article))
   proof reordering_keeps_the_rules(page, gathered, reading)
@@ -104,8 +113,8 @@ pub fn assemble(page: Page, unjoined: [Article]? = none) -> Reading {
 }
 
 // Puts each block at the end of its group's article, or of the one that has the best claim on it.
-fn gather(page: Page, unjoined: [Article]?) -> Reading {
-  proved require has_valid_decisions(page)
+fn gather(page: Page, columns: Columns, unjoined: [Article]?) -> Reading {
+  proved require has_valid_decisions(page), columns.describes(page)
   claim if is_undecided(page) { succeeds }
   claim if succeeds {
     is_rightly_gathered(page, result) and obeys_the_decisions(page, result)
@@ -117,7 +126,6 @@ fn gather(page: Page, unjoined: [Article]?) -> Reading {
 
   claim if succeeds { has_right_guesses(page, unjoined, result) }
 
-  columns = Columns.find(page)
   order = placing_order(page, columns)
   groups = Groups.find(page, order)
   var reading = Reading { articles: [], groups: [], placements: Map() }
@@ -178,8 +186,20 @@ fn Reading.add(edit self, groups: Groups, block: Size, placement: Placement) {
   @placements[block] = placement
 }
 
+pub fn Reading.article_of(self, block: Size) -> Size {
+  placement = @placements.get(block) else panic("every block has been placed")
+  placement.verdict.owner
+}
+
+fn Reading.add_rivals(edit self, rivals: Map<Size, List<Size>>) {
+  for block, articles in rivals {
+    edit placement = @placements.get(block) else panic("every block has been placed")
+    placement.verdict.add_rivals(articles)
+  }
+}
+
 // A decided block keeps others out of its article even before it's placed.
-fn Reading.admits(self, page: Page, article: Size, block: Size) -> Bool {
+pub fn Reading.admits(self, page: Page, article: Size, block: Size) -> Bool {
   claim article < @articles.size and result == not is_kept_out(page, self, article, block)
 
   page.may_join(@articles[article], block) and page.may_join(@groups[article], block)
@@ -210,7 +230,7 @@ fn placement_of(
 
   claim is_rightly_guessed(page, unjoined, reading, block, result.verdict)
 
-  links = links_to(page, columns, block)
+  var links = links_to(page, columns, block)
   found = claims_by(links, reading.placements)
   prove if is_body(page, block) { are_claims_on(page, reading, block, found) } by {
     links_make_claims(page, reading, block, links, found)
@@ -220,18 +240,19 @@ fn placement_of(
   headed =
     found.filter(each => page.blocks[block].kind is :body and each.strength.is_under_headline())
   if headed.any(each => reading.admits(page, each.article, block)) {
-    placement = place(page, reading, block, found)
+    placement = Placement { ..place(page, reading, block, found), links }
     proof goes_with_a_headline(page, reading, block, found, placement.verdict)
     return placement
   }
 
   var claims = not_before(headed, found, page, reading, block)
   if not claims.any(each => reading.admits(page, each.article, block)) {
-    sideways = claims_by(sideways_links_to(page, columns, block), reading.placements)
-    claims += not_before(headed, sideways, page, reading, block)
+    sideways = sideways_links_to(page, columns, block)
+    claims += not_before(headed, claims_by(sideways, reading.placements), page, reading, block)
+    links += sideways
   }
 
-  placement = place(page, reading, block, claims)
+  placement = Placement { ..place(page, reading, block, claims), links }
   prove if is_body(page, block) { fits_the_page(page, reading, block, placement.verdict) } by {
     has_no_headline_to_go_with(page, reading, block, found, headed, claims, placement.verdict)
   }

@@ -1,3 +1,4 @@
+import ./page { Block }
 import ./skew { straightened }
 import ./sketches { flags, read_aloud }
 import ./typesetter { typeset }
@@ -77,13 +78,53 @@ test "it can still join a story that's read after that headline" {
 expect read_aloud("") == ""
 expect read_aloud("aa\nAA") == "A a"
 
-test "recovers the stories of a typeset page from a crooked scan, with no doubts" {
+fn nearest_block_over(page: Page, block: Block) -> Block? {
+  page.blocks
+    .filter(other => other.x.meets(block.x) and other.y.start < block.y.start)
+    .max_by(other => other.y.end)
+}
+
+// The README's rule, for a typeset page. There, no column is empty and no text is wider than one.
+fn starts_beside(page: Page, block: Block, headline: Block) -> Bool {
+  if block.kind is not :body or headline.kind is not :headline { return false }
+  if 2 * ((block.y.start - headline.y.start).abs() - page.slack) > headline.y.length() {
+    return false
+  }
+
+  is_next = page.blocks.any(left => {
+    left.x.is_before(block.x)
+      and left.x.gap(block.x) < block.x.length()
+      and (left == headline or starts_beside(page, left, headline))
+  })
+
+  over = nearest_block_over(page, block) else return false
+  over_headline = nearest_block_over(page, headline) else return false
+  is_next
+    and over.kind is not :headline
+    and not page.has_boundary_between(headline, block)
+    and over.y.end - page.slack <= headline.y.start
+    and 2 * (over.y.gap(block.y) + page.slack) >= over_headline.y.gap(headline.y)
+}
+
+test "recovers the stories of a crooked typeset page, and only doubts text beside a headline" {
   (scan, stories) = typeset(each(0..500), max_skew: each(5, 35))
   page = straightened(scan)
   reading = assemble(page)
   found = reading.articles.map(article => article.map(at => page.blocks[at].id))
   expect found.sorted() == stories.sorted()
-  expect reading.placements.all((_, placement) => placement.verdict.doubt is none)
+
+  doubted = reading.placements.filter_map((at, placement) => placement.verdict.doubt.map(_ => at))
+  for at, block in page.blocks {
+    if page.blocks.any(headline => starts_beside(page, block, headline)) {
+      expect doubted.has(at)
+    } else if doubted.has(at) {
+      expect doubted.any(upper => {
+        upper < at
+          and reading.article_of(upper) == reading.article_of(at)
+          and page.blocks[upper].x.meets(block.x)
+      })
+    }
+  }
 }
 
 test "a headline that grazes a column doesn't take a short line from a story further down" {

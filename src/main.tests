@@ -459,6 +459,24 @@ fn without_near_misses(page: Page) -> Page {
   }))
 }
 
+// Text under a caption may start beside the next story's headline, and rounding can take a measure
+// across one of that rule's limits. This moves their edges a few pixels clear.
+fn clear_of_headline_limits(page: Page) -> Page {
+  tops = page.blocks.filter(block => block.kind is :headline).map(block => block.y.start)
+  captions = page.blocks.filter(block => block.kind is :caption)
+  var blocks = copy page.blocks
+  for edit block in blocks {
+    if block.kind is :caption {
+      block.y.end -= 4
+      while tops.any(top => 0 <= block.y.end - top <= 4) { block.y.end -= 1 }
+    } else if captions.any(over => over.x.meets(block.x) and over.y.end + 20 == block.y.start) {
+      while tops.any(top => 30 <= (block.y.start - top).abs() <= 34) { block.y.start += 1 }
+    }
+  }
+
+  Page(blocks, page.dividers)
+}
+
 test "a typeset page reads the same when it's turned by up to two degrees" (
   seed: u32,
   angle: Hundredths,
@@ -467,7 +485,7 @@ test "a typeset page reads the same when it's turned by up to two degrees" (
 ) with scenarios {
   (ruled, _) = typeset(seed, max_skew: 0, max_error: 0)
   page = if has_dividers { without_near_misses(ruled) } else { Page(ruled.blocks, []) }
-  expect_same_when_turned(page, [F64(angle) / 100.0, -2.0, 2.0], rounding)
+  expect_same_when_turned(clear_of_headline_limits(page), [F64(angle) / 100.0, -2.0, 2.0], rounding)
 }
 
 const some_angles = [-2.0, -1.7, -1.3, -0.9, -0.6, -0.4, 0.5, 0.7, 1.0, 1.4, 1.8, 2.0]
@@ -765,19 +783,23 @@ fn starts(block: Str) -> Text {
   json.object().put("block", block).put("starts", true).finish()
 }
 
-test "decisions that confirm a typeset page's stories change nothing" (seed: u32) {
+test "decisions that confirm a typeset page's stories change nothing, but to settle its flags" (
+  seed: u32,
+) {
   (page, stories) = typeset(seed)
+  undecided = output_for(as_json(page), false)
+  (articles, review) = undecided.cut_text("\nTo review\n")
   var rng = random.new(seed), entries = List<Text>()
   for ids in stories {
     for id in ids {
-      if rng.chance(0.3) {
+      if rng.chance(0.3) or (review else "").contains("  {id}, in") {
         entries.push(if id == ids[0] { starts(id) } else { goes_with(id, ids[0]) })
       }
     }
   }
 
   decisions = decisions_json(entries.map(entry => entry[..]))
-  expect output_for(as_json(page), true, decisions.bytes) == output_for(as_json(page), true)
+  expect output_for(as_json(page), false, decisions.bytes) == articles
 }
 
 test "decisions have the same effect in any order, and when the page is turned" (
@@ -785,7 +807,7 @@ test "decisions have the same effect in any order, and when the page is turned" 
   angle: Hundredths,
 ) {
   (ruled, stories) = typeset(seed, max_skew: 0, max_error: 0)
-  page = Page(ruled.blocks, [])
+  page = clear_of_headline_limits(Page(ruled.blocks, []))
   var rng = random.new(seed), entries = List<Text>()
   for ids in stories {
     for id in ids[1..] {
@@ -1005,4 +1027,25 @@ test "a paragraph that only happens to start level with a headline isn't" with s
     body     flood-3 320 400 300 470
     """
   expect_output(page_json(rows), printed(rows, ["flood flood-1 flood-2 flood-3", "mill mill-1"]))
+}
+
+test "each measure of starting beside a headline holds to the pixel" {
+  // The headline's top is at 400. These are the foot over it, the foot over the text, and its top.
+  (over_headline, over_text, top, is_flagged) = each(
+    (370, 370, 430, true),
+    (370, 370, 431, false),
+    (370, 340, 370, true),
+    (370, 340, 369, false),
+    (370, 400, 420, true),
+    (370, 401, 420, false),
+    (370, 385, 400, true),
+    (370, 386, 400, false),
+    (369, 385, 400, false),
+  )
+
+  rows = beside_a_headline
+    .replace("  0  70 300 300", "  0  70 300 {over_headline - 70}")
+    .replace("320  70 300 300", "320  70 300 {over_text - 70}")
+    .replace("320 400 300 470", "320 {top} 300 {870 - top}")
+  expect output_for(page_json(rows), false).contains("To review") == is_flagged
 }

@@ -65,6 +65,13 @@ pub fn directly_over_span(page: Page, at: Size, x: Span) -> List<Size> {
   unhidden(page, over.reversed(), block => block.x)
 }
 
+// Of the blocks of any kind that start higher in this one's column, the one that ends lowest.
+pub fn nearest_over(page: Page, block: Block) -> Size? {
+  page
+    .find_all(other => other.y.start < block.y.start and other.x.meets(block.x))
+    .max_by(other => page.blocks[other].y.end)
+}
+
 pub fn directly_under(page: Page, at: Size, counts: fn(Kind) -> Bool) -> List<Size> {
   unhidden(page, in_column_of(page, at, counts).filter(other => other > at), block => block.x)
 }

@@ -73,6 +73,27 @@ pub fn Verdict.passed_on(self, strength: Strength) -> List<Claim> {
   })
 }
 
+// Gives each of these articles a claim that loses. A block that nothing claims is flagged already,
+// and stays as it is.
+pub fn Verdict.add_rivals(edit self, articles: [Size]) {
+  claim @only_adds_doubt_to(old self)
+  claim @claims.is_empty() or every article in articles { @claimants.has(article) }
+
+  best = @claims.max_by(each => each.strength) else return
+  losing = Strength { rank: best.strength.rank - 1 }
+  @claims += articles.map(article => Claim { article, strength: losing })
+  @claimants = articles_of(@claims)
+  if @doubt is none and articles.any(article => article != @owner) { @doubt = :rival }
+}
+
+// The block stays where it is, and loses no claim or tie.
+pub spec fn Verdict.only_adds_doubt_to(self, before: Verdict) -> Bool {
+  @owner == before.owner
+    and @claims.is_empty() == before.claims.is_empty()
+    and (@doubt == :tie) == (before.doubt == :tie)
+    and every made in before.claims { @claims.has(made) }
+}
+
 pub fn articles_of(claims: [Claim]) -> List<Size> {
   claim every made in claims { result.has(made.article) }
   claim every article in result {

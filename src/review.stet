@@ -56,7 +56,7 @@ fn overlaps_other_text(page: Page, block: Block) -> Bool {
 // A block that was cut off from loose text may be free to follow it once that has joined a story.
 // It's only there by a guess, so it's still flagged.
 fn ownership_flag(block: Block, placement: Placement) -> Flag? {
-  Placement { verdict, barred, was_loose } = placement
+  Placement { verdict, barred, links: _, was_loose } = placement
   match verdict.doubt {
     some(:tie) => Flag { reason: :tie, articles: verdict.claimants }
     some(:rival) => Flag { reason: :rival, articles: verdict.claimants }
@@ -70,7 +70,7 @@ fn ownership_flag(block: Block, placement: Placement) -> Flag? {
 pub spec fn Flag.is_due(self, page: Page, at: Size, placement: Placement) -> Bool {
   opaque
 
-  Placement { verdict, barred, was_loose } = placement
+  Placement { verdict, barred, links: _, was_loose } = placement
   block = page.blocks.get(at) else return false
   is_open = not page.decisions.has(at)
   is_unclaimed = is_open
