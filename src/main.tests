@@ -1049,3 +1049,35 @@ test "each measure of starting beside a headline holds to the pixel" {
     .replace("320 400 300 470", "320 {top} 300 {870 - top}")
   expect output_for(page_json(rows), false).contains("To review") == is_flagged
 }
+
+test "a column that runs over keeps its flag if its first paragraph is short" with scenarios {
+  rows = """
+    headline flood     0   0 300  60
+    body     flood-1   0  70 300 300
+    body     flood-2 320  70 300 300
+    headline vote      0 420 620  60
+    body     vote-1    0 490 300 300
+    body     vote-2  320 490 300 300
+    body     more-1  640   0 300  60
+    body     more-2  640  70 300 720
+    """
+  expected = printed(rows, ["flood flood-1 flood-2", "vote vote-1 vote-2 more-1 more-2"])
+    + rivaled("more-1 more-2", 2, "article 1 (flood)")
+  expect_output(page_json(rows), expected)
+}
+
+test "and if it's beside the other story's picture, even one that's decided" with scenarios {
+  rows = """
+    headline flood     0   0 300  60
+    body     flood-1   0  70 300 300
+    picture  river   320   0 300 370
+    headline vote      0 420 620  60
+    body     vote-1    0 490 300 300
+    body     vote-2  320 490 300 300
+    body     more    640   0 300 790
+    """
+  stdout = printed(rows, ["flood flood-1 river", "vote vote-1 vote-2 more"])
+    + rivaled("more", 2, "article 1 (flood)")
+  expect_output(page_json(rows), stdout)
+  expect_decided(page_json(rows), [goes_with("river", "flood")], CommandResult { stdout })
+}
