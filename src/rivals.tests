@@ -4,7 +4,7 @@ import ./review { flags_for }
 import ./scanner { scanned }
 import ./sketches { flags, index_of, read_aloud }
 import ./skew { straightened }
-import ./typesetter { typeset_beside_a_headline }
+import ./typesetter { typeset_beside_a_headline, typeset_running_over }
 
 // The harm is text that's read in the wrong story with nobody asked to check. So each body block is
 // with its own headline, or is flagged with that article as a candidate.
@@ -39,6 +39,13 @@ fn partly_reviewed(page: Page, stories: [List<Text>], seed: Int) -> Page {
 test "no column that starts beside its headline is read in another story without a flag" {
   seed = each(0..200)
   (printed, stories) = typeset_beside_a_headline(seed)
+  page = straightened(scanned(printed, each(0.0, -2.0, 1.2)))
+  expect_right_or_flagged(each(page, partly_reviewed(page, stories, seed)), stories)
+}
+
+test "no column that runs over is read in another story without a flag, however it's cut" {
+  seed = each(0..300)
+  (printed, stories) = typeset_running_over(seed)
   page = straightened(scanned(printed, each(0.0, -2.0, 1.2)))
   expect_right_or_flagged(each(page, partly_reviewed(page, stories, seed)), stories)
 }

@@ -58,6 +58,44 @@ pub fn typeset_beside_a_headline(seed: Int) -> (Page, List<List<Text>>) {
   (Page(setter.blocks, []), [upper, lower])
 }
 
+// Two stories, one over the other. The upper one runs over to a last column that's beside both, and
+// may start at any height beside it.
+pub fn typeset_running_over(seed: Int) -> (Page, List<List<Text>>) {
+  var setter = Typesetter { rng: random.new(seed), skew: 0, max_error: 0 }
+  columns = Span { start: 0, end: 2 + setter.rng.below(3) }
+  last = pixels_of(Span { start: columns.end - 1, end: columns.end })
+
+  // A picture may be on top of the headline, beside it or under it, and have text under it or none.
+  (headline_top, picture_top) = [(0, -1), (320, 0), (0, 0), (0, 80)][setter.rng.below(4)]
+  room = if picture_top == headline_top { last.start - gutter } else { last.end }
+  words = Span { start: 0, end: 100 + setter.rng.below(room - 99) }
+  var upper: List<Text> = [
+    setter.add(:headline, words, Span { start: headline_top, end: headline_top + 60 }),
+  ]
+  var text_top = headline_top + 80
+  if picture_top >= 0 {
+    is_on_top = picture_top < headline_top
+    foot = if is_on_top or setter.rng.chance(0.5) { 300 } else { 1500 }
+    x = if is_on_top { pixels_of(columns) } else { last }
+    upper.push(setter.add(:picture, x, Span { start: picture_top, end: foot }))
+    text_top = max(text_top, foot + 20)
+  }
+
+  for column in 0..columns.end {
+    top = if column == columns.end - 1 { text_top } else { headline_top + 80 }
+    upper += setter.set_paragraphs(column, top, 1500)
+  }
+
+  top = if setter.rng.chance(0.5) { 0 } else { setter.rng.below(1450) }
+  first_paragraph = Span { start: top, end: top + 6 + setter.rng.below(100) }
+  x = pixels_of(Span { start: columns.end, end: columns.end + 1 })
+  upper.push(setter.add(:body, x, first_paragraph))
+  upper += setter.set_paragraphs(columns.end, first_paragraph.end + 8, 3000)
+
+  setter.set_story(Area { columns, y: Span { start: 1560, end: 3000 } })
+  (Page(setter.blocks, []), [upper] + setter.stories)
+}
+
 fn Typesetter.fill(edit self, area: Area) {
   Area { columns, y } = area
   if columns.length() > 1 and @rng.chance(0.4) {
