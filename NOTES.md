@@ -24,6 +24,8 @@
 12. A loose block is still flagged after it has joined a story.
 13. On a page with no loose block, `--join-loose` changes nothing.
 14. Undecided text that starts beside another article's headline is flagged, with that article as a candidate.
+15. Undecided text that runs over is flagged whenever a different story is level with its top, with no boundary
+    between, however the text is cut into blocks.
 
 ## Other rules
 - Pages are read from left to right.
@@ -66,8 +68,12 @@
   has a claim on it. It may join a later one, and otherwise it's flagged as cut off.
 - Text that nothing above claims, at the head of a column, continues the story at the foot of the
   column before. It doesn't if a boundary is in the gutter or closes that story, or if an empty column
-  is in between. A short last line counts as being as wide as its column. A different story that's
-  level with the text's top is a rival, even if only its picture is.
+  is in between. A short last line counts as being as wide as its column. The highest story that's
+  beside the text's first block is a rival.
+- So is a story that's level with the text's top, though its claim never wins. It's level if, at that height,
+  the column before holds its text, a picture or caption of its own, the white space beside its short headline,
+  or a space between two of its blocks. It may start up to a tenth of the column's width lower. An article with
+  no headline counts too.
 - A story doesn't run over into the middle of a column, or past one that's all picture. The text there,
   as under a boxed story, starts an article that's flagged as having no headline.
 - A block that follows on from one flagged as a tie or a rival inherits its claimants, so it's flagged
@@ -97,7 +103,7 @@
 - A subheading that has `with` is still one if it names a headline that it's stacked under. Otherwise
   it ends the story of the headline over it.
 - A headline that's directly under two others isn't a subheading, even if they're decided to be one.
-- Text doesn't follow a decided picture or caption, since no claim on text comes through one.
+- Text doesn't follow a decided picture or caption, though one can make its article a rival.
 - A field of a decision can't be null.
 - Text that's flagged as cut off is loose too, and may join a story that it isn't cut off from. It never
   joins one that's read before a headline directly over it.

@@ -21,7 +21,7 @@ pub fn source_of(page: Page, columns: Columns, at: Size) -> Size? {
 
 // A column's last lines may be short, so this widens its foot to the text over it in the same
 // story. It stops at text that also spans another column.
-fn at_column_width(page: Page, columns: Columns, at: Size, head: Block) -> Block {
+pub fn at_column_width(page: Page, columns: Columns, at: Size, head: Block) -> Block {
   var foot = copy page.blocks[at], lower = at
   while page.blocks[lower].kind is :body and columns.text_over[lower].max() is some(upper) {
     x = foot.x.joined(page.blocks[upper].x)
