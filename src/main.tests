@@ -1081,3 +1081,33 @@ test "and if it's beside the other story's picture, even one that's decided" wit
   expect_output(page_json(rows), stdout)
   expect_decided(page_json(rows), [goes_with("river", "flood")], CommandResult { stdout })
 }
+
+test "each column is read to its foot, past a picture that's between plain rules" with scenarios {
+  rows = """
+    headline flood   0   0 620  60
+    body     a1      0  70 300 200
+    body     b1    320  70 300 200
+    picture  river   0 290 620 160
+    caption  note    0 456 620  34
+    body     a2      0 510 300 200
+    body     b2    320 510 300 200
+    """
+  input = page_json(rows, [plain_rule(0, 620, 280), plain_rule(0, 620, 500)])
+  expect_output(input, printed(rows, ["flood a1 a2 b1 b2 river note"]))
+}
+
+test "a plain rule under a picture still parts the stories over it from those under it"
+    with scenarios {
+  rows = """
+    headline flood     0   0 300  60
+    body     flood-1   0  70 300 200
+    body     flood-2 320   0 300 270
+    picture  river     0 280 620 200
+    headline vote      0 540 300  60
+    body     vote-1    0 610 300 200
+    headline fair    320 540 300  60
+    body     fair-1  320 610 300 200
+    """
+  expected = printed(rows, ["flood flood-1 flood-2 river", "vote vote-1", "fair fair-1"])
+  expect_output(page_json(rows, [plain_rule(0, 620, 500)]), expected)
+}
