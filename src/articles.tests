@@ -1,7 +1,8 @@
 import ./page { Block }
+import ./scanner { scanned }
 import ./skew { straightened }
 import ./sketches { flags, read_aloud }
-import ./typesetter { typeset }
+import ./typesetter { typeset, with_ruled_pictures }
 
 test "each headline gets the columns under it" {
   drawing = """
@@ -125,6 +126,16 @@ test "recovers the stories of a crooked typeset page, and only doubts text besid
       })
     }
   }
+}
+
+test "plain rules around its pictures don't change how a typeset page is read" {
+  seed = each(0..200)
+  (plain, stories) = typeset(seed, max_skew: 0, max_error: 2)
+  degrees = each(0.0, -2.0, 1.2)
+  page = straightened(scanned(with_ruled_pictures(plain, seed), degrees))
+  articles = assemble(page).articles
+  expect articles.map(article => article.map(at => page.blocks[at].id)).sorted() == stories.sorted()
+  expect articles == assemble(straightened(scanned(plain, degrees))).articles
 }
 
 test "a headline that grazes a column doesn't take a short line from a story further down" {

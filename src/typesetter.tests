@@ -31,6 +31,20 @@ pub fn typeset(seed: Int, max_skew: Int = 5, max_error: Int = 4) -> (Page, List<
   (Page(setter.blocks, setter.dividers), setter.stories)
 }
 
+// The same page, with a plain rule over each picture, under its caption, both or neither.
+pub fn with_ruled_pictures(page: Page, seed: Int) -> Page {
+  var rng = random.new(seed), dividers = copy page.dividers
+  for block in page.blocks {
+    if block.kind.is_text or rng.chance(0.3) { continue }
+
+    y = if block.kind is :picture { block.y.start - 10 } else { block.y.end + 10 }
+    rule = Divider.between(Point { x: block.x.start, y }, Point { x: block.x.end, y }, false)
+    dividers.push(rule else panic("a rule has a length"))
+  }
+
+  page.with_dividers(dividers)
+}
+
 // Two stories, one over the other. The lower one's headline is over only its first columns, and the
 // rest start beside it.
 pub fn typeset_beside_a_headline(seed: Int) -> (Page, List<List<Text>>) {
