@@ -4,6 +4,9 @@
 - **Does text that's right under a headline "go with the text above it"?** We take it to open a story of its
   own, so it doesn't start beside the headline next door. It does if a picture comes between, or if the
   headline over it is over the other one too.
+- **What if a plain rule is wider than its picture?** It still ends the gutters that the picture doesn't span, as
+  the ticket says. So with a picture across the first two of three columns, and a rule across all three, the top
+  of the third column is read before the foot of the second. Should such a rule end no gutter at all?
 
 ## Rules that must always hold
 1. Every block on the page is read exactly once, however crooked the page is and whatever is decided.
@@ -13,7 +16,7 @@
    crooked the page is and whatever is decided.
 4. An undecided block with equally good claims from the headlines of two articles is flagged for review.
 5. An article's opening lines come before its other text. That other text doesn't jump between columns:
-   each is read to its foot, past any picture, before the next.
+   each is read to its foot, past any picture, with or without plain rules around it, before the next.
 6. The order in which the scanner lists blocks and dividers makes no difference.
 7. On a page that's up to two degrees crooked, each column is read to its foot before the next, and
    stays with its own story. The turn alone raises no flag, and a real doubt stays flagged.
@@ -55,6 +58,9 @@
 - Columns that overlap by a tenth or more are read as one there, whether or not they're flagged.
 - A gutter ends where text or a horizontal divider spans both its columns. All that's above is read
   before what's below. A plain divider never ends an article.
+- For the order within an article, a plain divider doesn't end a gutter if a picture that spans that gutter is
+  directly over or under it, with no headline or body text between. Text that wraps around the picture isn't
+  between. For owners, flags and the order of the articles, it does end the gutter.
 - If blocks step sideways so that a column would have to be read both before and after another, the
   leftmost column that's waiting goes first.
 - Claims rank by kind: directly under a headline, then under the white space beside a short headline,

@@ -2,6 +2,7 @@
 // of the page. Whatever they propose, each block is read once, and no article crosses a boundary.
 import ./columns { Columns }
 import ./figures
+import ./frames { frames_on }
 import ./groups { Groups, divides_both_ways, goes_by_group, is_grouped }
 import ./layout {
   comes_before, has_valid_decisions, heads, heads_best, is_before, is_body, is_divided, is_headline,
@@ -12,14 +13,14 @@ import ./loose { is_loose_in, may_be_loose, story_before }
 import ./opening_lines { opening_lines_of }
 import ./ownership { Claim, Verdict, articles_of, is_best }
 import ./page { Page }
-import ./precedence { column_order, has_each_once }
+import ./precedence { column_order, has_each_once, is_column_order }
 import ./rivals { rivals_in }
 import ./rules {
   appearances, crosses_no_boundary, fits_the_page, follows_its_headline, follows_the_columns,
   has_a_decision, has_headlines_first, has_right_guesses, has_text_in_order, has_whole_groups,
   is_equally_claimed, is_from_page, is_in, is_kept_out, is_out_of_turn, is_rightly_gathered,
-  is_rightly_guessed, is_story_before, may_follow, may_go_with_start, obeys_the_decisions, owner_of,
-  starts_unclaimed, was_loose_in, weighs_each_story,
+  is_rightly_guessed, is_story_before, jumps_columns, may_follow, may_go_with_start,
+  obeys_the_decisions, owner_of, starts_unclaimed, was_loose_in, weighs_each_story,
 }
 
 part proofs/articles, proofs/decided, proofs/guessed
@@ -103,18 +104,22 @@ pub fn assemble(page: Page, unjoined: [Article]? = none) -> Reading {
   claim if succeeds { has_right_guesses(page, unjoined, result) }
 
   columns = Columns.find(page)
-  var reading = gather(page, columns, unjoined)
+  order = column_order(page, columns)
+  var reading = gather(page, columns, placing_order(page, order), unjoined)
   reading.add_rivals(rivals_in(page, columns, reading))
   spec gathered = reading
-  reading.articles = reading.articles.map(article => in_reading_order(page, article))
+  turns = turns_by_column(page, columns, order, reading)
+  reading.articles = reading.articles.map(article => in_reading_order(page, article, turns))
   proof reordering_keeps_the_rules(page, gathered, reading)
   proof reordering_keeps_the_guesses(page, unjoined, gathered, reading)
   reading
 }
 
 // Puts each block at the end of its group's article, or of the one that has the best claim on it.
-fn gather(page: Page, columns: Columns, unjoined: [Article]?) -> Reading {
+fn gather(page: Page, columns: Columns, order: [Size], unjoined: [Article]?) -> Reading {
   proved require has_valid_decisions(page), columns.describes(page)
+  proved require has_each_once(order, page.blocks.size)
+  proved require has_headlines_first(page, order), follows_the_columns(page, order)
   claim if is_undecided(page) { succeeds }
   claim if succeeds {
     is_rightly_gathered(page, result) and obeys_the_decisions(page, result)
@@ -126,7 +131,6 @@ fn gather(page: Page, columns: Columns, unjoined: [Article]?) -> Reading {
 
   claim if succeeds { has_right_guesses(page, unjoined, result) }
 
-  order = placing_order(page, columns)
   groups = Groups.find(page, order)
   var reading = Reading { articles: [], groups: [], placements: Map() }
   for done, block in order {
@@ -339,28 +343,50 @@ fn place(page: Page, reading: Reading, block: Size, claims: [Claim]) -> Placemen
 
 // All the headlines, then the body blocks, and then the pictures and captions. A caption is placed
 // after its picture, whose claims it inherits.
-fn placing_order(page: Page, columns: Columns) -> List<Size> {
-  proved require columns.describes(page)
+fn placing_order(page: Page, order: [Size]) -> List<Size> {
+  proved require has_each_once(order, page.blocks.size), is_column_order(page, [], order)
   claim has_each_once(result, page.blocks.size)
   claim has_headlines_first(page, result)
   claim follows_the_columns(page, result)
 
   // The sort is stable, so the text keeps the graph's order.
-  order = column_order(page, columns)
   turns = figures.turns(page, order)
   order.sorted_by(block => (page.blocks[block].kind.stage, turn_of(page, turns, block)))
 }
 
+// Each block's place in the order of the columns, once they run on past frames. Blocks are placed
+// in `placed_by`, where they don't, so that a frame still parts the stories over and under it.
+fn turns_by_column(
+  page: Page,
+  columns: Columns,
+  placed_by: [Size],
+  reading: Reading,
+) -> List<Size> {
+  proved require columns.describes(page)
+
+  frames = frames_on(page)
+  owners: List<Size> = List.filled_by(page.blocks.size, at => reading.article_of(at))
+  order = if frames.is_empty() {
+    copy placed_by
+  } else {
+    column_order(page, columns.within_articles(page, frames, owners))
+  }
+
+  var turns: List<Size> = List.filled(order.size, 0)
+  for turn, block in order { turns[block] = turn }
+  turns
+}
+
 // An article's opening lines are only known once it has all its blocks, so moving them up can't
 // change an owner or a flag.
-fn in_reading_order(page: Page, gathered: [Size]) -> Article {
+fn in_reading_order(page: Page, gathered: [Size], text_turns: [Size]) -> Article {
   proved require is_from_page(page, gathered)
   proved require has_headlines_first(page, gathered), follows_the_columns(page, gathered)
   claim is_reordering(page, result, gathered)
   claim has_text_in_order(page, result)
 
   opening = opening_lines_of(page, gathered)
-  ordered = with_figures_in_order(page, gathered).sorted_by(block => {
+  ordered = in_turn(page, gathered, text_turns).sorted_by(block => {
     if page.blocks[block].kind is :headline { return -1 }
     if opening.has(block) { block } else { page.blocks.size }
   })
@@ -369,15 +395,17 @@ fn in_reading_order(page: Page, gathered: [Size]) -> Article {
   ordered
 }
 
-// Which pictures make a row depends on which are in the article. The text keeps its order, and the
-// block that started the article stays first, unless a decision put it there.
-fn with_figures_in_order(page: Page, article: [Size]) -> Article {
+// Which pictures make a row depends on which are in the article. The headlines keep their order,
+// and the block that started the article stays first, unless a decision put it there.
+fn in_turn(page: Page, article: [Size], text_turns: [Size]) -> Article {
   claim is_reordering(page, result, article)
-  claim if follows_the_columns(page, article) { follows_the_columns(page, result) }
 
   turns = figures.turns(page, article)
   article.sorted_by(block => {
-    if block == article[0] and not page.is_decided(block) { 0 } else { turn_of(page, turns, block) }
+    kind = page.blocks[block].kind
+    if kind is :headline or (block == article[0] and not page.is_decided(block)) { return (0, 0) }
+
+    (kind.stage, if kind is :body { text_turns[block] } else { turn_of(page, turns, block) })
   })
 }
 

@@ -1,8 +1,9 @@
 // Finds how the text is laid out: which blocks lie directly under which, and the white gutters
 // between the columns. Pictures and captions are left out, so that a column runs on past them.
+import ./frames { Frame, has_each_frame, past_frames }
 import ./geometry { Edge }
 import ./headlines { Reach, reaches }
-import ./layout { is_directly_over, is_left_of, is_over, is_text, is_white_between }
+import ./layout { is_directly_over, is_left_of, is_over, is_text, lies_left_of }
 import ./neighbors { directly_over }
 import ./page { Page }
 
@@ -13,15 +14,30 @@ pub data Gutter {
   feet: List<Size>,  // The last block of each column on its left.
 }
 
-// `text_over` and `gutters` have an item for each block of the page.
-pub data Columns { text_over: List<List<Size>>, gutters: List<Gutter?>, reaches: List<Reach> }
+// `text_over` and `gutters` have an item for each block of the page. So does `owners`, once they're
+// known, and then the gutters between an article's columns run on past its pictures' frames.
+pub data Columns {
+  text_over: List<List<Size>>,
+  gutters: List<Gutter?>,
+  reaches: List<Reach>,
+  owners: List<Size> = [],
+}
 
 pub fn Columns.find(page: Page) -> Columns {
   claim result.describes(page)
 
   text_over = List.filled_by(page.blocks.size, at => text_directly_over(page, at))
-  gutters = List.filled_by(page.blocks.size, at => gutter_left_of(page, text_over, at))
+  gutters = List.filled_by(page.blocks.size, at => gutter_left_of(page, text_over, at, [], []))
   Columns { text_over, gutters, reaches: reaches(page) }
+}
+
+pub fn Columns.within_articles(self, page: Page, frames: [Frame], owners: [Size]) -> Columns {
+  proved require @describes(page), has_each_frame(page, frames)
+  claim result.describes(page) and result.owners == owners
+
+  gutters =
+    List.filled_by(page.blocks.size, at => gutter_left_of(page, @text_over, at, frames, owners))
+  Columns { ..self, gutters, owners }
 }
 
 fn text_directly_over(page: Page, at: Size) -> List<Size> {
@@ -37,7 +53,7 @@ fn sweep(page: Page, at: Size, step: Int) -> List<Size> {
   claim every other in result { is_text(page, other) }
   claim every left in 0..page.blocks.size {
     every x: Edge {
-      if is_left_of(page, left, at, x) and (left > at) == (step == 1) { result.has(left) }
+      if lies_left_of(page, left, at, x) and (left > at) == (step == 1) { result.has(left) }
     }
   }
 
@@ -48,7 +64,7 @@ fn sweep(page: Page, at: Size, step: Int) -> List<Size> {
     invariant if step == 1 { at < next } else { next < at }
     invariant every left in 0..page.blocks.size {
       every x: Edge {
-        if is_left_of(page, left, at, x) and (left > at) == (step == 1) {
+        if lies_left_of(page, left, at, x) and (left > at) == (step == 1) {
           found.has(left)
             or (x <= spanned.start and if step == 1 { next <= left } else { left <= next })
         }
@@ -66,9 +82,15 @@ fn sweep(page: Page, at: Size, step: Int) -> List<Size> {
   found
 }
 
-fn gutter_left_of(page: Page, text_over: [List<Size>], at: Size) -> Gutter? {
-  proved require lists_text_over(page, text_over)
-  claim is_gutter_of(page, result, at)
+fn gutter_left_of(
+  page: Page,
+  text_over: [List<Size>],
+  at: Size,
+  frames: [Frame],
+  owners: [Size],
+) -> Gutter? {
+  proved require lists_text_over(page, text_over), owners.is_empty() or has_each_frame(page, frames)
+  claim is_gutter_of(page, owners, result, at)
 
   block = page.blocks[at]
   if not block.kind.is_text { return none }
@@ -84,23 +106,13 @@ fn gutter_left_of(page: Page, text_over: [List<Size>], at: Size) -> Gutter? {
   rules.sort_by_int(rule => (rule.level_at(block) - block.y.middle()).abs())
 
   on_left = sweep(page, at, -1) + sweep(page, at, 1)
-  prove every left in 0..page.blocks.size {
-    every x: Edge {
-      if is_left_of(page, left, at, x) {
-        on_left.has(left)
-          and every rule in rules { not rule.line().divides(page.blocks[left], block) }
-      }
-    }
-  }
-
-  beside = on_left.filter(other => {
+  var beside = on_left.filter(other => {
     not rules.any(rule => rule.separates(page.blocks[other], block))
   })
 
-  prove every left in 0..page.blocks.size {
-    every x: Edge {
-      if is_left_of(page, left, at, x) { beside.has(left) }
-    }
+  if owners.get(at) is some(owner) {
+    own = on_left.filter(other => owners.get(other) == owner)
+    beside += past_frames(page, frames, rules, own, block)
   }
 
   if beside.is_empty() { return none }
@@ -135,15 +147,19 @@ fn feet_of(page: Page, text_over: [List<Size>], blocks: [Size]) -> List<Size> {
 pub spec fn Columns.describes(self, page: Page) -> Bool {
   lists_text_over(page, @text_over)
     and @gutters.size == page.blocks.size
-    and every at, gutter in @gutters { is_gutter_of(page, gutter, at) }
+    and every at, gutter in @gutters { is_gutter_of(page, @owners, gutter, at) }
+}
+
+pub spec fn share_an_article(owners: [Size], a: Int, b: Int) -> Bool {
+  owners.get(a) is some(owner) and owners.get(b) == owner
 }
 
 // All the text across a gutter from this block is at one of the gutter's feet, or over one.
-pub spec fn is_gutter_of(page: Page, found: Gutter?, at: Int) -> Bool {
+pub spec fn is_gutter_of(page: Page, owners: [Size], found: Gutter?, at: Int) -> Bool {
   (if found is some(gutter) { is_text(page, at) and gutter.x == page.blocks[at].x.start })
     and every left in 0..page.blocks.size {
       every x: Edge {
-        if is_left_of(page, left, at, x) {
+        if is_left_of(page, left, at, x, share_an_article(owners, left, at)) {
           found is some(gutter) and leads_down_to(page, left, gutter.feet)
         }
       }

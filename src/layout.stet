@@ -1,6 +1,6 @@
 // What a reader sees on a page, in the terms that the claims use. These are written from the rules
 // in NOTES.md, and call none of the program's geometry, so that a slip there can't change them too.
-import ./divider { Point }
+import ./divider { Divider, Point }
 import ./geometry { Edge, Span }
 import ./page { Block, Page }
 
@@ -109,23 +109,61 @@ pub spec fn is_white_between(page: Page, a: Int, b: Int, x: Int) -> Bool {
   }
 }
 
-// Both are text, and a gutter runs between them at `x`. Neither text nor a divider ends it, though
-// pictures may cross it. The blocks needn't be level, or in columns that are next to each other.
-pub spec fn is_left_of(page: Page, left: Int, right: Int, x: Int) -> Bool {
+// Both are text, and a white line runs between them at `x`, though pictures may cross it. The
+// blocks needn't be level, or in columns that are next to each other.
+pub spec fn lies_left_of(page: Page, left: Int, right: Int, x: Int) -> Bool {
   is_text(page, left)
     and is_text(page, right)
     and page.blocks[left].x.end <= x <= page.blocks[right].x.start
     and is_white_between(page, left, right, x)
-    and not any divider in page.dividers {
-      divider.line().is_flat() and divider.line().divides(page.blocks[left], page.blocks[right])
-    }
+}
+
+// It's a picture that's directly over or under the line, with no text between them.
+pub spec fn is_next_to(page: Page, line: Line, picture: Block) -> Bool {
+  opaque
+
+  picture.kind is :picture and line.is_alongside(picture) and not any at, text in page.blocks {
+    middle = (text.y.start + text.y.end) / 2
+    is_text(page, at)
+      and share_a_tenth(text.x, picture.x)
+      and line.is_alongside(text)
+      and line.is_past(text) == line.is_past(picture)
+      and if line.is_past(picture) { picture.y.end <= middle } else { middle < picture.y.start }
+  }
+}
+
+// The divider ends the gutter between the blocks. With `passes_frames`, a plain one doesn't if it's
+// next to a picture that shares a column with each.
+pub spec fn is_ended_by(
+  page: Page,
+  divider: Divider,
+  a: Block,
+  b: Block,
+  passes_frames: Bool,
+) -> Bool {
+  opaque
+
+  divider.line().is_flat()
+    and divider.line().divides(a, b)
+    and not (passes_frames and not divider.is_boundary and any picture in page.blocks {
+      is_next_to(page, divider.line(), picture)
+        and share_a_tenth(picture.x, a.x)
+        and share_a_tenth(picture.x, b.x)
+    })
+}
+
+// A gutter runs between the blocks at `x`, and neither text nor a divider ends it.
+pub spec fn is_left_of(page: Page, left: Int, right: Int, x: Int, passes_frames: Bool) -> Bool {
+  lies_left_of(page, left, right, x) and not any divider in page.dividers {
+    is_ended_by(page, divider, page.blocks[left], page.blocks[right], passes_frames)
+  }
 }
 
 // A column is read from the top down, and to its foot before any text across the gutter.
-pub spec fn comes_before(page: Page, first: Int, second: Int) -> Bool {
+pub spec fn comes_before(page: Page, first: Int, second: Int, passes_frames: Bool) -> Bool {
   opaque
 
-  is_over(page, first, second) or any x: Edge { is_left_of(page, first, second, x) }
+  is_over(page, first, second) or any x: Edge { is_left_of(page, first, second, x, passes_frames) }
 }
 
 // It's body text, and shares a column and a third of either one's height with other body text.

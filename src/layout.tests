@@ -9,7 +9,7 @@ fn each_pair(page: Page, pairs: Str) -> (Size, Size, Bool) {
 
 // A test can't try a gutter at every Edge, as `comes_before` does.
 spec fn comes_before_in_sketch(page: Page, a: Size, b: Size) -> Bool {
-  is_over(page, a, b) or any x in 0..160 { is_left_of(page, a, b, x) }
+  is_over(page, a, b) or any x in 0..160 { is_left_of(page, a, b, x, true) }
 }
 
 test "all of a column comes before all of the next, even past a picture" {
@@ -21,6 +21,19 @@ test "all of a column comes before all of the next, even past a picture" {
 test "a gutter ends at a divider that crosses it" {
   page = sketch("aa bb\n-----\ncc dd")
   (a, b, is_listed) = each_pair(page, "ab ac bd cd")
+  claim comes_before_in_sketch(page, a, b) == is_listed
+}
+
+test "it runs on past a plain one that's next to a picture across it" {
+  (drawing, pairs) = each(
+    ("aa bb\n-----\n11111\n*****\n-----\ncc dd", "ab ac ad bd cb cd"),
+    ("aa bb\n=====\n11111\ncc dd", "ab ac bd cd"),
+    ("aa bb\n-----\n11\ncc dd", "ab ac bd cd"),
+    ("11111\naa bb\n-----\ncc dd", "ab ac bd cd"),
+  )
+
+  page = sketch(drawing)
+  (a, b, is_listed) = each_pair(page, pairs)
   claim comes_before_in_sketch(page, a, b) == is_listed
 }
 

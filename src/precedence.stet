@@ -1,7 +1,9 @@
 // The precedence graph, which says what has to be read before what.
-import ./columns { Columns, leads_down_to }
+import ./columns { Columns, leads_down_to, share_an_article }
 import ./geometry
-import ./layout { comes_before, is_directly_over, is_left_of, is_over, is_text, share_a_tenth }
+import ./layout {
+  comes_before, is_directly_over, is_left_of, is_over, is_text, lies_left_of, share_a_tenth,
+}
 import ./page { Page }
 
 part proofs/precedence
@@ -24,14 +26,14 @@ pub type Graph { edges_from: List<List<Edge>>, gutter_x: List<Int> }
 pub fn column_order(page: Page, columns: Columns) -> List<Size> {
   proved require columns.describes(page)
   claim has_each_once(result, page.blocks.size)
-  claim every later in 0..result.size {
-    every earlier in 0..later { not comes_before(page, result[later], result[earlier]) }
-  }
+  claim is_column_order(page, columns.owners, result)
 
   graph = Graph(columns)
   order = graph.order()
   prove every later in 0..order.size {
-    every earlier in 0..later { not comes_before(page, order[later], order[earlier]) }
+    every earlier in 0..later {
+      not goes_first(page, columns.owners, order[later], order[earlier])
+    }
   } by {
     keeps_the_columns(page, columns, graph, order, earlier, later)
   }
@@ -155,6 +157,16 @@ fn Graph.find_next(self, waiting: [Waiting], unread: [Size]) -> Size {
     is_held_up = waiting[block].across > 0
     (waiting[block].down > 0, is_held_up, if is_held_up { @gutter_x[block] } else { 0 }, block)
   }) else panic("a block is still unread")
+}
+
+pub spec fn goes_first(page: Page, owners: [Size], first: Size, second: Size) -> Bool {
+  comes_before(page, first, second, share_an_article(owners, first, second))
+}
+
+pub spec fn is_column_order(page: Page, owners: [Size], order: [Size]) -> Bool {
+  every later in 0..order.size {
+    every earlier in 0..later { not goes_first(page, owners, order[later], order[earlier]) }
+  }
 }
 
 pub spec fn has_each_once(order: [Size], block_count: Int) -> Bool {

@@ -80,12 +80,20 @@ pub spec fn has_text_in_order(page: Page, article: [Size]) -> Bool {
       if is_opening_line(page, article, second) {
         is_headline(page, first) or (is_opening_line(page, article, first) and first <= second)
       } else {
-        is_opening_line(page, article, first) or not is_out_of_turn(page, first, second)
+        is_opening_line(page, article, first) or not jumps_columns(page, article, first, second)
       }
     }
   }
 }
 
+// A column runs on past a picture's frame. But an article with no headline is read from the block
+// that began it, unless that's decided, and that was chosen with every divider ending its gutters.
+pub spec fn jumps_columns(page: Page, article: [Size], earlier: Size, later: Size) -> Bool {
+  passes_frames = article.first() != earlier or page.decisions.has(earlier)
+  is_body(page, earlier) and comes_before(page, later, earlier, passes_frames)
+}
+
+// The order in which blocks are placed, before it's known which articles the frames are in.
 pub spec fn follows_the_columns(page: Page, blocks: [Size]) -> Bool {
   every later in 0..blocks.size {
     every earlier in 0..later { not is_out_of_turn(page, blocks[earlier], blocks[later]) }
@@ -93,7 +101,7 @@ pub spec fn follows_the_columns(page: Page, blocks: [Size]) -> Bool {
 }
 
 pub spec fn is_out_of_turn(page: Page, earlier: Size, later: Size) -> Bool {
-  is_body(page, earlier) and comes_before(page, later, earlier)
+  is_body(page, earlier) and comes_before(page, later, earlier, false)
 }
 
 pub spec fn owner_of(reading: Reading, block: Size) -> Size {

@@ -70,7 +70,7 @@ proof fn is_next(page: Page, order: [Size], done: Size) {
   prove every upper in 0..order[done] {
     if leads_into(page, upper, order[done]) { order[..done].has(upper) }
   } by {
-    prove comes_before(page, upper, order[done]) and is_body(page, order[done])
+    prove comes_before(page, upper, order[done], false) and is_body(page, order[done])
     prove is_body(page, upper) or is_headline(page, upper)
     prove order.has(upper)
   }

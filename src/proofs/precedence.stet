@@ -105,7 +105,7 @@ proof fn keeps_the_columns(
   later: Size,
 ) {
   require graph.is_graph_of(page, columns), graph.allows(order), earlier < later < order.size
-  claim not comes_before(page, order[later], order[earlier])
+  claim not goes_first(page, columns.owners, order[later], order[earlier])
 
   (done, block, unread) = (order[..earlier], order[earlier], order[later])
   prove order[..later].count(each => each == unread) + order[later..].count(each => each == unread)
@@ -118,7 +118,9 @@ proof fn keeps_the_columns(
     reads_downward(page, columns, graph, order, turn, upper)
   }
 
-  prove every x: geometry.Edge { not is_left_of(page, unread, block, x) } by {
+  prove every x: geometry.Edge {
+    not is_left_of(page, unread, block, x, share_an_article(columns.owners, unread, block))
+  } by {
     reads_rightward(page, columns, graph, done, unread, block, x)
   }
 }
@@ -166,9 +168,11 @@ proof fn reads_rightward(
 ) {
   require graph.is_graph_of(page, columns), graph.may_follow(done, block)
   require has_no_holes(page, done), has_all_over(page, done, block)
-  claim if is_left_of(page, left, block, x) { done.has(left) }
 
-  if is_left_of(page, left, block, x) and columns.gutters[block] is some(gutter) {
+  spec passes_frames = share_an_article(columns.owners, left, block)
+  claim if is_left_of(page, left, block, x, passes_frames) { done.has(left) }
+
+  if is_left_of(page, left, block, x, passes_frames) and columns.gutters[block] is some(gutter) {
     if graph.awaits(done, :across(block)) {
       breaks_cycles_on_the_left(page, columns, graph, done, left, block, x, left)
     } else {
@@ -206,7 +210,7 @@ proof fn breaks_cycles_on_the_left(
   require graph.is_graph_of(page, columns), graph.may_follow(done, block)
   require graph.awaits(done, :across(block)),
     has_all_over(page, done, block),
-    is_left_of(page, left, block, x)
+    lies_left_of(page, left, block, x)
   require is_text(page, at), page.blocks[at].x.start < page.blocks[block].x.start
   require at < block or (at <= left and page.blocks[at].x.end <= x)
   decreases at
