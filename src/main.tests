@@ -1111,3 +1111,19 @@ test "a plain rule under a picture still parts the stories over it from those un
   expected = printed(rows, ["flood flood-1 flood-2 river", "vote vote-1", "fair fair-1"])
   expect_output(page_json(rows, [plain_rule(0, 620, 500)]), expected)
 }
+
+test "a caption in two columns is read down each, after the credit over it" with scenarios {
+  rows = """
+    headline flood     0   0 620  60
+    picture  river     0  70 620 300
+    caption  credit  500 373 120  10
+    caption  left-1    0 391 300  40
+    caption  left-2    0 435 300  40
+    caption  right-1 320 390 300  40
+    caption  right-2 320 435 300  40
+    body     a         0 500 300 300
+    body     b       320 500 300 300
+    """
+  expected = printed(rows, ["flood a b river credit left-1 left-2 right-1 right-2"])
+  expect_output(page_json(rows), expected)
+}
