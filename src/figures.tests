@@ -1,7 +1,10 @@
 import random
 import ./articles { assemble }
 import ./geometry { Span }
+import ./scanner { scanned }
 import ./sketches { flags, read_aloud }
+import ./skew { straightened }
+import ./typesetter { typeset_long_caption }
 
 test "each column runs on past a picture, which is read after the text" {
   drawing = """
@@ -200,4 +203,10 @@ test "text under a picture that's level with a headline stays with the story abo
   drawing = "AAAAA\naa bb\nBB 11\ncc dd"
   expect read_aloud(drawing) == "Aabd1 Bc"
   expect flags(drawing) == ""
+}
+
+test "a caption is read as it was set, in any number of columns" {
+  (printed, story) = typeset_long_caption(each(0..300))
+  page = straightened(scanned(printed, each(0.0, -2.0, 1.2)))
+  expect assemble(page).articles.map(article => article.map(at => page.blocks[at].id)) == [story]
 }

@@ -110,6 +110,42 @@ pub fn typeset_running_over(seed: Int) -> (Page, List<List<Text>>) {
   (Page(setter.blocks, []), [upper] + setter.stories)
 }
 
+// A story whose picture has a long caption. That may open with a credit, and is set in stretches of
+// one to four columns, with a line across them between one stretch and the next.
+pub fn typeset_long_caption(seed: Int) -> (Page, List<Text>) {
+  var setter = Typesetter { rng: random.new(seed), skew: 0, max_error: 2 }
+  columns = Span { start: 0, end: 1 + setter.rng.below(4) }
+  full = pixels_of(columns)
+  var story: List<Text> = [setter.add(:headline, full, Span { start: 0, end: 60 })]
+  for column in 0..columns.end { story += setter.set_paragraphs(column, 80, 1500) }
+  story.push(setter.add(:picture, full, Span { start: 1520, end: 1900 }))
+  if setter.rng.chance(0.5) {
+    start = setter.rng.below(full.end - 120)
+    story.push(
+      setter.add(:caption, Span { start, end: start + 120 }, Span { start: 1905, end: 1920 })
+    )
+  }
+
+  for stretch in 0..1 + setter.rng.below(3) {
+    top = 1930 + 200 * stretch
+    if stretch > 0 {
+      across = Span { start: setter.rng.below(200), end: full.end - setter.rng.below(90) }
+      story.push(setter.add(:caption, across, Span { start: top - 40, end: top - 10 }))
+    }
+
+    for column in 0..columns.end {
+      x = pixels_of(Span { start: column, end: column + 1 })
+      for line in 0..1 + setter.rng.below(3) {
+        words = if line == 0 { x } else { Span { ..x, end: x.end - setter.rng.below(200) } }
+        y = Span { start: top + 50 * line, end: top + 50 * line + 42 }
+        story.push(setter.add(:caption, words, y))
+      }
+    }
+  }
+
+  (Page(setter.blocks, []), story)
+}
+
 fn Typesetter.fill(edit self, area: Area) {
   Area { columns, y } = area
   if columns.length() > 1 and @rng.chance(0.4) {
