@@ -96,6 +96,9 @@
 - That text is flagged even if a boundary under the headline would keep it out of the article. What follows
   on from it isn't, if a boundary keeps it out. The headline's claim never wins, even if the others are barred.
 - Text under a picture that's level with a headline stays with the story above, with no flag.
+- A picture's captions are read column by column, from the left, each to its foot. One that spans the columns
+  is read after those above it, and before those below. One that's above all the others, and shares a row with
+  none, comes first. A second such line doesn't.
 - A caption goes with the picture over it, unless the one under it is nearer, or else with one beside
   it. With no picture it stays in its column's story, after the text.
 - Articles come in their headlines' order, down each column and then across. Those with no headline

@@ -350,7 +350,7 @@ fn placing_order(page: Page, order: [Size]) -> List<Size> {
   claim follows_the_columns(page, result)
 
   // The sort is stable, so the text keeps the graph's order.
-  turns = figures.turns(page, order)
+  turns = figures.placing_turns(page, order)
   order.sorted_by(block => (page.blocks[block].kind.stage, turn_of(page, turns, block)))
 }
 
@@ -400,7 +400,7 @@ fn in_reading_order(page: Page, gathered: [Size], text_turns: [Size]) -> Article
 fn in_turn(page: Page, article: [Size], text_turns: [Size]) -> Article {
   claim is_reordering(page, result, article)
 
-  turns = figures.turns(page, article)
+  turns = figures.reading_turns(page, article)
   article.sorted_by(block => {
     kind = page.blocks[block].kind
     if kind is :headline or (block == article[0] and not page.is_decided(block)) { return (0, 0) }

@@ -1,4 +1,5 @@
 // Finds what pictures and captions go with.
+import ./captions
 import ./neighbors { directly_beside, directly_over, directly_over_span, directly_under }
 import ./page { Block, Page }
 
@@ -69,9 +70,24 @@ data Position { row: Int, left: Int, block: Size }
 
 Position is Ordered
 
-// Numbers the pictures and captions among these blocks in reading order, from 1. Pictures go by
-// rows and then from the left, and a caption comes right after the last of its subjects.
-pub fn turns(page: Page, blocks: [Size]) -> Map<Size, Size> {
+// Numbers the pictures and captions among these blocks, from 1, so that each is after its subjects.
+pub fn placing_turns(page: Page, blocks: [Size]) -> Map<Size, Size> {
+  numbered(with_their_captions(page, blocks).join([]))
+}
+
+// The same, but in reading order.
+pub fn reading_turns(page: Page, blocks: [Size]) -> Map<Size, Size> {
+  numbered(with_their_captions(page, blocks)
+    .flat_map(figure => { figure[..1] + captions.in_reading_order(page, figure[1..]) }))
+}
+
+fn numbered(order: [Size]) -> Map<Size, Size> {
+  Map.of_pairs(List.filled_by(order.size, turn => (order[turn], turn + 1)))
+}
+
+// A list for each picture, which is followed by its captions from the top down. Pictures go by rows
+// and then from the left, and a caption is with the last of its subjects.
+fn with_their_captions(page: Page, blocks: [Size]) -> List<List<Size>> {
   figures = blocks.filter(at => not page.blocks[at].kind.is_text).sorted()
   among = Set.of(figures)
   subjects = Map.of(figures, at => {
@@ -88,7 +104,7 @@ pub fn turns(page: Page, blocks: [Size]) -> Map<Size, Size> {
   }
 
   order = positions.map((at, position) => (position, position.block != at, at)).sorted()
-  Map.of_pairs(List.filled_by(order.size, turn => (order[turn].2, turn + 1)))
+  order.chunks_by(entry => entry.0).map(figure => figure.map(entry => entry.2))
 }
 
 // Pictures that are side by side seldom start at the same pixel, so a row goes on for as long as
