@@ -62,13 +62,18 @@ pub fn past_frames(
   for rule in rules {
     if not found.any(left => rule.separates(page.blocks[left], block)) { continue }
 
+    pictures = frames.filter(frame => frame.rule == rule and frame.picture.meets(block.x))
+    covered =
+      on_left.filter(left => pictures.any(frame => frame.picture.meets(page.blocks[left].x)))
+
     // A picture may cover only part of a column, and miss its short lines.
-    own = frames.filter(frame => frame.rule == rule and frame.picture.meets(block.x))
-    covered = on_left.filter(left => own.any(frame => frame.picture.meets(page.blocks[left].x)))
-    edge = covered.map(left => page.blocks[left].x.start).min()
+    columns = covered.filter(left => page.blocks[left].kind is :body)
+    edge = columns.map(left => page.blocks[left].x.start).min()
     found.retain(left => {
       other = page.blocks[left]
-      not rule.separates(other, block) or (edge is some(x) and x <= other.x.middle())
+      not rule.separates(other, block)
+        or (edge is some(x) and x <= other.x.middle())
+        or covered.has(left)
     })
   }
 

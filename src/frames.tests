@@ -18,6 +18,7 @@ test "other plain dividers still end gutters" {
 test "a rule that's wider than its picture ends the gutters that the picture doesn't span" {
   expect read_aloud("AAAAAAAA\naa bb dd\n--------\n   11111\ncc ee ff") == "Aabcedf1"
   expect read_aloud("AAAAAAAA\naa bb cc\n--------\n   11111\ndd") == "Aabcd1"
+  expect read_aloud("AAAAA cc\naa bb cc\n--------\n   11111\ndd") == "Aabcd1"
 }
 
 test "text beside the picture isn't between it and the rule" {
