@@ -160,7 +160,8 @@ the block in the right story, and `starts` makes it an article of its own.
 ## Output
 
 An article has its headlines, its opening lines, its other text column by column, and then each picture
-with its caption.
+with its caption. A column is read to its foot, past any picture and the plain rules over and under it.
+A caption that's set in columns is read column by column too.
 
 `--json` prints `articles`, each with a `number`, a `headline` (an id or null) and `blocks`, and
 `review`, whose entries have a `block`, its `article`, a `reason` and `candidates` (article numbers).
@@ -187,6 +188,7 @@ for a wrong command line or a file that can't be read, and with 3 if the output 
   isn't flagged.
 - A headline in the middle of a story starts an article, with no flag, until a decision corrects it.
 - Text under a picture that's level with a headline stays with the story above.
+- A plain rule that's wider than its picture still ends the gutters that the picture doesn't span.
 - Below the opening lines, a short line set to the right may be read after a lower one set to the left.
 
 ## What's proved and what's tested
@@ -231,8 +233,10 @@ The rules:
 - **Columns.** In each article, all other body text is read after the text over it in its column, and
   after all the text that's left of it across a gutter. A gutter here is an upright line that passes
   between the two blocks, and through no text that starts between their tops, with no horizontal divider
-  between them. Pictures may cross it. Columns whose rectangles overlap have no such line, and their
-  order is only tested.
+  between them. Pictures may cross it, and so may a plain divider that's directly over or under a picture
+  that shares a column with both blocks, with no text between. (An undecided block that begins an article
+  with no headline stays first, whatever is past such a divider.) It's only tested that other dividers end a gutter.
+  Columns whose rectangles overlap have no such line, and their order is only tested.
 - **Overlaps.** A block is flagged `overlap` exactly when the table of reasons says, once the page has
   been straightened. It's only tested that the flag is listed once, after the block's others.
 - **Loose text.** All these rules hold with `--join-loose` too. On a page with no loose block, it changes
@@ -247,8 +251,8 @@ The rules:
   where it starts. A block is flagged `on_boundary` exactly when a story boundary runs through it.
 
 Beyond what "Doubts" says, **finding the articles that claim a block is only tested.** That includes the
-claims on pictures and captions, and on text that runs over or is beside a short headline. If a claim is
-missed, the block can go to the wrong article with no flag.
+claims on pictures and captions, and on text that runs over, is under a short headline's white space or starts
+beside a headline. If a claim is missed, the block can go to the wrong article with no flag.
 
 It's also proved that no valid page is refused without `--decisions`. It's only tested that valid
 decisions are accepted, that their order makes no difference, that no undecided block is read before one

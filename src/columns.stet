@@ -3,7 +3,7 @@
 import ./frames { Frame, has_each_frame, past_frames }
 import ./geometry { Edge }
 import ./headlines { Reach, reaches }
-import ./layout { is_directly_over, is_left_of, is_over, is_text, lies_left_of }
+import ./layout { is_directly_over, is_ended_by, is_left_of, is_over, is_text, lies_left_of }
 import ./neighbors { directly_over }
 import ./page { Page }
 
@@ -106,13 +106,37 @@ fn gutter_left_of(
   rules.sort_by_int(rule => (rule.level_at(block) - block.y.middle()).abs())
 
   on_left = sweep(page, at, -1) + sweep(page, at, 1)
+  prove every rule in rules { page.dividers.has(rule) and rule.line().is_flat() }
+  prove every left in 0..page.blocks.size {
+    every x: Edge {
+      if lies_left_of(page, left, at, x) { on_left.has(left) }
+    }
+  }
+
   var beside = on_left.filter(other => {
     not rules.any(rule => rule.separates(page.blocks[other], block))
   })
 
+  prove every left in on_left {
+    beside.has(left)
+      or any rule in rules { is_ended_by(page, rule, page.blocks[left], block, false) }
+  }
+
   if owners.get(at) is some(owner) {
     own = on_left.filter(other => owners.get(other) == owner)
     beside += past_frames(page, frames, rules, own, block)
+  }
+
+  prove every left in on_left {
+    beside.has(left) or any rule in rules {
+      is_ended_by(page, rule, page.blocks[left], block, share_an_article(owners, left, at))
+    }
+  }
+
+  prove every left in 0..page.blocks.size {
+    every x: Edge {
+      if is_left_of(page, left, at, x, share_an_article(owners, left, at)) { beside.has(left) }
+    }
   }
 
   if beside.is_empty() { return none }

@@ -2,7 +2,7 @@
 // article's columns run on past them.
 import ./divider { Divider }
 import ./geometry { Span }
-import ./layout { is_ended_by, is_next_to }
+import ./layout { is_ended_by, is_next_to, share_a_tenth }
 import ./page { Block, Page }
 
 // A rule, and the columns that its picture covers.
@@ -13,9 +13,20 @@ pub fn frames_on(page: Page) -> List<Frame> {
 
   rules =
     page.dividers.filter(divider => divider.direction is :horizontal and not divider.is_boundary)
-  page.blocks.filter(block => block.kind is :picture).flat_map(picture => {
-    rules_next_to(page, rules, picture).map(rule => Frame { rule, picture: picture.x })
-  })
+  var frames = List<Frame>()
+  for done, picture in page.blocks {
+    invariant every rule in rules {
+      every earlier in page.blocks[..done] {
+        if is_next_to(page, rule.line(), earlier) { frames.has(Frame { rule, picture: earlier.x }) }
+      }
+    }
+
+    if picture.kind is not :picture { continue }
+
+    frames += rules_next_to(page, rules, picture).map(rule => Frame { rule, picture: picture.x })
+  }
+
+  frames
 }
 
 fn rules_next_to(page: Page, rules: [Divider], picture: Block) -> List<Divider> {
@@ -50,6 +61,8 @@ pub fn past_frames(
   on_left: [Size],
   block: Block,
 ) -> List<Size> {
+  proved require every left in on_left { left < page.blocks.size }
+  proved require every rule in rules { page.dividers.has(rule) and rule.line().is_flat() }
   claim every left in result { on_left.has(left) }
   claim if has_each_frame(page, frames) {
     every left in on_left {
@@ -60,13 +73,24 @@ pub fn past_frames(
 
   var found = copy on_left
   for rule in rules {
+    invariant every left in found { on_left.has(left) }
+    invariant if has_each_frame(page, frames) {
+      every left in on_left {
+        found.has(left)
+          or any ending in rules { is_ended_by(page, ending, page.blocks[left], block, true) }
+      }
+    }
+
     if not found.any(left => rule.separates(page.blocks[left], block)) { continue }
 
-    pictures = frames.filter(frame => frame.rule == rule and frame.picture.meets(block.x))
-    covered =
-      on_left.filter(left => pictures.any(frame => frame.picture.meets(page.blocks[left].x)))
-
     // A picture may cover only part of a column, and miss its short lines.
+    covered = spanned_with(page, frames, rule, on_left, block)
+    prove every left in on_left {
+      if has_each_frame(page, frames) and rule.line().divides(page.blocks[left], block) {
+        covered.has(left) or is_ended_by(page, rule, page.blocks[left], block, true)
+      }
+    }
+
     columns = covered.filter(left => page.blocks[left].kind is :body)
     edge = columns.map(left => page.blocks[left].x.start).min()
     found.retain(left => {
@@ -78,6 +102,29 @@ pub fn past_frames(
   }
 
   found
+}
+
+// Those of `on_left` that one of the rule's pictures spans, along with this block.
+fn spanned_with(
+  page: Page,
+  frames: [Frame],
+  rule: Divider,
+  on_left: [Size],
+  block: Block,
+) -> List<Size> {
+  proved require every left in on_left { left < page.blocks.size }
+  claim every left in on_left {
+    every frame in frames {
+      if frame.rule == rule
+          and share_a_tenth(frame.picture, block.x)
+          and share_a_tenth(frame.picture, page.blocks[left].x) {
+        result.has(left)
+      }
+    }
+  }
+
+  own = frames.filter(frame => frame.rule == rule and frame.picture.meets(block.x))
+  on_left.filter(left => own.any(frame => frame.picture.meets(page.blocks[left].x)))
 }
 
 pub spec fn has_each_frame(page: Page, frames: [Frame]) -> Bool {

@@ -210,7 +210,7 @@ proof fn breaks_cycles_on_the_left(
   require graph.is_graph_of(page, columns), graph.may_follow(done, block)
   require graph.awaits(done, :across(block)),
     has_all_over(page, done, block),
-    lies_left_of(page, left, block, x)
+    is_left_of(page, left, block, x, share_an_article(columns.owners, left, block))
   require is_text(page, at), page.blocks[at].x.start < page.blocks[block].x.start
   require at < block or (at <= left and page.blocks[at].x.end <= x)
   decreases at
