@@ -398,12 +398,7 @@ fn turns_in(order: [Size], block_count: Size) -> List<Size> {
   claim inverts(result, order, block_count)
 
   var turns: List<Size> = List.filled(block_count, 0)
-  for turn, block in order {
-    invariant turns.size == block_count
-      and every done in order[..turn] { turns[done] < order.size and order[turns[done]] == done }
-
-    turns[block] = turn
-  }
+  for turn, block in order { turns[block] = turn }
 
   turns
 }

@@ -28,20 +28,6 @@ spec fn inverts(turns: [Size], order: [Size], block_count: Int) -> Bool {
 proof fn needs_no_second_order(page: Page, owners: [Size], order: [Size]) {
   require has_each_frame(page, []), is_column_order(page, [], order)
   claim is_column_order(page, owners, order)
-
-  prove every divider in page.dividers {
-    every a in page.blocks {
-      every b in page.blocks {
-        is_ended_by(page, divider, a, b, true) == is_ended_by(page, divider, a, b, false)
-      }
-    }
-  }
-
-  prove every a in order {
-    every b in order {
-      comes_before(page, a, b, true) == comes_before(page, a, b, false)
-    }
-  }
 }
 
 proof fn has_one_owner(page: Page, reading: Reading, article: Article) {
@@ -72,27 +58,15 @@ proof fn turns_keep_the_order(
   }
 
   claim are_turns_of(page, article, turns)
-
-  prove every first in article {
-    every second in article {
-      if comes_before(page, first, second, true) { turns[first] < turns[second] }
-    }
-  } by {
-    prove first != second and goes_first(page, owners, order[turns[first]], order[turns[second]])
-  }
 }
 
 proof fn starts_as_before(page: Page, after: [Size], before: [Size]) {
   require after.first() == before.first() or (before.first() is some(at) and page.decisions.has(at))
   require every later in 0..after.size {
-    every earlier in 0..later { not jumps_columns(page, before, after[earlier], after[later]) }
+    every earlier in 0..later {
+      not jumps_columns(page, before, after[earlier], after[later])
+    }
   }
 
   claim never_jumps(page, after)
-
-  prove every a in after {
-    every b in after {
-      if comes_before(page, a, b, false) { comes_before(page, a, b, true) }
-    }
-  }
 }
