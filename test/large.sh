@@ -91,3 +91,38 @@ awk 'BEGIN {
 
 "$PROGRAM" page.json --join-loose > out
 cmp expected out
+
+# 1,000 stories of two columns, each with a picture between plain rules and a caption in two columns.
+# Its right half starts a pixel higher.
+awk 'function block(part, kind, x, y, width, height) {
+  printf "%s{\"id\": \"%d\", \"kind\": \"%s\", \"x\": %d, \"y\": %d, \"width\": %d, \"height\": %d}\n",
+    (story + part ? "," : ""), story * 8 + part, kind, left + x, top + y, width, height
+}
+BEGIN {
+  printf "{\"blocks\": ["
+  for (story = 0; story < 1000; story++) {
+    left = int(story / 50) * 240; top = story % 50 * 200
+    block(0, "headline", 0, 0, 220, 16)
+    for (part = 0; part < 4; part++) block(part + 1, "body", int(part / 2) * 120, 20 + part % 2 * 130, 100, 40)
+    block(5, "picture", 0, 70, 220, 48)
+    block(6, "caption", 0, 122, 100, 16)
+    block(7, "caption", 120, 121, 100, 16)
+  }
+  printf "], \"dividers\": ["
+  for (story = 0; story < 1000; story++) for (part = 0; part < 2; part++) {
+    left = int(story / 50) * 240; y = story % 50 * 200 + 65 + part * 80
+    printf "%s{\"x1\": %d, \"y1\": %d, \"x2\": %d, \"y2\": %d}\n", (story + part ? "," : ""), left, y, left + 220, y
+  }
+  print "]}"
+}' > page.json
+
+awk 'BEGIN {
+  split("headline body body body body picture caption caption", kinds)
+  for (id = 0; id < 8000; id++) {
+    if (id % 8 == 0) printf "%sArticle %d\n", (id ? "\n" : ""), id / 8 + 1
+    printf "  %-8s  %d\n", kinds[id % 8 + 1], id
+  }
+}' > expected
+
+"$PROGRAM" page.json > out
+cmp expected out
