@@ -1,5 +1,8 @@
 # Reviews
 
+Bugs 1, 3 and 4 and gap 2 have since been fixed. Gap 1 is now flagged, but for text under a picture that's level
+with the headline. Bugs 2, 5 and 6 and the other gaps still stand.
+
 ## 2027-01-08, at 6bf1882
 
 I tried about 70 layouts by hand, and over 150,000 generated pages: typeset ones with known stories,
