@@ -234,9 +234,9 @@ The rules:
   after all the text that's left of it across a gutter. A gutter here is an upright line that passes
   between the two blocks, and through no text that starts between their tops, with no horizontal divider
   between them. Pictures may cross it, and so may a plain divider that's directly over or under a picture
-  that shares a column with both blocks, with no text between. (An undecided block that begins an article
-  with no headline stays first, whatever is past such a divider.) It's only tested that other dividers end a gutter.
-  Columns whose rectangles overlap have no such line, and their order is only tested.
+  that shares a column with both blocks, with no text between. But an undecided block that begins an article
+  with no headline stays first, whatever is past such a divider. It's only tested that other dividers end
+  a gutter. Columns whose rectangles overlap have no such line, and their order is only tested.
 - **Overlaps.** A block is flagged `overlap` exactly when the table of reasons says, once the page has
   been straightened. It's only tested that the flag is listed once, after the block's others.
 - **Loose text.** All these rules hold with `--join-loose` too. On a page with no loose block, it changes

@@ -399,7 +399,6 @@ fn turns_in(order: [Size], block_count: Size) -> List<Size> {
 
   var turns: List<Size> = List.filled(block_count, 0)
   for turn, block in order { turns[block] = turn }
-
   turns
 }
 
