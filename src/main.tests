@@ -822,8 +822,12 @@ test "decisions have the same effect in any order, and when the page is turned" 
   listed = decisions_json(entries.map(entry => entry[..]))
   rng.shuffle(edit entries)
   shuffled = decisions_json(entries.map(entry => entry[..]))
-  expect output_for(as_json(scanned(page, F64(angle) / 100.0)), true, shuffled.bytes)
-    == output_for(as_json(page), true, listed.bytes)
+  turned = scanned(page, F64(angle) / 100.0)
+
+  // A turn that's too slight to show isn't undone, and its rounding may break a tie.
+  is_read_as_given = angle.abs() <= 5 and skew.straightened(turned).slack == 0
+  expect output_for(as_json(turned), true, shuffled.bytes)
+    == output_for(as_json(if is_read_as_given { turned } else { page }), true, listed.bytes)
 }
 
 // The list for review, if nothing claims these blocks. Each comes with its article's number.
