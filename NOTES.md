@@ -98,7 +98,7 @@
 - Text under a picture that's level with a headline stays with the story above, with no flag.
 - A picture's captions are read column by column, from the left, each to its foot. One that spans the columns
   is read after those above it, and before those below. One that's above all the others, and shares a row with
-  none, comes first. A second such line doesn't.
+  none, comes first. A second such line doesn't. Captions under one that has no picture are ordered likewise.
 - A caption goes with the picture over it, unless the one under it is nearer, or else with one beside
   it. With no picture it stays in its column's story, after the text.
 - Articles come in their headlines' order, down each column and then across. Those with no headline
