@@ -1,13 +1,5 @@
 # Notes
 
-## Open questions
-- **Does text that's right under a headline "go with the text above it"?** We take it to open a story of its
-  own, so it doesn't start beside the headline next door. It does if a picture comes between, or if the
-  headline over it is over the other one too.
-- **What if a plain rule is wider than its picture?** It still ends the gutters that the picture doesn't span, as
-  the ticket says. So with a picture across the first two of three columns, and a rule across all three, the top
-  of the third column is read before the foot of the second. Should such a rule end no gutter at all?
-
 ## Rules that must always hold
 1. Every block on the page is read exactly once, however crooked the page is and whatever is decided.
 2. A headline is always read before its body. Text that's directly under several is the body of the one
@@ -16,7 +8,8 @@
    crooked the page is and whatever is decided.
 4. An undecided block with equally good claims from the headlines of two articles is flagged for review.
 5. An article's opening lines come before its other text. That other text doesn't jump between columns:
-   each is read to its foot, past any picture, with or without plain rules around it, before the next.
+   each is read down to where its gutter ends, before the next. A picture never ends a gutter, and nor does a
+   plain divider over or under it, for the gutters that the picture spans. A wider divider does end the others.
 6. The order in which the scanner lists blocks and dividers makes no difference.
 7. On a page that's up to two degrees crooked, each column is read to its foot before the next, and
    stays with its own story. The turn alone raises no flag, and a real doubt stays flagged.
@@ -90,6 +83,8 @@
 - A picture that's neither directly under a headline nor set into a story's text can also be claimed by
   a headline level with its top, or by the one under it, if that's as near as the story above. A short
   headline counts with its white space. A picture that nothing claims goes with the text beside it.
+- Text that's right under its own headline doesn't start beside the headline next door. It may if a picture
+  comes between, or if the headline over it is over the other one too.
 - For text that starts beside a headline, a short headline counts with its white space, and a space is an
   empty column if the text's own column would fit in it. The next column may start beside the headline even
   if this one's text is decided.
