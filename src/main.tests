@@ -1131,3 +1131,105 @@ test "a caption in two columns is read down each, after the credit over it" with
   expected = printed(rows, ["flood a b river credit left-1 left-2 right-1 right-2"])
   expect_output(page_json(rows), expected)
 }
+
+test "a block that a boundary runs through is flagged" with scenarios {
+  rows = """
+    headline flood  0  0 300  60
+    body     merged 0 70 300 600
+    """
+  dividers = [`{"x1": 0, "y1": 500, "x2": 300, "y2": 500, "story_boundary": true}`]
+  expected = printed(rows, ["flood merged"])
+    + "\nTo review\n"
+    + "  merged, in article 1: a story boundary runs through it\n"
+  expect_output(page_json(rows, dividers), expected)
+}
+
+test "the far leg of a U-shaped story is cut off, in JSON from a file" with scenarios {
+  rows = """
+    headline flood   0   0 940  60
+    body     a       0  70 300 800
+    body     b     320  70 300 300
+    body     c     640  70 300 800
+    headline mill  320 400 300  50
+    body     m     320 460 300 410
+    """
+  dividers = [
+    `{"x1": 310, "y1": 385, "x2": 630, "y2": 385, "story_boundary": true}`,
+    `{"x1": 310, "y1": 385, "x2": 310, "y2": 870, "story_boundary": true}`,
+    `{"x1": 630, "y1": 385, "x2": 630, "y2": 870, "story_boundary": true}`,
+  ]
+  report = [
+    `{"articles":[{"number":1,"headline":"flood","blocks":[{"id":"flood","kind":"headline"},`,
+    `{"id":"a","kind":"body"},{"id":"b","kind":"body"}]},`,
+    `{"number":2,"headline":"mill","blocks":[{"id":"mill","kind":"headline"},`,
+    `{"id":"m","kind":"body"}]},`,
+    `{"number":3,"headline":null,"blocks":[{"id":"c","kind":"body"}]}],`,
+    `"review":[{"block":"c","article":3,"reason":"cut_off","candidates":[1]}]}`,
+  ].join("")
+  with_tool(() => {
+    write_file("page.json", page_json(rows, dividers))
+    expect run_command("--json page.json") == CommandResult { stdout: "{json.pretty(report)}\n" }
+  })
+}
+
+test "a tie between three stories names both of the others" with scenarios {
+  rows = """
+    headline vote     0  0 300  60
+    headline fair   320  0 300  60
+    headline mill   640  0 300  60
+    body     notice   0 70 940 200
+    """
+  expected = printed(rows, ["vote notice", "fair", "mill"])
+    + "\nTo review\n"
+    + "  notice, in article 1: equally good claims; "
+    + "it may belong to article 2 (fair) or article 3 (mill)\n"
+  expect_output(page_json(rows), expected)
+}
+
+test "pictures are read by rows, each with its caption" with scenarios {
+  rows = """
+    headline flood         0   0 620  60
+    picture  river         0  76 300 200
+    caption  river-note    0 282 300  30
+    picture  bridge      320  70 300 206
+    caption  bridge-note 320 282 300  30
+    body     a             0 330 300 300
+    body     b           320 330 300 550
+    picture  boat          0 644 300 200
+    caption  boat-note     0 850 300  30
+    """
+  expected = printed(rows, ["flood a b river river-note bridge bridge-note boat boat-note"])
+  expect_output(page_json(rows), expected)
+}
+
+test "text that's right under its own headline doesn't start beside the one next door"
+    with scenarios {
+  rows = """
+    headline flood     0   0 300  60
+    body     flood-1   0  70 300 310
+    headline mill      0 400 300  60
+    body     mill-1    0 470 300 400
+    headline vote    320   0 300  60
+    body     vote-1  320  70 300 230
+    headline fair    320 320 300  60
+    body     fair-1  320 400 300 470
+    """
+  expected = printed(rows, ["flood flood-1", "mill mill-1", "vote vote-1", "fair fair-1"])
+  expect_output(page_json(rows), expected)
+}
+
+test "a plain divider that's wider than its picture ends the gutter that the picture doesn't span"
+    with scenarios {
+  rows = """
+    headline flood   0   0 940  60
+    body     a1      0  70 300 200
+    body     b1    320  70 300 200
+    body     c1    640  70 300 200
+    picture  river   0 290 620 200
+    body     a2      0 510 300 200
+    body     b2    320 510 300 200
+    body     c2    640 290 300 420
+    """
+  expected = printed(rows, ["flood a1 a2 b1 c1 b2 c2 river"])
+  expect_output(page_json(rows, [plain_rule(0, 940, 280)]), expected)
+}
