@@ -1,29 +1,26 @@
 // Gathers a page's blocks into articles. Other modules propose an order and owners from the look
 // of the page. Whatever they propose, each block is read once, and no article crosses a boundary.
 import ./columns { Columns }
-import ./figures
-import ./frames { frames_on, has_each_frame }
 import ./groups { Groups, divides_both_ways, goes_by_group, is_grouped }
 import ./layout {
-  comes_before, has_valid_decisions, heads, heads_best, is_before, is_body, is_divided, is_ended_by,
-  is_headline, is_lone_line, is_opening_line, is_undecided, leads_into,
+  comes_before, has_valid_decisions, heads, heads_best, is_before, is_body, is_divided, is_headline,
+  is_undecided, leads_into,
 }
 import ./links { Basis, Link, are_links_to, links_to, sideways_links_to }
 import ./loose { is_loose_in, may_be_loose, story_before }
-import ./opening_lines { opening_lines_of }
+import ./ordering { in_reading_order, is_reordering, placing_order }
 import ./ownership { Claim, Verdict, articles_of, is_best }
 import ./page { Page }
-import ./precedence { column_order, goes_first, has_each_once, is_column_order }
+import ./precedence { column_order, has_each_once }
 import ./rivals { rivals_in }
 import ./rules {
-  appearances, crosses_no_boundary, fits_the_page, follows_its_headline, follows_the_columns,
-  has_a_decision, has_headlines_first, has_right_guesses, has_text_in_order, has_whole_groups,
-  is_equally_claimed, is_from_page, is_in, is_kept_out, is_out_of_turn, is_rightly_gathered,
-  is_rightly_guessed, is_story_before, jumps_columns, may_follow, may_go_with_start,
-  obeys_the_decisions, owner_of, starts_unclaimed, was_loose_in, weighs_each_story,
+  appearances, crosses_no_boundary, fits_the_page, follows_the_columns, has_a_decision,
+  has_headlines_first, has_right_guesses, has_text_in_order, has_whole_groups, is_from_page, is_in,
+  is_kept_out, is_out_of_turn, is_rightly_gathered, is_rightly_guessed, may_follow,
+  obeys_the_decisions, owner_of, starts_unclaimed, was_loose_in,
 }
 
-part proofs/articles, proofs/decided, proofs/framed, proofs/guessed, proofs/rivals
+part proofs/articles, proofs/decided, proofs/guessed, proofs/rivals
 
 // An article is its blocks, in reading order.
 pub type Article = List<Size>
@@ -110,8 +107,7 @@ pub fn assemble(page: Page, unjoined: [Article]? = none) -> Reading {
   reading.add_rivals(rivals_in(page, columns, reading))
   proof rivals_keep_the_rules(page, unjoined, placed, reading)
   spec gathered = reading
-  turns = turns_by_column(page, columns, order, reading)
-  reading.articles = reading.articles.map(article => in_reading_order(page, article, turns))
+  reading.articles = in_reading_order(page, columns, order, reading)
   proof reordering_keeps_the_rules(page, gathered, reading)
   proof reordering_keeps_the_guesses(page, unjoined, gathered, reading)
   reading
@@ -292,7 +288,8 @@ fn not_before(
   block: Size,
 ) -> List<Claim> {
   claim every made: Claim {
-    result.has(made) == (claims.has(made) and is_in_turn(page, reading, block, headed, made))
+    result.has(made)
+      == (claims.has(made) and is_barred_or_later(page, reading, block, headed, made))
   }
 
   claims.filter(each => {
@@ -345,119 +342,4 @@ fn place(page: Page, reading: Reading, block: Size, claims: [Claim]) -> Placemen
 
   verdict = Verdict(allowed, unclaimed: reading.articles.size)
   Placement { verdict, barred: articles_of(barred) }
-}
-
-// All the headlines, then the body blocks, and then the pictures and captions. A caption is placed
-// after its picture, whose claims it inherits.
-fn placing_order(page: Page, order: [Size]) -> List<Size> {
-  proved require has_each_once(order, page.blocks.size), is_column_order(page, [], order)
-  claim has_each_once(result, page.blocks.size)
-  claim has_headlines_first(page, result)
-  claim follows_the_columns(page, result)
-
-  // The sort is stable, so the text keeps the graph's order.
-  turns = figures.placing_turns(page, order)
-  order.sorted_by(block => (page.blocks[block].kind.stage, turn_of(page, turns, block)))
-}
-
-// Each block's place in the order of the columns, once they run on past frames. Blocks are placed
-// in `placed_by`, where they don't, so that a frame still parts the stories over and under it.
-fn turns_by_column(
-  page: Page,
-  columns: Columns,
-  placed_by: [Size],
-  reading: Reading,
-) -> List<Size> {
-  proved require columns.describes(page), is_rightly_gathered(page, reading)
-  proved require has_each_once(placed_by, page.blocks.size), is_column_order(page, [], placed_by)
-  claim every article in reading.articles { are_turns_of(page, article, result) }
-
-  frames = frames_on(page)
-  owners: List<Size> = List.filled_by(page.blocks.size, at => reading.article_of(at))
-  order = if frames.is_empty() {
-    copy placed_by
-  } else {
-    column_order(page, columns.within_articles(page, frames, owners))
-  }
-
-  prove is_column_order(page, owners, order) by {
-    if frames.is_empty() { needs_no_second_order(page, owners, placed_by) }
-  }
-
-  turns = turns_in(order, page.blocks.size)
-  prove every article in reading.articles { are_turns_of(page, article, turns) } by {
-    has_one_owner(page, reading, article)
-    turns_keep_the_order(page, owners, order, turns, article)
-  }
-
-  turns
-}
-
-fn turns_in(order: [Size], block_count: Size) -> List<Size> {
-  proved require has_each_once(order, block_count)
-  claim inverts(result, order, block_count)
-
-  var turns: List<Size> = List.filled(block_count, 0)
-  for turn, block in order { turns[block] = turn }
-  turns
-}
-
-fn in_reading_order(page: Page, gathered: [Size], text_turns: [Size]) -> Article {
-  proved require is_from_page(page, gathered), are_turns_of(page, gathered, text_turns)
-  proved require has_headlines_first(page, gathered), follows_the_columns(page, gathered)
-  claim is_reordering(page, result, gathered)
-  claim has_text_in_order(page, result)
-
-  with_opening_lines_first(page, in_turn(page, gathered, text_turns))
-}
-
-// An article's opening lines are only known once it has all its blocks, so moving them up can't
-// change an owner or a flag.
-fn with_opening_lines_first(page: Page, article: [Size]) -> Article {
-  proved require is_from_page(page, article), has_headlines_first(page, article)
-  proved require never_jumps(page, article)
-  claim is_reordering(page, result, article) and result.first() == article.first()
-  claim has_text_in_order(page, result)
-
-  opening = opening_lines_of(page, article)
-  ordered = article.sorted_by(block => {
-    if page.blocks[block].kind is :headline { return -1 }
-    if opening.has(block) { block } else { page.blocks.size }
-  })
-
-  prove ordered.first() == article.first()
-  proof keeps_the_opening_lines(page, ordered, article)
-  ordered
-}
-
-// Which pictures make a row depends on which are in the article. The headlines keep their order,
-// and the block that started the article stays first, unless a decision put it there.
-fn in_turn(page: Page, article: [Size], text_turns: [Size]) -> Article {
-  proved require is_from_page(page, article), are_turns_of(page, article, text_turns)
-  proved require has_headlines_first(page, article), follows_the_columns(page, article)
-  claim is_reordering(page, result, article)
-  claim never_jumps(page, result)
-
-  turns = figures.reading_turns(page, article)
-  ordered = article.sorted_by(block => {
-    kind = page.blocks[block].kind
-    if kind is :headline or (block == article[0] and not page.is_decided(block)) { return (0, 0) }
-
-    (kind.stage, if kind is :body { text_turns[block] } else { turn_of(page, turns, block) })
-  })
-
-  prove every later in 0..ordered.size {
-    every earlier in 0..later {
-      not jumps_columns(page, article, ordered[earlier], ordered[later])
-    }
-  }
-
-  proof starts_as_before(page, ordered, article)
-  ordered
-}
-
-fn turn_of(page: Page, turns: Map<Size, Size>, block: Size) -> Size {
-  if page.blocks[block].kind.is_text { return 0 }
-
-  turns.get(block) else panic("every figure has a turn")
 }

@@ -5,7 +5,7 @@ import ./precedence { column_order }
 
 // They're read column by column. One that has its row to itself parts those above it from those
 // below, if it's the first or spans a gutter.
-pub fn in_reading_order(page: Page, from_the_top: [Size]) -> List<Size> {
+pub fn caption_order(page: Page, from_the_top: [Size]) -> List<Size> {
   captions = from_the_top.map(at => page.blocks[at])
   pairs = captions.filter_map(left => (left, try next_on_right(captions, left)))
   var order = List<Size>(), start = 0

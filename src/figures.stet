@@ -1,5 +1,5 @@
 // Finds what pictures and captions go with.
-import ./captions
+import ./captions { caption_order }
 import ./neighbors { directly_beside, directly_over, directly_over_span, directly_under }
 import ./page { Block, Page }
 
@@ -66,24 +66,21 @@ pub fn headlines_beside(page: Page, at: Size) -> List<Size> {
   })
 }
 
-data Position { row: Int, left: Int, block: Size }
-
-Position is Ordered
-
-// Numbers the pictures and captions among these blocks, from 1, so that each is after its subjects.
-pub fn placing_turns(page: Page, blocks: [Size]) -> Map<Size, Size> {
-  numbered(with_their_captions(page, blocks).join([]))
+// The pictures and captions among these blocks, with each caption after its subjects.
+pub fn subjects_first(page: Page, blocks: [Size]) -> List<Size> {
+  with_their_captions(page, blocks).join([])
 }
 
-// The same, but in reading order.
-pub fn reading_turns(page: Page, blocks: [Size]) -> Map<Size, Size> {
-  numbered(with_their_captions(page, blocks)
-    .flat_map(figure => { figure[..1] + captions.in_reading_order(page, figure[1..]) }))
+// The same, but with each picture's captions column by column.
+pub fn as_read(page: Page, blocks: [Size]) -> List<Size> {
+  with_their_captions(page, blocks)
+    .flat_map(figure => figure[..1] + caption_order(page, figure[1..]))
 }
 
-fn numbered(order: [Size]) -> Map<Size, Size> {
-  Map.of_pairs(List.filled_by(order.size, turn => (order[turn], turn + 1)))
-}
+// Where a picture comes among the rows. Its captions share its slot.
+data Slot { row: Int, left: Int, block: Size }
+
+Slot is Ordered
 
 // A list for each picture, which is followed by its captions from the top down. Pictures go by rows
 // and then from the left, and a caption is with the last of its subjects.
@@ -95,27 +92,27 @@ fn with_their_captions(page: Page, blocks: [Size]) -> List<List<Size>> {
     (at, all.filter(subject => among.has(subject)))
   })
 
-  var positions =
+  var slots =
     by_rows(page, subjects.filter_map((at, found) => if found.is_empty() { at } else { none }))
   for at, found in subjects {
     // A subject is a picture, or a caption that's higher up.
-    last = found.map(subject => positions.get(subject) else panic("a subject has its position"))
-    positions[at] = last.max() else continue
+    last = found.map(subject => slots.get(subject) else panic("a subject has its slot"))
+    slots[at] = last.max() else continue
   }
 
-  order = positions.map((at, position) => (position, position.block != at, at)).sorted()
+  order = slots.map((at, slot) => (slot, slot.block != at, at)).sorted()
   order.chunks_by(entry => entry.0).map(figure => figure.map(entry => entry.2))
 }
 
 // Pictures that are side by side seldom start at the same pixel, so a row goes on for as long as
 // they're all level with each other.
-fn by_rows(page: Page, from_the_top: [Size]) -> Map<Size, Position> {
-  var positions = Map<Size, Position>(), row = 0
+fn by_rows(page: Page, from_the_top: [Size]) -> Map<Size, Slot> {
+  var slots = Map<Size, Slot>(), row = 0
   for next, at in from_the_top {
     block = page.blocks[at]
     if not from_the_top[row..next].all(other => page.blocks[other].y.meets(block.y)) { row = next }
-    positions[at] = Position { row, left: block.x.start, block: at }
+    slots[at] = Slot { row, left: block.x.start, block: at }
   }
 
-  positions
+  slots
 }

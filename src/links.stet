@@ -1,9 +1,7 @@
 // Finds the blocks that each block may follow on from, and how good the evidence is.
 import ./columns { Columns, is_all_text_over }
 import ./figures { headlines_beside, space_over_headline, subjects_of, text_beside }
-import ./layout {
-  heads, heads_best, is_body, is_headline, leads_into, shared_length, space_between,
-}
+import ./layout { heads, heads_best, is_body, leads_into, shared_length, space_between }
 import ./neighbors { directly_beside, directly_under, unscreened }
 import ./page { Block, Page }
 import ./run_over

@@ -2,7 +2,7 @@
 import ./articles { Article, Reading, assemble }
 import ./layout { has_valid_decisions, is_before, is_undecided }
 import ./page { Block, Page }
-import ./rules { has_right_guesses, is_in, is_loose, is_story_before, keeps_the_rules, owner_of }
+import ./rules { has_right_guesses, is_loose, is_story_before, keeps_the_rules, owner_of }
 
 // Reads the page again, with each loose block in the story before it.
 pub fn with_loose_joined(page: Page, take unjoined: Reading) -> Reading {

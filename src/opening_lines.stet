@@ -1,7 +1,7 @@
 // Finds the lines that open an article, such as a byline or a dateline. They stand over all of its
 // columns, and aren't part of any one.
 import ./geometry { Span }
-import ./layout { is_body, is_lone_line, is_opening_line, is_width_of }
+import ./layout { is_lone_line, is_opening_line, is_width_of }
 import ./page { Page }
 import ./rules { is_from_page }
 

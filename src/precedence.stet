@@ -1,7 +1,7 @@
 // The precedence graph, which says what has to be read before what.
 import ./columns { Columns, leads_down_to, share_an_article }
 import ./geometry
-import ./layout { comes_before, is_directly_over, is_left_of, is_over, is_text, share_a_tenth }
+import ./layout { comes_before, is_directly_over, is_left_of, is_over, is_text }
 import ./page { Page }
 
 part proofs/precedence

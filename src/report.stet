@@ -9,8 +9,8 @@ import ./loose { with_loose_joined }
 import ./page { Kind, Page }
 import ./review { Flag, Reason, flags_for }
 import ./rules {
-  appearances, crosses_no_boundary, has_right_guesses, is_equally_claimed, is_from_page, is_in,
-  is_loose, keeps_the_rules, may_follow, owner_of,
+  appearances, has_right_guesses, is_equally_claimed, is_in, is_loose, keeps_the_rules, may_follow,
+  owner_of,
 }
 
 part report_rules, proofs/report

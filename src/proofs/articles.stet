@@ -232,7 +232,7 @@ spec fn is_verdict_on(
     and verdict.claims.is_empty() == (verdict.owner == reading.articles.size)
 }
 
-spec fn is_in_turn(
+spec fn is_barred_or_later(
   page: Page,
   reading: Reading,
   block: Size,
@@ -341,7 +341,7 @@ proof fn has_no_headline_to_go_with(
 
   require reading.groups.size == reading.articles.size
   require every made in headed { is_kept_out(page, reading, made.article, block) }
-  require every made in claims { is_in_turn(page, reading, block, headed, made) }
+  require every made in claims { is_barred_or_later(page, reading, block, headed, made) }
   require every made in found { claims.has(made) or not headed.is_empty() }
   claim fits_the_page(page, reading, block, verdict)
 
@@ -382,28 +382,6 @@ proof fn keeps_unclaimed_starts(
   require before.has_unclaimed_starts(),
     placement.verdict.claims.is_empty() or placement.verdict.owner < before.articles.size
   claim after.has_unclaimed_starts()
-}
-
-// The same blocks, starting with the same one unless that's decided, and still with the headlines
-// first.
-spec fn is_reordering(page: Page, after: [Size], before: [Size]) -> Bool {
-  (every block: Int {
-    after.count(each => each == block) == before.count(each => each == block)
-  })
-    and (every block: Size { after.has(block) == before.has(block) })
-    and (after.first() == before.first() or has_a_decision(page, before.first_items(1)))
-    and if has_headlines_first(page, before) { has_headlines_first(page, after) }
-}
-
-proof fn keeps_the_opening_lines(page: Page, after: [Size], before: [Size]) {
-  require every block: Size { after.has(block) == before.has(block) }
-  claim every at: Size {
-    is_opening_line(page, after, at) == is_opening_line(page, before, at)
-  }
-
-  prove every at: Size {
-    is_lone_line(page, after, at) == is_lone_line(page, before, at)
-  }
 }
 
 proof fn reordering_keeps_the_rules(page: Page, before: Reading, after: Reading) {

@@ -1,12 +1,21 @@
-// Why sorting an article by the columns' second order reads each column past its frames.
-part of articles
+// Why sorting an article keeps its blocks, and reads each of its columns past any frames.
+part of ordering
 
-spec fn are_turns_of(page: Page, article: [Size], turns: [Size]) -> Bool {
-  turns.size == page.blocks.size and every first in article {
+// The same blocks, starting with the same one unless that's decided, and still with the headlines
+// first.
+pub spec fn is_reordering(page: Page, after: [Size], before: [Size]) -> Bool {
+  (every block: Int {
+    after.count(each => each == block) == before.count(each => each == block)
+  })
+    and (every block: Size { after.has(block) == before.has(block) })
+    and (after.first() == before.first() or has_a_decision(page, before.first_items(1)))
+    and if has_headlines_first(page, before) { has_headlines_first(page, after) }
+}
+
+spec fn sorts_by_column(page: Page, text: Sequence, article: [Size]) -> Bool {
+  every first in article {
     every second in article {
-      if comes_before(page, first, second, true) {
-        (turns.get(first) else 0) < (turns.get(second) else 0)
-      }
+      if comes_before(page, first, second, true) { text.has_in_order(first, second) }
     }
   }
 }
@@ -19,10 +28,6 @@ spec fn never_jumps(page: Page, article: [Size]) -> Bool {
       not jumps_columns(page, article, article[earlier], article[later])
     }
   }
-}
-
-spec fn inverts(turns: [Size], order: [Size], block_count: Int) -> Bool {
-  turns.size == block_count and every block, turn in turns { order.get(turn) == block }
 }
 
 proof fn needs_no_second_order(page: Page, owners: [Size], order: [Size]) {
@@ -44,20 +49,23 @@ proof fn has_one_owner(page: Page, reading: Reading, article: Article) {
   }
 }
 
-proof fn turns_keep_the_order(
+proof fn sequence_keeps_the_order(
   page: Page,
   owners: [Size],
   order: [Size],
-  turns: [Size],
+  text: Sequence,
   article: [Size],
 ) {
-  require is_column_order(page, owners, order), inverts(turns, order, page.blocks.size)
+  require is_column_order(page, owners, order), has_each_once(order, page.blocks.size)
+  require text.is_made_from(order)
   require is_from_page(page, article), owners.size == page.blocks.size
   require every a in article {
     every b in article { owners[a] == owners[b] }
   }
 
-  claim are_turns_of(page, article, turns)
+  claim sorts_by_column(page, text, article)
+
+  prove every block in article { order.count(each => each == block) == 1 and order.has(block) }
 }
 
 proof fn starts_as_before(page: Page, after: [Size], before: [Size]) {
@@ -69,4 +77,15 @@ proof fn starts_as_before(page: Page, after: [Size], before: [Size]) {
   }
 
   claim never_jumps(page, after)
+}
+
+proof fn keeps_the_opening_lines(page: Page, after: [Size], before: [Size]) {
+  require every block: Size { after.has(block) == before.has(block) }
+  claim every at: Size {
+    is_opening_line(page, after, at) == is_opening_line(page, before, at)
+  }
+
+  prove every at: Size {
+    is_lone_line(page, after, at) == is_lone_line(page, before, at)
+  }
 }
