@@ -6,8 +6,8 @@ import ./layout {
   comes_before, has_valid_decisions, heads, heads_best, is_before, is_body, is_divided, is_headline,
   is_undecided, leads_into,
 }
-import ./links { Basis, Link, are_links_to, links_to, sideways_links_to }
-import ./loose { is_loose_in, may_be_loose, story_before }
+import ./links { Basis, Link, are_links_to, links_to, show_the_headlines, sideways_links_to }
+import ./loose { with_guess }
 import ./ordering { in_reading_order, is_reordering, placing_order }
 import ./ownership { Claim, Verdict, articles_of, is_best }
 import ./page { Page }
@@ -146,8 +146,12 @@ fn gather(page: Page, columns: Columns, order: [Size], unjoined: [Article]?) -> 
     placement = if goes_by_group(page, block) {
       with_its_group(reading, block)
     } else {
-      was_loose = unjoined is some(articles) and is_loose_in(page, articles, block)
-      Placement { ..placement_of(page, columns, reading, block, unjoined), was_loose }
+      by_claims = placement_of(page, columns, reading, block)
+      if unjoined is some(articles) {
+        with_guess(page, articles, reading, block, by_claims)
+      } else {
+        by_claims
+      }
     }
 
     spec before = reading
@@ -218,23 +222,15 @@ fn with_its_group(reading: Reading, block: Size) -> Placement {
   Placement { verdict: Verdict([], unclaimed: owner), barred: [] }
 }
 
-fn placement_of(
-  page: Page,
-  columns: Columns,
-  reading: Reading,
-  block: Size,
-  unjoined: [Article]?,
-) -> Placement {
+fn placement_of(page: Page, columns: Columns, reading: Reading, block: Size) -> Placement {
   proved require columns.describes(page), reading.is_ready_for(page, block)
   proved require reading.has_every_headline(page)
   claim not is_kept_out(page, reading, result.verdict.owner, block)
   claim fits_the_page(page, reading, block, result.verdict)
   claim result.verdict.claims.is_empty() or result.verdict.owner < reading.articles.size
-  claim if unjoined is none and result.verdict.claims.is_empty() {
-    result.verdict.owner == reading.articles.size
-  }
-
-  claim is_rightly_guessed(page, unjoined, reading, block, result.verdict)
+  claim if result.verdict.claims.is_empty() { result.verdict.owner == reading.articles.size }
+  claim is_rightly_guessed(page, none, reading, block, result.verdict) and not result.was_loose
+  claim if is_body(page, block) { show_the_headlines(page, result.links, block) }
 
   var links = links_to(page, columns, block)
   found = claims_by(links, reading.placements)
@@ -261,18 +257,6 @@ fn placement_of(
   placement = Placement { ..place(page, reading, block, claims), links }
   prove if is_body(page, block) { fits_the_page(page, reading, block, placement.verdict) } by {
     has_no_headline_to_go_with(page, reading, block, found, headed, claims, placement.verdict)
-  }
-
-  // A guess isn't a claim, so the block keeps its flag, and passes on no doubt. It mustn't keep out
-  // a block of the story's own that's still to be placed.
-  if unjoined is some(own_blocks)
-      and may_be_loose(page, block)
-      and placement.verdict.claims.is_empty()
-      and story_before(page, reading, block) is some(story)
-      and reading.admits(page, story, block)
-      and page.may_join(own_blocks[story], block)
-      and headed.all(headline => headline.article < story) {
-    return Placement { ..placement, verdict: Verdict([], unclaimed: story) }
   }
 
   placement

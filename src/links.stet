@@ -32,6 +32,7 @@ pub data Link { from: Size, strength: Strength }
 pub fn links_to(page: Page, columns: Columns, at: Size) -> List<Link> {
   proved require columns.describes(page)
   claim if is_body(page, at) { are_links_to(page, result, at) }
+  claim if is_body(page, at) { show_the_headlines(page, result, at) }
 
   match page.blocks[at].kind {
     :headline => []  // It goes with its group.
@@ -43,6 +44,8 @@ pub fn links_to(page: Page, columns: Columns, at: Size) -> List<Link> {
 
 // The links to try if no article can claim the block by those of `links_to`.
 pub fn sideways_links_to(page: Page, columns: Columns, at: Size) -> List<Link> {
+  claim every link in result { not link.strength.is_under_headline() }
+
   match page.blocks[at].kind {
     :headline => []
     :body => run_over_links(page, columns, at)
@@ -202,6 +205,14 @@ pub spec fn are_links_to(page: Page, links: [Link], body: Size) -> Bool {
         link.from == headline and every other in links { other.strength <= link.strength }
       }
     }
+  }
+}
+
+// The `under_headline` links come from just the headlines that are directly over the block.
+pub spec fn show_the_headlines(page: Page, links: [Link], body: Size) -> Bool {
+  every upper: Size {
+    heads(page, upper, body)
+      == any link in links { link.from == upper and link.strength.is_under_headline() }
   }
 }
 
