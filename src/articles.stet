@@ -3,8 +3,8 @@
 import ./columns { Columns }
 import ./groups { Groups, divides_both_ways, goes_by_group, is_grouped }
 import ./layout {
-  comes_before, has_valid_decisions, heads, heads_best, is_before, is_body, is_divided, is_headline,
-  is_undecided, leads_into,
+  has_valid_decisions, heads, heads_best, is_before, is_body, is_divided, is_headline, is_undecided,
+  leads_into, must_place_before,
 }
 import ./links { Basis, Link, are_links_to, links_to, show_the_headlines, sideways_links_to }
 import ./loose { with_guess }
@@ -14,10 +14,10 @@ import ./page { Page }
 import ./precedence { column_order, has_each_once }
 import ./rivals { rivals_in }
 import ./rules {
-  appearances, crosses_no_boundary, fits_the_page, follows_the_columns, has_a_decision,
-  has_headlines_first, has_right_guesses, has_text_in_order, has_whole_groups, is_from_page, is_in,
-  is_kept_out, is_out_of_turn, is_rightly_gathered, is_rightly_guessed, may_follow,
-  obeys_the_decisions, owner_of, starts_unclaimed, was_loose_in,
+  appearances, crosses_no_boundary, fits_the_page, has_a_decision, has_headlines_first,
+  has_right_guesses, has_text_in_order, has_whole_groups, is_from_page, is_in, is_kept_out,
+  is_placed_too_soon, is_rightly_gathered, is_rightly_guessed, may_follow, obeys_the_decisions,
+  owner_of, places_body_by_column, starts_unclaimed, was_loose_in,
 }
 
 part proofs/articles, proofs/decided, proofs/guessed, proofs/rivals
@@ -117,14 +117,14 @@ pub fn assemble(page: Page, unjoined: [Article]? = none) -> Reading {
 fn gather(page: Page, columns: Columns, order: [Size], unjoined: [Article]?) -> Reading {
   proved require has_valid_decisions(page), columns.describes(page)
   proved require has_each_once(order, page.blocks.size)
-  proved require has_headlines_first(page, order), follows_the_columns(page, order)
+  proved require has_headlines_first(page, order), places_body_by_column(page, order)
   claim if is_undecided(page) { succeeds }
   claim if succeeds {
     is_rightly_gathered(page, result) and obeys_the_decisions(page, result)
   }
 
   claim if succeeds {
-    every article in result.articles { follows_the_columns(page, article) }
+    every article in result.articles { places_body_by_column(page, article) }
   }
 
   claim if succeeds { has_right_guesses(page, unjoined, result) }
@@ -169,7 +169,7 @@ fn gather(page: Page, columns: Columns, order: [Size], unjoined: [Article]?) -> 
   prove every article in reading.articles {
     has_headlines_first(page, article)
       and crosses_no_boundary(page, article)
-      and follows_the_columns(page, article)
+      and places_body_by_column(page, article)
   } by {
     keeps_each_rule(page, article)
   }

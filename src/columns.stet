@@ -1,11 +1,11 @@
 // Finds how the text is laid out: which blocks lie directly under which, and the white gutters
 // between the columns. Pictures and captions are left out, so that a column runs on past them.
-import ./frames { Frame, has_each_frame, past_frames }
+import ./divider { Divider }
 import ./geometry { Edge }
 import ./headlines { Reach, reaches }
-import ./layout { is_directly_over, is_ended_by, is_left_of, is_over, is_text, lies_left_of }
+import ./layout { is_directly_over, is_left_for_placing, is_over, is_text, lies_left_of }
 import ./neighbors { directly_over }
-import ./page { Page }
+import ./page { Block, Page }
 
 // The white strip down the left side of a block. It runs up and down the page until text or a
 // horizontal divider crosses it.
@@ -14,30 +14,15 @@ pub data Gutter {
   feet: List<Size>,  // The last block of each column on its left.
 }
 
-// `text_over` and `gutters` have an item for each block of the page. So does `owners`, once they're
-// known, and then the gutters between an article's columns run on past its pictures' frames.
-pub data Columns {
-  text_over: List<List<Size>>,
-  gutters: List<Gutter?>,
-  reaches: List<Reach>,
-  owners: List<Size> = [],
-}
+// `text_over` and `gutters` have an item for each block of the page.
+pub data Columns { text_over: List<List<Size>>, gutters: List<Gutter?>, reaches: List<Reach> }
 
 pub fn Columns.find(page: Page) -> Columns {
   claim result.describes(page)
 
   text_over = List.filled_by(page.blocks.size, at => text_directly_over(page, at))
-  gutters = List.filled_by(page.blocks.size, at => gutter_left_of(page, text_over, at, [], []))
+  gutters = List.filled_by(page.blocks.size, at => gutter_left_of(page, text_over, at))
   Columns { text_over, gutters, reaches: reaches(page) }
-}
-
-pub fn Columns.within_articles(self, page: Page, frames: [Frame], owners: [Size]) -> Columns {
-  proved require @describes(page), has_each_frame(page, frames)
-  claim result.describes(page) and result.owners == owners
-
-  gutters =
-    List.filled_by(page.blocks.size, at => gutter_left_of(page, @text_over, at, frames, owners))
-  Columns { ..self, gutters, owners }
 }
 
 fn text_directly_over(page: Page, at: Size) -> List<Size> {
@@ -82,66 +67,64 @@ fn sweep(page: Page, at: Size, step: Int) -> List<Size> {
   found
 }
 
-fn gutter_left_of(
-  page: Page,
-  text_over: [List<Size>],
-  at: Size,
-  frames: [Frame],
-  owners: [Size],
-) -> Gutter? {
-  proved require lists_text_over(page, text_over), owners.is_empty() or has_each_frame(page, frames)
-  claim is_gutter_of(page, owners, result, at)
+fn gutter_left_of(page: Page, text_over: [List<Size>], at: Size) -> Gutter? {
+  proved require lists_text_over(page, text_over)
+  claim is_placing_gutter(page, result, at)
 
   block = page.blocks[at]
   if not block.kind.is_text { return none }
 
-  // Most dividers stay inside one column. Leaving them out here saves a test for each block.
-  var rules = page.dividers.filter(divider => {
+  beside = on_same_side(page, dividers_across_gutter(page, block), text_left_of(page, at), block)
+  gutter_between(page, text_over, beside, at)
+}
+
+// The text that would be across a block's gutter if there were no dividers.
+pub fn text_left_of(page: Page, at: Size) -> List<Size> {
+  claim every other in result { is_text(page, other) }
+  claim every left in 0..page.blocks.size {
+    every x: Edge {
+      if lies_left_of(page, left, at, x) { result.has(left) }
+    }
+  }
+
+  sweep(page, at, -1) + sweep(page, at, 1)
+}
+
+// Most dividers stay inside one column. Leaving them out saves a test for each block.
+pub fn dividers_across_gutter(page: Page, block: Block) -> List<Divider> {
+  claim every divider in result { page.dividers.has(divider) and divider.line().is_flat() }
+
+  var across = page.dividers.filter(divider => {
     divider.direction is :horizontal
       and divider.extent.start < block.x.start
       and divider.runs_alongside(block)
   })
 
-  // Most of the text on the left is beyond the nearest rules, so those are tried first.
-  rules.sort_by_int(rule => (rule.level_at(block) - block.y.middle()).abs())
+  // Most of the text on the left is beyond the nearest dividers, so those are tried first.
+  across.sort_by_int(divider => (divider.level_at(block) - block.y.middle()).abs())
+  across
+}
 
-  on_left = sweep(page, at, -1) + sweep(page, at, 1)
-  prove every rule in rules { page.dividers.has(rule) and rule.line().is_flat() }
-  prove every left in 0..page.blocks.size {
-    every x: Edge {
-      if lies_left_of(page, left, at, x) { on_left.has(left) }
-    }
+// Those of `on_left` that none of the dividers separates from this block.
+pub fn on_same_side(page: Page, dividers: [Divider], on_left: [Size], block: Block) -> List<Size> {
+  proved require every left in on_left { left < page.blocks.size }
+  claim every left in result { on_left.has(left) }
+  claim every left in on_left {
+    result.has(left) or any divider in dividers { divider.line().divides(page.blocks[left], block) }
   }
 
-  var beside = on_left.filter(other => {
-    not rules.any(rule => rule.separates(page.blocks[other], block))
-  })
+  on_left.filter(left => not dividers.any(divider => divider.separates(page.blocks[left], block)))
+}
 
-  prove every left in on_left {
-    beside.has(left)
-      or any rule in rules { is_ended_by(page, rule, page.blocks[left], block, false) }
-  }
+pub fn gutter_between(page: Page, text_over: [List<Size>], on_left: [Size], at: Size) -> Gutter? {
+  proved require lists_text_over(page, text_over), is_text(page, at)
+  proved require every left in on_left { is_text(page, left) }
+  claim is_at_left_edge(page, result, at)
+  claim every left in on_left { is_across(page, result, left) }
 
-  if owners.get(at) is some(owner) {
-    own = on_left.filter(other => owners.get(other) == owner)
-    beside += past_frames(page, frames, rules, own, block)
-  }
+  if on_left.is_empty() { return none }
 
-  prove every left in on_left {
-    beside.has(left) or any rule in rules {
-      is_ended_by(page, rule, page.blocks[left], block, share_an_article(owners, left, at))
-    }
-  }
-
-  prove every left in 0..page.blocks.size {
-    every x: Edge {
-      if is_left_of(page, left, at, x, share_an_article(owners, left, at)) { beside.has(left) }
-    }
-  }
-
-  if beside.is_empty() { return none }
-
-  Gutter { x: block.x.start, feet: feet_of(page, text_over, beside) }
+  Gutter { x: page.blocks[at].x.start, feet: feet_of(page, text_over, on_left) }
 }
 
 // Those of the blocks that have none of the others directly under them.
@@ -171,23 +154,25 @@ fn feet_of(page: Page, text_over: [List<Size>], blocks: [Size]) -> List<Size> {
 pub spec fn Columns.describes(self, page: Page) -> Bool {
   lists_text_over(page, @text_over)
     and @gutters.size == page.blocks.size
-    and every at, gutter in @gutters { is_gutter_of(page, @owners, gutter, at) }
+    and every at, gutter in @gutters { is_placing_gutter(page, gutter, at) }
 }
 
-pub spec fn share_an_article(owners: [Size], a: Int, b: Int) -> Bool {
-  owners.get(a) is some(owner) and owners.get(b) == owner
-}
-
-// All the text across a gutter from this block is at one of the gutter's feet, or over one.
-pub spec fn is_gutter_of(page: Page, owners: [Size], found: Gutter?, at: Int) -> Bool {
-  (if found is some(gutter) { is_text(page, at) and gutter.x == page.blocks[at].x.start })
-    and every left in 0..page.blocks.size {
-      every x: Edge {
-        if is_left_of(page, left, at, x, share_an_article(owners, left, at)) {
-          found is some(gutter) and leads_down_to(page, left, gutter.feet)
-        }
-      }
+// The gutter has all the text that has to be placed before this block, for being on its left.
+spec fn is_placing_gutter(page: Page, gutter: Gutter?, at: Int) -> Bool {
+  is_at_left_edge(page, gutter, at) and every left in 0..page.blocks.size {
+    every x: Edge {
+      if is_left_for_placing(page, left, at, x) { is_across(page, gutter, left) }
     }
+  }
+}
+
+pub spec fn is_at_left_edge(page: Page, found: Gutter?, at: Int) -> Bool {
+  if found is some(gutter) { is_text(page, at) and gutter.x == page.blocks[at].x.start }
+}
+
+// The text is at one of the gutter's feet, or over one.
+pub spec fn is_across(page: Page, found: Gutter?, left: Int) -> Bool {
+  found is some(gutter) and leads_down_to(page, left, gutter.feet)
 }
 
 pub spec fn leads_down_to(page: Page, at: Int, feet: [Size]) -> Bool {

@@ -119,7 +119,7 @@ pub spec fn lies_left_of(page: Page, left: Int, right: Int, x: Int) -> Bool {
 }
 
 // It's a picture that's directly over or under the line, with no text between them.
-pub spec fn is_next_to(page: Page, line: Line, picture: Block) -> Bool {
+pub spec fn is_framed_by(page: Page, line: Line, picture: Block) -> Bool {
   opaque
 
   picture.kind is :picture and line.is_alongside(picture) and not any at, text in page.blocks {
@@ -132,38 +132,54 @@ pub spec fn is_next_to(page: Page, line: Line, picture: Block) -> Bool {
   }
 }
 
-// The divider ends the gutter between the blocks. With `passes_frames`, a plain one doesn't if it's
-// next to a picture that shares a column with each.
-pub spec fn is_ended_by(
-  page: Page,
-  divider: Divider,
-  a: Block,
-  b: Block,
-  passes_frames: Bool,
-) -> Bool {
-  opaque
-
-  divider.line().is_flat()
-    and divider.line().divides(a, b)
-    and not (passes_frames and not divider.is_boundary and any picture in page.blocks {
-      is_next_to(page, divider.line(), picture)
-        and share_a_tenth(picture.x, a.x)
-        and share_a_tenth(picture.x, b.x)
-    })
+// The divider is horizontal, and has one of the blocks over it and the other under it.
+pub spec fn crosses_between(divider: Divider, a: Block, b: Block) -> Bool {
+  divider.line().is_flat() and divider.line().divides(a, b)
 }
 
-// A gutter runs between the blocks at `x`, and neither text nor a divider ends it.
-pub spec fn is_left_of(page: Page, left: Int, right: Int, x: Int, passes_frames: Bool) -> Bool {
-  lies_left_of(page, left, right, x) and not any divider in page.dividers {
-    is_ended_by(page, divider, page.blocks[left], page.blocks[right], passes_frames)
+// The divider is plain, and frames a picture that shares a column with each block.
+pub spec fn is_frame_across(page: Page, divider: Divider, a: Block, b: Block) -> Bool {
+  opaque
+
+  not divider.is_boundary and any picture in page.blocks {
+    is_framed_by(page, divider.line(), picture)
+      and share_a_tenth(picture.x, a.x)
+      and share_a_tenth(picture.x, b.x)
   }
 }
 
-// A column is read from the top down, and to its foot before any text across the gutter.
-pub spec fn comes_before(page: Page, first: Int, second: Int, passes_frames: Bool) -> Bool {
+// The divider ends the gutter between the blocks, even if they're in one article.
+pub spec fn ends_reading_gutter(page: Page, divider: Divider, a: Block, b: Block) -> Bool {
+  crosses_between(divider, a, b) and not is_frame_across(page, divider, a, b)
+}
+
+// A gutter runs between the blocks at `x`, and neither text nor any divider ends it.
+pub spec fn is_left_for_placing(page: Page, left: Int, right: Int, x: Int) -> Bool {
+  lies_left_of(page, left, right, x) and not any divider in page.dividers {
+    crosses_between(divider, page.blocks[left], page.blocks[right])
+  }
+}
+
+// The same, but the gutter runs on past frames.
+pub spec fn is_left_for_reading(page: Page, left: Int, right: Int, x: Int) -> Bool {
+  lies_left_of(page, left, right, x) and not any divider in page.dividers {
+    ends_reading_gutter(page, divider, page.blocks[left], page.blocks[right])
+  }
+}
+
+// A column's blocks are given to articles from the top down, before any text across its gutter.
+pub spec fn must_place_before(page: Page, first: Int, second: Int) -> Bool {
   opaque
 
-  is_over(page, first, second) or any x: Edge { is_left_of(page, first, second, x, passes_frames) }
+  is_over(page, first, second) or any x: Edge { is_left_for_placing(page, first, second, x) }
+}
+
+// An article's column is read from the top down, past any frames, before any text across its
+// gutter.
+pub spec fn must_read_before(page: Page, first: Int, second: Int) -> Bool {
+  opaque
+
+  is_over(page, first, second) or any x: Edge { is_left_for_reading(page, first, second, x) }
 }
 
 // It's body text, and shares a column and a third of either one's height with other body text.

@@ -7,21 +7,21 @@ fn each_pair(page: Page, pairs: Str) -> (Size, Size, Bool) {
   (a, b, pairs.contains(page.blocks[a].id + page.blocks[b].id))
 }
 
-// A test can't try a gutter at every Edge, as `comes_before` does.
-spec fn comes_before_in_sketch(page: Page, a: Size, b: Size) -> Bool {
-  is_over(page, a, b) or any x in 0..160 { is_left_of(page, a, b, x, true) }
+// A test can't try a gutter at every Edge, as `must_read_before` does.
+spec fn must_read_before_in_sketch(page: Page, a: Size, b: Size) -> Bool {
+  is_over(page, a, b) or any x in 0..160 { is_left_for_reading(page, a, b, x) }
 }
 
 test "all of a column comes before all of the next, even past a picture" {
   page = sketch("aa cc ee\n11111 ee\nbb dd")
   (a, b, is_listed) = each_pair(page, "ab ac ad ae bc bd be cd ce de")
-  claim comes_before_in_sketch(page, a, b) == is_listed
+  claim must_read_before_in_sketch(page, a, b) == is_listed
 }
 
 test "a gutter ends at a divider that crosses it" {
   page = sketch("aa bb\n-----\ncc dd")
   (a, b, is_listed) = each_pair(page, "ab ac bd cd")
-  claim comes_before_in_sketch(page, a, b) == is_listed
+  claim must_read_before_in_sketch(page, a, b) == is_listed
 }
 
 test "it runs on past a plain one that's next to a picture across it" {
@@ -34,7 +34,7 @@ test "it runs on past a plain one that's next to a picture across it" {
 
   page = sketch(drawing)
   (a, b, is_listed) = each_pair(page, pairs)
-  claim comes_before_in_sketch(page, a, b) == is_listed
+  claim must_read_before_in_sketch(page, a, b) == is_listed
 }
 
 test "a headline heads the text that's directly under it, unless a boundary is between them" {

@@ -3,14 +3,14 @@
 import ./articles { Article, Reading }
 import ./columns { Columns }
 import ./figures
-import ./frames { frames_on, has_each_frame }
-import ./layout { comes_before, is_lone_line, is_opening_line }
+import ./frames { order_past_frames, reads_text_by_column }
+import ./layout { is_lone_line, is_opening_line, must_read_before }
 import ./opening_lines { opening_lines_of }
 import ./page { Page }
-import ./precedence { column_order, has_each_once, is_column_order }
+import ./precedence { has_each_once, places_text_by_column }
 import ./rules {
-  appearances, follows_the_columns, has_a_decision, has_headlines_first, has_text_in_order,
-  is_from_page, is_in, is_rightly_gathered, jumps_columns, owner_of,
+  appearances, has_a_decision, has_headlines_first, has_text_in_order, is_from_page, is_in,
+  is_read_too_soon, is_rightly_gathered, owner_of, places_body_by_column,
 }
 import ./sequence { Sequence }
 
@@ -19,10 +19,10 @@ part proofs/ordering
 // All the headlines, then the body blocks, and then the pictures and captions. A caption is placed
 // after its picture, whose claims it inherits.
 pub fn placing_order(page: Page, by_column: [Size]) -> List<Size> {
-  proved require has_each_once(by_column, page.blocks.size), is_column_order(page, [], by_column)
+  proved require has_each_once(by_column, page.blocks.size), places_text_by_column(page, by_column)
   claim has_each_once(result, page.blocks.size)
   claim has_headlines_first(page, result)
-  claim follows_the_columns(page, result)
+  claim places_body_by_column(page, result)
 
   // The sort is stable, so the text keeps its order.
   figure_order = Sequence(figures.subjects_first(page, by_column))
@@ -40,8 +40,8 @@ pub fn in_reading_order(
   gathered: Reading,
 ) -> List<Article> {
   proved require columns.describes(page), is_rightly_gathered(page, gathered)
-  proved require has_each_once(by_column, page.blocks.size), is_column_order(page, [], by_column)
-  proved require every article in gathered.articles { follows_the_columns(page, article) }
+  proved require has_each_once(by_column, page.blocks.size), places_text_by_column(page, by_column)
+  proved require every article in gathered.articles { places_body_by_column(page, article) }
   claim result.size == gathered.articles.size
   claim every at, article in result { is_reordering(page, article, gathered.articles[at]) }
   claim every article in result { has_text_in_order(page, article) }
@@ -52,25 +52,14 @@ pub fn in_reading_order(
   })
 }
 
-// The order of the columns, once they run on past frames. They don't in `by_column`, so that a
-// frame still parts the stories over and under it.
+// One order for the whole page, by which any article's text can be sorted.
 fn text_order_of(page: Page, columns: Columns, by_column: [Size], gathered: Reading) -> Sequence {
   proved require columns.describes(page), is_rightly_gathered(page, gathered)
-  proved require has_each_once(by_column, page.blocks.size), is_column_order(page, [], by_column)
+  proved require has_each_once(by_column, page.blocks.size), places_text_by_column(page, by_column)
   claim every article in gathered.articles { sorts_by_column(page, result, article) }
 
-  frames = frames_on(page)
   owners: List<Size> = List.filled_by(page.blocks.size, at => gathered.article_of(at))
-  order = if frames.is_empty() {
-    copy by_column
-  } else {
-    column_order(page, columns.within_articles(page, frames, owners))
-  }
-
-  prove is_column_order(page, owners, order) by {
-    if frames.is_empty() { needs_no_second_order(page, owners, by_column) }
-  }
-
+  order = order_past_frames(page, columns, by_column, owners)
   text_order = Sequence(order)
   prove every article in gathered.articles { sorts_by_column(page, text_order, article) } by {
     has_one_owner(page, gathered, article)
@@ -84,9 +73,9 @@ fn text_order_of(page: Page, columns: Columns, by_column: [Size], gathered: Read
 // decision put it there.
 fn with_text_and_figures_sorted(page: Page, article: [Size], text_order: Sequence) -> Article {
   proved require is_from_page(page, article), sorts_by_column(page, text_order, article)
-  proved require has_headlines_first(page, article), follows_the_columns(page, article)
+  proved require has_headlines_first(page, article), places_body_by_column(page, article)
   claim is_reordering(page, result, article)
-  claim never_jumps(page, result)
+  claim reads_body_by_column(page, result)
 
   // Which pictures make a row depends on which are in the article.
   figure_order = Sequence(figures.as_read(page, article))
@@ -100,7 +89,7 @@ fn with_text_and_figures_sorted(page: Page, article: [Size], text_order: Sequenc
 
   prove every later in 0..ordered.size {
     every earlier in 0..later {
-      not jumps_columns(page, article, ordered[earlier], ordered[later])
+      not is_read_too_soon(page, article, ordered[earlier], ordered[later])
     }
   }
 
@@ -112,7 +101,7 @@ fn with_text_and_figures_sorted(page: Page, article: [Size], text_order: Sequenc
 // change an owner or a flag.
 fn with_opening_lines_first(page: Page, article: [Size]) -> Article {
   proved require is_from_page(page, article), has_headlines_first(page, article)
-  proved require never_jumps(page, article)
+  proved require reads_body_by_column(page, article)
   claim is_reordering(page, result, article) and result.first() == article.first()
   claim has_text_in_order(page, result)
 

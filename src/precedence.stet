@@ -1,7 +1,7 @@
 // The precedence graph, which says what has to be read before what.
-import ./columns { Columns, leads_down_to, share_an_article }
+import ./columns { Columns, Gutter, is_across, is_at_left_edge, leads_down_to, lists_text_over }
 import ./geometry
-import ./layout { comes_before, is_directly_over, is_left_of, is_over, is_text }
+import ./layout { is_directly_over, is_over, is_text, lies_left_of, must_place_before }
 import ./page { Page }
 
 part proofs/precedence
@@ -20,55 +20,63 @@ pub type Graph { edges_from: List<List<Edge>>, gutter_x: List<Int> }
     }
   }
 
-// All the page's blocks, with its text in reading order.
+// All the page's blocks, with its text column by column. Every divider across a gutter ends it, so
+// that even a picture's frame parts the stories over and under it.
 pub fn column_order(page: Page, columns: Columns) -> List<Size> {
   proved require columns.describes(page)
   claim has_each_once(result, page.blocks.size)
-  claim is_column_order(page, columns.owners, result)
+  claim places_text_by_column(page, result)
 
-  graph = Graph(columns)
+  order_by_gutters(page, columns.text_over, columns.gutters)
+}
+
+// All the page's blocks, with each after the text that's over it or across its gutter.
+pub fn order_by_gutters(page: Page, text_over: [List<Size>], gutters: [Gutter?]) -> List<Size> {
+  proved require lists_text_over(page, text_over), lists_gutters(page, gutters)
+  claim has_each_once(result, page.blocks.size)
+  claim every later in 0..result.size {
+    every earlier in 0..later { not precedes(page, gutters, result[later], result[earlier]) }
+  }
+
+  graph = Graph(text_over, gutters)
   order = graph.order()
   prove every later in 0..order.size {
-    every earlier in 0..later {
-      not goes_first(page, columns.owners, order[later], order[earlier])
-    }
+    every earlier in 0..later { not precedes(page, gutters, order[later], order[earlier]) }
   } by {
-    keeps_the_columns(page, columns, graph, order, earlier, later)
+    keeps_the_columns(page, text_over, gutters, graph, order, earlier, later)
   }
 
   order
 }
 
-pub fn Graph.new(columns: Columns) -> Graph {
-  proved require columns.gutters.size == columns.text_over.size
-  proved require every lower, uppers in columns.text_over {
+pub fn Graph.new(text_over: [List<Size>], gutters: [Gutter?]) -> Graph {
+  proved require gutters.size == text_over.size
+  proved require every lower, uppers in text_over {
     every upper in uppers { upper < lower }
   }
 
-  claim result.edges_from.size == columns.text_over.size
-  claim result.has_edges_of(columns)
+  claim result.edges_from.size == text_over.size
+  claim result.has_edges_of(text_over, gutters)
 
-  var edges_from = List.filled(columns.text_over.size, List<Edge>())
-  for block, uppers in columns.text_over {
+  var edges_from = List.filled(text_over.size, List<Edge>())
+  for block, uppers in text_over {
     invariant every from, edges in edges_from {
       every edge in edges {
-        if edge is :down(to) { to < block and columns.text_over[to].has(from) }
+        if edge is :down(to) { to < block and text_over[to].has(from) }
       }
     }
 
     invariant every to in 0..block {
-      if columns.gutters[to] is some(found) {
+      if gutters[to] is some(found) {
         every foot in found.feet { foot < edges_from.size and edges_from[foot].has(:across(to)) }
       }
     }
 
     add_edges(edit edges_from, uppers, :down(block))
-    if columns.gutters[block] is some(gutter) {
-      add_edges(edit edges_from, gutter.feet, :across(block))
-    }
+    if gutters[block] is some(gutter) { add_edges(edit edges_from, gutter.feet, :across(block)) }
   }
 
-  Graph { edges_from, gutter_x: columns.gutters.map(gutter => gutter?.x else 0) }
+  Graph { edges_from, gutter_x: gutters.map(gutter => gutter?.x else 0) }
 }
 
 fn add_edges(edit edges_from: [List<Edge>], blocks: [Size], added: Edge) {
@@ -157,13 +165,21 @@ fn Graph.find_next(self, waiting: [Waiting], unread: [Size]) -> Size {
   }) else panic("a block is still unread")
 }
 
-pub spec fn goes_first(page: Page, owners: [Size], first: Size, second: Size) -> Bool {
-  comes_before(page, first, second, share_an_article(owners, first, second))
+pub spec fn lists_gutters(page: Page, gutters: [Gutter?]) -> Bool {
+  gutters.size == page.blocks.size
+    and every at, gutter in gutters { is_at_left_edge(page, gutter, at) }
 }
 
-pub spec fn is_column_order(page: Page, owners: [Size], order: [Size]) -> Bool {
+pub spec fn precedes(page: Page, gutters: [Gutter?], first: Size, second: Size) -> Bool {
+  is_over(page, first, second)
+    or (second < gutters.size
+      and is_across(page, gutters[second], first)
+      and any x: geometry.Edge { lies_left_of(page, first, second, x) })
+}
+
+pub spec fn places_text_by_column(page: Page, order: [Size]) -> Bool {
   every later in 0..order.size {
-    every earlier in 0..later { not goes_first(page, owners, order[later], order[earlier]) }
+    every earlier in 0..later { not must_place_before(page, order[later], order[earlier]) }
   }
 }
 

@@ -1,9 +1,8 @@
-import ./columns { Gutter }
 import ./sketches { ids, sketch }
 
 fn order_of(drawing: Str) -> Text {
   page = sketch(drawing)
-  ids(page, Graph(Columns.find(page)).order())
+  ids(page, column_order(page, Columns.find(page)))
 }
 
 test "reads down each column, even if the paragraphs line up in rows" {
@@ -31,13 +30,8 @@ test "finishes the columns above a wide headline before it goes below" {
 expect order_of("aa bb\n-----\ncc dd") == "abcd"
 
 test "a cycle is broken at a gutter" {
-  columns = Columns {
-    text_over: [[], [0], [1]],
-    gutters: [Gutter { x: 0, feet: [2] }, none, none],
-    reaches: [],
-  }
-
-  expect Graph(columns).order() == [0, 1, 2]
+  graph = Graph(text_over: [[], [0], [1]], gutters: [Gutter { x: 0, feet: [2] }, none, none])
+  expect graph.order() == [0, 1, 2]
 }
 
 // c is under b, which is under a. But c shares too little with the two of them to end a's gutter.

@@ -1,8 +1,8 @@
 // The rules that must always hold, as they're claimed of a page's articles.
 import ./articles { Article, Reading }
 import ./layout {
-  comes_before, heads, heads_best, is_before, is_body, is_divided, is_headline, is_opening_line,
-  is_over, leads_into,
+  heads, heads_best, is_before, is_body, is_divided, is_headline, is_opening_line, is_over,
+  leads_into, must_place_before, must_read_before,
 }
 import ./ownership { Verdict }
 import ./page { Page }
@@ -80,28 +80,32 @@ pub spec fn has_text_in_order(page: Page, article: [Size]) -> Bool {
       if is_opening_line(page, article, second) {
         is_headline(page, first) or (is_opening_line(page, article, first) and first <= second)
       } else {
-        is_opening_line(page, article, first) or not jumps_columns(page, article, first, second)
+        is_opening_line(page, article, first) or not is_read_too_soon(page, article, first, second)
       }
     }
   }
 }
 
 // A column runs on past a picture's frame. But an article with no headline is read from the block
-// that began it, unless that's decided, and that was chosen with every divider ending its gutters.
-pub spec fn jumps_columns(page: Page, article: [Size], earlier: Size, later: Size) -> Bool {
-  passes_frames = article.first() != earlier or page.decisions.has(earlier)
-  is_body(page, earlier) and comes_before(page, later, earlier, passes_frames)
+// that began it, unless that's decided, and that block was chosen in placing order.
+pub spec fn is_read_too_soon(page: Page, article: [Size], earlier: Size, later: Size) -> Bool {
+  is_body(page, earlier)
+    and if article.first() == earlier and not page.decisions.has(earlier) {
+      must_place_before(page, later, earlier)
+    } else {
+      must_read_before(page, later, earlier)
+    }
 }
 
-// The order in which blocks are placed, before it's known which articles the frames are in.
-pub spec fn follows_the_columns(page: Page, blocks: [Size]) -> Bool {
+// This leaves out the headlines, which are all placed first.
+pub spec fn places_body_by_column(page: Page, blocks: [Size]) -> Bool {
   every later in 0..blocks.size {
-    every earlier in 0..later { not is_out_of_turn(page, blocks[earlier], blocks[later]) }
+    every earlier in 0..later { not is_placed_too_soon(page, blocks[earlier], blocks[later]) }
   }
 }
 
-pub spec fn is_out_of_turn(page: Page, earlier: Size, later: Size) -> Bool {
-  is_body(page, earlier) and comes_before(page, later, earlier, false)
+pub spec fn is_placed_too_soon(page: Page, earlier: Size, later: Size) -> Bool {
+  is_body(page, earlier) and must_place_before(page, later, earlier)
 }
 
 pub spec fn owner_of(reading: Reading, block: Size) -> Size {

@@ -35,7 +35,7 @@ spec fn is_sound(page: Page, article: [Size]) -> Bool {
 spec fn may_precede(page: Page, earlier: Size, later: Size) -> Bool {
   opaque
 
-  not is_out_of_turn(page, earlier, later)
+  not is_placed_too_soon(page, earlier, later)
     and if is_headline(page, later) { is_headline(page, earlier) }
 }
 
@@ -63,14 +63,14 @@ spec fn Reading.extends(self, before: Reading, block: Size, placement: Placement
 
 proof fn is_next(page: Page, order: [Size], done: Size) {
   require has_each_once(order, page.blocks.size), done < order.size
-  require has_headlines_first(page, order), follows_the_columns(page, order)
+  require has_headlines_first(page, order), places_body_by_column(page, order)
   claim may_come_next(page, order[..done], order[done])
   claim has_all_leading_into(page, order[..done], order[done])
 
   prove every upper in 0..order[done] {
     if leads_into(page, upper, order[done]) { order[..done].has(upper) }
   } by {
-    prove comes_before(page, upper, order[done], false) and is_body(page, order[done])
+    prove must_place_before(page, upper, order[done]) and is_body(page, order[done])
     prove is_body(page, upper) or is_headline(page, upper)
     prove order.has(upper)
   }
@@ -112,7 +112,7 @@ proof fn stays_in_order(
 
 proof fn keeps_each_rule(page: Page, article: [Size]) {
   require is_sound(page, article)
-  claim has_headlines_first(page, article) and follows_the_columns(page, article)
+  claim has_headlines_first(page, article) and places_body_by_column(page, article)
   claim crosses_no_boundary(page, article)
 
   prove every a in article {

@@ -15,24 +15,19 @@ pub spec fn is_reordering(page: Page, after: [Size], before: [Size]) -> Bool {
 spec fn sorts_by_column(page: Page, text: Sequence, article: [Size]) -> Bool {
   every first in article {
     every second in article {
-      if comes_before(page, first, second, true) { text.has_in_order(first, second) }
+      if must_read_before(page, first, second) { text.has_in_order(first, second) }
     }
   }
 }
 
-spec fn never_jumps(page: Page, article: [Size]) -> Bool {
+spec fn reads_body_by_column(page: Page, article: [Size]) -> Bool {
   opaque
 
   every later in 0..article.size {
     every earlier in 0..later {
-      not jumps_columns(page, article, article[earlier], article[later])
+      not is_read_too_soon(page, article, article[earlier], article[later])
     }
   }
-}
-
-proof fn needs_no_second_order(page: Page, owners: [Size], order: [Size]) {
-  require has_each_frame(page, []), is_column_order(page, [], order)
-  claim is_column_order(page, owners, order)
 }
 
 proof fn has_one_owner(page: Page, reading: Reading, article: Article) {
@@ -56,7 +51,7 @@ proof fn sequence_keeps_the_order(
   text: Sequence,
   article: [Size],
 ) {
-  require is_column_order(page, owners, order), has_each_once(order, page.blocks.size)
+  require reads_text_by_column(page, owners, order), has_each_once(order, page.blocks.size)
   require text.is_made_from(order)
   require is_from_page(page, article), owners.size == page.blocks.size
   require every a in article {
@@ -72,11 +67,11 @@ proof fn starts_as_before(page: Page, after: [Size], before: [Size]) {
   require after.first() == before.first() or (before.first() is some(at) and page.decisions.has(at))
   require every later in 0..after.size {
     every earlier in 0..later {
-      not jumps_columns(page, before, after[earlier], after[later])
+      not is_read_too_soon(page, before, after[earlier], after[later])
     }
   }
 
-  claim never_jumps(page, after)
+  claim reads_body_by_column(page, after)
 }
 
 proof fn keeps_the_opening_lines(page: Page, after: [Size], before: [Size]) {

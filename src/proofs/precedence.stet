@@ -5,11 +5,11 @@ spec fn Graph.links(self, from: Size, edge: Edge) -> Bool {
   from < @edges_from.size and @edges_from[from].has(edge)
 }
 
-pub spec fn Graph.has_edges_of(self, columns: Columns) -> Bool {
-  (every lower, uppers in columns.text_over {
-    every upper in 0..columns.text_over.size { @links(upper, :down(lower)) == uppers.has(upper) }
+pub spec fn Graph.has_edges_of(self, text_over: [List<Size>], gutters: [Gutter?]) -> Bool {
+  (every lower, uppers in text_over {
+    every upper in 0..text_over.size { @links(upper, :down(lower)) == uppers.has(upper) }
   })
-    and every block, found in columns.gutters {
+    and every block, found in gutters {
       if found is some(gutter) {
         @gutter_x.get(block) == gutter.x
           and every foot in gutter.feet { @links(foot, :across(block)) }
@@ -76,8 +76,11 @@ proof fn unread_are_the_rest(graph: Graph, order: [Size], done: Size, block: Siz
   prove every at in 0..graph.edges_from.size { order[..done].has(at) != order[done..].has(at) }
 }
 
-spec fn Graph.is_graph_of(self, page: Page, columns: Columns) -> Bool {
-  columns.describes(page) and @edges_from.size == page.blocks.size and @has_edges_of(columns)
+spec fn Graph.is_graph_of(self, page: Page, text_over: [List<Size>], gutters: [Gutter?]) -> Bool {
+  lists_text_over(page, text_over)
+    and lists_gutters(page, gutters)
+    and @edges_from.size == page.blocks.size
+    and @has_edges_of(text_over, gutters)
 }
 
 spec fn Graph.allows(self, order: [Size]) -> Bool {
@@ -98,43 +101,56 @@ spec fn has_all_over(page: Page, done: [Size], lower: Size) -> Bool {
 
 proof fn keeps_the_columns(
   page: Page,
-  columns: Columns,
+  text_over: [List<Size>],
+  gutters: [Gutter?],
   graph: Graph,
   order: [Size],
   earlier: Size,
   later: Size,
 ) {
-  require graph.is_graph_of(page, columns), graph.allows(order), earlier < later < order.size
-  claim not goes_first(page, columns.owners, order[later], order[earlier])
+  require graph.is_graph_of(page, text_over, gutters),
+    graph.allows(order),
+    earlier < later < order.size
+  claim not precedes(page, gutters, order[later], order[earlier])
 
   (done, block, unread) = (order[..earlier], order[earlier], order[later])
-  prove order[..later].count(each => each == unread) + order[later..].count(each => each == unread)
-    == 1
+  is_unread_until_its_position(order, page.blocks.size, later)
   prove every turn in 0..=earlier {
     every upper in 0..order[turn] {
       if is_over(page, upper, order[turn]) { done.has(upper) }
     }
   } by {
-    reads_downward(page, columns, graph, order, turn, upper)
+    reads_downward(page, text_over, gutters, graph, order, turn, upper)
   }
 
   prove every x: geometry.Edge {
-    not is_left_of(page, unread, block, x, share_an_article(columns.owners, unread, block))
+    not (lies_left_of(page, unread, block, x) and is_across(page, gutters[block], unread))
   } by {
-    reads_rightward(page, columns, graph, done, unread, block, x)
+    reads_rightward(page, text_over, gutters, graph, done, unread, block, x)
   }
+}
+
+proof fn is_unread_until_its_position(order: [Size], block_count: Int, position: Size) {
+  require has_each_once(order, block_count), position < order.size
+  claim not order[..position].has(order[position])
+
+  block = order[position]
+  prove order[..position].count(each => each == block)
+      + order[position..].count(each => each == block)
+    == 1
 }
 
 // Text that isn't directly over a block is over something between them.
 proof fn reads_downward(
   page: Page,
-  columns: Columns,
+  text_over: [List<Size>],
+  gutters: [Gutter?],
   graph: Graph,
   order: [Size],
   turn: Size,
   upper: Size,
 ) {
-  require graph.is_graph_of(page, columns), graph.allows(order), turn < order.size
+  require graph.is_graph_of(page, text_over, gutters), graph.allows(order), turn < order.size
   require is_over(page, upper, order[turn])
   decreases order[turn] - upper
   claim order[..turn].has(upper)
@@ -149,9 +165,9 @@ proof fn reads_downward(
         order[..turn].has(upper)
       }
     } by {
-      reads_downward(page, columns, graph, order, turn, between)
+      reads_downward(page, text_over, gutters, graph, order, turn, between)
       if order[..turn].find(between) is some(its_turn) {
-        reads_downward(page, columns, graph, order, its_turn, upper)
+        reads_downward(page, text_over, gutters, graph, order, its_turn, upper)
       }
     }
   }
@@ -159,22 +175,25 @@ proof fn reads_downward(
 
 proof fn reads_rightward(
   page: Page,
-  columns: Columns,
+  text_over: [List<Size>],
+  gutters: [Gutter?],
   graph: Graph,
   done: [Size],
   left: Size,
   block: Size,
   x: geometry.Edge,
 ) {
-  require graph.is_graph_of(page, columns), graph.may_follow(done, block)
+  require graph.is_graph_of(page, text_over, gutters), graph.may_follow(done, block)
   require has_no_holes(page, done), has_all_over(page, done, block)
+  claim if lies_left_of(page, left, block, x) and is_across(page, gutters[block], left) {
+    done.has(left)
+  }
 
-  spec passes_frames = share_an_article(columns.owners, left, block)
-  claim if is_left_of(page, left, block, x, passes_frames) { done.has(left) }
-
-  if is_left_of(page, left, block, x, passes_frames) and columns.gutters[block] is some(gutter) {
+  if lies_left_of(page, left, block, x)
+      and gutters[block] is some(gutter)
+      and leads_down_to(page, left, gutter.feet) {
     if graph.awaits(done, :across(block)) {
-      breaks_cycles_on_the_left(page, columns, graph, done, left, block, x, left)
+      breaks_cycles_on_the_left(page, text_over, gutters, graph, done, left, block, x, left)
     } else {
       is_read_with_its_foot(page, done, left, gutter.feet)
     }
@@ -199,7 +218,8 @@ proof fn is_read_with_its_foot(page: Page, done: [Size], at: Size, feet: [Size])
 // `block`, and the cycle would have been broken there.
 proof fn breaks_cycles_on_the_left(
   page: Page,
-  columns: Columns,
+  text_over: [List<Size>],
+  gutters: [Gutter?],
   graph: Graph,
   done: [Size],
   left: Size,
@@ -207,10 +227,11 @@ proof fn breaks_cycles_on_the_left(
   x: geometry.Edge,
   at: Size,
 ) {
-  require graph.is_graph_of(page, columns), graph.may_follow(done, block)
+  require graph.is_graph_of(page, text_over, gutters), graph.may_follow(done, block)
   require graph.awaits(done, :across(block)),
     has_all_over(page, done, block),
-    is_left_of(page, left, block, x, share_an_article(columns.owners, left, block))
+    lies_left_of(page, left, block, x),
+    gutters[block] is not none
   require is_text(page, at), page.blocks[at].x.start < page.blocks[block].x.start
   require at < block or (at <= left and page.blocks[at].x.end <= x)
   decreases at
@@ -221,7 +242,7 @@ proof fn breaks_cycles_on_the_left(
       if is_over(page, upper, at) { done.has(upper) }
     } by {
       if not done.has(upper) {
-        breaks_cycles_on_the_left(page, columns, graph, done, left, block, x, upper)
+        breaks_cycles_on_the_left(page, text_over, gutters, graph, done, left, block, x, upper)
       }
     }
 
