@@ -2,9 +2,10 @@
 import ./columns { Columns, is_all_text_over }
 import ./figures { headlines_beside, space_over_headline, subjects_of, text_beside }
 import ./layout { heads, heads_best, is_body, leads_into, shared_length, space_between }
-import ./neighbors { directly_beside, directly_under, unscreened }
+import ./neighbors { directly_under, unscreened }
 import ./page { Block, Page }
 import ./run_over
+import ./run_over_rivals { text_beside_first_block }
 
 part proofs/links
 
@@ -56,19 +57,7 @@ pub fn sideways_links_to(page: Page, columns: Columns, at: Size) -> List<Link> {
 fn run_over_links(page: Page, columns: Columns, at: Size) -> List<Link> {
   foot = run_over.source_of(page, columns, at) else return []
   [plain_link(foot, :run_over)]
-    + stories_beside(page, columns, at).map(text => plain_link(text, :beside))
-}
-
-// The highest text on a block's left. If a figure there is higher, the text over that counts too.
-fn stories_beside(page: Page, columns: Columns, at: Size) -> List<Size> {
-  text = page.undivided_from(at, directly_beside(page, at, :left, kind => kind.is_text))
-  var found = copy text.sorted().first_items(1)
-  if page.undivided_from(at, directly_beside(page, at, :left, _ => true)).min() is some(highest)
-      and not page.blocks[highest].kind.is_text {
-    found += page.undivided_from(at, columns.text_over[highest])
-  }
-
-  found
+    + text_beside_first_block(page, columns, at).map(text => plain_link(text, :beside))
 }
 
 // A picture that has no headline over it, and no text running past it, may open a story.

@@ -7,7 +7,7 @@ import ./headlines { Reach, main_headline_of }
 import ./links { Basis, links_to }
 import ./neighbors { nearest_over }
 import ./page { Block, Page }
-import ./run_over { at_column_width }
+import ./run_over_rivals { story_level_with_top }
 
 // The articles that have a losing claim on each block, including those that it inherits.
 pub fn rivals_in(page: Page, columns: Columns, reading: Reading) -> Map<Size, List<Size>> {
@@ -28,7 +28,7 @@ pub fn rivals_in(page: Page, columns: Columns, reading: Reading) -> Map<Size, Li
     for link in placement.links {
       found.extend(rivals.get(link.from) else [])
       if link.strength.rank == Int(Basis.run_over)
-          and story_level_with(page, columns, reading, at, link.from) is some(story) {
+          and story_level_with_top(page, columns, reading, at, link.from) is some(story) {
         found.add(story)
       }
     }
@@ -39,40 +39,6 @@ pub fn rivals_in(page: Page, columns: Columns, reading: Reading) -> Map<Size, Li
   }
 
   rivals
-}
-
-// A part of the page that an article takes up.
-data Area { article: Size, x: Span, y: Span }
-
-// The story that the column before holds at the top of text that runs over from `foot`. It goes by
-// the top alone, so it doesn't matter where the text's first block ends.
-fn story_level_with(page: Page, columns: Columns, reading: Reading, at: Size, foot: Size) -> Size? {
-  top = page.blocks[at].y.start
-  column = at_column_width(page, columns, foot, page.blocks[at]).x
-  areas = areas_in(page, columns, reading, column)
-  over = areas.filter(area => not page.exceeds(area.y.end, top))
-  under = areas.filter(area => page.exceeds(area.y.end, top))
-
-  // Tops that are meant to be level seldom start at the same pixel.
-  level = under.filter(area => not page.exceeds(area.y.start - top, column.length() / 10))
-  if level.max_by(area => area.x.end) is some(nearest) {
-    return level.filter(area => area.x.meets(nearest.x)).min_by(area => area.y.start)?.article
-  }
-
-  // The top may be level with a space inside a story.
-  story = (try over.max_by(area => area.y.end)).article
-  if under.min_by(area => area.y.start)?.article == story { story } else { none }
-}
-
-// The blocks of any kind in this column, and the white space beside short headlines.
-fn areas_in(page: Page, columns: Columns, reading: Reading, column: Span) -> List<Area> {
-  blocks = page.find_all(block => block.x.meets(column)).map(at => {
-    Area { article: reading.article_of(at), x: page.blocks[at].x, y: page.blocks[at].y }
-  })
-
-  blocks + columns.reaches.filter(reach => reach.widened.x.meets(column)).map(reach => {
-    Area { article: reading.article_of(reach.headline), x: reach.widened.x, y: reach.widened.y }
-  })
 }
 
 // Goes to the right from a headline, for as long as each column's text starts beside it. It goes on

@@ -111,33 +111,3 @@ test "text that's cut off doesn't go to the rival of the text over it" {
   expect read_aloud(drawing).ends_with(" f")
   expect flags(drawing) == "d:rival(AB) f:cut_off(A)"
 }
-
-test "a picture that's level with run-over text is a rival for whichever story it's in" {
-  drawing = """
-    AA 11 cc
-    aa 11 cc
-    BBBBB cc
-    bb dd cc
-    """
-  expect flags(drawing, each("", "1>A")) == "c:rival(AB)"
-  expect flags(drawing, "1>B") == ""
-  expect flags(drawing, "1!") == "c:rival(B1)"
-  expect flags(drawing, each("c>A", "c>B")) == ""
-}
-
-test "a story isn't level with run-over text past an empty column, or if it starts lower" {
-  expect flags("AA    cc\naa    dd\nBBBBB dd\nbb ee dd") == ""
-  expect flags("      cc\nAAAAA dd\naa ff dd\nBBBBB dd\nbb ee dd") == ""
-}
-
-test "text that's cut off from the story that runs over doesn't go to the one that's level" {
-  drawing = """
-    AA 11 cc
-    aa 11 cc
-    BB    cc
-    BB#   cc
-    bbbbb cc
-    """
-  expect read_aloud(drawing) == "Aa1 Bb c"
-  expect flags(drawing) == "c:cut_off(B)"
-}

@@ -84,31 +84,6 @@ test "a column isn't as wide as a headline that spans two" {
   expect read_aloud("AAAAA    dd\naa bb    dd\n   cc    dd") == "Aabc d"
 }
 
-test "the story beside the head is a rival, even if only its picture is level with it" {
-  drawing = """
-    AA 11
-    aa 11
-    22 bb
-    == ==
-    BB CC
-    cc dd
-    """
-  expect flags(drawing) == "b:rival(AB)"
-}
-
-test "run-over text is in doubt between two stories, whatever of the upper is beside it" {
-  beside = each(["aa", "aa"], ["22", "aa"], ["22", "22"], ["22", "**"], ["22", "BB"])
-  drawing = """
-    AA 11
-    aa 11
-    {beside[0]} bb
-    {beside[1]} bb
-    BB CC
-    cc dd
-    """
-  expect flags(drawing).words().has("b:rival(AB)")
-}
-
 test "a story doesn't run over past a column that's all picture" {
   drawing = "AA 11 bb\naa 11 bb"
   expect read_aloud(drawing) == "Aa1 b"
