@@ -26,7 +26,8 @@ part proofs/articles, proofs/decided, proofs/guessed, proofs/rivals
 pub type Article = List<Size>
 
 // `barred` has the articles whose claims a story boundary ruled out, and `links` has what the block
-// follows on from. `was_loose` means that it began an article before any loose text was joined.
+// follows on from, unless it's decided. `was_loose` means that it began an article before any loose
+// text was joined.
 pub data Placement {
   verdict: Verdict,
   barred: List<Size>,

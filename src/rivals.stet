@@ -41,6 +41,15 @@ pub fn rivals_in(page: Page, columns: Columns, reading: Reading) -> Map<Size, Li
   rivals
 }
 
+// A headline that text may start beside, and what's on its right.
+data Row {
+  headline: Block,
+  widened: Block,      // The headline with its white space.
+  space_over: Int,     // The height of the white space over the headline.
+  blocks: List<Size>,  // Those of any kind that are level with it.
+  texts: List<Size>,   // The body blocks that start level with it, from the left.
+}
+
 // Goes to the right from a headline, for as long as each column's text starts beside it. It goes on
 // past a decided block, so that a decision doesn't hide the next column's doubt.
 fn text_starting_beside(
@@ -51,45 +60,68 @@ fn text_starting_beside(
 ) -> List<Size> {
   proved require columns.describes(page)
 
-  headline = page.blocks[reach.headline]
+  row = row_beside(page, reach) else return []
   story = reading.article_of(reach.headline)
-  row = page.find_all(block => {
-    (block.y.meets(headline.y) or starts_level(page, block, headline))
-      and headline.x.is_before(block.x)
-  })
+  is_subheading =
+    main_headline_of(page, reach.headline) is some(main) and reading.article_of(main) == story
+  if is_subheading { return [] }
 
-  texts = row.filter(at => {
-    page.blocks[at].kind is :body and starts_level(page, page.blocks[at], headline)
-  })
-
-  if texts.is_empty() { return [] }
-  if main_headline_of(page, reach.headline) is some(main) and reading.article_of(main) == story {
-    return []
-  }
-
-  over_headline = nearest_over(page, headline) else return []
-  space = page.blocks[over_headline].y.gap(headline.y)
-
-  var found = List<Size>(), last = reach.widened.x
-  for at in texts.sorted_by(text => page.blocks[text].x.start) {
-    block = page.blocks[at]
-    if not is_gutter(last, block, reach.widened) or has_block_between(page, row, last, block) {
-      continue
-    }
-
-    over = page.blocks[nearest_over(page, block) else continue]
-    if is_gutter(last, block, over)
-        and not page.has_boundary_between(headline, block)
-        and not page.exceeds(over.y.end, headline.y.start)
-        and not page.exceeds(space.ceil_div(2), over.y.gap(block.y))
-        and goes_with_the_story_above(page, columns, at, over, headline)
-        and (page.is_decided(at) or reading.article_of(at) != story) {
+  var found = List<Size>(), last = row.widened.x
+  for at in row.texts {
+    is_own_text = reading.article_of(at) == story and not page.is_decided(at)
+    if not is_own_text and row.continues_with(page, columns, last, at) {
       found.push(at)
-      last = block.x
+      last = page.blocks[at].x
     }
   }
 
   found
+}
+
+// Returns none if no text starts level with the headline, or if nothing is over it.
+fn row_beside(page: Page, reach: Reach) -> Row? {
+  headline = page.blocks[reach.headline]
+  blocks = page.find_all(block => {
+    (block.y.meets(headline.y) or starts_level(page, block, headline))
+      and headline.x.is_before(block.x)
+  })
+
+  texts = blocks
+    .filter(at => page.blocks[at].kind is :body and starts_level(page, page.blocks[at], headline))
+    .sorted_by(at => page.blocks[at].x.start)
+  if texts.is_empty() { return none }
+
+  space_over = page.blocks[try nearest_over(page, headline)].y.gap(headline.y)
+  Row { headline, widened: reach.widened, space_over, blocks, texts }
+}
+
+// Whether this one of the row's texts starts beside the headline, in the column after `last`.
+fn Row.continues_with(self, page: Page, columns: Columns, last: Span, at: Size) -> Bool {
+  proved require columns.describes(page)
+
+  block = page.blocks[at]
+  is_next = is_gutter(last, block, @widened) and not @has_block_between(page, last, block)
+  if not is_next { return false }
+
+  over = page.blocks[nearest_over(page, block) else return false]
+  is_gutter(last, block, over)
+    and not page.has_boundary_between(@headline, block)
+    and @is_set_apart(page, block, over)
+    and goes_with_the_story_above(page, columns, at, over, @headline)
+}
+
+fn Row.has_block_between(self, page: Page, left: Span, block: Block) -> Bool {
+  @blocks.any(at => {
+    other = page.blocks[at]
+    left.is_before(other.x) and other.x.is_before(block.x) and other.y.meets(block.y)
+  })
+}
+
+// What's over the block ends no lower than the headline's top, and leaves at least half as much
+// white space as the headline has.
+fn Row.is_set_apart(self, page: Page, block: Block, over: Block) -> Bool {
+  not page.exceeds(over.y.end, @headline.y.start)
+    and not page.exceeds(@space_over.ceil_div(2), over.y.gap(block.y))
 }
 
 fn starts_level(page: Page, block: Block, headline: Block) -> Bool {
@@ -100,13 +132,6 @@ fn starts_level(page: Page, block: Block, headline: Block) -> Bool {
 // line, so a column may be as wide as `sample`.
 fn is_gutter(left: Span, block: Block, sample: Block) -> Bool {
   left.gap(block.x) < max(block.x.length(), sample.x.length())
-}
-
-fn has_block_between(page: Page, row: [Size], left: Span, block: Block) -> Bool {
-  row.any(at => {
-    other = page.blocks[at]
-    left.is_before(other.x) and other.x.is_before(block.x) and other.y.meets(block.y)
-  })
 }
 
 // Text that's right under a headline opens a story next door instead, unless that headline is over
@@ -120,6 +145,8 @@ fn goes_with_the_story_above(
 ) -> Bool {
   proved require columns.describes(page)
 
+  // The placement's links won't do. A decided block has none there, and text that runs over has
+  // sideways ones, though no story is above it.
   links = links_to(page, columns, at)
   not links.is_empty() and not links.any(link => {
     upper = page.blocks[link.from]
