@@ -107,25 +107,65 @@ fn page_json(rows: Str, dividers: [Str] = []) -> Text {
   "\{\"blocks\":[{blocks.join(",")}],\"dividers\":[{dividers.join(",")}]}"
 }
 
-// What the command prints for these articles, each a list of ids such as "vote v1 v2".
-fn printed(rows: Str, articles: [Str]) -> Text {
-  var sections = List<Text>()
-  for index, article in articles {
-    lines = article.words().map(id => {
-      row = rows.lines().first_where(line => line.words().get(1) == id) else panic("no such block")
-      "  {row.cut(' ').0.pad_end(8)}  {id}\n"
-    })
+// Why a block is listed for review, and the other articles that its line names.
+type Why = tie(Text) | rival(Text) | cut_off(Text) | no_headline | on_boundary | overlap
 
-    sections.push("Article {index + 1}\n{lines.join("")}")
+fn Why.words(self) -> Text {
+  match self {
+    :tie(others) => "equally good claims; it may belong to {others}"
+    :rival(others) => "a weaker claim too; it may belong to {others}"
+    :cut_off(others) => "a story boundary keeps it out of {others}"
+    :no_headline => "no headline claims it"
+    :on_boundary => "a story boundary runs through it"
+    :overlap => "it overlaps other text"
+  }
+}
+
+// What the command prints for these articles and flags. Each has a list of ids, such as "vote v1".
+fn printed(rows: Str, articles: [Str], review: [(Str, Why)] = []) -> Text {
+  var sections = List<Text>(), flags = List<Text>()
+  for index, ids in articles { sections.push(printed_article(rows, ids, index + 1)) }
+  for (ids, why) in review {
+    for id in ids.words() {
+      index = articles.find_where(article => article.words().has(id)) else panic("no such block")
+      flags.push("  {id}, in article {index + 1}: {why.words()}\n")
+    }
   }
 
+  if not flags.is_empty() { sections.push("To review\n{flags.join("")}") }
   sections.join("\n")
 }
 
-fn expect_output(input: Str, stdout: Str) {
+fn printed_article(rows: Str, ids: Str, number: Int) -> Text {
+  lines = ids.words().map(id => "  {kind_in(rows, id).pad_end(8)}  {id}\n")
+  note = if ids.words().any(id => kind_in(rows, id) == "headline") { "" } else { " (no headline)" }
+  "Article {number}{note}\n{lines.join("")}"
+}
+
+fn kind_in(rows: Str, id: Str) -> Text {
+  row = rows.lines().first_where(line => line.words().get(1) == id) else panic("no such block")
+  row.cut(' ').0
+}
+
+// Runs the command on a page. Any decisions have to give the same result when they're reversed.
+fn result_for(input: Str, options: Str = "", decisions: [Str]? = none) -> CommandResult {
+  var outcome = CommandResult {}
   with_tool(() => {
-    expect run_command("", input: input) == CommandResult { stdout }
+    if decisions is some(entries) {
+      write_file("listed.json", decisions_json(entries))
+      write_file("reversed.json", decisions_json(entries.reversed()))
+      outcome = run_command("{options} --decisions listed.json", input: input)
+      expect run_command("{options} --decisions reversed.json", input: input) == outcome
+    } else {
+      outcome = run_command(options, input: input)
+    }
   })
+
+  outcome
+}
+
+fn expect_output(input: Str, stdout: Str, options: Str = "", decisions: [Str]? = none) {
+  expect result_for(input, options, decisions) == CommandResult { stdout }
 }
 
 test "two columns, a degree crooked, are each read to the foot" with scenarios {
@@ -256,9 +296,8 @@ test "a real doubt on a crooked page stays flagged" with scenarios {
     body     f4     423 3507 310  398
     body     notice 319 3924 303  158
     """
-  expected = printed(rows, ["vote v1 v2 v3 v4", "fair f1 f2 f3 f4 notice"])
-    + "\nTo review\n"
-    + "  notice, in article 2: a weaker claim too; it may belong to article 1 (vote)\n"
+  review = [("notice", Why.rival("article 1 (vote)"))]
+  expected = printed(rows, ["vote v1 v2 v3 v4", "fair f1 f2 f3 f4 notice"], review)
   expect_output(page_json(rows), expected)
 }
 
@@ -274,9 +313,8 @@ test "indented text doesn't make a straight page crooked" with scenarios {
     body     f3     520  680 300  200
     body     notice 360  900 300   80
     """
-  expected = printed(rows, ["vote v1 v2 v3 notice", "fair f1 f2 f3"])
-    + "\nTo review\n"
-    + "  notice, in article 1: equally good claims; it may belong to article 2 (fair)\n"
+  review = [("notice", Why.tie("article 2 (fair)"))]
+  expected = printed(rows, ["vote v1 v2 v3 notice", "fair f1 f2 f3"], review)
   expect_output(page_json(rows), expected)
 }
 
@@ -361,9 +399,8 @@ test "boundaries on the two sides of a column rule each close their own column" 
     body     m1   320 360 300 200
     """
   column_rule = `{"x1": 310, "y1": 0, "x2": 310, "y2": 560, "story_boundary": false}`
-  expected = printed(rows, ["vote v1", "fair f1 f2", "mill m1"])
-    + "\nTo review\n"
-    + "  f2, in article 2: a weaker claim too; it may belong to article 1 (vote)\n"
+  review = [("f2", Why.rival("article 1 (vote)"))]
+  expected = printed(rows, ["vote v1", "fair f1 f2", "mill m1"], review)
   expect_output(page_json(rows, [pieces_at_a_gutter, column_rule]), expected)
 }
 
@@ -400,10 +437,7 @@ const overlapping_columns = """
 
 test "a block that spills into the next column is flagged, with the one that it covers"
     with scenarios {
-  expected = printed(overlapping_columns, ["flood a1 b1 a2 a3 b2 b3"])
-    + "\nTo review\n"
-    + "  a2, in article 1: it overlaps other text\n"
-    + "  b2, in article 1: it overlaps other text\n"
+  expected = printed(overlapping_columns, ["flood a1 b1 a2 a3 b2 b3"], [("a2 b2", :overlap)])
   expect_output(page_json(overlapping_columns), expected)
 }
 
@@ -612,15 +646,6 @@ test "any valid page is read, up to the largest" (
 
 fn decisions_json(entries: [Str]) -> Text { "\{\"decisions\": [{entries.join(", ")}]}" }
 
-fn expect_decided(input: Str, entries: [Str], expected: CommandResult, options: Str = "") {
-  with_tool(() => {
-    for listed in [decisions_json(entries), decisions_json(entries.reversed())] {
-      write_file("decisions.json", listed)
-      expect run_command("{options} --decisions decisions.json", input: input) == expected
-    }
-  })
-}
-
 fn refused(problem: Str) -> CommandResult {
   CommandResult { exit_code: 1, stderr: "reading-order: the decisions are invalid: {problem}\n" }
 }
@@ -644,8 +669,8 @@ test "a second file of decisions is refused, and doesn't replace the first" with
 }
 
 test "an empty list of decisions changes nothing" with scenarios {
-  stdout = output_for(front_page, is_json: false)
-  expect_decided(front_page.utf8_lossy(), [], CommandResult { stdout })
+  expected = output_for(front_page, is_json: false)
+  expect_output(front_page.utf8_lossy(), expected, decisions: [])
 }
 
 test "a corrected kind is as if the page had given it" (seed: u32, angle: Hundredths) {
@@ -674,8 +699,8 @@ test "decisions part a lead from the masthead, and make a crosshead body text" w
     """
   entries = [`{"block": "lead", "starts": true}`, `{"block": "crosshead", "kind": "body"}`]
   corrected = rows.replace("headline crosshead", "body crosshead")
-  stdout = printed(corrected, ["masthead", "lead a crosshead b c"])
-  expect_decided(page_json(rows), entries, CommandResult { stdout })
+  expected = printed(corrected, ["masthead", "lead a crosshead b c"])
+  expect_output(page_json(rows), expected, decisions: entries)
 }
 
 test "one decision moves a run of text, and leaves another doubt flagged" with scenarios {
@@ -692,10 +717,10 @@ test "one decision moves a run of text, and leaves another doubt flagged" with s
     body     notice-2 160 290 300  60
     body     letter   800 220 300 130
     """
-  stdout = printed(rows, ["vote v1", "fair f1 notice notice-2", "mill m1 letter", "school s1"])
-    + "\nTo review\n"
-    + "  letter, in article 3: equally good claims; it may belong to article 4 (school)\n"
-  expect_decided(page_json(rows), [`{"block": "notice", "with": "fair"}`], CommandResult { stdout })
+  review = [("letter", Why.tie("article 4 (school)"))]
+  expected =
+    printed(rows, ["vote v1", "fair f1 notice notice-2", "mill m1 letter", "school s1"], review)
+  expect_output(page_json(rows), expected, decisions: [`{"block": "notice", "with": "fair"}`])
 }
 
 test "text, a picture and its caption follow a decided block, in JSON" with scenarios {
@@ -717,8 +742,8 @@ test "text, a picture and its caption follow a decided block, in JSON" with scen
     `{"id":"m1","kind":"body"},{"id":"m2","kind":"body"},{"id":"m3","kind":"body"},`,
     `{"id":"wheel","kind":"picture"},{"id":"wheel-note","kind":"caption"}]}],"review":[]}`,
   ].join("")
-  expected = CommandResult { stdout: "{json.pretty(report)}\n" }
-  expect_decided(page_json(rows), [`{"block": "m2", "with": "mill"}`], expected, "--json")
+  entries = [`{"block": "m2", "with": "mill"}`]
+  expect_output(page_json(rows), "{json.pretty(report)}\n", "--json", entries)
 }
 
 test "a decision joins the two halves of a headline" with scenarios {
@@ -729,8 +754,8 @@ test "a decision joins the two halves of a headline" with scenarios {
     body     b     210 60 200 300
     body     c     420 60 200 300
     """
-  stdout = printed(rows, ["left right a b c"])
-  expect_decided(page_json(rows), [`{"block": "left", "with": "right"}`], CommandResult { stdout })
+  expected = printed(rows, ["left right a b c"])
+  expect_output(page_json(rows), expected, decisions: [`{"block": "left", "with": "right"}`])
 }
 
 test "text that starts makes an article with no headline, and is still flagged as overlapping"
@@ -743,12 +768,8 @@ test "text that starts makes an article with no headline, and is still flagged a
     body     ad-3  960 280 300 160
     """
   entries = [`{"block": "ad-3", "with": "ad-1"}`, `{"block": "ad-1", "starts": true}`]
-  articles = printed(rows, ["flood a", "ad-1 ad-2 ad-3"])
-  stdout = articles.replace("Article 2", "Article 2 (no headline)")
-    + "\nTo review\n"
-    + "  ad-1, in article 2: it overlaps other text\n"
-    + "  ad-2, in article 2: it overlaps other text\n"
-  expect_decided(page_json(rows), entries, CommandResult { stdout })
+  expected = printed(rows, ["flood a", "ad-1 ad-2 ad-3"], [("ad-1 ad-2", :overlap)])
+  expect_output(page_json(rows), expected, decisions: entries)
 }
 
 test "a decision chooses which side of a boundary a headline's story is on" with scenarios {
@@ -758,10 +779,8 @@ test "a decision chooses which side of a boundary a headline's story is on" with
     body     story 320 60 300 400
     """
   input = page_json(rows, [`{"x1": 310, "y1": 60, "x2": 310, "y2": 460, "story_boundary": true}`])
-  stdout = printed(rows, ["flood story", "index"]).replace("Article 2", "Article 2 (no headline)")
-    + "\nTo review\n"
-    + "  index, in article 2: a story boundary keeps it out of article 1 (flood)\n"
-  expect_decided(input, [`{"block": "story", "with": "flood"}`], CommandResult { stdout })
+  expected = printed(rows, ["flood story", "index"], [("index", :cut_off("article 1 (flood)"))])
+  expect_output(input, expected, decisions: [`{"block": "story", "with": "flood"}`])
 }
 
 test "a decision can't cross a boundary in pieces, or name a block that isn't there"
@@ -772,7 +791,7 @@ test "a decision can't cross a boundary in pieces, or name a block that isn't th
   )
 
   input = page_json(two_stories_that_run_over, [pieces_at_a_gutter])
-  expect_decided(input, [entry], refused(problem), each("", "--json"))
+  expect result_for(input, each("", "--json"), [entry]) == refused(problem)
 }
 
 fn goes_with(block: Str, named: Str) -> Text {
@@ -830,18 +849,6 @@ test "decisions have the same effect in any order, and when the page is turned" 
     == output_for(as_json(if is_read_as_given { turned } else { page }), true, listed.bytes)
 }
 
-// The list for review, if nothing claims these blocks. Each comes with its article's number.
-fn unclaimed(blocks: [(Str, Int)]) -> Text {
-  lines = blocks.map(((id, article)) => "  {id}, in article {article}: no headline claims it\n")
-  "\nTo review\n{lines.join("")}"
-}
-
-fn expect_joined(rows: Str, stdout: Str, options: Str = "") {
-  with_tool(() => {
-    expect run_command("--join-loose {options}", input: page_json(rows)) == CommandResult { stdout }
-  })
-}
-
 test "text past a column that's all picture joins the story, but only with the option"
     with scenarios {
   rows = """
@@ -851,14 +858,11 @@ test "text past a column that's all picture joins the story, but only with the o
     body     more-1  640   0 300 400
     body     more-2  640 410 300 390
     """
-  expect_joined(
-    rows,
-    printed(rows, ["flood flood-1 more-1 more-2 river"]) + unclaimed([("more-1", 1)]),
-  )
+  joined = printed(rows, ["flood flood-1 more-1 more-2 river"], [("more-1", :no_headline)])
+  expect_output(page_json(rows), joined, "--join-loose")
 
-  apart = printed(rows, ["flood flood-1 river", "more-1 more-2"])
-    .replace("Article 2", "Article 2 (no headline)")
-  expect_output(page_json(rows), apart + unclaimed([("more-1", 2)]))
+  apart = printed(rows, ["flood flood-1 river", "more-1 more-2"], [("more-1", :no_headline)])
+  expect_output(page_json(rows), apart)
 }
 
 const past_an_empty_column = """
@@ -882,14 +886,14 @@ test "text past an empty column joins the last story before it, in JSON" with sc
     `{"id":"fair-1","kind":"body"}]}],`,
     `"review":[{"block":"more-1","article":2,"reason":"no_headline","candidates":[]}]}`,
   ].join("")
-  expect_joined(past_an_empty_column, "{json.pretty(report)}\n", "--json")
+  expect_output(page_json(past_an_empty_column), "{json.pretty(report)}\n", "--join-loose --json")
 }
 
 test "a decision corrects a wrong guess" with scenarios {
   rows = past_an_empty_column
-  stdout = printed(rows, ["flood flood-1 more-1 more-2", "vote vote-1", "fair fair-1"])
+  expected = printed(rows, ["flood flood-1 more-1 more-2", "vote vote-1", "fair fair-1"])
   entries = [`{"block": "more-1", "with": "flood"}`]
-  expect_decided(page_json(rows), entries, CommandResult { stdout }, "--join-loose")
+  expect_output(page_json(rows), expected, "--join-loose", entries)
 }
 
 const two_loose_blocks = """
@@ -902,16 +906,17 @@ const two_loose_blocks = """
   """
 
 test "each loose block joins the story before it" with scenarios {
-  articles = printed(two_loose_blocks, ["flood flood-1 left", "vote vote-1 right"])
-  expect_joined(two_loose_blocks, articles + unclaimed([("left", 1), ("right", 2)]))
+  review = [("left right", Why.no_headline)]
+  expected = printed(two_loose_blocks, ["flood flood-1 left", "vote vote-1 right"], review)
+  expect_output(page_json(two_loose_blocks), expected, "--join-loose")
 }
 
 test "a block that's decided to start an article isn't loose" with scenarios {
   rows = two_loose_blocks
-  articles = printed(rows, ["flood flood-1", "vote vote-1 right", "left"])
-  stdout = articles.replace("Article 3", "Article 3 (no headline)") + unclaimed([("right", 2)])
+  review = [("right", Why.no_headline)]
+  expected = printed(rows, ["flood flood-1", "vote vote-1 right", "left"], review)
   entries = [`{"block": "left", "starts": true}`]
-  expect_decided(page_json(rows), entries, CommandResult { stdout }, "--join-loose")
+  expect_output(page_json(rows), expected, "--join-loose", entries)
 }
 
 test "text with no story before it stays, as does a picture, and the numbers have no gaps"
@@ -924,10 +929,9 @@ test "text with no story before it stays, as does a picture, and the numbers hav
     picture  mayor      1600 1000 300 200
     caption  mayor-note 1600 1210 300  30
     """
-  articles = printed(rows, ["vote vote-1 more", "carried", "mayor mayor-note"])
-    .replace("Article 2", "Article 2 (no headline)")
-    .replace("Article 3", "Article 3 (no headline)")
-  expect_joined(rows, articles + unclaimed([("more", 1), ("carried", 2), ("mayor", 3)]))
+  review = [("more carried mayor", Why.no_headline)]
+  expected = printed(rows, ["vote vote-1 more", "carried", "mayor mayor-note"], review)
+  expect_output(page_json(rows), expected, "--join-loose")
 }
 
 test "a story and the loose text that has joined it aren't rivals" with scenarios {
@@ -937,7 +941,8 @@ test "a story and the loose text that has joined it aren't rivals" with scenario
     body     more    640   0 300 500
     body     foot      0 520 940 200
     """
-  expect_joined(rows, printed(rows, ["flood flood-1 more foot"]) + unclaimed([("more", 1)]))
+  expected = printed(rows, ["flood flood-1 more foot"], [("more", :no_headline)])
+  expect_output(page_json(rows), expected, "--join-loose")
 }
 
 test "loose text doesn't cross a boundary that's broken at a gutter" with scenarios {
@@ -946,7 +951,8 @@ test "loose text doesn't cross a boundary that's broken at a gutter" with scenar
     body     v1     0  60 100 200
     body     more 520 300 100 260
     """
-  expect_joined(rows, printed(rows, ["vote v1 more"]) + unclaimed([("more", 1)]))
+  expected = printed(rows, ["vote v1 more"], [("more", :no_headline)])
+  expect_output(page_json(rows), expected, "--join-loose")
 
   divided = page_json(rows, [pieces_at_a_gutter])
   expect output_for(divided, false, joins_loose: true) == output_for(divided, false)
@@ -980,15 +986,6 @@ fn plain_rule(x1: Int, x2: Int, y: Int) -> Text {
   "\{\"x1\": {x1}, \"y1\": {y}, \"x2\": {x2}, \"y2\": {y}, \"story_boundary\": false}"
 }
 
-// The list for review, if these blocks of one article all have the same rival.
-fn rivaled(ids: Str, article: Int, rival: Str) -> Text {
-  lines = ids.words().map(id => {
-    "  {id}, in article {article}: a weaker claim too; it may belong to {rival}\n"
-  })
-
-  "\nTo review\n{lines.join("")}"
-}
-
 const beside_a_headline = """
   headline flood     0   0 620  60
   body     flood-1   0  70 300 300
@@ -999,8 +996,8 @@ const beside_a_headline = """
   """
 
 test "text that starts beside a headline, under a rule, is flagged" with scenarios {
-  expected = printed(beside_a_headline, ["flood flood-1 flood-2 mill-2", "mill mill-1"])
-    + rivaled("mill-2", 1, "article 2 (mill)")
+  review = [("mill-2", Why.rival("article 2 (mill)"))]
+  expected = printed(beside_a_headline, ["flood flood-1 flood-2 mill-2", "mill mill-1"], review)
   expect_output(page_json(beside_a_headline, [plain_rule(0, 620, 385)]), expected)
 }
 
@@ -1016,8 +1013,8 @@ test "so is the text under it, and the next column that starts there" with scena
     body     mill-3 320 618 300 258
     body     mill-4 640 410 300 466
     """
-  expected = printed(rows, ["flood a b mill-2 mill-3 c mill-4", "mill mill-1"])
-    + rivaled("mill-2 mill-3 mill-4", 1, "article 2 (mill)")
+  review = [("mill-2 mill-3 mill-4", Why.rival("article 2 (mill)"))]
+  expected = printed(rows, ["flood a b mill-2 mill-3 c mill-4", "mill mill-1"], review)
   expect_output(page_json(rows), expected)
 }
 
@@ -1065,8 +1062,8 @@ test "a column that runs over keeps its flag if its first paragraph is short" wi
     body     more-1  640   0 300  60
     body     more-2  640  70 300 720
     """
-  expected = printed(rows, ["flood flood-1 flood-2", "vote vote-1 vote-2 more-1 more-2"])
-    + rivaled("more-1 more-2", 2, "article 1 (flood)")
+  review = [("more-1 more-2", Why.rival("article 1 (flood)"))]
+  expected = printed(rows, ["flood flood-1 flood-2", "vote vote-1 vote-2 more-1 more-2"], review)
   expect_output(page_json(rows), expected)
 }
 
@@ -1080,10 +1077,10 @@ test "and if it's beside the other story's picture, even one that's decided" wit
     body     vote-2  320 490 300 300
     body     more    640   0 300 790
     """
-  stdout = printed(rows, ["flood flood-1 river", "vote vote-1 vote-2 more"])
-    + rivaled("more", 2, "article 1 (flood)")
-  expect_output(page_json(rows), stdout)
-  expect_decided(page_json(rows), [goes_with("river", "flood")], CommandResult { stdout })
+  review = [("more", Why.rival("article 1 (flood)"))]
+  expected = printed(rows, ["flood flood-1 river", "vote vote-1 vote-2 more"], review)
+  expect_output(page_json(rows), expected)
+  expect_output(page_json(rows), expected, decisions: [goes_with("river", "flood")])
 }
 
 test "each column is read to its foot, past a picture that's between plain rules" with scenarios {
@@ -1138,9 +1135,7 @@ test "a block that a boundary runs through is flagged" with scenarios {
     body     merged 0 70 300 600
     """
   dividers = [`{"x1": 0, "y1": 500, "x2": 300, "y2": 500, "story_boundary": true}`]
-  expected = printed(rows, ["flood merged"])
-    + "\nTo review\n"
-    + "  merged, in article 1: a story boundary runs through it\n"
+  expected = printed(rows, ["flood merged"], [("merged", :on_boundary)])
   expect_output(page_json(rows, dividers), expected)
 }
 
@@ -1179,10 +1174,8 @@ test "a tie between three stories names both of the others" with scenarios {
     headline mill   640  0 300  60
     body     notice   0 70 940 200
     """
-  expected = printed(rows, ["vote notice", "fair", "mill"])
-    + "\nTo review\n"
-    + "  notice, in article 1: equally good claims; "
-    + "it may belong to article 2 (fair) or article 3 (mill)\n"
+  review = [("notice", Why.tie("article 2 (fair) or article 3 (mill)"))]
+  expected = printed(rows, ["vote notice", "fair", "mill"], review)
   expect_output(page_json(rows), expected)
 }
 
