@@ -28,7 +28,7 @@ fn report_error(exit_code: u8, message: Str) -> u8 {
 
 fn refuse_decisions(problem: Str) -> u8 { report_error(1, "the decisions are invalid: {problem}") }
 
-fn output_for(
+pub fn output_for(
   source: [u8],
   is_json: Bool,
   decisions_source: [u8]? = none,

@@ -2,6 +2,11 @@
 import json
 import random
 import server/scenarios { CommandResult, run_command, write_file }
+import ./command/helpers {
+  Hundredths, Why, clear_of_headline_limits, decisions_json, expect_output, expect_same_when_turned,
+  goes_with, page_json, pieces_at_a_gutter, plain_rule, printed, result_for, some_angles, starts,
+  two_stories_that_run_over, without_near_misses,
+}
 import ./divider { Divider, Point }
 import ./geometry { Length, Pixel, Span }
 import ./page { Block, Kind }
@@ -16,11 +21,11 @@ const story = """
   ]}
   """
 
-const front_page: [u8] = embed "../examples/front-page.json"
+pub const front_page: [u8] = embed "../examples/front-page.json"
 
 const front_page_decisions: [u8] = embed "../examples/front-page-decisions.json"
 
-fn with_tool(scene: fn()) {
+pub fn with_tool(scene: fn()) {
   scenarios.run(main, autostart: false, files: [("page.json", story)], scene)
 }
 
@@ -93,79 +98,6 @@ test "the README's review" {
 
     """
   expect output_for(front_page, false, front_page_decisions).ends_with(ending)
-}
-
-// A page's JSON, from a row such as "body a1 201 275 306 315" for each block: its kind, id, x, y,
-// width and height.
-fn page_json(rows: Str, dividers: [Str] = []) -> Text {
-  blocks = rows.lines().map(row => {
-    [kind, id, x, y, width, height] = row.words().list() else panic("a row has six words")
-    place = "\"x\":{x},\"y\":{y},\"width\":{width},\"height\":{height}"
-    "\{\"id\":\"{id}\",\"kind\":\"{kind}\",{place}}"
-  })
-
-  "\{\"blocks\":[{blocks.join(",")}],\"dividers\":[{dividers.join(",")}]}"
-}
-
-// Why a block is listed for review, and the other articles that its line names.
-type Why = tie(Text) | rival(Text) | cut_off(Text) | no_headline | on_boundary | overlap
-
-fn Why.words(self) -> Text {
-  match self {
-    :tie(others) => "equally good claims; it may belong to {others}"
-    :rival(others) => "a weaker claim too; it may belong to {others}"
-    :cut_off(others) => "a story boundary keeps it out of {others}"
-    :no_headline => "no headline claims it"
-    :on_boundary => "a story boundary runs through it"
-    :overlap => "it overlaps other text"
-  }
-}
-
-// What the command prints for these articles and flags. Each has a list of ids, such as "vote v1".
-fn printed(rows: Str, articles: [Str], review: [(Str, Why)] = []) -> Text {
-  var sections = List<Text>(), flags = List<Text>()
-  for index, ids in articles { sections.push(printed_article(rows, ids, index + 1)) }
-  for (ids, why) in review {
-    for id in ids.words() {
-      index = articles.find_where(article => article.words().has(id)) else panic("no such block")
-      flags.push("  {id}, in article {index + 1}: {why.words()}\n")
-    }
-  }
-
-  if not flags.is_empty() { sections.push("To review\n{flags.join("")}") }
-  sections.join("\n")
-}
-
-fn printed_article(rows: Str, ids: Str, number: Int) -> Text {
-  lines = ids.words().map(id => "  {kind_in(rows, id).pad_end(8)}  {id}\n")
-  note = if ids.words().any(id => kind_in(rows, id) == "headline") { "" } else { " (no headline)" }
-  "Article {number}{note}\n{lines.join("")}"
-}
-
-fn kind_in(rows: Str, id: Str) -> Text {
-  row = rows.lines().first_where(line => line.words().get(1) == id) else panic("no such block")
-  row.cut(' ').0
-}
-
-// Runs the command on a page. Any decisions have to give the same result when they're reversed.
-fn result_for(input: Str, options: Str = "", decisions: [Str]? = none) -> CommandResult {
-  var outcome = CommandResult {}
-  with_tool(() => {
-    if decisions is some(entries) {
-      write_file("listed.json", decisions_json(entries))
-      write_file("reversed.json", decisions_json(entries.reversed()))
-      outcome = run_command("{options} --decisions listed.json", input: input)
-      expect run_command("{options} --decisions reversed.json", input: input) == outcome
-    } else {
-      outcome = run_command(options, input: input)
-    }
-  })
-
-  outcome
-}
-
-fn expect_output(input: Str, stdout: Str, options: Str = "", decisions: [Str]? = none) {
-  expect result_for(input, options, decisions) == CommandResult { stdout }
 }
 
 test "two columns, a degree crooked, are each read to the foot" with scenarios {
@@ -369,20 +301,6 @@ test "a short paragraph that's beside a picture stays in its column" with scenar
   expect_output(page_json(rows), printed(rows, ["flood a b1 b2 river"]))
 }
 
-const pieces_at_a_gutter = """
-  \{"x1": 0, "y1": 280, "x2": 300, "y2": 280, "story_boundary": true},
-  \{"x1": 320, "y1": 280, "x2": 620, "y2": 280, "story_boundary": true}
-  """
-
-const two_stories_that_run_over = """
-  headline vote   0   0 300  50
-  body     v1     0  60 300 200
-  body     v2   320   0 300 260
-  headline fair   0 300 300  50
-  body     f1     0 360 300 200
-  body     f2   320 300 300 260
-  """
-
 test "no story crosses a boundary that's broken at a gutter" with scenarios {
   rows = two_stories_that_run_over
   expect_output(page_json(rows, [pieces_at_a_gutter]), printed(rows, ["vote v1 v2", "fair f1 f2"]))
@@ -465,52 +383,6 @@ test "blocks that share a third of their height are each flagged once" {
   expect output_for(page_json(rows), is_json: true) == "{json.pretty(expected)}\n"
 }
 
-// The articles, their order and the flags all have to be the same.
-fn expect_same_when_turned(page: Page, angles: [F64], rounding: Rounding) {
-  with_tool(() => {
-    straight = run_command("", input: as_json(page))
-    expect straight.exit_code == 0
-    for degrees in angles {
-      expect run_command("", input: as_json(scanned(page, degrees, rounding))) == straight
-    }
-  })
-}
-
-type Hundredths = Int where -200 <= it <= 200
-
-// Rounding can put two boundaries that are about three pixels out of line on either side of that
-// limit, so this makes them plain. Few typeset pages have such a pair.
-fn without_near_misses(page: Page) -> Page {
-  page.with_dividers(page.dividers.filter_map(divider => {
-    is_near_miss = page.dividers.any(other => {
-      other.is_boundary
-        and other.direction == divider.direction
-        and other.extent.gap(divider.extent) <= divider.extent.length() / 4
-        and 3 <= other.start_level - divider.start_level <= 6
-    })
-
-    Divider.between(divider.ends().0, divider.ends().1, divider.is_boundary and not is_near_miss)
-  }))
-}
-
-// Text under a caption may start beside the next story's headline, and rounding can take a measure
-// across one of that rule's limits. This moves their edges a few pixels clear.
-fn clear_of_headline_limits(page: Page) -> Page {
-  tops = page.blocks.filter(block => block.kind is :headline).map(block => block.y.start)
-  captions = page.blocks.filter(block => block.kind is :caption)
-  var blocks = copy page.blocks
-  for edit block in blocks {
-    if block.kind is :caption {
-      block.y.end -= 4
-      while tops.any(top => 0 <= block.y.end - top <= 4) { block.y.end -= 1 }
-    } else if captions.any(over => over.x.meets(block.x) and over.y.end + 20 == block.y.start) {
-      while tops.any(top => 30 <= (block.y.start - top).abs() <= 34) { block.y.start += 1 }
-    }
-  }
-
-  Page(blocks, page.dividers)
-}
-
 test "a typeset page reads the same when it's turned by up to two degrees" (
   seed: u32,
   angle: Hundredths,
@@ -521,8 +393,6 @@ test "a typeset page reads the same when it's turned by up to two degrees" (
   page = if has_dividers { without_near_misses(ruled) } else { Page(ruled.blocks, []) }
   expect_same_when_turned(clear_of_headline_limits(page), [F64(angle) / 100.0, -2.0, 2.0], rounding)
 }
-
-const some_angles = [-2.0, -1.7, -1.3, -0.9, -0.6, -0.4, 0.5, 0.7, 1.0, 1.4, 1.8, 2.0]
 
 test "a drawn layout reads the same when it's turned" with scenarios {
   drawing = each(
@@ -643,8 +513,6 @@ test "any valid page is read, up to the largest" (
     expect output.count("  {block.kind.name.pad_end(8)}  {block.id}\n") == 1
   }
 }
-
-fn decisions_json(entries: [Str]) -> Text { "\{\"decisions\": [{entries.join(", ")}]}" }
 
 fn refused(problem: Str) -> CommandResult {
   CommandResult { exit_code: 1, stderr: "reading-order: the decisions are invalid: {problem}\n" }
@@ -792,14 +660,6 @@ test "a decision can't cross a boundary in pieces, or name a block that isn't th
 
   input = page_json(two_stories_that_run_over, [pieces_at_a_gutter])
   expect result_for(input, each("", "--json"), [entry]) == refused(problem)
-}
-
-fn goes_with(block: Str, named: Str) -> Text {
-  json.object().put("block", block).put("with", named).finish()
-}
-
-fn starts(block: Str) -> Text {
-  json.object().put("block", block).put("starts", true).finish()
 }
 
 test "decisions that confirm a typeset page's stories change nothing, but to settle its flags" (
@@ -980,10 +840,6 @@ test "loose text joins the same stories in any order, and when the page is turne
   if output_for(as_json(turned), true) == output_for(as_json(page), true) {
     expect joined == output_for(as_json(page), true, joins_loose: true)
   }
-}
-
-fn plain_rule(x1: Int, x2: Int, y: Int) -> Text {
-  "\{\"x1\": {x1}, \"y1\": {y}, \"x2\": {x2}, \"y2\": {y}, \"story_boundary\": false}"
 }
 
 const beside_a_headline = """
