@@ -3,16 +3,14 @@ import json
 import random
 import server/scenarios { CommandResult, run_command, write_file }
 import ./command/helpers {
-  Hundredths, Why, clear_of_headline_limits, decisions_json, expect_output, expect_same_when_turned,
-  goes_with, page_json, pieces_at_a_gutter, plain_rule, printed, result_for, some_angles, starts,
-  two_stories_that_run_over, without_near_misses,
+  Why, expect_output, expect_same_when_turned, goes_with, page_json, pieces_at_a_gutter, plain_rule,
+  printed, some_angles, two_stories_that_run_over,
 }
 import ./divider { Divider, Point }
 import ./geometry { Length, Pixel, Span }
 import ./page { Block, Kind }
 import ./scanner { Rounding, as_json, broken, json_of, scanned, stretched }
 import ./sketches { sketch }
-import ./typesetter { typeset }
 
 const story = """
   \{"blocks": [
@@ -297,334 +295,6 @@ test "any valid page is read, up to the largest" (
   output = output_for(json_of(blocks, dividers), is_json: false)
   for block in blocks {
     expect output.count("  {block.kind.name.pad_end(8)}  {block.id}\n") == 1
-  }
-}
-
-fn refused(problem: Str) -> CommandResult {
-  CommandResult { exit_code: 1, stderr: "reading-order: the decisions are invalid: {problem}\n" }
-}
-
-test "invalid decisions exit with 1, and a file that can't be read with 2" with scenarios {
-  with_tool(() => {
-    write_file("decisions.json", decisions_json([`{"block": "fete", "kind": "body"}`]))
-    expect run_command("page.json --decisions decisions.json")
-      == refused(`"fete" isn't on the page`)
-    expect run_command("page.json --decisions x")
-      == CommandResult { exit_code: 2, stderr: "reading-order: \"x\": no such file or folder\n" }
-  })
-}
-
-test "a second file of decisions is refused, and doesn't replace the first" with scenarios {
-  with_tool(() => {
-    for name in ["a.json", "b.json"] { write_file(name, decisions_json([])) }
-    expect run_command("page.json --decisions a.json --decisions b.json").exit_code == 2
-    expect run_command("page.json --json --json").exit_code == 0
-  })
-}
-
-test "an empty list of decisions changes nothing" with scenarios {
-  expected = output_for(front_page, is_json: false)
-  expect_output(front_page.utf8_lossy(), expected, decisions: [])
-}
-
-test "a corrected kind is as if the page had given it" (seed: u32, angle: Hundredths) {
-  page = scanned(typeset(seed, max_skew: 0).0, F64(angle) / 100.0)
-  var rng = random.new(seed), blocks = copy page.blocks, entries = List<Text>()
-  for edit block in blocks {
-    if rng.chance(0.5) { continue }
-
-    entries.push(json.object().put("block", block.id).put("kind", block.kind.name).finish())
-    block.kind = Kind.all[rng.below(4)]
-  }
-
-  decisions = decisions_json(entries.map(entry => entry[..]))
-  expect output_for(json_of(blocks, page.dividers), true, decisions.bytes)
-    == output_for(as_json(page), is_json: true)
-}
-
-test "decisions part a lead from the masthead, and make a crosshead body text" with scenarios {
-  rows = """
-    headline masthead    0   0 620 120
-    headline lead        0 160 620  70
-    body     a           0 240 300 200
-    headline crosshead  60 450 180  20
-    body     b           0 480 300 200
-    body     c         320 240 300 440
-    """
-  entries = [`{"block": "lead", "starts": true}`, `{"block": "crosshead", "kind": "body"}`]
-  corrected = rows.replace("headline crosshead", "body crosshead")
-  expected = printed(corrected, ["masthead", "lead a crosshead b c"])
-  expect_output(page_json(rows), expected, decisions: entries)
-}
-
-test "one decision moves a run of text, and leaves another doubt flagged" with scenarios {
-  rows = """
-    headline vote       0   0 300  40
-    headline fair     320   0 300  40
-    headline mill     640   0 300  40
-    headline school   960   0 300  40
-    body     v1         0  50 300 150
-    body     f1       320  50 300 150
-    body     m1       640  50 300 150
-    body     s1       960  50 300 150
-    body     notice   160 220 300  60
-    body     notice-2 160 290 300  60
-    body     letter   800 220 300 130
-    """
-  review = [("letter", Why.tie("article 4 (school)"))]
-  expected =
-    printed(rows, ["vote v1", "fair f1 notice notice-2", "mill m1 letter", "school s1"], review)
-  expect_output(page_json(rows), expected, decisions: [`{"block": "notice", "with": "fair"}`])
-}
-
-test "text, a picture and its caption follow a decided block, in JSON" with scenarios {
-  rows = """
-    headline flood        0   0 620  50
-    body     a1           0  60 300 200
-    body     a2         320  60 300 200
-    headline mill         0 290 300  50
-    body     m1           0 350 300 500
-    body     m2         320 290 300 150
-    picture  wheel      320 450 300 150
-    caption  wheel-note 320 606 300  24
-    body     m3         320 650 300 200
-    """
-  report = [
-    `{"articles":[{"number":1,"headline":"flood","blocks":[{"id":"flood","kind":"headline"},`,
-    `{"id":"a1","kind":"body"},{"id":"a2","kind":"body"}]},`,
-    `{"number":2,"headline":"mill","blocks":[{"id":"mill","kind":"headline"},`,
-    `{"id":"m1","kind":"body"},{"id":"m2","kind":"body"},{"id":"m3","kind":"body"},`,
-    `{"id":"wheel","kind":"picture"},{"id":"wheel-note","kind":"caption"}]}],"review":[]}`,
-  ].join("")
-  entries = [`{"block": "m2", "with": "mill"}`]
-  expect_output(page_json(rows), "{json.pretty(report)}\n", "--json", entries)
-}
-
-test "a decision joins the two halves of a headline" with scenarios {
-  rows = """
-    headline left    0  0 300  50
-    headline right 320  0 300  50
-    body     a       0 60 200 300
-    body     b     210 60 200 300
-    body     c     420 60 200 300
-    """
-  expected = printed(rows, ["left right a b c"])
-  expect_output(page_json(rows), expected, decisions: [`{"block": "left", "with": "right"}`])
-}
-
-test "text that starts makes an article with no headline, and is still flagged as overlapping"
-    with scenarios {
-  rows = """
-    headline flood   0   0 300  50
-    body     a       0  60 300 200
-    body     ad-1    0 280 300 100
-    body     ad-2    0 340 300 100
-    body     ad-3  960 280 300 160
-    """
-  entries = [`{"block": "ad-3", "with": "ad-1"}`, `{"block": "ad-1", "starts": true}`]
-  expected = printed(rows, ["flood a", "ad-1 ad-2 ad-3"], [("ad-1 ad-2", :overlap)])
-  expect_output(page_json(rows), expected, decisions: entries)
-}
-
-test "a decision chooses which side of a boundary a headline's story is on" with scenarios {
-  rows = """
-    headline flood   0  0 620  50
-    body     index   0 60 300 400
-    body     story 320 60 300 400
-    """
-  input = page_json(rows, [`{"x1": 310, "y1": 60, "x2": 310, "y2": 460, "story_boundary": true}`])
-  expected = printed(rows, ["flood story", "index"], [("index", :cut_off("article 1 (flood)"))])
-  expect_output(input, expected, decisions: [`{"block": "story", "with": "flood"}`])
-}
-
-test "a decision can't cross a boundary in pieces, or name a block that isn't there"
-    with scenarios {
-  (entry, problem) = each(
-    (`{"block": "f2", "with": "vote"}`, `a story boundary divides "f2" from "vote"`),
-    (`{"block": "f2", "with": "fete"}`, `"f2" can't go with "fete", which isn't on the page`),
-  )
-
-  input = page_json(two_stories_that_run_over, [pieces_at_a_gutter])
-  expect result_for(input, each("", "--json"), [entry]) == refused(problem)
-}
-
-test "decisions that confirm a typeset page's stories change nothing, but to settle its flags" (
-  seed: u32,
-) {
-  (page, stories) = typeset(seed)
-  undecided = output_for(as_json(page), false)
-  (articles, review) = undecided.cut_text("\nTo review\n")
-  var rng = random.new(seed), entries = List<Text>()
-  for ids in stories {
-    for id in ids {
-      if rng.chance(0.3) or (review else "").contains("  {id}, in") {
-        entries.push(if id == ids[0] { starts(id) } else { goes_with(id, ids[0]) })
-      }
-    }
-  }
-
-  decisions = decisions_json(entries.map(entry => entry[..]))
-  expect output_for(as_json(page), false, decisions.bytes) == articles
-}
-
-test "decisions have the same effect in any order, and when the page is turned" (
-  seed: u32,
-  angle: Hundredths,
-) {
-  (ruled, stories) = typeset(seed, max_skew: 0, max_error: 0)
-  page = clear_of_headline_limits(Page(ruled.blocks, []))
-  var rng = random.new(seed), entries = List<Text>()
-  for ids in stories {
-    for id in ids[1..] {
-      match rng.below(20) {
-        0 => entries.push(starts(id))
-        1 => entries.push(goes_with(id, stories[rng.below(stories.size)][0]))
-        else => {}
-      }
-    }
-  }
-
-  listed = decisions_json(entries.map(entry => entry[..]))
-  rng.shuffle(edit entries)
-  shuffled = decisions_json(entries.map(entry => entry[..]))
-  turned = scanned(page, F64(angle) / 100.0)
-
-  // A turn that's too slight to show isn't undone, and its rounding may break a tie.
-  is_read_as_given = angle.abs() <= 5 and skew.straightened(turned).slack == 0
-  expect output_for(as_json(turned), true, shuffled.bytes)
-    == output_for(as_json(if is_read_as_given { turned } else { page }), true, listed.bytes)
-}
-
-test "text past a column that's all picture joins the story, but only with the option"
-    with scenarios {
-  rows = """
-    headline flood     0   0 300  60
-    body     flood-1   0  75 300 725
-    picture  river   320   0 300 800
-    body     more-1  640   0 300 400
-    body     more-2  640 410 300 390
-    """
-  joined = printed(rows, ["flood flood-1 more-1 more-2 river"], [("more-1", :no_headline)])
-  expect_output(page_json(rows), joined, "--join-loose")
-
-  apart = printed(rows, ["flood flood-1 river", "more-1 more-2"], [("more-1", :no_headline)])
-  expect_output(page_json(rows), apart)
-}
-
-const past_an_empty_column = """
-  headline flood     0   0 300  60
-  body     flood-1   0  75 300 300
-  headline vote      0 410 300  60
-  body     vote-1    0 485 300 315
-  body     more-1  640   0 300 400
-  body     more-2  640 410 300 390
-  headline fair    960   0 300  60
-  body     fair-1  960  75 300 725
-  """
-
-test "text past an empty column joins the last story before it, in JSON" with scenarios {
-  report = [
-    `{"articles":[{"number":1,"headline":"flood","blocks":[{"id":"flood","kind":"headline"},`,
-    `{"id":"flood-1","kind":"body"}]},`,
-    `{"number":2,"headline":"vote","blocks":[{"id":"vote","kind":"headline"},`,
-    `{"id":"vote-1","kind":"body"},{"id":"more-1","kind":"body"},{"id":"more-2","kind":"body"}]},`,
-    `{"number":3,"headline":"fair","blocks":[{"id":"fair","kind":"headline"},`,
-    `{"id":"fair-1","kind":"body"}]}],`,
-    `"review":[{"block":"more-1","article":2,"reason":"no_headline","candidates":[]}]}`,
-  ].join("")
-  expect_output(page_json(past_an_empty_column), "{json.pretty(report)}\n", "--join-loose --json")
-}
-
-test "a decision corrects a wrong guess" with scenarios {
-  rows = past_an_empty_column
-  expected = printed(rows, ["flood flood-1 more-1 more-2", "vote vote-1", "fair fair-1"])
-  entries = [`{"block": "more-1", "with": "flood"}`]
-  expect_output(page_json(rows), expected, "--join-loose", entries)
-}
-
-const two_loose_blocks = """
-  headline flood      0   0 300  60
-  body     flood-1    0  75 300 725
-  body     left     640   0 300 300
-  headline vote     640 340 300  60
-  body     vote-1   640 415 300 385
-  body     right   1280   0 300 800
-  """
-
-test "each loose block joins the story before it" with scenarios {
-  review = [("left right", Why.no_headline)]
-  expected = printed(two_loose_blocks, ["flood flood-1 left", "vote vote-1 right"], review)
-  expect_output(page_json(two_loose_blocks), expected, "--join-loose")
-}
-
-test "a block that's decided to start an article isn't loose" with scenarios {
-  rows = two_loose_blocks
-  review = [("right", Why.no_headline)]
-  expected = printed(rows, ["flood flood-1", "vote vote-1 right", "left"], review)
-  entries = [`{"block": "left", "starts": true}`]
-  expect_output(page_json(rows), expected, "--join-loose", entries)
-}
-
-test "text with no story before it stays, as does a picture, and the numbers have no gaps"
-    with scenarios {
-  rows = """
-    body     carried       0    0 300 300
-    headline vote          0  340 300  60
-    body     vote-1        0  415 300 385
-    body     more        640    0 300 800
-    picture  mayor      1600 1000 300 200
-    caption  mayor-note 1600 1210 300  30
-    """
-  review = [("more carried mayor", Why.no_headline)]
-  expected = printed(rows, ["vote vote-1 more", "carried", "mayor mayor-note"], review)
-  expect_output(page_json(rows), expected, "--join-loose")
-}
-
-test "a story and the loose text that has joined it aren't rivals" with scenarios {
-  rows = """
-    headline flood     0   0 300  60
-    body     flood-1   0  75 300 425
-    body     more    640   0 300 500
-    body     foot      0 520 940 200
-    """
-  expected = printed(rows, ["flood flood-1 more foot"], [("more", :no_headline)])
-  expect_output(page_json(rows), expected, "--join-loose")
-}
-
-test "loose text doesn't cross a boundary that's broken at a gutter" with scenarios {
-  rows = """
-    headline vote   0   0 100  50
-    body     v1     0  60 100 200
-    body     more 520 300 100 260
-    """
-  expected = printed(rows, ["vote v1 more"], [("more", :no_headline)])
-  expect_output(page_json(rows), expected, "--join-loose")
-
-  divided = page_json(rows, [pieces_at_a_gutter])
-  expect output_for(divided, false, joins_loose: true) == output_for(divided, false)
-}
-
-test "loose text joins the same stories in any order, and when the page is turned" (
-  seed: u32,
-  angle: Hundredths,
-) {
-  (ruled, _) = typeset(seed, max_skew: 0, max_error: 0)
-  var rng = random.new(seed), blocks = copy ruled.blocks
-  for edit block in blocks {
-    if block.kind is :headline and rng.chance(0.5) { block.kind = :picture }
-    if block.kind is :body and 500 < block.x.start < 600 { block.kind = :picture }
-  }
-
-  page = Page(blocks, without_near_misses(ruled).dividers)
-  turned = scanned(page, F64(angle) / 100.0)
-  blocks = copy turned.blocks
-  rng.shuffle(edit blocks)
-  joined = output_for(as_json(turned), true, joins_loose: true)
-  expect output_for(json_of(blocks, turned.dividers), true, joins_loose: true) == joined
-
-  // On a few of these pages, rounding takes a picture past a threshold, even without the option.
-  if output_for(as_json(turned), true) == output_for(as_json(page), true) {
-    expect joined == output_for(as_json(page), true, joins_loose: true)
   }
 }
 
