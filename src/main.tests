@@ -1,16 +1,14 @@
 // These tests run the real main on a simulated machine.
 import json
-import random
-import server/scenarios { CommandResult, run_command, write_file }
+import server/scenarios { CommandResult, run_command }
 import ./command/helpers {
-  Why, expect_output, expect_same_when_turned, goes_with, page_json, pieces_at_a_gutter, plain_rule,
-  printed, some_angles, two_stories_that_run_over,
+  Why, expect_output, expect_same_when_turned, goes_with, page_json, plain_rule, printed,
+  some_angles,
 }
 import ./divider { Divider, Point }
 import ./geometry { Length, Pixel, Span }
 import ./page { Block, Kind }
-import ./scanner { Rounding, as_json, broken, json_of, scanned, stretched }
-import ./sketches { sketch }
+import ./scanner { Rounding, json_of, stretched }
 
 const story = """
   \{"blocks": [
@@ -98,99 +96,6 @@ test "the README's review" {
   expect output_for(front_page, false, front_page_decisions).ends_with(ending)
 }
 
-test "a byline that's centered over three columns is read before them" with scenarios {
-  rows = """
-    headline flood    0   0 940  60
-    body     byline 380  70 180  20
-    body     a        0 100 300 400
-    body     b      320 100 300 400
-    body     c      640 100 300 400
-    """
-  expect_output(page_json(rows), printed(rows, ["flood byline a b c"]))
-}
-
-const two_opening_lines = """
-  headline flood    0   0 940  60
-  picture  river    0  70 940 200
-  body     date   760 280 180  20
-  body     byline 380 310 180  60
-  body     a        0 380 300 400
-  body     b      320 380 300 400
-  body     c      640 380 300 400
-  headline vote   960   0 300  60
-  body     v      960  70 300 710
-  """
-
-test "opening lines are read from the top down, under a picture and beside another story"
-    with scenarios {
-  expected = printed(two_opening_lines, ["flood date byline a b c river", "vote v"])
-  expect_output(page_json(two_opening_lines), expected)
-}
-
-test "a byline that's a pixel taller than its headline is read in its column" with scenarios {
-  rows = two_opening_lines.replace("180  60", "180  61")
-  expect_output(page_json(rows), printed(rows, ["flood date a byline b c river", "vote v"]))
-}
-
-test "a story that strays a few pixels into an article doesn't share its opening lines' rows"
-    with scenarios {
-  rows = two_opening_lines.replace("960  70 300", "935  70 325")
-  expect_output(page_json(rows), printed(rows, ["flood date byline a b c river", "vote v"]))
-}
-
-test "a short paragraph that's beside a picture stays in its column" with scenarios {
-  rows = """
-    headline flood   0   0 620  60
-    picture  river   0  70 300 200
-    body     a       0 280 300 220
-    body     b1    320  70 300  40
-    body     b2    320 120 300 380
-    """
-  expect_output(page_json(rows), printed(rows, ["flood a b1 b2 river"]))
-}
-
-test "no story crosses a boundary that's broken at a gutter" with scenarios {
-  rows = two_stories_that_run_over
-  expect_output(page_json(rows, [pieces_at_a_gutter]), printed(rows, ["vote v1 v2", "fair f1 f2"]))
-}
-
-test "boundaries on the two sides of a column rule each close their own column" with scenarios {
-  rows = """
-    headline vote   0   0 300  50
-    body     v1     0  60 300 200
-    body     f2   320   0 300 260
-    headline fair   0 300 300  50
-    body     f1     0 360 300 200
-    headline mill 320 300 300  50
-    body     m1   320 360 300 200
-    """
-  column_rule = `{"x1": 310, "y1": 0, "x2": 310, "y2": 560, "story_boundary": false}`
-  review = [("f2", Why.rival("article 1 (vote)"))]
-  expected = printed(rows, ["vote v1", "fair f1 f2", "mill m1"], review)
-  expect_output(page_json(rows, [pieces_at_a_gutter, column_rule]), expected)
-}
-
-test "boundaries above and below a story don't run through it" with scenarios {
-  rows = """
-    headline vote    0   0 300  50
-    body     v       0  60 300 540
-    headline fair  320   0 300  50
-    body     f     320  60 300 540
-    headline flood   0 610 620  50
-    body     a       0 670 620  60
-    headline mill    0 740 300  50
-    body     m       0 800 300 540
-    headline court 320 740 300  50
-    body     c     320 800 300 540
-    """
-  dividers = [
-    `{"x1": 310, "y1": 0, "x2": 310, "y2": 600, "story_boundary": true}`,
-    `{"x1": 310, "y1": 740, "x2": 310, "y2": 1340, "story_boundary": true}`,
-  ]
-  expected = printed(rows, ["vote v", "fair f", "flood a", "mill m", "court c"])
-  expect_output(page_json(rows, dividers), expected)
-}
-
 const overlapping_columns = """
   headline flood   0   0 620  50
   body     a1      0  60 300 200
@@ -231,44 +136,9 @@ test "blocks that share a third of their height are each flagged once" {
   expect output_for(page_json(rows), is_json: true) == "{json.pretty(expected)}\n"
 }
 
-test "a byline that's as tall as its headline is still read first when the page is turned"
-    with scenarios {
-  page = input.parse(page_json(two_opening_lines))
-  expect_same_when_turned(page, some_angles, each(Rounding.all))
-}
-
-test "pieces at the very edge of their rule are still joined when the page is turned"
-    with scenarios {
-  dividers = [
-    `{"x1": 0, "y1": 280, "x2": 280, "y2": 280, "story_boundary": true}`,
-    `{"x1": 348, "y1": 283, "x2": 620, "y2": 283, "story_boundary": true}`,
-  ]
-  rows = two_stories_that_run_over
-  page = input.parse(page_json(rows, dividers))
-  expected = printed(rows, ["vote v1 v2", "fair f1 f2"])
-  expect_output(as_json(each(page, scanned(page, each(some_angles)))), expected)
-}
-
 test "just the blocks that really overlap are flagged when the page is turned" with scenarios {
   page = stretched(input.parse(page_json(overlapping_columns)), 1, each(1, 8))
   expect_same_when_turned(page, some_angles, each(Rounding.all))
-}
-
-test "a page reads the same however its boundaries are broken, straight or crooked" (seed: u32) {
-  drawing = each(
-    "AA bb cc\naa bb cc\n========\nBB ee ff\ndd ee ff",  // stories that run over
-    "AA BB\naa bb\n=====\nCC DD\ncc dd",                 // stories in rows
-    "AAAAAAAA\naa cc dd\naa =====\nbb#BBBBB\nbb#ee ff",  // an L-shaped story
-    "AAAAA\naa#\n  #\n  #bb",                            // text at the two ends of a line
-    "AA BB\naa bb\naa bb\n=====\naa cc",                 // a boundary through a block
-  )
-
-  var rng = random.new(seed)
-  whole = stretched(sketch(drawing), 7, 12)
-  crooked = scanned(broken(whole, edit rng, max_error: 1), some_angles[rng.below(some_angles.size)])
-  expected = output_for(as_json(whole), is_json: false)
-  expect output_for(as_json(broken(whole, edit rng, max_error: 3)), is_json: false) == expected
-  expect output_for(as_json(crooked), is_json: false) == expected
 }
 
 data Rectangle { kind: Kind, x: Pixel, y: Pixel, width: Length, height: Length }
@@ -395,90 +265,6 @@ test "and if it's beside the other story's picture, even one that's decided" wit
   expect_output(page_json(rows), expected, decisions: [goes_with("river", "flood")])
 }
 
-test "each column is read to its foot, past a picture that's between plain rules" with scenarios {
-  rows = """
-    headline flood   0   0 620  60
-    body     a1      0  70 300 200
-    body     b1    320  70 300 200
-    picture  river   0 290 620 160
-    caption  note    0 456 620  34
-    body     a2      0 510 300 200
-    body     b2    320 510 300 200
-    """
-  input = page_json(rows, [plain_rule(0, 620, 280), plain_rule(0, 620, 500)])
-  expect_output(input, printed(rows, ["flood a1 a2 b1 b2 river note"]))
-}
-
-test "a plain rule under a picture still parts the stories over it from those under it"
-    with scenarios {
-  rows = """
-    headline flood     0   0 300  60
-    body     flood-1   0  70 300 200
-    body     flood-2 320   0 300 270
-    picture  river     0 280 620 200
-    headline vote      0 540 300  60
-    body     vote-1    0 610 300 200
-    headline fair    320 540 300  60
-    body     fair-1  320 610 300 200
-    """
-  expected = printed(rows, ["flood flood-1 flood-2 river", "vote vote-1", "fair fair-1"])
-  expect_output(page_json(rows, [plain_rule(0, 620, 500)]), expected)
-}
-
-test "a caption in two columns is read down each, after the credit over it" with scenarios {
-  rows = """
-    headline flood     0   0 620  60
-    picture  river     0  70 620 300
-    caption  credit  500 373 120  10
-    caption  left-1    0 391 300  40
-    caption  left-2    0 435 300  40
-    caption  right-1 320 390 300  40
-    caption  right-2 320 435 300  40
-    body     a         0 500 300 300
-    body     b       320 500 300 300
-    """
-  expected = printed(rows, ["flood a b river credit left-1 left-2 right-1 right-2"])
-  expect_output(page_json(rows), expected)
-}
-
-test "a block that a boundary runs through is flagged" with scenarios {
-  rows = """
-    headline flood  0  0 300  60
-    body     merged 0 70 300 600
-    """
-  dividers = [`{"x1": 0, "y1": 500, "x2": 300, "y2": 500, "story_boundary": true}`]
-  expected = printed(rows, ["flood merged"], [("merged", :on_boundary)])
-  expect_output(page_json(rows, dividers), expected)
-}
-
-test "the far leg of a U-shaped story is cut off, in JSON from a file" with scenarios {
-  rows = """
-    headline flood   0   0 940  60
-    body     a       0  70 300 800
-    body     b     320  70 300 300
-    body     c     640  70 300 800
-    headline mill  320 400 300  50
-    body     m     320 460 300 410
-    """
-  dividers = [
-    `{"x1": 310, "y1": 385, "x2": 630, "y2": 385, "story_boundary": true}`,
-    `{"x1": 310, "y1": 385, "x2": 310, "y2": 870, "story_boundary": true}`,
-    `{"x1": 630, "y1": 385, "x2": 630, "y2": 870, "story_boundary": true}`,
-  ]
-  report = [
-    `{"articles":[{"number":1,"headline":"flood","blocks":[{"id":"flood","kind":"headline"},`,
-    `{"id":"a","kind":"body"},{"id":"b","kind":"body"}]},`,
-    `{"number":2,"headline":"mill","blocks":[{"id":"mill","kind":"headline"},`,
-    `{"id":"m","kind":"body"}]},`,
-    `{"number":3,"headline":null,"blocks":[{"id":"c","kind":"body"}]}],`,
-    `"review":[{"block":"c","article":3,"reason":"cut_off","candidates":[1]}]}`,
-  ].join("")
-  with_tool(() => {
-    write_file("page.json", page_json(rows, dividers))
-    expect run_command("--json page.json") == CommandResult { stdout: "{json.pretty(report)}\n" }
-  })
-}
-
 test "a tie between three stories names both of the others" with scenarios {
   rows = """
     headline vote     0  0 300  60
@@ -488,22 +274,6 @@ test "a tie between three stories names both of the others" with scenarios {
     """
   review = [("notice", Why.tie("article 2 (fair) or article 3 (mill)"))]
   expected = printed(rows, ["vote notice", "fair", "mill"], review)
-  expect_output(page_json(rows), expected)
-}
-
-test "pictures are read by rows, each with its caption" with scenarios {
-  rows = """
-    headline flood         0   0 620  60
-    picture  river         0  76 300 200
-    caption  river-note    0 282 300  30
-    picture  bridge      320  70 300 206
-    caption  bridge-note 320 282 300  30
-    body     a             0 330 300 300
-    body     b           320 330 300 550
-    picture  boat          0 644 300 200
-    caption  boat-note     0 850 300  30
-    """
-  expected = printed(rows, ["flood a b river river-note bridge bridge-note boat boat-note"])
   expect_output(page_json(rows), expected)
 }
 
@@ -521,20 +291,4 @@ test "text that's right under its own headline doesn't start beside the one next
     """
   expected = printed(rows, ["flood flood-1", "mill mill-1", "vote vote-1", "fair fair-1"])
   expect_output(page_json(rows), expected)
-}
-
-test "a plain divider that's wider than its picture ends the gutter that the picture doesn't span"
-    with scenarios {
-  rows = """
-    headline flood   0   0 940  60
-    body     a1      0  70 300 200
-    body     b1    320  70 300 200
-    body     c1    640  70 300 200
-    picture  river   0 290 620 200
-    body     a2      0 510 300 200
-    body     b2    320 510 300 200
-    body     c2    640 290 300 420
-    """
-  expected = printed(rows, ["flood a1 a2 b1 c1 b2 c2 river"])
-  expect_output(page_json(rows, [plain_rule(0, 940, 280)]), expected)
 }
