@@ -1,19 +1,15 @@
 // A crooked page reads as the straight one does.
-import json
 import random
-import server/scenarios { CommandResult, run_command, write_file }
-import ../divider { Divider }
+import server/scenarios { run_command }
 import ../input
-import ../main { front_page, output_for, with_tool }
-import ../page { Kind, Page }
-import ../scanner { Rounding, as_json, broken, json_of, scanned, stretched }
+import ../main { with_tool }
+import ../page { Page }
+import ../scanner { Rounding, as_json, json_of, scanned, stretched }
 import ../sketches { sketch }
-import ../skew
 import ../typesetter { typeset }
 import ./helpers {
-  Hundredths, Why, clear_of_headline_limits, decisions_json, expect_output, expect_same_when_turned,
-  goes_with, page_json, pieces_at_a_gutter, plain_rule, printed, result_for, some_angles, starts,
-  two_stories_that_run_over, without_near_misses,
+  Hundredths, Why, clear_of_headline_limits, expect_output, expect_same_when_turned, page_json,
+  printed, some_angles, without_near_misses,
 }
 
 test "two columns, a degree crooked, are each read to the foot" with scenarios {

@@ -2,18 +2,14 @@
 import json
 import random
 import server/scenarios { CommandResult, run_command, write_file }
-import ../divider { Divider }
-import ../input
 import ../main { front_page, output_for, with_tool }
 import ../page { Kind, Page }
-import ../scanner { Rounding, as_json, broken, json_of, scanned, stretched }
-import ../sketches { sketch }
+import ../scanner { as_json, json_of, scanned }
 import ../skew
 import ../typesetter { typeset }
 import ./helpers {
-  Hundredths, Why, clear_of_headline_limits, decisions_json, expect_output, expect_same_when_turned,
-  goes_with, page_json, pieces_at_a_gutter, plain_rule, printed, result_for, some_angles, starts,
-  two_stories_that_run_over, without_near_misses,
+  Hundredths, Why, clear_of_headline_limits, decisions_json, expect_output, goes_with, page_json,
+  pieces_at_a_gutter, printed, result_for, starts, two_stories_that_run_over,
 }
 
 fn refused(problem: Str) -> CommandResult {

@@ -1,19 +1,12 @@
 // The flags for ties, for rivals and for text that overlaps.
 import json
-import random
-import server/scenarios { CommandResult, run_command, write_file }
-import ../divider { Divider }
+import server/scenarios
 import ../input
-import ../main { front_page, output_for, with_tool }
-import ../page { Kind, Page }
-import ../scanner { Rounding, as_json, broken, json_of, scanned, stretched }
-import ../sketches { sketch }
-import ../skew
-import ../typesetter { typeset }
+import ../main { output_for }
+import ../scanner { Rounding, stretched }
 import ./helpers {
-  Hundredths, Why, clear_of_headline_limits, decisions_json, expect_output, expect_same_when_turned,
-  goes_with, page_json, pieces_at_a_gutter, plain_rule, printed, result_for, some_angles, starts,
-  two_stories_that_run_over, without_near_misses,
+  Why, expect_output, expect_same_when_turned, goes_with, page_json, plain_rule, printed,
+  some_angles,
 }
 
 test "a tie between three stories names both of the others" with scenarios {

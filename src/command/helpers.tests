@@ -3,9 +3,9 @@
 import json
 import server/scenarios { CommandResult, run_command, write_file }
 import ../divider { Divider }
-import ../main { front_page, output_for, with_tool }
-import ../page { Kind, Page }
-import ../scanner { Rounding, as_json, broken, json_of, scanned, stretched }
+import ../main { with_tool }
+import ../page { Page }
+import ../scanner { Rounding, as_json, scanned }
 
 // Runs the command on a page. Any decisions have to give the same result when they're reversed.
 pub fn result_for(input: Str, options: Str = "", decisions: [Str]? = none) -> CommandResult {

@@ -1,19 +1,14 @@
 // Text that no article claims, with --join-loose.
 import json
 import random
-import server/scenarios { CommandResult, run_command, write_file }
-import ../divider { Divider }
-import ../input
-import ../main { front_page, output_for, with_tool }
-import ../page { Kind, Page }
-import ../scanner { Rounding, as_json, broken, json_of, scanned, stretched }
-import ../sketches { sketch }
-import ../skew
+import server/scenarios
+import ../main { output_for }
+import ../page { Page }
+import ../scanner { as_json, json_of, scanned }
 import ../typesetter { typeset }
 import ./helpers {
-  Hundredths, Why, clear_of_headline_limits, decisions_json, expect_output, expect_same_when_turned,
-  goes_with, page_json, pieces_at_a_gutter, plain_rule, printed, result_for, some_angles, starts,
-  two_stories_that_run_over, without_near_misses,
+  Hundredths, Why, expect_output, page_json, pieces_at_a_gutter, printed, starts,
+  without_near_misses,
 }
 
 test "text past a column that's all picture joins the story, but only with the option"

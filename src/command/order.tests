@@ -1,19 +1,9 @@
 // The order within an article: its opening lines, its columns, and its pictures and captions.
-import json
-import random
-import server/scenarios { CommandResult, run_command, write_file }
-import ../divider { Divider }
+import server/scenarios
 import ../input
-import ../main { front_page, output_for, with_tool }
-import ../page { Kind, Page }
-import ../scanner { Rounding, as_json, broken, json_of, scanned, stretched }
-import ../sketches { sketch }
-import ../skew
-import ../typesetter { typeset }
+import ../scanner { Rounding }
 import ./helpers {
-  Hundredths, Why, clear_of_headline_limits, decisions_json, expect_output, expect_same_when_turned,
-  goes_with, page_json, pieces_at_a_gutter, plain_rule, printed, result_for, some_angles, starts,
-  two_stories_that_run_over, without_near_misses,
+  expect_output, expect_same_when_turned, page_json, plain_rule, printed, some_angles,
 }
 
 test "a byline that's centered over three columns is read before them" with scenarios {
