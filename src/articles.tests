@@ -2,7 +2,7 @@ import ./page { Block }
 import ./scanner { scanned }
 import ./skew { straightened }
 import ./sketches { flags, read_aloud }
-import ./typesetter { typeset, with_ruled_pictures }
+import ./typesetter { typeset, with_framed_pictures }
 
 test "each headline gets the columns under it" {
   drawing = """
@@ -128,11 +128,11 @@ test "recovers the stories of a crooked typeset page, and only doubts text besid
   }
 }
 
-test "plain rules around its pictures don't change how a typeset page is read" {
+test "plain dividers around its pictures don't change how a typeset page is read" {
   seed = each(0..200)
   (plain, stories) = typeset(seed, max_skew: 0, max_error: 2)
   degrees = each(0.0, -2.0, 1.2)
-  page = straightened(scanned(with_ruled_pictures(plain, seed), degrees))
+  page = straightened(scanned(with_framed_pictures(plain, seed), degrees))
   articles = assemble(page).articles
   expect articles.map(article => article.map(at => page.blocks[at].id)).sorted() == stories.sorted()
   expect articles == assemble(straightened(scanned(plain, degrees))).articles

@@ -1,7 +1,7 @@
 // Finds how the text is laid out: which blocks lie directly under which, and the white gutters
 // between the columns. Pictures and captions are left out, so that a column runs on past them.
 import ./divider { Divider }
-import ./geometry { Edge }
+import ./geometry { Coordinate }
 import ./headlines { Reach, reaches }
 import ./layout { is_directly_over, is_left_for_placing, is_over, is_text, lies_left_of }
 import ./neighbors { directly_over }
@@ -37,7 +37,7 @@ fn sweep(page: Page, at: Size, step: Int) -> List<Size> {
   proved require step == 1 or step == -1
   claim every other in result { is_text(page, other) }
   claim every left in 0..page.blocks.size {
-    every x: Edge {
+    every x: Coordinate {
       if lies_left_of(page, left, at, x) and (left > at) == (step == 1) { result.has(left) }
     }
   }
@@ -48,7 +48,7 @@ fn sweep(page: Page, at: Size, step: Int) -> List<Size> {
   while 0 <= next < page.blocks.size {
     invariant if step == 1 { at < next } else { next < at }
     invariant every left in 0..page.blocks.size {
-      every x: Edge {
+      every x: Coordinate {
         if lies_left_of(page, left, at, x) and (left > at) == (step == 1) {
           found.has(left)
             or (x <= spanned.start and if step == 1 { next <= left } else { left <= next })
@@ -82,7 +82,7 @@ fn gutter_left_of(page: Page, text_over: [List<Size>], at: Size) -> Gutter? {
 pub fn text_left_of(page: Page, at: Size) -> List<Size> {
   claim every other in result { is_text(page, other) }
   claim every left in 0..page.blocks.size {
-    every x: Edge {
+    every x: Coordinate {
       if lies_left_of(page, left, at, x) { result.has(left) }
     }
   }
@@ -160,7 +160,7 @@ pub spec fn Columns.describes(self, page: Page) -> Bool {
 // The gutter has all the text that has to be placed before this block, for being on its left.
 spec fn is_placing_gutter(page: Page, gutter: Gutter?, at: Int) -> Bool {
   is_at_left_edge(page, gutter, at) and every left in 0..page.blocks.size {
-    every x: Edge {
+    every x: Coordinate {
       if is_left_for_placing(page, left, at, x) { is_across(page, gutter, left) }
     }
   }

@@ -1,11 +1,11 @@
 // Printed lines, and which blocks they come between.
-import ./geometry { Edge, Span }
+import ./geometry { Coordinate, Span }
 import ./layout { Line }
 import ./page { Block }
 
 part proofs/divider
 
-pub data Point { x: Edge, y: Edge }
+pub data Point { x: Coordinate, y: Coordinate }
 
 pub type Direction = horizontal | vertical
 
@@ -15,8 +15,8 @@ pub type Divider {
   pub readonly direction: Direction,
   pub readonly is_boundary: Bool,
   pub readonly extent: Span,
-  pub readonly start_level: Edge,
-  pub readonly end_level: Edge,
+  pub readonly start_level: Coordinate,
+  pub readonly end_level: Coordinate,
 }
   claim match @direction {
     :horizontal => (@end_level - @start_level).abs() <= @extent.end - @extent.start

@@ -14,7 +14,7 @@ test "a boundary divides nothing beyond its ends" {
   expect not divides_a_from_b(each("a\n  ==\nb", "a b\na#"))
 }
 
-fn square(x: Edge, y: Edge) -> Block {
+fn square(x: Coordinate, y: Coordinate) -> Block {
   Block {
     id: "",
     kind: :body,
@@ -40,9 +40,9 @@ test "the longest divider doesn't overflow" {
 }
 
 test "a boundary has to run alongside a tenth of each block, and goes by their middles" {
-  rule = boundary(Point { x: 100, y: 50 }, Point { x: 200, y: 50 })
-  expect rule.separates(square(each(82, 198), 39), square(150, 40))
-  expect not rule.separates(square(each(81, 199), 39), square(150, 40))
-  expect not rule.separates(square(100, 0), square(150, 39))
-  expect not rule.separates(square(100, 40), square(150, 90))
+  divider = boundary(Point { x: 100, y: 50 }, Point { x: 200, y: 50 })
+  expect divider.separates(square(each(82, 198), 39), square(150, 40))
+  expect not divider.separates(square(each(81, 199), 39), square(150, 40))
+  expect not divider.separates(square(100, 0), square(150, 39))
+  expect not divider.separates(square(100, 40), square(150, 90))
 }

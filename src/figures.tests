@@ -185,8 +185,8 @@ test "no picture is read before one that's higher up in its article" (seed: u64)
   page = illustrated(seed)
   for article in assemble(page).articles {
     pictures = pictures_in(page, article)
-    for turn, later in pictures {
-      expect pictures[..turn].all(earlier => earlier.y.start < later.y.end)
+    for position, later in pictures {
+      expect pictures[..position].all(earlier => earlier.y.start < later.y.end)
     }
   }
 }

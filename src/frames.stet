@@ -5,7 +5,7 @@ import ./columns {
   lists_text_over, on_same_side, text_left_of,
 }
 import ./divider { Divider }
-import ./geometry { Edge, Span }
+import ./geometry { Coordinate, Span }
 import ./layout {
   crosses_between, ends_reading_gutter, is_framed_by, is_left_for_placing, is_left_for_reading,
   must_read_before, share_a_tenth,
@@ -212,7 +212,7 @@ spec fn has_each_frame(page: Page, frames: [Frame]) -> Bool {
 // The gutter runs on past frames, but only to the text of the block's own article.
 spec fn is_reading_gutter(page: Page, owners: [Size], gutter: Gutter?, at: Int) -> Bool {
   is_at_left_edge(page, gutter, at) and every left in 0..page.blocks.size {
-    every x: Edge {
+    every x: Coordinate {
       if is_left_for_placing(page, left, at, x)
           or (share_an_article(owners, left, at) and is_left_for_reading(page, left, at, x)) {
         is_across(page, gutter, left)

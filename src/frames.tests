@@ -1,6 +1,6 @@
 import ./sketches { flags, read_aloud }
 
-test "columns run on past a rule over a picture, under it or under its caption" {
+test "columns run on past a divider over a picture, under it or under its caption" {
   between = each("-----\n11111", "11111\n-----", "-----\n-----\n11111", "11111\n*****\n-----")
   drawing = "AAAAA\naa cc\n{between}\nbb dd"
   expect read_aloud(drawing).starts_with("Aabcd1")
@@ -15,13 +15,13 @@ test "other plain dividers still end gutters" {
   expect read_aloud("AAAAA\naa cc\n-----\n11111\nbb dd\n-----\nee ff") == "Aabcdef1"
 }
 
-test "a rule that's wider than its picture ends the gutters that the picture doesn't span" {
+test "a divider that's wider than its picture ends the gutters that the picture doesn't span" {
   expect read_aloud("AAAAAAAA\naa bb dd\n--------\n   11111\ncc ee ff") == "Aabcedf1"
   expect read_aloud("AAAAAAAA\naa bb cc\n--------\n   11111\ndd") == "Aabcd1"
   expect read_aloud("AAAAA cc\naa bb cc\n--------\n   11111\ndd") == "Aabcd1"
 }
 
-test "text beside the picture isn't between it and the rule" {
+test "text beside the picture isn't between it and the divider" {
   expect read_aloud("AAAAAAAA\naa cc ee\n----- ee\n      ff\n11111 gg\nbb dd gg") == "Aabcdefg1"
 }
 

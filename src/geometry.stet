@@ -8,10 +8,10 @@ pub type Pixel = Int where 0 <= it <= max_pixel
 pub type Length = Int where 1 <= it <= max_pixel
 
 // A Pixel, or a Pixel plus a Length, with room to turn the page straight.
-pub type Edge = Int where 0 <= it <= 5 * max_pixel
+pub type Coordinate = Int where 0 <= it <= 5 * max_pixel
 
 // A stretch of one axis. It includes `start` and leaves out `end`.
-pub data Span { start: Edge, end: Edge } where start < end
+pub data Span { start: Coordinate, end: Coordinate } where start < end
 
 pub fn Span.length(self) -> Int { @end - @start }
 

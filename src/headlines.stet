@@ -72,7 +72,7 @@ fn reach_of(page: Page, mains: [Size?], at: Size) -> Reach {
 
     is_under = block.x.meets(headline.x)
     is_clear = not obstacles.any(other => is_in_the_way(page.blocks[other], headline, block))
-    if is_under or (is_clear and is_next_to(page, reached, block)) {
+    if is_under or (is_clear and adjoins_reached(page, reached, block)) {
       reached.push(next)
       if is_clear { widened.x = widened.x.joined(block.x) }
     }
@@ -139,7 +139,7 @@ fn is_in_the_way(obstacle: Block, headline: Block, block: Block) -> Bool {
   (obstacle.x.meets(block.x) or is_between) and not block.is_above(obstacle)
 }
 
-fn is_next_to(page: Page, reached: [Size], block: Block) -> Bool {
+fn adjoins_reached(page: Page, reached: [Size], block: Block) -> Bool {
   reached.any(at => page.blocks[at].x.is_near(block.x))
     and not reached.any(at => page.has_boundary_between(page.blocks[at], block))
 }

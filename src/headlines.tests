@@ -27,7 +27,7 @@ test "a short headline takes the columns under the white space beside it" {
   expect flags(drawing) == ""
 }
 
-test "the story above that white space is a rival, unless it's been ruled off" {
+test "the story above that white space is a rival, unless it's been closed off" {
   drawing = """
     AAAAA
     aa bb

@@ -1,7 +1,7 @@
 // What a reader sees on a page, in the terms that the claims use. These are written from the rules
 // in NOTES.md, and call none of the program's geometry, so that a slip there can't change them too.
 import ./divider { Divider, Point }
-import ./geometry { Edge, Span }
+import ./geometry { Coordinate, Span }
 import ./page { Block, Page }
 
 // This is negative if there's white space between the spans.
@@ -171,7 +171,7 @@ pub spec fn is_left_for_reading(page: Page, left: Int, right: Int, x: Int) -> Bo
 pub spec fn must_place_before(page: Page, first: Int, second: Int) -> Bool {
   opaque
 
-  is_over(page, first, second) or any x: Edge { is_left_for_placing(page, first, second, x) }
+  is_over(page, first, second) or any x: Coordinate { is_left_for_placing(page, first, second, x) }
 }
 
 // An article's column is read from the top down, past any frames, before any text across its
@@ -179,7 +179,7 @@ pub spec fn must_place_before(page: Page, first: Int, second: Int) -> Bool {
 pub spec fn must_read_before(page: Page, first: Int, second: Int) -> Bool {
   opaque
 
-  is_over(page, first, second) or any x: Edge { is_left_for_reading(page, first, second, x) }
+  is_over(page, first, second) or any x: Coordinate { is_left_for_reading(page, first, second, x) }
 }
 
 // It's body text, and shares a column and a third of either one's height with other body text.

@@ -7,7 +7,7 @@ fn each_pair(page: Page, pairs: Str) -> (Size, Size, Bool) {
   (a, b, pairs.contains(page.blocks[a].id + page.blocks[b].id))
 }
 
-// A test can't try a gutter at every Edge, as `must_read_before` does.
+// A test can't try a gutter at every Coordinate, as `must_read_before` does.
 spec fn must_read_before_in_sketch(page: Page, a: Size, b: Size) -> Bool {
   is_over(page, a, b) or any x in 0..160 { is_left_for_reading(page, a, b, x) }
 }

@@ -1,10 +1,10 @@
 import ./articles { assemble }
 import ./divider { Point }
-import ./geometry { Edge, Span, max_pixel }
+import ./geometry { Coordinate, Span, max_pixel }
 import ./page { Block }
 
 // A divider's x1, y1, x2 and y2, or a block's left, top, right and bottom.
-type Corners = (Edge, Edge, Edge, Edge)
+type Corners = (Coordinate, Coordinate, Coordinate, Coordinate)
 
 fn flipped(corners: Corners, is_flipped: Bool) -> Corners {
   if is_flipped { (corners.1, corners.0, corners.3, corners.2) } else { corners }

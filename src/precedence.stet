@@ -1,6 +1,6 @@
 // The precedence graph, which says what has to be read before what.
 import ./columns { Columns, Gutter, is_across, is_at_left_edge, leads_down_to, lists_text_over }
-import ./geometry
+import ./geometry { Coordinate }
 import ./layout { is_directly_over, is_over, is_text, lies_left_of, must_place_before }
 import ./page { Page }
 
@@ -110,7 +110,7 @@ fn tally(edit waiting: [Waiting], edges: [Edge], change: Int) {
 // gutter, so each of those columns is still read from its top to its foot.
 pub fn Graph.order(self) -> List<Size> {
   claim has_each_once(result, @edges_from.size)
-  claim every turn, block in result { @may_follow(result[..turn], block) }
+  claim every position, block in result { @may_follow(result[..position], block) }
 
   var waiting = List.filled(@edges_from.size, Waiting {})
   for done, edges in @edges_from {
@@ -126,13 +126,13 @@ pub fn Graph.order(self) -> List<Size> {
   for done in 0..order.size {
     invariant order.size == @edges_from.size and has_each_once(order, @edges_from.size)
     invariant @is_tally_of(waiting, order[done..])
-    invariant every turn in 0..done { @may_follow(order[..turn], order[turn]) }
+    invariant every position in 0..done { @may_follow(order[..position], order[position]) }
 
     next = @find_next(waiting, order[done..])
     spec before = order
     proof unread_are_the_rest(self, order, done, order[done + next])
     order.swap(done, done + next)
-    prove every turn in 0..=done { order[..turn] == before[..turn] }
+    prove every position in 0..=done { order[..position] == before[..position] }
     prove every edge: Edge {
       @count_from(before[done..], edge) == @count_from(order[done..], edge)
     }
@@ -174,7 +174,7 @@ pub spec fn precedes(page: Page, gutters: [Gutter?], first: Size, second: Size) 
   is_over(page, first, second)
     or (second < gutters.size
       and is_across(page, gutters[second], first)
-      and any x: geometry.Edge { lies_left_of(page, first, second, x) })
+      and any x: Coordinate { lies_left_of(page, first, second, x) })
 }
 
 pub spec fn places_text_by_column(page: Page, order: [Size]) -> Bool {

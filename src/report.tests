@@ -199,7 +199,7 @@ test "joining changes only a jumble that has loose blocks, and they stay flagged
   }
 }
 
-// The ticket's rule, with none of the program's geometry.
+// The README's rule, with none of the program's geometry.
 fn is_before(headline: Block, block: Block) -> Bool {
   (a, b) = (headline.x, block.x)
   shared = min(a.end, b.end) - max(a.start, b.start)
@@ -209,8 +209,8 @@ fn is_before(headline: Block, block: Block) -> Bool {
 
 test "with no boundaries, joining reads a jumble as a decision about each loose block would" {
   var rng = random.new(each(0..2000))
-  ruled = jumble(edit rng)
-  undivided = ruled.with_dividers(ruled.dividers.filter(divider => not divider.is_boundary))
+  original = jumble(edit rng)
+  undivided = original.with_dividers(original.dividers.filter(divider => not divider.is_boundary))
   page = each(undivided, with_any_decisions(undivided, edit rng))
   unjoined = assemble(page)
   headlines = unjoined.articles.join([]).filter(at => page.blocks[at].kind is :headline)

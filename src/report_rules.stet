@@ -199,10 +199,10 @@ spec fn ArticleEntry.shows(self, page: Page, article: [Size], number: Int) -> Bo
 
   @number == number
     and @blocks.size == article.size
-    and (every turn, at in article {
+    and (every position, at in article {
       page.blocks.get(at) is some(block)
-        and @blocks[turn].id == block.id
-        and @blocks[turn].kind == block.kind
+        and @blocks[position].id == block.id
+        and @blocks[position].kind == block.kind
     })
     and @headline == @blocks.first_where(block => block.kind is :headline)?.id
 }

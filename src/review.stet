@@ -21,8 +21,8 @@ pub fn flags_for(page: Page, at: Size, placement: Placement) -> List<Flag> {
   claim every flag: Flag { result.has(flag) == flag.is_due(page, at, placement) }
 
   // An overlap is flagged just once, after any other flags.
-  claim every turn, flag in result {
-    if flag.reason is :overlap { turn == result.size - 1 }
+  claim every position, flag in result {
+    if flag.reason is :overlap { position == result.size - 1 }
   }
 
   block = page.blocks[at]

@@ -15,7 +15,7 @@ pub fn source_of(page: Page, columns: Columns, at: Size) -> Size? {
     crossings.any(y => page.blocks[upper].y.middle() <= y <= head.y.middle())
   })
 
-  is_open = not is_walled_off(page, foot, head) and not is_ruled_off(page, foot, head, crossings)
+  is_open = not is_walled_off(page, foot, head) and not is_closed_off(page, foot, head, crossings)
   if is_at_head and is_open and foot.x.is_near(head.x) { source } else { none }
 }
 
@@ -44,13 +44,13 @@ fn has_neighbor_in(page: Page, block: Block, x: Span) -> Bool {
 fn gutter_crossings(page: Page, foot: Block, head: Block) -> List<Int> {
   text =
     page.find_all(block => block.kind.is_text and block.x.meets(foot.x) and block.x.meets(head.x))
-  rules = page.dividers.filter(divider => {
+  dividers = page.dividers.filter(divider => {
     divider.direction is :horizontal
       and divider.runs_alongside(foot)
       and divider.runs_alongside(head)
   })
 
-  text.map(at => page.blocks[at].y.middle()) + rules.map(rule => rule.level_at(head))
+  text.map(at => page.blocks[at].y.middle()) + dividers.map(divider => divider.level_at(head))
 }
 
 // The foot and the head may be far apart, and a scanner may break one line into pieces. So it's
@@ -65,7 +65,7 @@ fn is_walled_off(page: Page, foot: Block, head: Block) -> Bool {
 }
 
 // A boundary under the foot alone ends its story. One under both columns only ends the gutter.
-fn is_ruled_off(page: Page, foot: Block, head: Block, crossings: [Int]) -> Bool {
+fn is_closed_off(page: Page, foot: Block, head: Block, crossings: [Int]) -> Bool {
   page.dividers.any(divider => {
     divider.is_boundary
       and divider.direction is :horizontal

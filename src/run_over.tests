@@ -32,7 +32,7 @@ test "a story doesn't run over a boundary, or even a piece of one" {
   expect read_aloud("AA bb\naa\naa#") == "Aa b"
 }
 
-test "a story that's been ruled off doesn't run over" {
+test "a story that's been closed off doesn't run over" {
   expect read_aloud("AA bb\naa bb\n== bb") == "Aa b"
 }
 
@@ -51,12 +51,12 @@ test "a piece of boundary that's beside only the head stops a story too" {
   expect read_aloud("AA bb\naa bb\n  #bb") == "Aa b"
 }
 
-test "a story isn't ruled off by a plain divider, or by a boundary over it" {
+test "a story isn't closed off by a plain divider, or by a boundary over it" {
   expect read_aloud("AA bb\naa bb\n-- bb") == "Aab"
   expect read_aloud("AA cc\naa cc\n== cc\nBB cc\nbb cc") == "Aa Bbc"
 }
 
-test "a story whose last line is short is still ruled off, and still runs over" {
+test "a story whose last line is short is still closed off, and still runs over" {
   expect read_aloud("AAAAAAAA cccccccc\naaaaaaaa cccccccc\nbb\n   ==") == "Aab c"
   expect read_aloud("AAAAAAAA cc\naaaaaaaa dddddddd\nbb       dddddddd") == "Aabcd"
 }
@@ -66,18 +66,18 @@ fn any_line(mark: Str) -> Text {
   each("XXXXXXXX", "XX      ", "   XX   ", "      XX").replace("X", mark)
 }
 
-test "a story runs over unless it's ruled off, whatever the lengths of its lines" {
-  is_ruled_off = each(false, true)
+test "a story runs over unless it's closed off, whatever the lengths of its lines" {
+  is_closed_off = each(false, true)
   drawing = """
     AAAAAAAA {any_line("d")}
     aaaaaaaa eeeeeeee
     {any_line("b")} eeeeeeee
     {any_line("c")} eeeeeeee
-    {if is_ruled_off { any_line("=") } else { "" }}
+    {if is_closed_off { any_line("=") } else { "" }}
     """
   articles = read_aloud(drawing).words().list()
-  expect articles.map(article => article.size) == if is_ruled_off { [4, 2] } else { [6] }
-  expect flags(drawing) == if is_ruled_off { "d:no_headline()" } else { "" }
+  expect articles.map(article => article.size) == if is_closed_off { [4, 2] } else { [6] }
+  expect flags(drawing) == if is_closed_off { "d:no_headline()" } else { "" }
 }
 
 test "a column isn't as wide as a headline that spans two" {

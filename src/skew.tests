@@ -28,9 +28,9 @@ test "a straight page is left as it is, even if its edges are a few pixels out" 
 }
 
 test "a sloping divider doesn't turn a page" {
-  rule = Divider.between(Point { x: 0, y: 400 }, Point { x: 900, y: 425 }, true)
+  divider = Divider.between(Point { x: 0, y: 400 }, Point { x: 900, y: 425 }, true)
     else panic("the ends differ")
-  page = Page([block_at(0, 0, 900, 380), block_at(40, 450, 700, 300)], [rule])
+  page = Page([block_at(0, 0, 900, 380), block_at(40, 450, 700, 300)], [divider])
   expect straightened(page) == page
 }
 

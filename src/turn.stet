@@ -1,6 +1,6 @@
 // Works out where a page's blocks and dividers were before the scanner turned it.
 import ./divider { Divider, Point }
-import ./geometry { Edge, Span, max_pixel }
+import ./geometry { Coordinate, Span, max_pixel }
 import ./page { Block, Kind, Page }
 
 part turn_rules, proofs/turn
@@ -126,14 +126,14 @@ fn spans_of(intervals: [Interval]) -> List<Span> {
 
 // Rounds positions to whole pixels. Those that only the scanner's rounding has put out of line get
 // the same pixel, since the reading order depends on which of two blocks starts first.
-fn lined_up(positions: [F64]) -> List<Edge> {
+fn lined_up(positions: [F64]) -> List<Coordinate> {
   proved require every position in positions { position.abs() <= 1e12 }
   claim result.size == positions.size
   claim every at, position in positions { is_near(result[at], position, 3.05) }
 
   order = List.filled_by(positions.size, at => at).sorted_by(at => positions[at])
   sorted = order.map(at => positions[at])
-  var edges: List<Edge> = List.filled(positions.size, 0), first = 0
+  var edges: List<Coordinate> = List.filled(positions.size, 0), first = 0
   while first < sorted.size {
     invariant edges.size == positions.size and 0 <= first <= sorted.size
     invariant every at in order[..first] { is_near(edges[at], positions[at], 3.05) }
@@ -148,7 +148,7 @@ fn lined_up(positions: [F64]) -> List<Edge> {
   edges
 }
 
-fn shared_edge(in_line: [F64]) -> Edge {
+fn shared_edge(in_line: [F64]) -> Coordinate {
   proved require in_line.size > 0
   proved require every position in in_line {
     position.abs() <= 1e12 and in_line[0] <= position and position - in_line[0] <= 2.5
@@ -176,7 +176,7 @@ fn count_in_line(sorted: [F64]) -> Size {
 }
 
 // A turn can take a corner off the top or the left of the page, so everything is moved in.
-fn edge_at(position: F64) -> Edge {
+fn edge_at(position: F64) -> Coordinate {
   claim is_near(result, position, 0.51)
 
   whole(position) + 2 * max_pixel

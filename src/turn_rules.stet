@@ -27,7 +27,7 @@ spec fn is_close(a: F64, b: F64, error: F64) -> Bool {
   a.abs() <= 3e12 and b.abs() <= 3e12 and (a - b).abs() <= error
 }
 
-spec fn is_near(edge: Edge, position: F64, error: F64) -> Bool {
+spec fn is_near(edge: Coordinate, position: F64, error: F64) -> Bool {
   (unmoved(F64(edge)) - position).abs() <= error
 }
 

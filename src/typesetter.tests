@@ -31,15 +31,15 @@ pub fn typeset(seed: Int, max_skew: Int = 5, max_error: Int = 4) -> (Page, List<
   (Page(setter.blocks, setter.dividers), setter.stories)
 }
 
-// The same page, with a plain rule over each picture, under its caption, both or neither.
-pub fn with_ruled_pictures(page: Page, seed: Int) -> Page {
+// The same page, with a plain divider over each picture, under its caption, both or neither.
+pub fn with_framed_pictures(page: Page, seed: Int) -> Page {
   var rng = random.new(seed), dividers = copy page.dividers
   for block in page.blocks {
     if block.kind.is_text or rng.chance(0.3) { continue }
 
     y = if block.kind is :picture { block.y.start - 10 } else { block.y.end + 10 }
-    rule = Divider.between(Point { x: block.x.start, y }, Point { x: block.x.end, y }, false)
-    dividers.push(rule else panic("a rule has a length"))
+    divider = Divider.between(Point { x: block.x.start, y }, Point { x: block.x.end, y }, false)
+    dividers.push(divider else panic("a divider has a length"))
   }
 
   page.with_dividers(dividers)
@@ -151,13 +151,13 @@ fn Typesetter.fill(edit self, area: Area) {
   if columns.length() > 1 and @rng.chance(0.4) {
     cut = columns.start + 1 + @rng.below(columns.length() - 1)
     x = cut * column_pitch - gutter / 2
-    @maybe_rule(@scanned(x, y.start), @scanned(x, y.end))
+    @maybe_divide(@scanned(x, y.start), @scanned(x, y.end))
     @fill(Area { columns: Span { ..columns, end: cut }, y })
     @fill(Area { columns: Span { ..columns, start: cut }, y })
   } else if y.length() > 1400 and @rng.chance(0.8) {
     cut = y.start + 700 + @rng.below(y.length() - 1400)
     x = pixels_of(columns)
-    @maybe_rule(@scanned(x.start, cut), @scanned(x.end, cut))
+    @maybe_divide(@scanned(x.start, cut), @scanned(x.end, cut))
     @fill(Area { columns, y: Span { ..y, end: cut - 20 } })
     @fill(Area { columns, y: Span { ..y, start: cut + 20 } })
   } else {
@@ -246,9 +246,9 @@ fn Typesetter.add(edit self, kind: Kind, x: Span, y: Span) -> Text {
   id
 }
 
-fn Typesetter.maybe_rule(edit self, a: Point, b: Point) {
+fn Typesetter.maybe_divide(edit self, a: Point, b: Point) {
   if @rng.chance(0.4) { return }
 
-  rule = Divider.between(a, b, @rng.chance(0.7)) else panic("a rule has a length")
-  @dividers.push(rule)
+  divider = Divider.between(a, b, @rng.chance(0.7)) else panic("a divider has a length")
+  @dividers.push(divider)
 }

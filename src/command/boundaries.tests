@@ -54,7 +54,7 @@ test "no story crosses a boundary that's broken at a gutter" with scenarios {
   expect_output(page_json(rows, [pieces_at_a_gutter]), printed(rows, ["vote v1 v2", "fair f1 f2"]))
 }
 
-test "boundaries on the two sides of a column rule each close their own column" with scenarios {
+test "boundaries on the two sides of a column divider each close their own column" with scenarios {
   rows = """
     headline vote   0   0 300  50
     body     v1     0  60 300 200
@@ -64,10 +64,10 @@ test "boundaries on the two sides of a column rule each close their own column" 
     headline mill 320 300 300  50
     body     m1   320 360 300 200
     """
-  column_rule = `{"x1": 310, "y1": 0, "x2": 310, "y2": 560, "story_boundary": false}`
+  column_divider = `{"x1": 310, "y1": 0, "x2": 310, "y2": 560, "story_boundary": false}`
   review = [("f2", Why.rival("article 1 (vote)"))]
   expected = printed(rows, ["vote v1", "fair f1 f2", "mill m1"], review)
-  expect_output(page_json(rows, [pieces_at_a_gutter, column_rule]), expected)
+  expect_output(page_json(rows, [pieces_at_a_gutter, column_divider]), expected)
 }
 
 test "boundaries above and below a story don't run through it" with scenarios {

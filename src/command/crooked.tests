@@ -168,8 +168,8 @@ test "a typeset page reads the same when it's turned by up to two degrees" (
   rounding: Rounding,
   has_dividers: Bool,
 ) with scenarios {
-  (ruled, _) = typeset(seed, max_skew: 0, max_error: 0)
-  page = if has_dividers { without_near_misses(ruled) } else { Page(ruled.blocks, []) }
+  (original, _) = typeset(seed, max_skew: 0, max_error: 0)
+  page = if has_dividers { without_near_misses(original) } else { Page(original.blocks, []) }
   expect_same_when_turned(clear_of_headline_limits(page), [F64(angle) / 100.0, -2.0, 2.0], rounding)
 }
 

@@ -183,8 +183,8 @@ test "decisions have the same effect in any order, and when the page is turned" 
   seed: u32,
   angle: Hundredths,
 ) {
-  (ruled, stories) = typeset(seed, max_skew: 0, max_error: 0)
-  page = clear_of_headline_limits(Page(ruled.blocks, []))
+  (original, stories) = typeset(seed, max_skew: 0, max_error: 0)
+  page = clear_of_headline_limits(Page(original.blocks, []))
   var rng = random.new(seed), entries = List<Text>()
   for ids in stories {
     for id in ids[1..] {

@@ -5,7 +5,7 @@ import ../input
 import ../main { output_for }
 import ../scanner { Rounding, stretched }
 import ./helpers {
-  Why, expect_output, expect_same_when_turned, goes_with, page_json, plain_rule, printed,
+  Why, expect_output, expect_same_when_turned, goes_with, page_json, plain_divider, printed,
   some_angles,
 }
 
@@ -30,10 +30,10 @@ const beside_a_headline = """
   body     mill-2  320 400 300 470
   """
 
-test "text that starts beside a headline, under a rule, is flagged" with scenarios {
+test "text that starts beside a headline, under a divider, is flagged" with scenarios {
   review = [("mill-2", Why.rival("article 2 (mill)"))]
   expected = printed(beside_a_headline, ["flood flood-1 flood-2 mill-2", "mill mill-1"], review)
-  expect_output(page_json(beside_a_headline, [plain_rule(0, 620, 385)]), expected)
+  expect_output(page_json(beside_a_headline, [plain_divider(0, 620, 385)]), expected)
 }
 
 test "so is the text under it, and the next column that starts there" with scenarios {

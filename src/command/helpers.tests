@@ -40,7 +40,7 @@ pub fn page_json(rows: Str, dividers: [Str] = []) -> Text {
   "\{\"blocks\":[{blocks.join(",")}],\"dividers\":[{dividers.join(",")}]}"
 }
 
-pub fn plain_rule(x1: Int, x2: Int, y: Int) -> Text {
+pub fn plain_divider(x1: Int, x2: Int, y: Int) -> Text {
   "\{\"x1\": {x1}, \"y1\": {y}, \"x2\": {x2}, \"y2\": {y}, \"story_boundary\": false}"
 }
 

@@ -124,14 +124,14 @@ test "loose text joins the same stories in any order, and when the page is turne
   seed: u32,
   angle: Hundredths,
 ) {
-  (ruled, _) = typeset(seed, max_skew: 0, max_error: 0)
-  var rng = random.new(seed), blocks = copy ruled.blocks
+  (original, _) = typeset(seed, max_skew: 0, max_error: 0)
+  var rng = random.new(seed), blocks = copy original.blocks
   for edit block in blocks {
     if block.kind is :headline and rng.chance(0.5) { block.kind = :picture }
     if block.kind is :body and 500 < block.x.start < 600 { block.kind = :picture }
   }
 
-  page = Page(blocks, without_near_misses(ruled).dividers)
+  page = Page(blocks, without_near_misses(original).dividers)
   turned = scanned(page, F64(angle) / 100.0)
   blocks = copy turned.blocks
   rng.shuffle(edit blocks)

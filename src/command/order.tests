@@ -3,7 +3,7 @@ import server/scenarios
 import ../input
 import ../scanner { Rounding }
 import ./helpers {
-  expect_output, expect_same_when_turned, page_json, plain_rule, printed, some_angles,
+  expect_output, expect_same_when_turned, page_json, plain_divider, printed, some_angles,
 }
 
 test "a byline that's centered over three columns is read before them" with scenarios {
@@ -63,7 +63,8 @@ test "a short paragraph that's beside a picture stays in its column" with scenar
   expect_output(page_json(rows), printed(rows, ["flood a b1 b2 river"]))
 }
 
-test "each column is read to its foot, past a picture that's between plain rules" with scenarios {
+test "each column is read to its foot, past a picture that's between plain dividers"
+    with scenarios {
   rows = """
     headline flood   0   0 620  60
     body     a1      0  70 300 200
@@ -73,7 +74,7 @@ test "each column is read to its foot, past a picture that's between plain rules
     body     a2      0 510 300 200
     body     b2    320 510 300 200
     """
-  input = page_json(rows, [plain_rule(0, 620, 280), plain_rule(0, 620, 500)])
+  input = page_json(rows, [plain_divider(0, 620, 280), plain_divider(0, 620, 500)])
   expect_output(input, printed(rows, ["flood a1 a2 b1 b2 river note"]))
 }
 
@@ -90,10 +91,10 @@ test "a plain divider that's wider than its picture ends the gutter that the pic
     body     c2    640 290 300 420
     """
   expected = printed(rows, ["flood a1 a2 b1 c1 b2 c2 river"])
-  expect_output(page_json(rows, [plain_rule(0, 940, 280)]), expected)
+  expect_output(page_json(rows, [plain_divider(0, 940, 280)]), expected)
 }
 
-test "a plain rule under a picture still parts the stories over it from those under it"
+test "a plain divider under a picture still parts the stories over it from those under it"
     with scenarios {
   rows = """
     headline flood     0   0 300  60
@@ -106,7 +107,7 @@ test "a plain rule under a picture still parts the stories over it from those un
     body     fair-1  320 610 300 200
     """
   expected = printed(rows, ["flood flood-1 flood-2 river", "vote vote-1", "fair fair-1"])
-  expect_output(page_json(rows, [plain_rule(0, 620, 500)]), expected)
+  expect_output(page_json(rows, [plain_divider(0, 620, 500)]), expected)
 }
 
 test "pictures are read by rows, each with its caption" with scenarios {

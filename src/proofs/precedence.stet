@@ -85,7 +85,7 @@ spec fn Graph.is_graph_of(self, page: Page, text_over: [List<Size>], gutters: [G
 
 spec fn Graph.allows(self, order: [Size]) -> Bool {
   has_each_once(order, @edges_from.size)
-    and every turn, block in order { @may_follow(order[..turn], block) }
+    and every position, block in order { @may_follow(order[..position], block) }
 }
 
 // All the text over each of these blocks is among them.
@@ -115,15 +115,15 @@ proof fn keeps_the_columns(
 
   (done, block, unread) = (order[..earlier], order[earlier], order[later])
   is_unread_until_its_position(order, page.blocks.size, later)
-  prove every turn in 0..=earlier {
-    every upper in 0..order[turn] {
-      if is_over(page, upper, order[turn]) { done.has(upper) }
+  prove every position in 0..=earlier {
+    every upper in 0..order[position] {
+      if is_over(page, upper, order[position]) { done.has(upper) }
     }
   } by {
-    reads_downward(page, text_over, gutters, graph, order, turn, upper)
+    reads_downward(page, text_over, gutters, graph, order, position, upper)
   }
 
-  prove every x: geometry.Edge {
+  prove every x: Coordinate {
     not (lies_left_of(page, unread, block, x) and is_across(page, gutters[block], unread))
   } by {
     reads_rightward(page, text_over, gutters, graph, done, unread, block, x)
@@ -147,27 +147,27 @@ proof fn reads_downward(
   gutters: [Gutter?],
   graph: Graph,
   order: [Size],
-  turn: Size,
+  position: Size,
   upper: Size,
 ) {
-  require graph.is_graph_of(page, text_over, gutters), graph.allows(order), turn < order.size
-  require is_over(page, upper, order[turn])
-  decreases order[turn] - upper
-  claim order[..turn].has(upper)
+  require graph.is_graph_of(page, text_over, gutters), graph.allows(order), position < order.size
+  require is_over(page, upper, order[position])
+  decreases order[position] - upper
+  claim order[..position].has(upper)
 
-  lower = order[turn]
+  lower = order[position]
   if is_directly_over(page, upper, lower) {
     // The graph has this edge, and the order never breaks one that runs downward.
     prove graph.links(upper, :down(lower))
   } else {
     prove every between in upper + 1..lower {
       if is_over(page, upper, between) and is_over(page, between, lower) {
-        order[..turn].has(upper)
+        order[..position].has(upper)
       }
     } by {
-      reads_downward(page, text_over, gutters, graph, order, turn, between)
-      if order[..turn].find(between) is some(its_turn) {
-        reads_downward(page, text_over, gutters, graph, order, its_turn, upper)
+      reads_downward(page, text_over, gutters, graph, order, position, between)
+      if order[..position].find(between) is some(its_position) {
+        reads_downward(page, text_over, gutters, graph, order, its_position, upper)
       }
     }
   }
@@ -181,7 +181,7 @@ proof fn reads_rightward(
   done: [Size],
   left: Size,
   block: Size,
-  x: geometry.Edge,
+  x: Coordinate,
 ) {
   require graph.is_graph_of(page, text_over, gutters), graph.may_follow(done, block)
   require has_no_holes(page, done), has_all_over(page, done, block)
@@ -224,7 +224,7 @@ proof fn breaks_cycles_on_the_left(
   done: [Size],
   left: Size,
   block: Size,
-  x: geometry.Edge,
+  x: Coordinate,
   at: Size,
 ) {
   require graph.is_graph_of(page, text_over, gutters), graph.may_follow(done, block)

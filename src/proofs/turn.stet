@@ -137,8 +137,8 @@ proof fn sums_add_up(
   more_b: F64,
   cos: F64,
   sin: F64,
-  from: Edge,
-  to: Edge,
+  from: Coordinate,
+  to: Coordinate,
 ) {
   require a.abs() <= 4e10,
     b.abs() <= 4e10,
@@ -151,7 +151,7 @@ proof fn sums_add_up(
   claim adds_up(a + more_a, b + more_b, cos, sin, F64(to), 0.1)
 }
 
-proof fn rounding_keeps_the_ends(start: Edge, position: F64, end: Edge, length: F64) {
+proof fn rounding_keeps_the_ends(start: Coordinate, position: F64, end: Coordinate, length: F64) {
   require position.abs() <= 4e10, length.abs() <= 4e10
   require is_near(start, position, 0.51), (F64(end - start) - length).abs() <= 0.501
   claim is_close(position, unmoved(F64(start)), 1.05)
