@@ -1,5 +1,5 @@
 import ./page { Block }
-import ./scanner { scanned }
+import ./scanner { any_angle, scanned }
 import ./skew { straightened }
 import ./sketches { flags, read_aloud }
 import ./typesetter { typeset, with_framed_pictures }
@@ -108,8 +108,9 @@ fn starts_beside(page: Page, block: Block, headline: Block) -> Bool {
 }
 
 test "recovers the stories of a crooked typeset page, and only doubts text beside a headline" {
-  (scan, stories) = typeset(each(0..500), max_skew: each(5, 35))
-  page = straightened(scan)
+  seed = each(0..500)
+  (printed, stories) = typeset(seed, max_error: 4)
+  page = straightened(scanned(printed, any_angle(seed, max_degrees: each(0.3, 2.0))))
   reading = assemble(page)
   found = reading.articles.map(article => article.map(at => page.blocks[at].id))
   expect found.sorted() == stories.sorted()
@@ -130,7 +131,7 @@ test "recovers the stories of a crooked typeset page, and only doubts text besid
 
 test "plain dividers around its pictures don't change how a typeset page is read" {
   seed = each(0..200)
-  (plain, stories) = typeset(seed, max_skew: 0, max_error: 2)
+  (plain, stories) = typeset(seed, max_error: 2)
   degrees = each(0.0, -2.0, 1.2)
   page = straightened(scanned(with_framed_pictures(plain, seed), degrees))
   articles = assemble(page).articles

@@ -52,6 +52,9 @@ pub fn scanned(page: Page, degrees: F64, rounding: Rounding = :nearest) -> Page 
   Page(blocks, dividers)
 }
 
+// One of 71 evenly spaced angles, which include 0 and the limit each way.
+pub fn any_angle(seed: Int, max_degrees: F64) -> F64 { max_degrees * F64(seed % 71 - 35) / 35.0 }
+
 // Makes a sketch as large as a newspaper.
 pub fn stretched(page: Page, across: Int, down: Int) -> Page {
   blocks = page.blocks.map(block => Block {

@@ -13,7 +13,7 @@ fn block_at(x: Int, y: Int, width: Int, height: Int) -> Block {
   }
 }
 
-fn exact_page(seed: Int) -> Page { typeset(seed, max_skew: 0, max_error: 0).0 }
+fn exact_page(seed: Int) -> Page { typeset(seed).0 }
 
 test "finds a page's turn to within two pixels over its length" {
   degrees = each(-2.0, -0.7, 0.2, 1.3, 2.0)
@@ -23,7 +23,7 @@ test "finds a page's turn to within two pixels over its length" {
 }
 
 test "a straight page is left as it is, even if its edges are a few pixels out" {
-  (page, _) = typeset(each(0..100), max_skew: 0, max_error: each(0, 4))
+  (page, _) = typeset(each(0..100), max_error: each(0, 4))
   expect straightened(page) == page
 }
 

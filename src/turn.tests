@@ -9,7 +9,7 @@ fn there_and_back(page: Page, degrees: F64, rounding: Rounding) -> Page {
 fn block_named(page: Page, id: Str) -> Block { page.blocks[index_of(page, id)] }
 
 test "undoing a turn gives each block its size and its place again" {
-  (page, _) = typeset(each(0..10), max_skew: 0, max_error: 0)
+  (page, _) = typeset(each(0..10))
   back = there_and_back(page, each(-2.0, 0.3, 2.0), :nearest)
   first = page.blocks[0]
   right = block_named(back, first.id).x.start - first.x.start

@@ -1,5 +1,5 @@
-// Lays out random stories as a newspaper would, and then spoils the page as a scanner would. The
-// right reading is known from how the page was made, without using any of the program's rules.
+// Lays out random stories on a straight page, as a newspaper would. The right reading is known from
+// how the page was made, without using any of the program's rules. scanner.tests makes it crooked.
 import random
 import ./divider { Divider, Point }
 import ./geometry { Span }
@@ -14,19 +14,21 @@ data Area { columns: Span, y: Span }
 
 type Typesetter {
   rng: random.Rng,
-  skew: Int,       // in thousandths
   max_error: Int,  // in pixels
   blocks: List<Block> = [],
   dividers: List<Divider> = [],
   stories: List<List<Text>> = [],
 }
 
-// Returns the page, and the ids of each of its stories in reading order.
-pub fn typeset(seed: Int, max_skew: Int = 5, max_error: Int = 4) -> (Page, List<List<Text>>) {
+// Returns the page, and the ids of each of its stories in reading order. Each block's edges are up
+// to `max_error` pixels out.
+pub fn typeset(seed: Int, max_error: Int = 0) -> (Page, List<List<Text>>) {
   var rng = random.new(seed)
-  skew = rng.below(2 * max_skew + 1) - max_skew
+
+  // skew.tests names two pages that once failed by their seeds, which rely on this being skipped.
+  _ = rng.next()
   columns = Span { start: 0, end: 1 + rng.below(8) }
-  var setter = Typesetter { rng, skew, max_error }
+  var setter = Typesetter { rng, max_error }
   setter.fill(Area { columns, y: Span { start: 0, end: 4000 } })
   (Page(setter.blocks, setter.dividers), setter.stories)
 }
@@ -48,7 +50,7 @@ pub fn with_framed_pictures(page: Page, seed: Int) -> Page {
 // Two stories, one over the other. The lower one's headline is over only its first columns, and the
 // rest start beside it.
 pub fn typeset_beside_a_headline(seed: Int) -> (Page, List<List<Text>>) {
-  var setter = Typesetter { rng: random.new(seed), skew: 0, max_error: 0 }
+  var setter = Typesetter { rng: random.new(seed), max_error: 0 }
   columns = Span { start: 0, end: 2 + setter.rng.below(4) }
   var upper: List<Text> = [setter.add(:headline, pixels_of(columns), Span { start: 0, end: 60 })]
   for column in 0..columns.end {
@@ -75,7 +77,7 @@ pub fn typeset_beside_a_headline(seed: Int) -> (Page, List<List<Text>>) {
 // Two stories, one over the other. The upper one runs over to a last column that's beside both, and
 // may start at any height beside it.
 pub fn typeset_running_over(seed: Int) -> (Page, List<List<Text>>) {
-  var setter = Typesetter { rng: random.new(seed), skew: 0, max_error: 0 }
+  var setter = Typesetter { rng: random.new(seed), max_error: 0 }
   columns = Span { start: 0, end: 2 + setter.rng.below(3) }
   last = pixels_of(Span { start: columns.end - 1, end: columns.end })
 
@@ -113,7 +115,7 @@ pub fn typeset_running_over(seed: Int) -> (Page, List<List<Text>>) {
 // A story whose picture has a long caption. That may open with a credit, and is set in stretches of
 // one to four columns, with a line across them between one stretch and the next.
 pub fn typeset_long_caption(seed: Int) -> (Page, List<Text>) {
-  var setter = Typesetter { rng: random.new(seed), skew: 0, max_error: 2 }
+  var setter = Typesetter { rng: random.new(seed), max_error: 2 }
   columns = Span { start: 0, end: 1 + setter.rng.below(4) }
   full = pixels_of(columns)
   var story: List<Text> = [setter.add(:headline, full, Span { start: 0, end: 60 })]
@@ -151,13 +153,13 @@ fn Typesetter.fill(edit self, area: Area) {
   if columns.length() > 1 and @rng.chance(0.4) {
     cut = columns.start + 1 + @rng.below(columns.length() - 1)
     x = cut * column_pitch - gutter / 2
-    @maybe_divide(@scanned(x, y.start), @scanned(x, y.end))
+    @maybe_divide(on_page(x, y.start), on_page(x, y.end))
     @fill(Area { columns: Span { ..columns, end: cut }, y })
     @fill(Area { columns: Span { ..columns, start: cut }, y })
   } else if y.length() > 1400 and @rng.chance(0.8) {
     cut = y.start + 700 + @rng.below(y.length() - 1400)
     x = pixels_of(columns)
-    @maybe_divide(@scanned(x.start, cut), @scanned(x.end, cut))
+    @maybe_divide(on_page(x.start, cut), on_page(x.end, cut))
     @fill(Area { columns, y: Span { ..y, end: cut - 20 } })
     @fill(Area { columns, y: Span { ..y, start: cut + 20 } })
   } else {
@@ -215,33 +217,18 @@ fn pixels_of(columns: Span) -> Span {
   Span { start: columns.start * column_pitch, end: columns.end * column_pitch - gutter }
 }
 
-fn Typesetter.scanned(self, x: Int, y: Int) -> Point {
-  Point { x: margin + x - y * @skew / 1000, y: margin + y + x * @skew / 1000 }
-}
+fn on_page(x: Int, y: Int) -> Point { Point { x: margin + x, y: margin + y } }
 
-// A span around these numbers, with each end a few pixels out.
-fn Typesetter.roughly_around(edit self, numbers: [Int]) -> Span {
-  sorted = numbers.sorted()
-  Span { start: sorted[0] + @error(), end: sorted[sorted.size - 1] + @error() }
+// The span's place on the page, with each end a few pixels out.
+fn Typesetter.roughly(edit self, span: Span) -> Span {
+  Span { start: margin + span.start + @error(), end: margin + span.end + @error() }
 }
 
 fn Typesetter.error(edit self) -> Int { @rng.below(2 * @max_error + 1) - @max_error }
 
 fn Typesetter.add(edit self, kind: Kind, x: Span, y: Span) -> Text {
-  corners = [
-    @scanned(x.start, y.start),
-    @scanned(x.end, y.start),
-    @scanned(x.start, y.end),
-    @scanned(x.end, y.end),
-  ]
   id = "{kind.name}{@blocks.size}"
-  block = Block {
-    id,
-    kind,
-    x: @roughly_around(corners.map(corner => Int(corner.x))),
-    y: @roughly_around(corners.map(corner => Int(corner.y))),
-  }
-
+  block = Block { id, kind, x: @roughly(x), y: @roughly(y) }
   @blocks.push(block)
   id
 }

@@ -168,7 +168,7 @@ test "a typeset page reads the same when it's turned by up to two degrees" (
   rounding: Rounding,
   has_dividers: Bool,
 ) with scenarios {
-  (original, _) = typeset(seed, max_skew: 0, max_error: 0)
+  (original, _) = typeset(seed)
   page = if has_dividers { without_near_misses(original) } else { Page(original.blocks, []) }
   expect_same_when_turned(clear_of_headline_limits(page), [F64(angle) / 100.0, -2.0, 2.0], rounding)
 }
@@ -215,7 +215,7 @@ test "equal widths and spaces still count as equal when the page is turned" with
 
 test "the order of the input makes no difference on a crooked page" (seed: u32, angle: Hundredths)
     with scenarios {
-  page = scanned(typeset(seed, max_skew: 0).0, F64(angle) / 100.0)
+  page = scanned(typeset(seed, max_error: 4).0, F64(angle) / 100.0)
   var rng = random.new(seed), blocks = copy page.blocks, dividers = copy page.dividers
   rng.shuffle(edit blocks)
   rng.shuffle(edit dividers)

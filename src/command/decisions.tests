@@ -4,7 +4,7 @@ import random
 import server/scenarios { CommandResult, run_command, write_file }
 import ../main { front_page, output_for, with_tool }
 import ../page { Kind, Page }
-import ../scanner { as_json, json_of, scanned }
+import ../scanner { any_angle, as_json, json_of, scanned }
 import ../skew
 import ../typesetter { typeset }
 import ./helpers {
@@ -51,7 +51,7 @@ test "an empty list of decisions changes nothing" with scenarios {
 }
 
 test "a corrected kind is as if the page had given it" (seed: u32, angle: Hundredths) {
-  page = scanned(typeset(seed, max_skew: 0).0, F64(angle) / 100.0)
+  page = scanned(typeset(seed, max_error: 4).0, F64(angle) / 100.0)
   var rng = random.new(seed), blocks = copy page.blocks, entries = List<Text>()
   for edit block in blocks {
     if rng.chance(0.5) { continue }
@@ -163,7 +163,8 @@ test "a decision chooses which side of a boundary a headline's story is on" with
 test "decisions that confirm a typeset page's stories change nothing, but to settle its flags" (
   seed: u32,
 ) {
-  (page, stories) = typeset(seed)
+  (straight, stories) = typeset(seed, max_error: 4)
+  page = scanned(straight, any_angle(seed, max_degrees: 0.3))
   undecided = output_for(as_json(page), false)
   (articles, review) = undecided.cut_text("\nTo review\n")
   var rng = random.new(seed), entries = List<Text>()
@@ -183,7 +184,7 @@ test "decisions have the same effect in any order, and when the page is turned" 
   seed: u32,
   angle: Hundredths,
 ) {
-  (original, stories) = typeset(seed, max_skew: 0, max_error: 0)
+  (original, stories) = typeset(seed)
   page = clear_of_headline_limits(Page(original.blocks, []))
   var rng = random.new(seed), entries = List<Text>()
   for ids in stories {

@@ -124,7 +124,7 @@ test "loose text joins the same stories in any order, and when the page is turne
   seed: u32,
   angle: Hundredths,
 ) {
-  (original, _) = typeset(seed, max_skew: 0, max_error: 0)
+  (original, _) = typeset(seed)
   var rng = random.new(seed), blocks = copy original.blocks
   for edit block in blocks {
     if block.kind is :headline and rng.chance(0.5) { block.kind = :picture }
