@@ -180,16 +180,54 @@ for a wrong command line or a file that can't be read, and with 3 if the output 
 
 ## Limits
 
-- Decisions choose owners, and can't reorder an article.
-- A line that's wrongly marked as a story boundary has to be corrected in the page.
-- A byline that's taller than the headlines, or two side by side, is read in column order.
-- Two stories' closing lines that happen to be in line may be joined.
+**An empty list for review doesn't mean that a page is right.** These mistakes raise no flag.
+
+Text can go to the wrong article:
+
+- A headline in the middle of a story starts a new article, until a decision corrects it. A subheading over
+  just the middle column takes that column out of its story too.
+- Text under a picture that's level with a headline stays with the story above.
+- A headline can be left with no text. That happens if a picture comes between it and its subheading, if its
+  text wraps around it in one rectangle, or if its text is on its left.
+- A short line can get around a short story boundary, and stay in the story that the boundary ends.
+- Two stories' closing boundaries that happen to be in line may be joined, so that one story runs over into
+  the other's column.
+
+Text can be read in the wrong order:
+
+- A pull quote across a gutter makes the text jump between columns. Deciding that it's a caption mends that.
+- A plain divider that's wider than its picture still ends the gutters that the picture doesn't span. So the
+  top of a later column can be read before the foot of an earlier one.
+- A byline that's taller than the headlines is read in column order, so a centered one comes after the first
+  column. Two bylines side by side are read in column order too.
+- Below the opening lines, a short line set to the right may be read after a lower one set to the left.
+
+Pictures and captions can go astray:
+
+- A caption goes with the picture under it if that's even slightly nearer, though it has a caption already.
+- A caption in two blocks, over its picture, stays in the story above, even if the picture is decided. The
+  picture may be flagged, but the caption isn't.
+- A caption that's beside its picture may be read after the next picture in the row, or may go to another
+  story's picture that's far above it.
+- A headline can take the next story's picture, if only its own picture comes between them.
+
+A flag can be lost:
+
+- A straight page of a few tall columns that overlap can be taken for a crooked one, and lose its `overlap`
+  flags.
+- On a crooked page, rounding can take a measure across a threshold. Rarely, that moves a block, usually a
+  picture, to another story and drops its flag.
 - An overlap of less than a third of the shorter block's height, or a tenth of the narrower one's width,
   isn't flagged.
-- A headline in the middle of a story starts an article, with no flag, until a decision corrects it.
-- Text under a picture that's level with a headline stays with the story above.
-- A plain rule that's wider than its picture still ends the gutters that the picture doesn't span.
-- Below the opening lines, a short line set to the right may be read after a lower one set to the left.
+
+These mistakes do raise a flag:
+
+- A crooked page of a few tall columns can be read from right to left. The only flag is `overlap`.
+- `--join-loose` can join text to a story that a boundary under its foot has closed. The loose block keeps its
+  flag. The text that follows it can also push out one of the story's own blocks, which is flagged `cut_off`.
+
+Decisions can't mend everything. They choose owners, and can't reorder an article. A line that's wrongly marked
+as a story boundary has to be corrected in the page.
 
 ## What's proved and what's tested
 
@@ -277,4 +315,4 @@ The tests use drawn layouts and generated pages whose stories are known, both st
 random jumbles, and a page of 10,000 blocks, which takes a few seconds, or two or three times as long
 if there's loose text to join. None uses a real scan.
 The proofs start at `main`, and use the terms in src/layout.stet and src/rules.stet. NOTES.md has the
-layout rules, and REVIEWS.md has the known bugs.
+layout rules.
