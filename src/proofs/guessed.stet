@@ -91,10 +91,6 @@ proof fn is_still_right(
   }
 
   claim is_rightly_guessed(page, unjoined, after, block, verdict)
-
-  prove every story: Size {
-    if is_kept_out(page, before, story, block) { is_kept_out(page, after, story, block) }
-  }
 }
 
 proof fn reordering_keeps_the_guesses(

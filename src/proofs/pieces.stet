@@ -19,8 +19,4 @@ proof fn adds_a_line(
 
   spec after = before + ([whole] + kept)
   claim has_the_lines(page, line_of, after, line + 1)
-
-  prove every earlier in 0..line {
-    if has_the_line(page, line_of, before, earlier) { has_the_line(page, line_of, after, earlier) }
-  }
 }

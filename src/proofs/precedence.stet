@@ -133,11 +133,6 @@ proof fn keeps_the_columns(
 proof fn is_unread_until_its_position(order: [Size], block_count: Int, position: Size) {
   require has_each_once(order, block_count), position < order.size
   claim not order[..position].has(order[position])
-
-  block = order[position]
-  prove order[..position].count(each => each == block)
-      + order[position..].count(each => each == block)
-    == 1
 }
 
 // Text that isn't directly over a block is over something between them.
