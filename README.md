@@ -81,7 +81,8 @@ The command reads one page as JSON, from a file or from standard input:
 
 An article has its headlines, any opening lines such as a byline, its other text column by column, and then each
 picture with its caption. A column is read to its foot, past any picture and the plain dividers over and under
-it, unless they're wider than the picture. A caption that's set in columns is read column by column too.
+it. A divider that's wider than its picture still interrupts the other columns.
+A caption that's set in columns is read column by column too.
 
 `--json` prints `articles`, each with a `number`, a `headline` (an id or null) and `blocks`, and
 `review`, whose entries have a `block`, its `article`, a `reason` and `candidates` (article numbers).
